@@ -1,0 +1,130 @@
+// The whole town, one step at a time: the lights change, the cars move, and new ones arrive.
+import ./groove { Groove }
+import ./lane { Car, Lane, stays_or_moves_on }
+import ./streets { Crossing, Street, crossing_count, street_count }
+import ./vehicle { Vehicle }
+
+// For each crossing, the street that has green. It's none while both have red.
+type Lights = [Street?; crossing_count]
+
+pub type Traffic {
+  // The step that comes next.
+  pub readonly step: Size,
+  pub readonly lanes: [Lane; street_count],
+  lights: Lights,
+}
+  claim every street: Street { @lanes[Int(street)].street == street }
+  claim every street: Street { obeys(@lanes[Int(street)], @lights) }
+
+// None of the lane's cars is in a crossing that shows it red.
+spec fn obeys(lane: Lane, lights: Lights) -> Bool {
+  every crossing: Crossing {
+    if crossing.is_on(lane.street) and lane.cells[crossing.cell_on(lane.street)] is not none {
+      lights[Int(crossing)] == lane.street
+    }
+  }
+}
+
+pub fn Traffic.empty(step: Size = 0) -> Traffic {
+  Traffic {
+    step,
+    lanes: [Lane(:main), Lane(:harbor), Lane(:garden), Lane(:depot), Lane(:mill)],
+    lights: [none; crossing_count],
+  }
+}
+
+pub fn Traffic.lane(self, street: Street) -> read Lane { @lanes[Int(street)] }
+
+pub fn Traffic.is_green(self, crossing: Crossing, street: Street) -> Bool {
+  @lights[Int(crossing)] == street
+}
+
+pub fn Traffic.car_in(self, crossing: Crossing, street: Street) -> Car? {
+  @lane(street).cells[crossing.cell_on(street)]
+}
+
+pub proof fn crossings_are_safe(traffic: Traffic, crossing: Crossing) {
+  spec (one, other) = (crossing.east_west, crossing.north_south)
+  claim not (traffic.is_green(crossing, one) and traffic.is_green(crossing, other))
+  claim traffic.car_in(crossing, one) is none or traffic.car_in(crossing, other) is none
+}
+
+pub fn planned_green(groove: Groove, crossing: Crossing, step: Int) -> Street? {
+  timing = groove.signal(crossing)
+  if timing.is_green(:east_west, step) { return crossing.east_west }
+  if timing.is_green(:north_south, step) { return crossing.north_south }
+  none
+}
+
+// A signal that's retimed while it runs could swap its greens at once. It shows red both ways for a
+// step first, as it does in every bar.
+fn next_lights(lights: Lights, groove: Groove, step: Size) -> Lights {
+  claim every crossing: Crossing {
+    result[Int(crossing)]
+      == next_light(lights[Int(crossing)], planned_green(groove, crossing, step))
+  }
+
+  var next = lights
+  for crossing in Crossing.all {
+    next[Int(crossing)] = next_light(lights[Int(crossing)], planned_green(groove, crossing, step))
+  }
+
+  next
+}
+
+fn next_light(shown: Street?, planned: Street?) -> Street? {
+  if shown is none or shown == planned { planned } else { none }
+}
+
+fn is_red(lights: Lights, street: Street, at: Int) -> Bool {
+  street.crossing_at(at) is some(crossing) and lights[Int(crossing)] != street
+}
+
+fn drive(edit lane: Lane, lights: Lights, has_arrival: Bool, vehicle: Vehicle) {
+  claim lane.street == old lane.street and obeys(lane, lights)
+  claim keeps_its_cars(old lane, lane, has_arrival)
+
+  street = lane.street
+  lane.advance(List.filled_by(street.length, at => is_red(lights, street, at)))
+  if has_arrival { lane.arrive() }
+  lane.admit(vehicle)
+}
+
+// Every arrival is counted, and each car stays, moves on by one cell or leaves by the far end.
+spec fn keeps_its_cars(before: Lane, after: Lane, has_arrival: Bool) -> Bool {
+  arrived = before.waiting + before.entered + (if has_arrival { 1 } else { 0 })
+  after.waiting + after.entered == arrived
+    and every at in 0..before.cells.size - 1 { stays_or_moves_on(before.cells, after.cells, at) }
+}
+
+// Takes one step, in which a car arrives on each of the streets in `arrivals`.
+pub fn Traffic.advance_with(edit self, groove: Groove, arrivals: [Street]) {
+  spec before = old self
+  claim @step == before.step + 1
+  claim every street: Street {
+    keeps_its_cars(before.lane(street), @lane(street), arrivals.has(street))
+  }
+
+  // Green never passes straight to the other street, even if the groove has just been changed.
+  claim every crossing: Crossing {
+    every street: Street {
+      if before.is_green(crossing, street) {
+        not @is_green(crossing, crossing.other_street(street))
+      }
+    }
+  }
+
+  @lights = next_lights(@lights, groove, @step)
+  for i in 0..street_count {
+    street = Street.all[i]
+    drive(edit @lanes[i], @lights, arrivals.has(street), groove.stream(street).vehicle)
+  }
+
+  @step += 1
+}
+
+// Takes one step, with the groove's regular streams of cars.
+pub fn Traffic.advance(edit self, groove: Groove) {
+  step = @step
+  @advance_with(groove, Street.all.filter(street => groove.stream(street).arrives_on(step)))
+}
