@@ -39,6 +39,11 @@ pub fn Groove.signal(self, crossing: Crossing) -> Signal { @signals[Int(crossing
 pub fn Groove.degree(self, crossing: Crossing) -> edit Degree { @degrees[Int(crossing)] }
 pub fn Groove.pitch(self, crossing: Crossing) -> Int { @key.pitch(@degree(crossing)) }
 
+// The streets that a car arrives on in this step.
+pub fn Groove.arrivals_on(self, step: Size) -> List<Street> {
+  Street.all.filter(street => @stream(street).arrives_on(step))
+}
+
 pub fn Groove.step_seconds(self) -> F64 { 60.0 / F64(@tempo * signal.steps_per_beat) }
 
 pub fn Groove.green(self, crossing: Crossing, street: Street) -> Green {

@@ -124,12 +124,13 @@ pub spec fn came_lawfully(
   if is_crossing(street, at) {
     has_moved and not is_red[at]
   } else {
-    has_moved or after[at] == before[at]
+    has_moved or (after[at] == before[at] and at < before.size - 1)
   }
 }
 
 // A car with no red light before it, and two empty cells ahead, doesn't stop.
 pub spec fn moves_if_clear(before: [Car?], after: [Car?], is_red: [Bool], at: Int) -> Bool {
   is_clear = before[at + 1] is none and (at + 2 == before.size or before[at + 2] is none)
-  if is_clear and not is_red[at + 1] { after[at + 1] == before[at] }
+  has_left = after[at] is none or (at > 0 and after[at] == before[at - 1])
+  if is_clear and not is_red[at + 1] { has_left and after[at + 1] == before[at] }
 }

@@ -83,6 +83,7 @@ fn is_red(lights: Lights, street: Street, at: Int) -> Bool {
 fn drive(edit lane: Lane, lights: Lights, has_arrival: Bool, vehicle: Vehicle) {
   claim lane.street == old lane.street and obeys(lane, lights)
   claim keeps_its_cars(old lane, lane, has_arrival)
+  claim moves_a_lone_car(old lane, lane, lights, has_arrival)
 
   street = lane.street
   lane.advance(List.filled_by(street.length, at => is_red(lights, street, at)))
@@ -97,12 +98,47 @@ spec fn keeps_its_cars(before: Lane, after: Lane, has_arrival: Bool) -> Bool {
     and every at in 0..before.cells.size - 1 { stays_or_moves_on(before.cells, after.cells, at) }
 }
 
+// The lane's only car is in this cell. For a cell past the street's end, the lane is empty.
+pub spec fn is_alone_at(lane: Lane, at: Int) -> Bool {
+  lane.waiting == 0 and every i in 0..lane.cells.size { (lane.cells[i] is not none) == (i == at) }
+}
+
+// A car drives straight onto an empty street, and then only a red light stops it.
+spec fn moves_a_lone_car(before: Lane, after: Lane, lights: Lights, has_arrival: Bool) -> Bool {
+  if has_arrival { return not before.is_empty() or is_alone_at(after, 0) }
+  every at in 0..before.cells.size {
+    if is_alone_at(before, at) and not is_red(lights, before.street, at + 1) {
+      is_alone_at(after, at + 1)
+    }
+  }
+}
+
+// Every green that's showing is one that the groove planned for the step just taken.
+pub spec fn is_on_schedule(traffic: Traffic, groove: Groove) -> Bool {
+  every crossing: Crossing {
+    shown = traffic.lights[Int(crossing)]
+    shown is none or shown == planned_green(groove, crossing, traffic.step - 1)
+  }
+}
+
 // Takes one step, in which a car arrives on each of the streets in `arrivals`.
 pub fn Traffic.advance_with(edit self, groove: Groove, arrivals: [Street]) {
   spec before = old self
   claim @step == before.step + 1
   claim every street: Street {
     keeps_its_cars(before.lane(street), @lane(street), arrivals.has(street))
+  }
+
+  claim every street: Street {
+    moves_a_lone_car(before.lane(street), @lane(street), @lights, arrivals.has(street))
+  }
+
+  // From the second step after a change, the lights show just what the groove says.
+  claim is_on_schedule(self, groove)
+  claim if is_on_schedule(before, groove) {
+    every crossing: Crossing {
+      @lights[Int(crossing)] == planned_green(groove, crossing, before.step)
+    }
   }
 
   // Green never passes straight to the other street, even if the groove has just been changed.
@@ -125,6 +161,5 @@ pub fn Traffic.advance_with(edit self, groove: Groove, arrivals: [Street]) {
 
 // Takes one step, with the groove's regular streams of cars.
 pub fn Traffic.advance(edit self, groove: Groove) {
-  step = @step
-  @advance_with(groove, Street.all.filter(street => groove.stream(street).arrives_on(step)))
+  @advance_with(groove, groove.arrivals_on(@step))
 }

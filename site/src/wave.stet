@@ -1,0 +1,89 @@
+// Green waves, and the trip of a lone car, which shows whether a route has one.
+import ./groove { Green, Groove }
+import ./signal { Phase, phase_of, steps_per_bar }
+import ./streets { Crossing, Street }
+import ./traffic { Traffic, is_alone_at, is_on_schedule, planned_green }
+
+// Each light on the route turns green just as the street's first car gets there.
+pub fn is_wave(groove: Groove, street: Street) -> Bool {
+  claim result == every crossing: Crossing {
+    if crossing.is_on(street) {
+      groove.green(crossing, street).start == due_at(groove, street, crossing)
+    }
+  }
+
+  Crossing.all.all(
+    crossing => not crossing.is_on(street)
+      or groove.green(crossing, street).start == due_at(groove, street, crossing)
+  )
+}
+
+fn due_at(groove: Groove, street: Street, crossing: Crossing) -> Phase {
+  phase_of(groove.stream(street).first + crossing.cell_on(street))
+}
+
+// Offsets the route's lights into a green wave.
+pub fn make_wave(edit groove: Groove, street: Street) {
+  claim is_wave(groove, street)
+
+  // Nothing changes but the offsets of this route's lights.
+  claim identical(groove, Groove { ..old groove, signals: groove.signals })
+  claim every crossing: Crossing {
+    (now, before) = (groove.signal(crossing), (old groove).signal(crossing))
+    if crossing.is_on(street) { now.split == before.split } else { now == before }
+  }
+
+  for crossing in Crossing.all {
+    if not crossing.is_on(street) { continue }
+    length = groove.green(crossing, street).length
+    groove.set_green(crossing, street, Green { start: due_at(groove, street, crossing), length })
+  }
+}
+
+// This states the wave's promise in terms of the traffic itself, and only tests run it. In any bar,
+// and whatever is on the other streets, a car that enters the empty route on its first car's step
+// moves on by a cell in every step, until it has left by the far end.
+pub fn lone_car_never_stops(edit groove: Groove, street: Street, edit traffic: Traffic) -> Bool {
+  require traffic.lane(street).is_empty() and phase_of(traffic.step) == groove.stream(street).first
+  claim result
+
+  make_wave(edit groove, street)
+  spec departure = traffic.step
+  traffic.advance_with(groove, [street])
+  for at in 0..street.length {
+    invariant traffic.step == departure + at + 1 and is_on_schedule(traffic, groove)
+    invariant is_alone_at(traffic.lane(street), at)
+
+    if traffic.lane(street).cells[at] is none { return false }
+    others = groove.arrivals_on(traffic.step).filter(other => other != street)
+    prove not others.has(street)
+    prove if street.crossing_at(at + 1) is some(next) {
+      planned_green(groove, next, traffic.step) == street
+    }
+
+    traffic.advance_with(groove, others)
+  }
+
+  traffic.lane(street).is_empty()
+}
+
+// A lone car's passage through one light: the step on which it would cross if it didn't have to
+// stop, and how many steps it waits.
+pub data Passage { crossing: Crossing, due: Int, wait: Int }
+
+// The trip of the street's first car, if it had the street to itself.
+pub fn lone_trip(groove: Groove, street: Street) -> List<Passage> {
+  var trip = List<Passage>(), waited = 0
+  for crossing in street.crossings() {
+    due = groove.stream(street).first + crossing.cell_on(street) + waited
+    green = groove.green(crossing, street)
+    since_green = phase_of(due - green.start)
+    wait = if since_green < green.length { 0 } else { steps_per_bar - since_green }
+    trip.push(Passage { crossing, due, wait })
+    waited += wait
+  }
+
+  trip
+}
+
+pub fn stop_count(trip: [Passage]) -> Int { trip.count(passage => passage.wait > 0) }
