@@ -1,0 +1,37 @@
+// A groove as it's being played: the traffic now, and the notes that it has made on this page.
+import ./groove { Groove }
+import ./scene { Movement }
+import ./score { Note, steps_per_page }
+import ./traffic { Traffic }
+
+pub type Performance {
+  pub readonly traffic: Traffic,
+  pub readonly movements: List<Movement>,
+  pub readonly played: List<Note> = [],
+}
+
+pub fn Performance.new(groove: Groove) -> Performance {
+  town = score.warmed_up(groove)
+  Performance { movements: scene.movements(town, town), traffic: town }
+}
+
+// The step that was taken last. Its notes sound as it ends, when their cars are in mid-crossing.
+pub fn Performance.step(self) -> Int { @traffic.step - 1 }
+
+// The first step of the page that's being heard. The page before the first was the warm-up.
+pub fn Performance.page_start(self) -> Int {
+  max((@step() - 1) / steps_per_page, 1) * steps_per_page
+}
+
+// Takes a step, and returns its notes.
+pub fn Performance.advance(edit self, groove: Groove) -> List<Note> {
+  before = copy @traffic
+  @traffic.advance(groove)
+  @movements = scene.movements(before, @traffic)
+
+  notes = score.notes_of(@traffic, groove)
+  oldest = @step() - steps_per_page
+  @played.retain(note => note.step >= oldest)
+  @played.extend(notes)
+  notes
+}

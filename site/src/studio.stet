@@ -1,0 +1,21 @@
+// The groove that's being composed, and the part of it that's selected.
+import ./presets { Preset }
+import ./streets { Crossing, Street }
+
+pub var groove = Preset.morning_commute.groove()
+
+// The selected crossing is always on the selected route.
+pub var route = Street.main
+pub var crossing = Crossing.main_depot
+
+tested claim @crossing.is_on(@route)
+
+pub fn select_route(street: Street) {
+  @route = street
+  if not @crossing.is_on(street) { @crossing = street.crossings()[0] }
+}
+
+pub fn select_crossing(chosen: Crossing) {
+  @crossing = chosen
+  if not chosen.is_on(@route) { @route = chosen.east_west }
+}

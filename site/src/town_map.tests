@@ -1,0 +1,47 @@
+import test_tabs { BrowserTab, css, open_tab, wait }
+
+with test_tabs
+
+fn has_car_at(tab: BrowserTab, street: Str, x: Str, y: Str) -> Bool {
+  tab.count(css(".map .car.street-{street}[transform^='translate({x} {y})']")) == 1
+}
+
+test "each dial shows its crossing's pitch and both greens" {
+  tab = open_tab("/")
+  expect tab.texts(css(".pitch")) == ["E4", "A4", "D5", "C5", "A3", "E5", "G4", "C4", "A3"]
+
+  // Main Street has nine steps from nine o'clock, and Mill Way five from half past four.
+  (main, mill) = (css(".at-main_mill .arc.street-main"), css(".at-main_mill .arc.street-mill"))
+  expect tab.attribute(main, "stroke-dasharray") == "9 16"
+  expect tab.attribute(main, "transform") == "rotate(180)"
+  expect tab.attribute(mill, "stroke-dasharray") == "5 16"
+  expect tab.attribute(mill, "transform") == "rotate(45)"
+}
+
+test "a taxi waits at Main Street's first light, and crosses when the first step turns it green" {
+  tab = open_tab("/")
+  expect has_car_at(tab, "main", "6.50", "4.50") and tab.count(css(".at-main_depot .green")) == 0
+
+  tab.click("Play")
+  wait(80ms)
+  tab.click("Pause")
+  wait(2s)
+  expect has_car_at(tab, "main", "7.50", "4.50")
+  expect tab.count(css(".at-main_depot .green.street-main")) == 1
+  expect tab.count(css(".ripple.street-main[cx='7.5']")) == 1
+}
+
+test "no crossing is ever drawn with two greens" {
+  tab = open_tab("/")
+  tab.click("Play")
+  always(() => tab.count(css(".lamp.green + .lamp.green")) == 0, () => wait(3s))
+  expect tab.count(css(".lamp + .lamp.green")) > 0
+}
+
+test "clicking a crossing selects a route through it, and clicking a street a crossing on it" {
+  tab = open_tab("/")
+  tab.click(css(".at-garden_mill .pitch"))
+  expect tab.count(css(".at-garden_mill.selected, .curb.street-garden.selected")) == 2
+  tab.click(css(".road.street-harbor text"))
+  expect tab.count(css(".at-main_harbor.selected, .curb.street-harbor.selected")) == 2
+}
