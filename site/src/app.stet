@@ -1,5 +1,8 @@
 import ./player
+import ./speaker { Speaker, WebSpeaker }
 import ./town_map { TownMap }
+
+with Speaker = WebSpeaker {}
 
 view Page() {
   <main class="dark">

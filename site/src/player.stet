@@ -1,5 +1,6 @@
 // Keeps time, and steps the performance along.
 import ./performance { Performance }
+import ./speaker { Speaker, seconds_now }
 import ./studio
 
 pub var is_playing = false
@@ -15,7 +16,14 @@ var step_end = 0.0
 // The step that's sounding, with a fraction for the time since it struck.
 pub live playhead = max(F64(@show.step() - 1) + @progress, F64(@show.page_start()))
 
-pub fn toggle() { @is_playing = not @is_playing }
+pub fn play() {
+  Speaker.wake()
+  @is_playing = true
+}
+
+pub fn toggle() {
+  if @is_playing { @is_playing = false } else { play() }
+}
 
 // A pause lets the current step finish, so that the cars come to rest on whole cells.
 task animate {
@@ -38,7 +46,7 @@ task play_while_hidden {
 }
 
 fn keep_time() {
-  now = F64(Clock.monotonic_micros()) / 1_000_000.0
+  now = seconds_now()
   if @is_playing and now >= @step_end { begin_step(now) }
   @progress = if now >= @step_end { 1.0 } else { (now - @step_start) / (@step_end - @step_start) }
 }
@@ -49,5 +57,9 @@ fn begin_step(now: F64) {
   // After a pause or a stall the beat starts afresh, so that missed notes don't all sound at once.
   @step_start = if now - @step_end < length { @step_end } else { now }
   @step_end = @step_start + length
-  _ = @show.advance(studio.groove)
+
+  // The notes are due as the step ends, which leaves the speaker a whole step to place them
+  // exactly.
+  notes = @show.advance(studio.groove)
+  Speaker.play(notes, studio.groove, @step_end)
 }
