@@ -25,3 +25,7 @@ svg text { text-rendering: geometricPrecision }
 .car .body { fill: var(--street) }
 .car .glass { fill: #121a2b }
 .car .trim { fill: #f4f7ff }
+
+.slider { display: grid; grid-template-columns: 5.2rem minmax(0, 1fr) 3.6rem; align-items: center; gap: 8px; font-weight: 400; color: var(--muted-foreground) }
+.slider input { accent-color: var(--street, var(--green)); margin: 0; width: 100% }
+.slider .reading { color: var(--foreground); text-align: end; font-variant-numeric: tabular-nums; white-space: nowrap }

@@ -1,4 +1,5 @@
 import ./player
+import ./route_panel { RoutePanel }
 import ./speaker { Speaker, WebSpeaker }
 import ./town_map { TownMap }
 
@@ -6,9 +7,12 @@ with Speaker = WebSpeaker {}
 
 view Page() {
   <main class="dark">
-    <button class="primary" on.click={player.toggle()}>
-      if player.is_playing { "Pause" } else { "Play" }
-    </button>
-    <TownMap/>
+    <header>
+      <button class="primary" on.click={player.toggle()}>
+        if player.is_playing { "Pause" } else { "Play" }
+      </button>
+    </header>
+    <div class="stage"><TownMap/></div>
+    <RoutePanel/>
   </main>
 }

@@ -1,0 +1,21 @@
+.panel { background: var(--ground); border: 1px solid var(--line); border-radius: 14px; overflow: hidden auto }
+
+.panel :global([role=tablist]) { display: grid; grid-template-columns: repeat(5, 1fr); gap: 0; margin: 0 }
+.panel :global([role=tab]) { display: grid; justify-items: center; gap: 3px; height: auto; padding: 10px 0 7px; font-size: 0.8rem }
+.panel :global([role=tab][aria-selected=true]) { border-color: var(--street); background: color-mix(in srgb, var(--street) 10%, transparent) }
+.panel :global([role=tabpanel]) { margin: 0; padding: 0 }
+.car { width: 32px; height: 22px }
+.car.closed { opacity: 0.3 }
+
+section { display: grid; gap: 8px; padding: 12px 16px }
+section + section { border-top: 1px solid var(--line) }
+header { display: flex; align-items: center; justify-content: space-between }
+h2, h3, p { margin: 0 }
+h2 { color: var(--street); font-size: 1.15rem }
+h3 { font-size: 0.9rem }
+
+.verdict.flowing { color: var(--green) }
+.actions { display: flex; flex-wrap: wrap; gap: 8px }
+.actions button { flex: 1 1 auto }
+select { grid-column: span 2 }
+.jam { color: var(--red); font-size: 0.8rem }

@@ -1,0 +1,160 @@
+// The panel that edits the selected route: its lights, one crossing in detail, and its cars.
+import icons { Icon }
+import widgets/tabs
+import ./car_shape { CarShape }
+import ./groove { Green, Stream, longest_interval, shortest_interval }
+import ./music { highest_degree, pitch_name }
+import ./player
+import ./signal { longest_green, steps_per_bar }
+import ./slider { Slider }
+import ./streets { Street }
+import ./studio
+import ./vehicle { Vehicle }
+import ./wave { is_wave, lone_trip, stop_count }
+
+pub view RoutePanel() {
+  <aside class="panel street-{studio.route.name}" aria-label="Route">
+    <tabs.Tabs
+      id="routes"
+      aria-label="Routes"
+      items={Street.all}
+      selected={studio.route}
+      on.select={studio.select_route(value)}
+    >
+      view label(street) { <RouteLabel street={street}/> }
+    </tabs.Tabs>
+    <tabs.Panel id="routes">
+      <Lights/>
+      <CrossingDetail/>
+      <Cars/>
+    </tabs.Panel>
+  </aside>
+}
+
+view RouteLabel(street: Street) {
+  live stream = studio.groove.stream(street)
+
+  <svg
+    class="car street-{street.name}"
+    class.closed={not @stream.is_open}
+    viewBox="-0.45 -0.3 0.9 0.6"
+    aria-hidden="true"
+  >
+    <CarShape vehicle={@stream.vehicle}/>
+  </svg>
+  {street.short_title}
+}
+
+view Lights() {
+  <section>
+    <header><h2>{studio.route.title}</h2></header>
+    <Verdict/>
+    <div class="actions">
+      <button
+        class="primary"
+        disabled={is_wave(studio.groove, studio.route)}
+        on.click={studio.make_wave()}
+      >
+        <Icon name={icons.waves}/>"Make a green wave"
+      </button>
+    </div>
+  </section>
+}
+
+view Verdict() {
+  live trip = lone_trip(studio.groove, studio.route)
+  live stops = stop_count(@trip)
+  live delay = @trip.sum(passage => passage.wait).with_noun("step", "steps")
+
+  <p class="verdict" class.flowing={@stops == 0} role="status">
+    if @stops == 0 {
+      "A lone car rolls through all {@trip.size} lights."
+    } else {
+      "A lone car stops at {@stops} of {@trip.size} lights, for {@delay}."
+    }
+  </p>
+}
+
+view CrossingDetail() {
+  live green = studio.groove.green(studio.crossing, studio.route)
+
+  <section class="crossing">
+    <header><h3>{studio.crossing.title()}</h3></header>
+    <Slider
+      name="Pitch"
+      reading={pitch_name(studio.groove.pitch(studio.crossing))}
+      position={studio.groove.degree(studio.crossing)}
+      low={0}
+      high={highest_degree}
+      on.slide={studio.set_degree(value)}
+    />
+    <Slider
+      name="Green from"
+      reading="step {@green.start + 1}"
+      position={@green.start + 1}
+      low={1}
+      high={steps_per_bar}
+      on.slide={studio.set_green(studio.crossing, Green { ..@green, start: value - 1 })}
+    />
+    <Slider
+      name="Green for"
+      reading={@green.length.with_noun("step", "steps")}
+      position={@green.length}
+      low={1}
+      high={longest_green}
+      on.slide={studio.set_green(studio.crossing, Green { ..@green, length: value })}
+    />
+  </section>
+}
+
+view Cars() {
+  live stream = studio.groove.stream(studio.route)
+  live waiting = player.show.traffic.lane(studio.route).waiting
+
+  <section class="cars">
+    <header>
+      <h3>"Traffic"</h3>
+      <label>
+        <input
+          type="checkbox"
+          role="switch"
+          checked={@stream.is_open}
+          on.change={studio.set_stream(Stream { ..@stream, is_open: checked })}
+        />
+        "Send cars"
+      </label>
+    </header>
+    <label class="slider">
+      <span>"Kind"</span>
+      <select
+        value={@stream.vehicle}
+        on.change={studio.set_stream(Stream { ..@stream, vehicle: value })}
+      >
+        for kind in Vehicle.all {
+          <option value={kind.name}>"{kind.title}: {kind.instrument}"</option>
+        }
+      </select>
+    </label>
+    <Slider
+      name="One every"
+      reading="{@stream.interval} steps"
+      position={@stream.interval}
+      low={shortest_interval}
+      high={longest_interval}
+      on.slide={studio.set_stream(Stream { ..@stream, interval: value })}
+    />
+    <Slider
+      name="First car on"
+      reading="step {@stream.first + 1}"
+      position={@stream.first + 1}
+      low={1}
+      high={steps_per_bar}
+      on.slide={studio.set_stream(Stream { ..@stream, first: value - 1 })}
+    />
+    if @waiting > 0 {
+      <p class="jam">
+        "{@waiting.with_noun("car is", "cars are")} queued off the map. Lengthen a green, or send fewer."
+      </p>
+    }
+  </section>
+}

@@ -1,0 +1,72 @@
+import test_tabs { css, open_tab, wait }
+import ./listening { Listener, heard, heard_on }
+import ./speaker { Speaker }
+
+with test_tabs, Speaker = Listener {}
+
+test "a green wave takes away a lone car's stops, and is heard as even eighth notes" {
+  tab = open_tab("/")
+  expect tab.texts(css(".verdict")) == ["A lone car stops at 4 of 4 lights, for 24 steps."]
+  tab.click("Make a green wave")
+  expect tab.texts(css(".verdict")) == ["A lone car rolls through all 4 lights."]
+  expect tab.is_disabled("Make a green wave")
+
+  tab.click("Play")
+  wait(11950ms)
+  expect heard_on(:main).ends_with("64:A4 66:E4 68:C5 70:D5 72:A4 74:E4 76:C5 78:D5")
+}
+
+test "a light that opens one step late breaks the wave" {
+  tab = open_tab("/")
+  tab.click("Make a green wave")
+  expect tab.value("Green from") == "11"
+  tab.type("Green from", "12")
+  expect tab.texts(css(".verdict")) == ["A lone car stops at 1 of 4 lights, for 1 step."]
+  expect tab.is_enabled("Make a green wave")
+}
+
+test "a crossing's two streets share its pitch, and divide its bar" {
+  tab = open_tab("/")
+  tab.type("Pitch", "10")
+  tab.type("Green from", "3")
+  tab.type("Green for", "13")
+  expect tab.texts(css(".crossing .reading")) == ["A5", "step 3", "13 steps"]
+  tab.click("Depot")
+  expect tab.texts(css(".crossing h3")) == ["Main & Depot"]
+  expect tab.texts(css(".crossing .reading")) == ["A5", "step 1", "1 step"]
+}
+
+test "cars that are already on the street keep their kind" {
+  tab = open_tab("/")
+  tab.type("Kind", "Scooter: bells")
+  tab.click("Play")
+  wait(12s)
+  kinds = heard().filter(note => note.street == :main).map(note => note.vehicle)
+  expect kinds.first() == Vehicle.taxi and kinds.last() == Vehicle.scooter
+}
+
+test "when a street stops sending cars, those on it finish their trips" {
+  tab = open_tab("/")
+  buses = tab.count(css(".map .car.street-depot"))
+  tab.click("Depot")
+  tab.click("Send cars")
+  expect buses > 0 and tab.count(css(".map .car.street-depot")) == buses
+  tab.click("Play")
+  wait(8s)
+  expect tab.count(css(".map .car.street-depot")) == 0
+}
+
+test "a queue that runs off the map is counted there" {
+  tab = open_tab("/")
+  tab.type("Green for", "1")
+  tab.type("One every", "2")
+  tab.type("First car on", "1")
+  expect tab.texts(css(".cars .reading")) == ["2 steps", "step 1"] and tab.count(css(".jam")) == 0
+
+  // Two cars are on the first block, which holds seven. In two bars 16 more come, and two cross.
+  tab.click("Play")
+  wait(4700ms)
+  expect tab.texts(css(".jam"))
+    == ["9 cars are queued off the map. Lengthen a green, or send fewer."]
+  expect tab.texts(css(".street-main .backlog")) == ["+9"]
+}

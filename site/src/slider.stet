@@ -1,0 +1,17 @@
+// A slider over whole numbers, with its name on one side and its reading on the other.
+
+pub view Slider(name: Str, reading: Str, position: Int, low: Int, high: Int, on.slide: Int) {
+  <label class="slider">
+    <span>{name}</span>
+    <input
+      type="range"
+      aria-label={name}
+      aria-valuetext={reading}
+      min={low}
+      max={high}
+      value={position}
+      on.input={on.slide(value)}
+    />
+    <span class="reading">{reading}</span>
+  </label>
+}
