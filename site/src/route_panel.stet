@@ -9,6 +9,7 @@ import ./signal { longest_green, steps_per_bar }
 import ./slider { Slider }
 import ./streets { Street }
 import ./studio
+import ./timing_chart { TimingChart }
 import ./vehicle { Vehicle }
 import ./wave { is_wave, lone_trip, stop_count }
 
@@ -48,6 +49,7 @@ view RouteLabel(street: Street) {
 view Lights() {
   <section>
     <header><h2>{studio.route.title}</h2></header>
+    <TimingChart/>
     <Verdict/>
     <div class="actions">
       <button

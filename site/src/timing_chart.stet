@@ -1,0 +1,91 @@
+// One bar of each light on the selected route, with the moment that a lone car gets there.
+import ./band { Grip, end_of, spans }
+import ./groove { Green }
+import ./music { pitch_name }
+import ./player
+import ./signal { phase_of, steps_per_bar, steps_per_beat }
+import ./studio
+import ./wave { Passage, lone_trip }
+
+pub view TimingChart() {
+  <div class="timing">
+    <div class="ruler" aria-hidden="true">
+      for step in 0..steps_per_bar by steps_per_beat { <span>{step + 1}</span> }
+    </div>
+    for passage in lone_trip(studio.groove, studio.route) key (studio.route, passage.crossing) {
+      crossing = passage.crossing
+      <button
+        class="plain"
+        aria-label={crossing.title()}
+        aria-pressed={studio.crossing == crossing}
+        on.click={studio.select_crossing(crossing)}
+      >
+        <span class="name street-{crossing.other_street(studio.route).name}">
+          {crossing.other_street(studio.route).short_title}
+        </span>
+        <span>{pitch_name(studio.groove.pitch(crossing))}</span>
+      </button>
+      <Strip passage={passage}/>
+    }
+  </div>
+  <small class="muted">
+    "Drag a green to move it, or its end to stretch it. ● is the lone car."
+  </small>
+}
+
+data Drag { pointer: Int, grip: Grip, original: Green }
+
+fn position_of(event: PointerEvent) -> F64 { event.x * F64(steps_per_bar) / event.width }
+
+view Strip(passage: Passage) {
+  var drag: Drag? = none
+  live green = studio.groove.green(passage.crossing, studio.route)
+
+  fn pick_up(event: PointerEvent) {
+    if event.button != 0 or @drag is not none { return }
+    studio.select_crossing(passage.crossing)
+    @drag = Drag { pointer: event.id, grip: Grip(@green, position_of(event)), original: @green }
+    follow(event)
+  }
+
+  fn follow(event: PointerEvent) {
+    if @drag is some(drag) and drag.pointer == event.id {
+      studio.set_green(passage.crossing, drag.grip.dragged_to(position_of(event)))
+    }
+  }
+
+  fn let_go(event: PointerEvent, is_canceled: Bool) {
+    if @drag is some(drag) and drag.pointer == event.id {
+      if is_canceled { studio.set_green(passage.crossing, drag.original) }
+      @drag = none
+    }
+  }
+
+  <svg
+    class="strip of-{passage.crossing.name}"
+    viewBox="0 0 {steps_per_bar} 1.6"
+    role="img"
+    aria-label="Green from step {@green.start + 1} for {@green.length}"
+    on.pointerdown={pick_up(event)}
+    on.pointermove={follow(event)}
+    on.pointerup={let_go(event, is_canceled: false)}
+    on.pointercancel={let_go(event, is_canceled: true)}
+  >
+    <Band green={@green}/>
+    <rect class="now" x={phase_of(player.show.step())} width="1" height="1.6"/>
+    for i, span in spans(phase_of(passage.due), passage.wait) key i {
+      <rect class="wait" x={span.from} y="0.74" width={span.length} height="0.12"/>
+    }
+    <circle class="lone-car" cx={F64(phase_of(passage.due)) + 0.3} cy="0.8" r="0.3"/>
+  </svg>
+}
+
+view Band(green: Green) {
+  for i, span in spans(green.start, green.length) key i {
+    <rect class="go" x={span.from} width={span.length} height="1.6"/>
+  }
+  for step in 1..steps_per_bar {
+    <line class.beat={step % steps_per_beat == 0} x1={step} x2={step} y2="1.6"/>
+  }
+  <rect class="handle" x={F64(end_of(green)) - 0.34} y="0.2" width="0.3" height="1.2" rx="0.15"/>
+}

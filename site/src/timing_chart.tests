@@ -1,0 +1,63 @@
+import test_tabs { BrowserTab, css, open_tab }
+
+with test_tabs
+
+// Main Street's first light starts out green for the bar's first nine steps.
+fn first_strip() -> Text { css(".strip.of-main_depot") }
+
+fn drag(tab: BrowserTab, from: F64, to: F64) {
+  tab.point_at(first_strip(), from, 0.4)
+  tab.pointer_down()
+  tab.point_at(first_strip(), (from + to) / 2.0, 0.4)
+  tab.point_at(first_strip(), to, 0.4)
+  tab.pointer_up()
+}
+
+test "the chart draws each green, and where a lone car waits for it" {
+  tab = open_tab("/")
+  expect tab.texts(css(".timing .name")) == ["Depot", "Mill", "Garden", "Harbor"]
+  expect tab.count(css(".of-main_mill .go")) == 2
+  expect tab.count(css(".of-main_mill .go[x='12'][width='4'], .of-main_mill .go[x='0'][width='5']"))
+    == 2
+  expect tab.attribute(css(".of-main_mill .lone-car"), "cx") == "6.3"
+  expect tab.count(css(".of-main_mill .wait[x='6'][width='6']")) == 1
+}
+
+test "dragging a green moves it by whole steps, and round the bar line" {
+  tab = open_tab("/")
+  drag(tab, 2.5, 5.2)
+  expect tab.name_of(first_strip()) == "Green from step 4 for 9"
+  drag(tab, 7.5, 2.6)
+  expect tab.name_of(first_strip()) == "Green from step 15 for 9"
+
+  tab.point_at(first_strip(), 12.0, 0.4)
+  expect tab.name_of(first_strip()) == "Green from step 15 for 9"
+}
+
+test "dragging a green's end stretches it, but always leaves both streets a step" {
+  tab = open_tab("/")
+  drag(tab, 8.9, 15.9)
+  expect tab.name_of(first_strip()) == "Green from step 1 for 13"
+  drag(tab, 12.9, -3.0)
+  expect tab.name_of(first_strip()) == "Green from step 1 for 1"
+  drag(tab, 0.5, 4.5)
+  expect tab.name_of(first_strip()) == "Green from step 5 for 1"
+}
+
+test "a press on the red brings the green there, and selects the crossing" {
+  tab = open_tab("/")
+  tab.click("Main & Garden")
+  expect tab.texts(css(".crossing h3")) == ["Main & Garden"]
+  drag(tab, 11.5, 11.5)
+  expect tab.name_of(first_strip()) == "Green from step 12 for 9"
+  expect tab.texts(css(".crossing h3")) == ["Main & Depot"]
+}
+
+test "a drag that's interrupted puts the green back" {
+  tab = open_tab("/")
+  tab.finger_down(first_strip(), 2.5, 0.8)
+  tab.finger_move(first_strip(), 6.5, 0.8)
+  expect tab.name_of(first_strip()) == "Green from step 5 for 9"
+  tab.cancel_touch()
+  expect tab.name_of(first_strip()) == "Green from step 1 for 9"
+}
