@@ -1,5 +1,6 @@
 import ./player
 import ./route_panel { RoutePanel }
+import ./score_view { ScoreView }
 import ./speaker { Speaker, WebSpeaker }
 import ./town_map { TownMap }
 
@@ -14,5 +15,6 @@ view Page() {
     </header>
     <div class="stage"><TownMap/></div>
     <RoutePanel/>
+    <ScoreView/>
   </main>
 }

@@ -35,3 +35,9 @@ pub fn Performance.advance(edit self, groove: Groove) -> List<Note> {
   @played.extend(notes)
   notes
 }
+
+// The current page's notes: those that were played, and those to come if nothing is changed.
+pub fn Performance.page(self, groove: Groove) -> List<Note> {
+  (start, end) = (@page_start(), @page_start() + steps_per_page)
+  @played.filter(note => start <= note.step < end) + score.forecast(@traffic, groove, end)
+}

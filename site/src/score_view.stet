@@ -1,0 +1,65 @@
+// A page of the score. Each street has a staff, with a line for each of its crossings in the order
+// that a car meets them. Notes ahead of the playhead are a forecast, so an edit shows at once.
+import ./player
+import ./score { Note, steps_per_page }
+import ./signal { steps_per_bar, steps_per_beat }
+import ./streets { Street }
+import ./studio
+
+pub view ScoreView() {
+  live notes = player.show.page(studio.groove)
+  live page_start = player.show.page_start()
+  live first_bar = (@page_start - steps_per_page) / steps_per_bar + 1
+  live played_percent = 100.0 * (player.playhead - F64(@page_start)) / F64(steps_per_page)
+
+  <section class="score" aria-label="Score">
+    <div class="bars">
+      for bar in @first_bar..@first_bar + score.bars_per_page { <span>"Bar {bar}"</span> }
+    </div>
+    for street in Street.all {
+      <Staff street={street} notes={@notes.filter(note => note.street == street)}/>
+    }
+    <div class="sweep">
+      <div class="playhead" style.translate="{@played_percent - 100.0}%"></div>
+    </div>
+  </section>
+}
+
+view Staff(street: Street, notes: [Note]) {
+  live lines = street.crossings()
+
+  <div
+    class="staff street-{street.name}"
+    class.selected={studio.route == street}
+    on.click={studio.select_route(street)}
+  >
+    <span class="instrument">{studio.groove.stream(street).vehicle.instrument}</span>
+    <svg
+      viewBox="0 -0.3 {steps_per_page} {F64(@lines.size) + 0.6}"
+      preserveAspectRatio="none"
+      role="img"
+      aria-label="{street.title} plays {notes.size.with_noun("note", "notes")}"
+      style.height="{6 * @lines.size + 4}px"
+    >
+      for step in 0..steps_per_page by steps_per_beat {
+        <line
+          class.bar={step % steps_per_bar == 0}
+          x1={step}
+          x2={step}
+          y1="-1"
+          y2={@lines.size + 1}
+        />
+      }
+      for note in notes key (note.step, note.crossing) {
+        <rect
+          x={note.step % steps_per_page}
+          y={@lines.find(note.crossing)}
+          width="0.84"
+          height="0.9"
+          rx="0.2"
+          ry="0.4"
+        />
+      }
+    </svg>
+  </div>
+}

@@ -1,0 +1,48 @@
+import test_tabs { BrowserTab, css, open_tab, wait }
+import ./listening { Listener, heard }
+import ./speaker { Speaker }
+
+with test_tabs, Speaker = Listener {}
+
+// One bar of a staff, with each note written as the number of its line.
+fn read_bar(tab: BrowserTab, street: Street, bar: Int) -> Text {
+  var text = ""
+  for x in 16 * bar..16 * bar + 16 {
+    line = [0, 1, 2, 3].first_where(
+      y => tab.count(css(".staff.street-{street.name} rect[x='{x}'][y='{y}']")) == 1
+    )
+    text.add(if line is some(y) { "{y + 1}" } else { "." })
+  }
+
+  text
+}
+
+test "the score shows an edit before it's played" {
+  tab = open_tab("/")
+  expect read_bar(tab, :main, 3) == "1.1.44..33..22.."
+  expect read_bar(tab, :depot, 0) == "22....33..11...."
+  tab.click("Make a green wave")
+  expect read_bar(tab, :main, 3) == "2.1.4.3.2.1.4.3."
+}
+
+test "an edit leaves the notes that have been played as they were" {
+  tab = open_tab("/")
+  tab.click("Play")
+  wait(2500ms)
+  tab.click("Pause")
+  wait(1s)
+  tab.click("Make a green wave")
+  expect read_bar(tab, :main, 0) == "1.1.44..33..22.."
+  expect (tab.attribute(css(".playhead"), "style") else "").contains("-75%")
+}
+
+test "the notes on a page are the ones that are then heard, and the page turns" {
+  tab = open_tab("/")
+  expect tab.texts(css(".bars span")) == ["Bar 1", "Bar 2", "Bar 3", "Bar 4"]
+  drawn = List.filled_by(64, x => tab.count(css(".staff rect[x='{x}']")))
+  tab.click("Play")
+  wait(10s)
+  notes = heard()
+  for x, count in drawn { expect notes.count(note => note.step == 64 + x) == count }
+  expect tab.texts(css(".bars span")) == ["Bar 5", "Bar 6", "Bar 7", "Bar 8"]
+}
