@@ -12,7 +12,7 @@
   --red: #ff5a67;
 }
 
-body { background: var(--night) }
+body, main { background: var(--night) }
 svg text { text-rendering: geometricPrecision }
 
 /* Red and green belong to the lights, so no street has either. */
@@ -27,5 +27,6 @@ svg text { text-rendering: geometricPrecision }
 .car .trim { fill: #f4f7ff }
 
 .slider { display: grid; grid-template-columns: 5.2rem minmax(0, 1fr) 3.6rem; align-items: center; gap: 8px; font-weight: 400; color: var(--muted-foreground) }
-.slider input { accent-color: var(--street, var(--green)); margin: 0; width: 100% }
+.slider select { grid-column: span 2 }
+.slider input { grid-column: auto; height: 24px; accent-color: var(--street, var(--green)); margin: 0; width: 100% }
 .slider .reading { color: var(--foreground); text-align: end; font-variant-numeric: tabular-nums; white-space: nowrap }

@@ -1,4 +1,5 @@
 // Keeps time, and steps the performance along.
+import ./groove { Groove }
 import ./performance { Performance }
 import ./speaker { Speaker, seconds_now }
 import ./studio
@@ -23,6 +24,14 @@ pub fn play() {
 
 pub fn toggle() {
   if @is_playing { @is_playing = false } else { play() }
+}
+
+// Goes back to the first bar, with fresh traffic.
+pub fn rewind() { @show = Performance(studio.groove) }
+
+pub fn load(chosen: Groove) {
+  studio.change(it => it = chosen)
+  rewind()
 }
 
 // A pause lets the current step finish, so that the cars come to rest on whole cells.

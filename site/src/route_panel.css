@@ -17,5 +17,4 @@ h3 { font-size: 0.9rem }
 .verdict.flowing { color: var(--green) }
 .actions { display: flex; flex-wrap: wrap; gap: 8px }
 .actions button { flex: 1 1 auto }
-select { grid-column: span 2 }
 .jam { color: var(--red); font-size: 0.8rem }

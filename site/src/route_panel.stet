@@ -7,7 +7,7 @@ import ./music { highest_degree, pitch_name }
 import ./player
 import ./signal { longest_green, steps_per_bar }
 import ./slider { Slider }
-import ./streets { Street }
+import ./streets { Crossing, Street }
 import ./studio
 import ./timing_chart { TimingChart }
 import ./vehicle { Vehicle }
@@ -25,9 +25,9 @@ pub view RoutePanel() {
       view label(street) { <RouteLabel street={street}/> }
     </tabs.Tabs>
     <tabs.Panel id="routes">
-      <Lights/>
-      <CrossingDetail/>
-      <Cars/>
+      <Lights street={studio.route}/>
+      <CrossingDetail crossing={studio.crossing} street={studio.route}/>
+      <Cars street={studio.route}/>
     </tabs.Panel>
   </aside>
 }
@@ -46,15 +46,15 @@ view RouteLabel(street: Street) {
   {street.short_title}
 }
 
-view Lights() {
+view Lights(street: Street) {
   <section>
-    <header><h2>{studio.route.title}</h2></header>
+    <header><h2>{street.title}</h2></header>
     <TimingChart/>
-    <Verdict/>
+    <Verdict street={street}/>
     <div class="actions">
       <button
         class="primary"
-        disabled={is_wave(studio.groove, studio.route)}
+        disabled={is_wave(studio.groove, street)}
         on.click={studio.make_wave()}
       >
         <Icon name={icons.waves}/>"Make a green wave"
@@ -63,8 +63,8 @@ view Lights() {
   </section>
 }
 
-view Verdict() {
-  live trip = lone_trip(studio.groove, studio.route)
+view Verdict(street: Street) {
+  live trip = lone_trip(studio.groove, street)
   live stops = stop_count(@trip)
   live delay = @trip.sum(passage => passage.wait).with_noun("step", "steps")
 
@@ -77,18 +77,20 @@ view Verdict() {
   </p>
 }
 
-view CrossingDetail() {
-  live green = studio.groove.green(studio.crossing, studio.route)
+view CrossingDetail(crossing: Crossing, street: Street) {
+  live green = studio.groove.green(crossing, street)
+
+  fn set_green(changed: Green) { studio.adjust(it => it.set_green(crossing, street, changed)) }
 
   <section class="crossing">
-    <header><h3>{studio.crossing.title()}</h3></header>
+    <header><h3>{crossing.title()}</h3></header>
     <Slider
       name="Pitch"
-      reading={pitch_name(studio.groove.pitch(studio.crossing))}
-      position={studio.groove.degree(studio.crossing)}
+      reading={pitch_name(studio.groove.pitch(crossing))}
+      position={studio.groove.degree(crossing)}
       low={0}
       high={highest_degree}
-      on.slide={studio.set_degree(value)}
+      on.slide={studio.adjust(it => it.degree(crossing) = value)}
     />
     <Slider
       name="Green from"
@@ -96,7 +98,7 @@ view CrossingDetail() {
       position={@green.start + 1}
       low={1}
       high={steps_per_bar}
-      on.slide={studio.set_green(studio.crossing, Green { ..@green, start: value - 1 })}
+      on.slide={set_green(Green { ..@green, start: value - 1 })}
     />
     <Slider
       name="Green for"
@@ -104,14 +106,14 @@ view CrossingDetail() {
       position={@green.length}
       low={1}
       high={longest_green}
-      on.slide={studio.set_green(studio.crossing, Green { ..@green, length: value })}
+      on.slide={set_green(Green { ..@green, length: value })}
     />
   </section>
 }
 
-view Cars() {
-  live stream = studio.groove.stream(studio.route)
-  live waiting = player.show.traffic.lane(studio.route).waiting
+view Cars(street: Street) {
+  live stream = studio.groove.stream(street)
+  live waiting = player.show.traffic.lane(street).waiting
 
   <section class="cars">
     <header>
@@ -121,7 +123,7 @@ view Cars() {
           type="checkbox"
           role="switch"
           checked={@stream.is_open}
-          on.change={studio.set_stream(Stream { ..@stream, is_open: checked })}
+          on.change={studio.change(it => it.stream(street).is_open = checked)}
         />
         "Send cars"
       </label>
@@ -130,7 +132,7 @@ view Cars() {
       <span>"Kind"</span>
       <select
         value={@stream.vehicle}
-        on.change={studio.set_stream(Stream { ..@stream, vehicle: value })}
+        on.change={studio.change(it => it.stream(street).vehicle = value)}
       >
         for kind in Vehicle.all {
           <option value={kind.name}>"{kind.title}: {kind.instrument}"</option>
@@ -143,7 +145,7 @@ view Cars() {
       position={@stream.interval}
       low={shortest_interval}
       high={longest_interval}
-      on.slide={studio.set_stream(Stream { ..@stream, interval: value })}
+      on.slide={studio.adjust(it => it.stream(street).interval = value)}
     />
     <Slider
       name="First car on"
@@ -151,7 +153,7 @@ view Cars() {
       position={@stream.first + 1}
       low={1}
       high={steps_per_bar}
-      on.slide={studio.set_stream(Stream { ..@stream, first: value - 1 })}
+      on.slide={studio.adjust(it => it.stream(street).first = value - 1)}
     />
     if @waiting > 0 {
       <p class="jam">

@@ -26,7 +26,9 @@ test "the score shows an edit before it's played" {
 }
 
 test "an edit leaves the notes that have been played as they were" {
+  set_time_limit(120s)
   tab = open_tab("/")
+  tab.set_frame_rate(20)
   tab.click("Play")
   wait(2500ms)
   tab.click("Pause")

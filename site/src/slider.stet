@@ -1,4 +1,5 @@
-// A slider over whole numbers, with its name on one side and its reading on the other.
+// A slider that adjusts the groove, with its name on one side and its reading on the other.
+import ./studio
 
 pub view Slider(name: Str, reading: Str, position: Int, low: Int, high: Int, on.slide: Int) {
   <label class="slider">
@@ -11,6 +12,7 @@ pub view Slider(name: Str, reading: Str, position: Int, low: Int, high: Int, on.
       max={high}
       value={position}
       on.input={on.slide(value)}
+      on.change={studio.settle()}
     />
     <span class="reading">{reading}</span>
   </label>

@@ -1,11 +1,19 @@
-// The groove that's being composed, and the part of it that's selected.
-import ./groove { Green, Groove, Stream }
-import ./music { Degree }
+// The groove that's being composed, its history, and the part of it that's selected.
+import extra/undo
+import ./groove { Groove }
 import ./presets { Preset }
+import ./signal { Signal, steps_per_bar }
 import ./streets { Crossing, Street }
 import ./wave
 
 pub var groove: Groove = Preset.morning_commute.groove()
+var history = undo.History<Groove>.new()
+
+// The groove as it was before the drag that's under way, if there is one.
+var before_drag: Groove? = none
+
+pub live can_undo = @history.can_undo()
+pub live can_redo = @history.can_redo()
 
 // The selected crossing is always on the selected route.
 pub var route = Street.main
@@ -14,16 +22,60 @@ pub var crossing = Crossing.main_depot
 tested claim @crossing.is_on(@route)
 
 pub fn select_route(street: Street) {
+  settle()
   @route = street
   if not @crossing.is_on(street) { @crossing = street.crossings()[0] }
 }
 
 pub fn select_crossing(chosen: Crossing) {
+  settle()
   @crossing = chosen
   if not chosen.is_on(@route) { @route = chosen.east_west }
 }
 
-pub fn set_green(at: Crossing, green: Green) { @groove.set_green(at, @route, green) }
-pub fn set_degree(degree: Degree) { @groove.degree(@crossing) = degree }
-pub fn set_stream(stream: Stream) { @groove.stream(@route) = stream }
-pub fn make_wave() { wave.make_wave(edit @groove, @route) }
+// Makes part of a drag. It's heard at once, and `settle` makes the whole drag one step to undo.
+pub fn adjust(make_change: fn(edit Groove)) {
+  var changed = copy @groove
+  make_change(edit changed)
+  if @before_drag is none { @before_drag = @groove }
+  @groove = changed
+}
+
+pub fn settle() {
+  before = @before_drag.take() else return
+  if before != @groove { @history.record(before) }
+}
+
+// Makes a change that's a step to undo by itself.
+pub fn change(make_change: fn(edit Groove)) {
+  settle()
+  adjust(make_change)
+  settle()
+}
+
+pub fn go_back() {
+  settle()
+  @history.undo(edit @groove)
+}
+
+pub fn go_forward() {
+  settle()
+  @history.redo(edit @groove)
+}
+
+pub fn make_wave() {
+  street = @route
+  change(it => wave.make_wave(edit it, street))
+}
+
+// Both greens start on an eighth note and last at least five steps, so the result has a beat.
+pub fn shuffle_lights() {
+  change(it => {
+    for edit timing in it.signals {
+      timing = Signal {
+        offset: 2 * Random.below(steps_per_bar / 2),
+        split: 5 + 2 * Random.below(3),
+      }
+    }
+  })
+}

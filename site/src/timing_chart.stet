@@ -6,6 +6,7 @@ import ./player
 import ./signal { phase_of, steps_per_bar, steps_per_beat }
 import ./studio
 import ./wave { Passage, lone_trip }
+import ./streets { Street }
 
 pub view TimingChart() {
   <div class="timing">
@@ -25,7 +26,7 @@ pub view TimingChart() {
         </span>
         <span>{pitch_name(studio.groove.pitch(crossing))}</span>
       </button>
-      <Strip passage={passage}/>
+      <Strip street={studio.route} passage={passage}/>
     }
   </div>
   <small class="muted">
@@ -37,9 +38,13 @@ data Drag { pointer: Int, grip: Grip, original: Green }
 
 fn position_of(event: PointerEvent) -> F64 { event.x * F64(steps_per_bar) / event.width }
 
-view Strip(passage: Passage) {
+view Strip(street: Street, passage: Passage) {
   var drag: Drag? = none
-  live green = studio.groove.green(passage.crossing, studio.route)
+  live green = studio.groove.green(passage.crossing, street)
+
+  fn set_green(changed: Green) {
+    studio.adjust(it => it.set_green(passage.crossing, street, changed))
+  }
 
   fn pick_up(event: PointerEvent) {
     if event.button != 0 or @drag is not none { return }
@@ -50,14 +55,15 @@ view Strip(passage: Passage) {
 
   fn follow(event: PointerEvent) {
     if @drag is some(drag) and drag.pointer == event.id {
-      studio.set_green(passage.crossing, drag.grip.dragged_to(position_of(event)))
+      set_green(drag.grip.dragged_to(position_of(event)))
     }
   }
 
   fn let_go(event: PointerEvent, is_canceled: Bool) {
     if @drag is some(drag) and drag.pointer == event.id {
-      if is_canceled { studio.set_green(passage.crossing, drag.original) }
+      if is_canceled { set_green(drag.original) }
       @drag = none
+      studio.settle()
     }
   }
 

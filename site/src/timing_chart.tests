@@ -60,4 +60,12 @@ test "a drag that's interrupted puts the green back" {
   expect tab.name_of(first_strip()) == "Green from step 5 for 9"
   tab.cancel_touch()
   expect tab.name_of(first_strip()) == "Green from step 1 for 9"
+  expect tab.is_disabled("Undo")
+}
+
+test "a whole drag is one step to undo" {
+  tab = open_tab("/")
+  drag(tab, 2.5, 8.5)
+  tab.click("Undo")
+  expect tab.name_of(first_strip()) == "Green from step 1 for 9" and tab.is_disabled("Undo")
 }

@@ -1,0 +1,106 @@
+// The bar along the top, with what applies to the whole groove.
+import icons { Icon }
+import widgets/menus
+import ./groove { fastest_tempo, slowest_tempo }
+import ./music { Scale, letters }
+import ./player
+import ./presets { Preset }
+import ./slider { Slider }
+import ./studio
+
+pub view Toolbar() {
+  <header>
+    <h1><img src="/icon.svg" alt=""/>"Green Wave Groove"</h1>
+    <div class="group">
+      <button class="primary play" on.click={player.toggle()}>
+        if player.is_playing {
+          <Icon name={icons.pause}/>"Pause"
+        } else {
+          <Icon name={icons.play}/>"Play"
+        }
+      </button>
+      <IconButton name="Start over with fresh traffic" on.click={player.rewind()}>
+        <Icon name={icons.skip_back}/>
+      </IconButton>
+    </div>
+    <div class="group settings">
+      <GrooveMenu/>
+      <Feel/>
+    </div>
+    <div class="group tools">
+      <IconButton name="Shuffle the lights" on.click={studio.shuffle_lights()}>
+        <Icon name={icons.dices}/>
+      </IconButton>
+      <IconButton name="Undo" disabled={not studio.can_undo} on.click={studio.go_back()}>
+        <Icon name={icons.undo_2}/>
+      </IconButton>
+      <IconButton name="Redo" disabled={not studio.can_redo} on.click={studio.go_forward()}>
+        <Icon name={icons.redo_2}/>
+      </IconButton>
+    </div>
+  </header>
+}
+
+view IconButton(name: Str, children: view(), ...button) {
+  <button class="ghost icon" aria-label={name} data-tip={name} ...>children()</button>
+}
+
+view GrooveMenu() {
+  live current = Preset.all.first_where(preset => preset.groove() == studio.groove)
+
+  <menus.Menu id="grooves">
+    view label() {
+      {@current?.title else "Your groove"} <Icon name={icons.chevron_down}/>
+    }
+    for preset in Preset.all {
+      <menus.RadioItem checked={@current == preset} on.click={player.load(preset.groove())}>
+        {preset.title}
+      </menus.RadioItem>
+    }
+  </menus.Menu>
+}
+
+view Feel() {
+  live tempo = studio.groove.tempo
+  live swing = studio.groove.swing
+  live key = studio.groove.key
+
+  <menus.Popover id="feel" popup_label="Tempo and key">
+    view label() {
+      "{@tempo} bpm · {letters[@key.root]} "
+      <span class="wide-only">{@key.scale.title}</span> <Icon name={icons.chevron_down}/>
+    }
+    <div class="stack">
+      <Slider
+        name="Tempo"
+        reading="{@tempo} bpm"
+        position={@tempo}
+        low={slowest_tempo}
+        high={fastest_tempo}
+        on.slide={studio.adjust(it => it.tempo = value)}
+      />
+      <Slider
+        name="Swing"
+        reading="{@swing}%"
+        position={@swing}
+        low={0}
+        high={100}
+        on.slide={studio.adjust(it => it.swing = value)}
+      />
+      <Slider
+        name="Key"
+        reading={letters[@key.root]}
+        position={@key.root}
+        low={0}
+        high={letters.size - 1}
+        on.slide={studio.adjust(it => it.key.root = value)}
+      />
+      <label class="slider">
+        <span>"Scale"</span>
+        <select value={@key.scale} on.change={studio.change(it => it.key.scale = value)}>
+          for scale in Scale.all { <option value={scale.name}>{scale.title}</option> }
+        </select>
+      </label>
+    </div>
+  </menus.Popover>
+}

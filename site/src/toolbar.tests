@@ -1,0 +1,48 @@
+import test_tabs { BrowserTab, css, open_tab, wait }
+import ./listening { Listener, heard_on }
+import ./speaker { Speaker }
+
+with test_tabs, Speaker = Listener {}
+
+fn groove_name(tab: BrowserTab) -> Text { tab.texts(css("#grooves")).join("") }
+
+test "a preset starts from its first bar, and Undo brings back the work that it replaced" {
+  tab = open_tab("/")
+  tab.type("Green for", "4")
+  expect groove_name(tab) == "Your groove"
+  tab.click(css("#grooves"))
+  tab.click("Rush Hour")
+  expect groove_name(tab) == "Rush Hour"
+  tab.click("Play")
+  wait(550ms)
+  expect heard_on(:main) == "0:G4 1:G4 2:G4 3:G4 4:D5"
+
+  tab.click("Undo")
+  expect groove_name(tab) == "Your groove" and tab.value("One every") == "8"
+  tab.click("Undo")
+  expect groove_name(tab) == "Morning Commute" and tab.is_disabled("Undo")
+  tab.click("Redo")
+  expect tab.value("Green for") == "4"
+}
+
+test "the tempo, key and scale change what's heard" {
+  tab = open_tab("/")
+  tab.click(css("#feel"))
+  tab.type("Tempo", "60")
+  tab.type("Key", "2")
+  tab.type("Scale", "Lydian")
+  expect tab.texts(css("#feel")) == ["60 bpm · D Lydian"]
+  tab.press("escape")
+  tab.click("Play")
+  wait(1100ms)
+  expect heard_on(:main) == "0:A♭4 2:A♭4 4:C♯5"
+}
+
+test "a shuffle changes the lights alone, and is one step to undo" {
+  tab = open_tab("/")
+  pitches = tab.texts(css(".pitch"))
+  tab.click("Shuffle the lights")
+  expect groove_name(tab) == "Your groove" and tab.texts(css(".pitch")) == pitches
+  tab.click("Undo")
+  expect groove_name(tab) == "Morning Commute"
+}
