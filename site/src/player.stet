@@ -1,11 +1,21 @@
 // Keeps time, and steps the performance along.
 import ./groove { Groove }
 import ./performance { Performance }
+import ./score { Note }
 import ./speaker { Speaker, seconds_now }
+import ./streets { Street }
 import ./studio
 
 pub var is_playing = false
 pub var show = Performance(studio.groove)
+
+// While this is on, only the selected route is heard.
+pub var is_solo = false
+
+// The performance that's set aside while a lone car makes its trip.
+data Parked { show: Performance, was_playing: Bool }
+var parked: Parked? = none
+pub live has_lone_car = @parked is not none
 
 // How much of the current step has gone by, from 0 to 1.
 pub var progress = 1.0
@@ -27,11 +37,43 @@ pub fn toggle() {
 }
 
 // Goes back to the first bar, with fresh traffic.
-pub fn rewind() { @show = Performance(studio.groove) }
+pub fn rewind() {
+  @parked = none
+  @show = Performance(studio.groove)
+}
 
 pub fn load(chosen: Groove) {
   studio.change(it => it = chosen)
   rewind()
+}
+
+pub fn set_solo(is_on: Bool) { @is_solo = is_on }
+
+pub fn is_heard(street: Street) -> Bool { not @is_solo or @has_lone_car or street == studio.route }
+
+pub fn toggle_lone_car() {
+  if @has_lone_car { return unpark() }
+  @parked = Parked { show: @show, was_playing: @is_playing }
+  @show = Performance.of_lone_car(studio.groove, studio.route)
+  play()
+}
+
+fn unpark() {
+  earlier = @parked.take() else return
+  @show = earlier.show
+  @is_playing = @is_playing and earlier.was_playing
+}
+
+// Lets someone hear the pitch that they're choosing, when no car will play it for them.
+pub fn audition() {
+  if @is_playing { return }
+  vehicle = studio.groove.stream(studio.route).vehicle
+  Speaker.wake()
+  Speaker.play(
+    [Note(studio.groove, studio.crossing, studio.route, vehicle)],
+    studio.groove,
+    seconds_now(),
+  )
 }
 
 // A pause lets the current step finish, so that the cars come to rest on whole cells.
@@ -56,6 +98,7 @@ task play_while_hidden {
 
 fn keep_time() {
   now = seconds_now()
+  if now >= @step_end and @show.is_over() { unpark() }
   if @is_playing and now >= @step_end { begin_step(now) }
   @progress = if now >= @step_end { 1.0 } else { (now - @step_start) / (@step_end - @step_start) }
 }
@@ -69,6 +112,6 @@ fn begin_step(now: F64) {
 
   // The notes are due as the step ends, which leaves the speaker a whole step to place them
   // exactly.
-  notes = @show.advance(studio.groove)
+  notes = @show.advance(studio.groove).filter(note => is_heard(note.street))
   Speaker.play(notes, studio.groove, @step_end)
 }

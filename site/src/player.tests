@@ -1,5 +1,5 @@
-import test_tabs { open_tab, wait }
-import ./listening { Listener, heard_on }
+import test_tabs { css, open_tab, wait }
+import ./listening { Listener, heard, heard_on }
 
 with test_tabs, Speaker = Listener {}
 
@@ -37,4 +37,57 @@ test "a pause neither drops nor repeats a note" {
   }
 
   expect heard_on(:main) == "0:E4 2:E4 4:C5 5:C5 8:D5 9:D5"
+}
+
+test "a lone car waits at each red, and then the traffic comes back as it was" {
+  tab = open_tab("/")
+  cars = tab.count(css(".map .car"))
+  tab.click("Send a lone car")
+  wait(1s)
+  expect tab.count(css(".map .car")) == 1 and tab.count(css(".staff rect")) == 4
+  wait(10s)
+  expect heard_on(:main) == "16:E4 28:A4 40:D5 52:C5" and heard().size == 4
+  expect tab.count(css(".map .car")) == cars and tab.is_visible("Play")
+}
+
+// It sets off on step 3, and the lights are 7, 13, 19 and 25 cells along.
+test "on a green wave, a lone car never stops" {
+  tab = open_tab("/")
+  tab.click("Make a green wave")
+  tab.click("Send a lone car")
+  wait(6s)
+  expect heard_on(:main) == "10:E4 16:A4 22:D5 28:C5" and tab.is_visible("Send a lone car")
+}
+
+test "a lone car's trip can be cut short, and the music goes on from where it was" {
+  tab = open_tab("/")
+  tab.click("Play")
+  wait(700ms)
+  tab.click("Send a lone car")
+  wait(600ms)
+  tab.click("Back to the traffic")
+  wait(750ms)
+  expect heard_on(:main) == "0:E4 2:E4 4:C5 5:C5 8:D5 9:D5"
+}
+
+test "starting over ends a lone car's trip" {
+  tab = open_tab("/")
+  tab.click("Send a lone car")
+  tab.click("Start over with fresh traffic")
+  expect tab.is_visible("Send a lone car") and tab.count(css(".map .car")) > 1
+}
+
+test "Solo plays only the selected route" {
+  tab = open_tab("/")
+  tab.click("Solo")
+  tab.click("Depot")
+  tab.click("Play")
+  wait(1s)
+  expect heard_on(:depot) == "0:A1 1:A1 6:C2" and heard().size == 3
+}
+
+test "a pitch that's chosen during a pause is played at once" {
+  tab = open_tab("/")
+  tab.type("Pitch", "5")
+  expect heard().map(note => note.pitch) == [69]
 }

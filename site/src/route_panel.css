@@ -15,6 +15,6 @@ h2 { color: var(--street); font-size: 1.15rem }
 h3 { font-size: 0.9rem }
 
 .verdict.flowing { color: var(--green) }
-.actions { display: flex; flex-wrap: wrap; gap: 8px }
-.actions button { flex: 1 1 auto }
+.actions { display: grid; grid-template-columns: 6fr 5fr; gap: 8px }
+.actions button { padding-inline: 6px }
 .jam { color: var(--red); font-size: 0.8rem }

@@ -48,7 +48,18 @@ view RouteLabel(street: Street) {
 
 view Lights(street: Street) {
   <section>
-    <header><h2>{street.title}</h2></header>
+    <header>
+      <h2>{street.title}</h2>
+      <label>
+        <input
+          type="checkbox"
+          role="switch"
+          checked={player.is_solo}
+          on.change={player.set_solo(checked)}
+        />
+        "Solo"
+      </label>
+    </header>
     <TimingChart/>
     <Verdict street={street}/>
     <div class="actions">
@@ -58,6 +69,9 @@ view Lights(street: Street) {
         on.click={studio.make_wave()}
       >
         <Icon name={icons.waves}/>"Make a green wave"
+      </button>
+      <button on.click={player.toggle_lone_car()}>
+        if player.has_lone_car { "Back to the traffic" } else { "Send a lone car" }
       </button>
     </div>
   </section>
@@ -90,7 +104,10 @@ view CrossingDetail(crossing: Crossing, street: Street) {
       position={studio.groove.degree(crossing)}
       low={0}
       high={highest_degree}
-      on.slide={studio.adjust(it => it.degree(crossing) = value)}
+      on.slide={
+        studio.adjust(it => it.degree(crossing) = value)
+        player.audition()
+      }
     />
     <Slider
       name="Green from"

@@ -2,7 +2,7 @@
 import ./groove { Groove }
 import ./signal { steps_per_bar, steps_per_beat }
 import ./streets { Crossing, Street }
-import ./traffic { Traffic }
+import ./traffic { Demand, Traffic }
 import ./vehicle { Vehicle }
 
 // The score shows this many bars at a time.
@@ -10,14 +10,18 @@ pub const bars_per_page = 4
 pub const steps_per_page = bars_per_page * steps_per_bar
 
 pub data Note {
-  step: Int,
+  step: Int = 0,
   crossing: Crossing,
   street: Street,
   vehicle: Vehicle,
   // A MIDI note, in the instrument's own octave.
   pitch: Int,
   // The next car is on this one's bumper, so the note is cut short to make way for it.
-  is_clipped: Bool,
+  is_clipped: Bool = false,
+}
+
+pub fn Note.new(groove: Groove, crossing: Crossing, street: Street, vehicle: Vehicle) -> Note {
+  Note { crossing, street, vehicle, pitch: groove.pitch(crossing) + 12 * vehicle.octave }
 }
 
 // The notes of the step that the traffic has just taken.
@@ -27,11 +31,8 @@ pub fn notes_of(traffic: Traffic, groove: Groove) -> List<Note> {
     for street in [crossing.east_west, crossing.north_south] {
       car = traffic.car_in(crossing, street) else continue
       notes.push(Note {
+        ..Note(groove, crossing, street, car.vehicle),
         step: traffic.step - 1,
-        crossing,
-        street,
-        vehicle: car.vehicle,
-        pitch: groove.pitch(crossing) + 12 * car.vehicle.octave,
         is_clipped: traffic.lane(street).cells[crossing.cell_on(street) - 1] is not none,
       })
     }
@@ -41,10 +42,15 @@ pub fn notes_of(traffic: Traffic, groove: Groove) -> List<Note> {
 }
 
 // The notes that will sound before step `end`, if the groove stays as it is.
-pub fn forecast(traffic: Traffic, groove: Groove, end: Int) -> List<Note> {
+pub fn forecast(
+  traffic: Traffic,
+  groove: Groove,
+  end: Int,
+  demand: Demand = :streams,
+) -> List<Note> {
   var future = copy traffic, notes = List<Note>()
   while future.step < end {
-    future.advance(groove)
+    future.advance(groove, demand: demand)
     notes.append(notes_of(future, groove))
   }
 

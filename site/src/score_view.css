@@ -4,6 +4,7 @@
 
 .staff { display: grid; grid-template-columns: var(--margin) minmax(0, 1fr); align-items: center; cursor: pointer }
 .staff.selected { background: color-mix(in srgb, var(--street) 9%, transparent) }
+.staff.silenced { opacity: 0.3 }
 .instrument { padding-left: 12px; color: var(--street); font-size: 0.75rem; line-height: 1 }
 .instrument::first-letter { text-transform: uppercase }
 

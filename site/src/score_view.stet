@@ -31,6 +31,7 @@ view Staff(street: Street, notes: [Note]) {
   <div
     class="staff street-{street.name}"
     class.selected={studio.route == street}
+    class.silenced={not player.is_heard(street)}
     on.click={studio.select_route(street)}
   >
     <span class="instrument">{studio.groove.stream(street).vehicle.instrument}</span>

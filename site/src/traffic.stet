@@ -159,7 +159,14 @@ pub fn Traffic.advance_with(edit self, groove: Groove, arrivals: [Street]) {
   @step += 1
 }
 
-// Takes one step, with the groove's regular streams of cars.
-pub fn Traffic.advance(edit self, groove: Groove) {
-  @advance_with(groove, groove.arrivals_on(@step))
+// Where cars come from: the groove's regular streams, or just one car on one street.
+pub type Demand = streams | lone_car(Street)
+
+pub fn Traffic.advance(edit self, groove: Groove, demand: Demand = :streams) {
+  arrivals: List<Street> = match demand {
+    :streams => groove.arrivals_on(@step)
+    :lone_car(street) => if @lane(street).entered == 0 { [street] } else { [] }
+  }
+
+  @advance_with(groove, arrivals)
 }
