@@ -32,6 +32,7 @@ view Staff(street: Street, notes: [Note]) {
     class="staff street-{street.name}"
     class.selected={studio.route == street}
     class.silenced={not player.is_heard(street)}
+    role="presentation"
     on.click={studio.select_route(street)}
   >
     <span class="instrument">{studio.groove.stream(street).vehicle.instrument}</span>

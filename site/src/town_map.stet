@@ -43,7 +43,7 @@ view Road(street: Street) {
   live sign = sign_of(street)
   live waiting = player.show.traffic.lane(street).waiting
 
-  <g class="road street-{street.name}" on.click={studio.select_route(street)}>
+  <g class="road street-{street.name}" role="presentation" on.click={studio.select_route(street)}>
     <path class="asphalt" d={middle_line(street)}/>
     <path class="studs" d={middle_line(street)}/>
     <text x={@sign.x} y={@sign.y}>
@@ -59,6 +59,7 @@ view Junction(crossing: Crossing) {
   <g
     class="junction at-{crossing.name}"
     class.selected={studio.crossing == crossing}
+    role="presentation"
     on.click={studio.select_crossing(crossing)}
   >
     <rect class="box" x={@center.x - 0.55} y={@center.y - 0.55} width="1.1" height="1.1"/>
