@@ -30,3 +30,5 @@ svg text { text-rendering: geometricPrecision }
 .slider select { grid-column: span 2 }
 .slider input { grid-column: auto; height: 24px; accent-color: var(--street, var(--green)); margin: 0; width: 100% }
 .slider .reading { color: var(--foreground); text-align: end; font-variant-numeric: tabular-nums; white-space: nowrap }
+
+.toast { overflow-wrap: anywhere }

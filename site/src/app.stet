@@ -1,3 +1,4 @@
+import widgets/toasts
 import widgets/tooltips
 import ./route_panel { RoutePanel }
 import ./score_view { ScoreView }
@@ -13,6 +14,7 @@ view Page() {
     <div class="stage"><TownMap/></div>
     <RoutePanel/>
     <ScoreView/>
+    <toasts.ToastList/>
     <tooltips.Tooltips/>
   </main>
 }

@@ -43,7 +43,7 @@ pub fn rewind() {
 }
 
 pub fn load(chosen: Groove) {
-  studio.change(it => it = chosen)
+  studio.open(chosen)
   rewind()
 }
 

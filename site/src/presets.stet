@@ -22,6 +22,10 @@ pub fn Preset.groove(self) -> Groove {
   }
 }
 
+pub fn Preset.matching(groove: Groove) -> Preset? {
+  Preset.all.first_where(preset => preset.groove() == groove)
+}
+
 fn cars(vehicle: Vehicle, interval: Interval, first: Phase) -> Stream {
   Stream { vehicle, interval, first }
 }

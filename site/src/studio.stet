@@ -1,13 +1,23 @@
 // The groove that's being composed, its history, and the part of it that's selected.
 import extra/undo
+import storage
 import ./groove { Groove }
+import ./groove_code
 import ./presets { Preset }
 import ./signal { Signal, steps_per_bar }
 import ./streets { Crossing, Street }
 import ./wave
 
-pub var groove: Groove = Preset.morning_commute.groove()
+// The latest edit is kept apart from what's open, so that trying a preset or a link doesn't lose it.
+live saved_open = storage.slot("open-groove", "")
+live saved_edit = storage.slot("latest-edit", "")
+pub live latest_edit = groove_code.decode(@saved_edit.value)
+
+pub var groove: Groove = groove_code.decode(@saved_open.value) else Preset.morning_commute.groove()
 var history = undo.History<Groove>.new()
+
+// Undo can come back to a groove that was only opened, which isn't an edit.
+var opened: List<Groove> = []
 
 // The groove as it was before the drag that's under way, if there is one.
 var before_drag: Groove? = none
@@ -43,7 +53,22 @@ pub fn adjust(make_change: fn(edit Groove)) {
 
 pub fn settle() {
   before = @before_drag.take() else return
-  if before != @groove { @history.record(before) }
+  if before == @groove { return }
+  @history.record(before)
+  save_edit()
+}
+
+fn save_edit() {
+  code = groove_code.encode(@groove)
+  @saved_open.set(code)
+  if Preset.matching(@groove) is none and not @opened.has(@groove) { @saved_edit.set(code) }
+}
+
+pub fn open(chosen: Groove) {
+  settle()
+  if @latest_edit != chosen { @opened.push(chosen) }
+  @history.change(edit @groove, it => it = chosen)
+  @saved_open.set(groove_code.encode(chosen))
 }
 
 // Makes a change that's a step to undo by itself.
@@ -55,12 +80,12 @@ pub fn change(make_change: fn(edit Groove)) {
 
 pub fn go_back() {
   settle()
-  @history.undo(edit @groove)
+  if @history.undo(edit @groove) { save_edit() }
 }
 
 pub fn go_forward() {
   settle()
-  @history.redo(edit @groove)
+  if @history.redo(edit @groove) { save_edit() }
 }
 
 pub fn make_wave() {

@@ -5,6 +5,7 @@ import ./groove { fastest_tempo, slowest_tempo }
 import ./music { Scale, letters }
 import ./player
 import ./presets { Preset }
+import ./sharing
 import ./slider { Slider }
 import ./studio
 
@@ -37,6 +38,7 @@ pub view Toolbar() {
       <IconButton name="Redo" disabled={not studio.can_redo} on.click={studio.go_forward()}>
         <Icon name={icons.redo_2}/>
       </IconButton>
+      <ShareMenu/>
     </div>
   </header>
 }
@@ -46,7 +48,7 @@ view IconButton(name: Str, children: view(), ...button) {
 }
 
 view GrooveMenu() {
-  live current = Preset.all.first_where(preset => preset.groove() == studio.groove)
+  live current = Preset.matching(studio.groove)
 
   <menus.Menu id="grooves">
     view label() {
@@ -57,6 +59,19 @@ view GrooveMenu() {
         {preset.title}
       </menus.RadioItem>
     }
+    if studio.latest_edit is some(edited) {
+      <hr/>
+      <menus.RadioItem checked={edited == studio.groove} on.click={player.load(edited)}>
+        "Your latest edit"
+      </menus.RadioItem>
+    }
+  </menus.Menu>
+}
+
+view ShareMenu() {
+  <menus.Menu>
+    view label() { <Icon name={icons.share_2}/>"Share" }
+    <menus.MenuItem on.click={sharing.copy_link()}>"Copy a link"</menus.MenuItem>
   </menus.Menu>
 }
 

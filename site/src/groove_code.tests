@@ -1,0 +1,15 @@
+const morning_code = "g1-6414" + "91" + "073134012f7147c157c1" + "09c98949a5e525d8a5" + "357608410"
+
+test "a link that has been shared keeps its meaning" {
+  expect decode(morning_code) == Preset.morning_commute.groove()
+}
+
+test "every groove reads back" (groove: Groove) { expect decode(encode(groove)) == groove }
+
+test "a code that's cut short, too long or out of range is refused" {
+  for size in 0..morning_code.size { expect decode(morning_code.first_bytes(size)) is none }
+  expect decode(morning_code + "0") is none
+  expect decode(morning_code.replace("g1-64", "g1-00")) is none
+  expect decode(morning_code.replace("09c9", "0ec9")) is none
+  expect decode(morning_code.replace("0731", "é731")) is none
+}

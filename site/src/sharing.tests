@@ -1,0 +1,59 @@
+import test_tabs { css, open_blank_tab, open_tab }
+
+with test_tabs
+
+test "a link opens the same groove in another browser, where edits then outlast a reload" {
+  tab = open_tab("/")
+  tab.click("Make a green wave")
+  tab.click("Share")
+  tab.click("Copy a link")
+  link = tab.copied() else panic("nothing was copied")
+  (_, some(code)) = link.cut('#') else panic("the link has no groove")
+
+  friend = open_tab("/#{code}", browser: "friend")
+  expect friend.is_visible("Opened a shared groove.") and friend.address() == "/"
+  expect friend.value("Green from") == "11"
+  friend.type("Green from", "2")
+  friend.reload()
+  expect friend.value("Green from") == "2"
+}
+
+test "a broken link says so, and leaves the saved groove alone" {
+  tab = open_tab("/")
+  tab.click("Make a green wave")
+  second = open_tab("/#g1-6414")
+  expect second.is_visible("That link doesn't hold a groove. It may have been cut short.")
+  expect second.value("Green from") == "11"
+}
+
+test "the latest edit can be had back after a preset and a reload" {
+  tab = open_tab("/")
+  tab.click("Make a green wave")
+  tab.click(css("#grooves"))
+  tab.click("Night Bus")
+  tab.reload()
+  expect tab.texts(css("#grooves")) == ["Night Bus"]
+  tab.click(css("#grooves"))
+  tab.click("Your latest edit")
+  expect tab.value("Green from") == "11"
+}
+
+test "undoing back to a friend's groove doesn't replace the latest edit" {
+  tab = open_tab("/")
+  tab.click("Make a green wave")
+  tab.visit("/#g1-781491073134012f7147c157c129c98949a5e525d8a5357608410")
+  tab.click(css("#grooves"))
+  tab.click("Night Bus")
+  tab.click("Undo")
+  expect tab.value("Green from") == "3"
+  tab.click(css("#grooves"))
+  tab.click("Your latest edit")
+  expect tab.value("Green from") == "11"
+}
+
+test "a save that can't be read gives the first preset" {
+  tab = open_blank_tab()
+  tab.store(:local, "open-groove", `"g1-zz"`)
+  tab.visit("/")
+  expect tab.texts(css("#grooves")) == ["Morning Commute"]
+}
