@@ -4,6 +4,7 @@ import router
 import widgets/toasts
 import ./groove_code
 import ./player
+import ./recording
 import ./studio
 
 pub action copy_link() {
@@ -16,6 +17,17 @@ pub action copy_link() {
   } else {
     toasts.show("Copy this link by hand: {link}", kind: :warning, duration: 0s)
   }
+}
+
+pub action download_recording() {
+  skip if running
+
+  snapshot = copy studio.groove
+  bytes = await recording.record(snapshot) catch _ {
+    return toasts.show("This browser couldn't record the groove.", kind: :error)
+  }
+
+  Files.download(File([Uint8Array(bytes)], "green-wave-groove.wav", type: "audio/wav"))
 }
 
 task open_link {

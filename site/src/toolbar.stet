@@ -5,6 +5,7 @@ import ./groove { fastest_tempo, slowest_tempo }
 import ./music { Scale, letters }
 import ./player
 import ./presets { Preset }
+import ./recording { recorded_bars }
 import ./sharing
 import ./slider { Slider }
 import ./studio
@@ -69,9 +70,10 @@ view GrooveMenu() {
 }
 
 view ShareMenu() {
-  <menus.Menu>
+  <menus.Menu aria-busy={sharing.download_recording.running}>
     view label() { <Icon name={icons.share_2}/>"Share" }
     <menus.MenuItem on.click={sharing.copy_link()}>"Copy a link"</menus.MenuItem>
+    <menus.MenuItem on.click={sharing.download_recording()}>"Download {recorded_bars} bars as WAV"</menus.MenuItem>
   </menus.Menu>
 }
 
