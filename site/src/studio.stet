@@ -1,6 +1,6 @@
 // The groove that's being composed, its history, and the part of it that's selected.
-import extra/undo
 import storage
+import extra/undo
 import ./groove { Groove }
 import ./groove_code
 import ./presets { Preset }
@@ -8,7 +8,8 @@ import ./signal { Signal, steps_per_bar }
 import ./streets { Crossing, Street }
 import ./wave
 
-// The latest edit is kept apart from what's open, so that trying a preset or a link doesn't lose it.
+// The latest edit is kept apart from what's open, so that trying a preset or a link doesn't lose
+// it.
 live saved_open = storage.slot("open-groove", "")
 live saved_edit = storage.slot("latest-edit", "")
 pub live latest_edit = groove_code.decode(@saved_edit.value)

@@ -73,7 +73,9 @@ view ShareMenu() {
   <menus.Menu aria-busy={sharing.download_recording.running}>
     view label() { <Icon name={icons.share_2}/>"Share" }
     <menus.MenuItem on.click={sharing.copy_link()}>"Copy a link"</menus.MenuItem>
-    <menus.MenuItem on.click={sharing.download_recording()}>"Download {recorded_bars} bars as WAV"</menus.MenuItem>
+    <menus.MenuItem on.click={sharing.download_recording()}>
+      "Download {recorded_bars} bars as WAV"
+    </menus.MenuItem>
   </menus.Menu>
 }
 

@@ -24,6 +24,9 @@
 .halo { opacity: 0.22 }
 .mark { fill: none; stroke: #090d16; stroke-width: 0.07; stroke-linecap: round }
 
+.beam { fill: #fff6d6; fill-opacity: 0.08 }
+.brake-glow { fill: var(--red); fill-opacity: 0.65 }
+
 .ripple { fill: var(--street); fill-opacity: 0.3; stroke: var(--street); stroke-width: 0.08 }
 .ripple, .car { pointer-events: none }
 

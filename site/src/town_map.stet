@@ -4,6 +4,7 @@ import ./car_shape { CarShape }
 import ./geometry { center_of, map_height, map_width, middle_line, pose_on }
 import ./music { pitch_name }
 import ./player
+import ./scenery { Scenery }
 import ./signal { phase_of, steps_per_bar }
 import ./streets { Crossing, Street }
 import ./studio
@@ -13,6 +14,7 @@ const ripple_steps = 4.0
 
 pub view TownMap() {
   <svg class="map" viewBox="0 0 {map_width} {map_height}" role="img" aria-label="The street map">
+    <Scenery/>
     for street in Street.all { <Curb street={street}/> }
     for street in Street.all { <Road street={street}/> }
     for crossing in Crossing.all { <Junction crossing={crossing}/> }
@@ -125,6 +127,11 @@ view Ripples() {
 view Cars() {
   for car in player.show.movements key (car.street, car.number) {
     <g class="car street-{car.street.name}" transform={car.pose(player.progress).transform()}>
+      if car.is_standing {
+        <ellipse class="brake-glow" cx="-0.4" rx="0.14" ry="0.27"/>
+      } else {
+        <path class="beam" d="M.35 -.16L1.1 -.36Q1.25 0 1.1 .36L.35 .16Z"/>
+      }
       <CarShape vehicle={car.vehicle}/>
     </g>
   }
