@@ -62,10 +62,12 @@ pub fn center_of(crossing: Crossing) -> Pose {
   pose_on(crossing.east_west, F64(crossing.east_west_cell))
 }
 
-// The street's middle line, as an SVG path that runs off both edges of the map.
+pub const line_start = -1.5
+
+// The street's middle line as an SVG path, from `line_start`. It's two cells longer than the street.
 pub fn middle_line(street: Street) -> Text {
-  points = List.filled_by(4 * (street.length + 2), i => {
-    pose = pose_on(street, F64(i) / 4.0 - 1.5)
+  points = List.filled_by(4 * (street.length + 2) + 1, i => {
+    pose = pose_on(street, line_start + F64(i) / 4.0)
     "{pose.x.to_fixed(2)} {pose.y.to_fixed(2)}"
   })
 

@@ -25,7 +25,7 @@ var step_start = 0.0
 var step_end = 0.0
 
 // The step that's sounding, with a fraction for the time since it struck.
-pub live playhead = max(F64(@show.step() - 1) + @progress, F64(@show.page_start()))
+pub live playhead = F64(@show.step() - 1) + @progress
 
 pub fn play() {
   Speaker.wake()

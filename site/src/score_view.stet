@@ -10,7 +10,7 @@ pub view ScoreView() {
   live notes = player.show.page(studio.groove)
   live page_start = player.show.page_start()
   live first_bar = (@page_start - steps_per_page) / steps_per_bar + 1
-  live played_percent = 100.0 * (player.playhead - F64(@page_start)) / F64(steps_per_page)
+  live played_percent = 100.0 * max(player.playhead - F64(@page_start), 0.0) / F64(steps_per_page)
 
   <section class="score" aria-label="Score">
     <div class="bars">

@@ -6,6 +6,8 @@
 .asphalt { stroke: #232b3d; stroke-width: 1.1 }
 .studs { stroke: var(--street); stroke-width: 0.07; stroke-dasharray: 0.2 0.8; stroke-dashoffset: 0.6; opacity: 0.3 }
 
+.wave { fill: none; stroke: var(--green); stroke-opacity: 0.24; stroke-width: 1.1; pointer-events: none }
+
 .road, .junction { cursor: pointer }
 .road:hover .asphalt { stroke: #2b354b }
 .road text { fill: var(--street); font-size: 0.52px; font-weight: 600 }

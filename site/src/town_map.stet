@@ -1,13 +1,14 @@
 // The map, with its lights and its cars. A pointer can select things here, and the panel beside it
 // has the same choices for a keyboard.
 import ./car_shape { CarShape }
-import ./geometry { center_of, map_height, map_width, middle_line, pose_on }
+import ./geometry { center_of, line_start, map_height, map_width, middle_line, pose_on }
 import ./music { pitch_name }
 import ./player
 import ./scenery { Scenery }
 import ./signal { phase_of, steps_per_bar }
 import ./streets { Crossing, Street }
 import ./studio
+import ./wave { is_wave, shortest_green }
 
 // A note's ring spreads for this many steps.
 const ripple_steps = 4.0
@@ -17,6 +18,9 @@ pub view TownMap() {
     <Scenery/>
     for street in Street.all { <Curb street={street}/> }
     for street in Street.all { <Road street={street}/> }
+    for street in Street.all {
+      if is_wave(studio.groove, street) { <Wave street={street}/> }
+    }
     for crossing in Crossing.all { <Junction crossing={crossing}/> }
     <Ripples/>
     <Cars/>
@@ -53,6 +57,20 @@ view Road(street: Street) {
       if @waiting > 0 { <tspan class="backlog">" +{@waiting}"</tspan> }
     </text>
   </g>
+}
+
+// A band of green that rolls along the street once a bar. Every light opens to a car inside it.
+view Wave(street: Street) {
+  live width = shortest_green(studio.groove, street)
+  live front = player.playhead - F64(studio.groove.stream(street).first) + 0.5
+
+  <path
+    class="wave street-{street.name}"
+    d={middle_line(street)}
+    pathLength={street.length + 2}
+    stroke-dasharray="{@width} {steps_per_bar - @width}"
+    stroke-dashoffset={line_start - (@front - F64(@width))}
+  />
 }
 
 view Junction(crossing: Crossing) {

@@ -45,3 +45,15 @@ test "clicking a crossing selects a route through it, and clicking a street a cr
   tab.click(css(".road.street-harbor text"))
   expect tab.count(css(".at-main_harbor.selected, .curb.street-harbor.selected")) == 2
 }
+
+test "a green wave is drawn as a band that the street's first car leads" {
+  tab = open_tab("/")
+  band = css(".wave.street-main")
+  expect tab.count(band) == 0
+  tab.type("Green for", "5")
+  tab.click("Make a green wave")
+
+  // A car that set off on step 3 has gone 60 cells. Its band starts at 55.5, or 57 along the path.
+  expect tab.attribute(band, "stroke-dasharray") == "5 11"
+  expect tab.attribute(band, "stroke-dashoffset") == "-57"
+}

@@ -40,6 +40,12 @@ pub fn make_wave(edit groove: Groove, street: Street) {
   }
 }
 
+// A wave is only as wide as the route's shortest green.
+pub fn shortest_green(groove: Groove, street: Street) -> Int {
+  lengths = street.crossings().map(crossing => groove.green(crossing, street).length)
+  lengths.min() else panic("every street has a crossing")
+}
+
 // This states the wave's promise in terms of the traffic itself, and only tests run it. In any bar,
 // and whatever is on the other streets, a car that enters the empty route on its first car's step
 // moves on by a cell in every step, until it has left by the far end.
