@@ -12,7 +12,12 @@
   --red: #ff5a67;
 }
 
-body, main { background: var(--night) }
+@media (min-width: 1500px) and (min-height: 900px) {
+  :root { --font-size: 16px }
+}
+
+html, body, main { background: var(--night) }
+main { --popover: #1b2538; --card: #1b2538; --secondary: #2b354b; --accent: #2b354b }
 svg text { text-rendering: geometricPrecision }
 
 /* Red and green belong to the lights, so no street has either. */

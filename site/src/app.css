@@ -1,3 +1,22 @@
-main { display: grid; grid-template-columns: minmax(0, 1fr) 380px; gap: 12px; padding: 12px 16px }
-.stage { align-self: start; border: 1px solid var(--line); border-radius: 14px; overflow: hidden }
-main > :global(.panel) { grid-row: span 2 }
+/* The page is no wider than lets the map and the score fit the window's height together. */
+main {
+  --panel-width: clamp(380px, 49dvh, 480px);
+
+  display: grid;
+  grid-template: auto auto 1fr / minmax(0, 1fr) var(--panel-width);
+  gap: 12px;
+  max-width: max(1080px, (76dvh - 84px) * 32 / 19 + var(--panel-width) + 44px);
+  min-height: min(100dvh, 64vw);
+  margin: 0 auto;
+  padding: 12px 16px;
+}
+
+@media (min-width: 941px) {
+  main > :global(.panel) { grid-row: span 2; contain: size }
+}
+
+.stage { container-type: inline-size; position: relative; border: 1px solid var(--line); border-radius: 14px; overflow: hidden }
+
+@media (max-width: 940px) {
+  main { grid-template: none / minmax(0, 1fr); gap: 8px; padding: 8px }
+}

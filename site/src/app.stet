@@ -1,5 +1,8 @@
+// Green Wave Groove: music that's composed by timing traffic lights.
 import widgets/toasts
 import widgets/tooltips
+import ./commands
+import ./guide { Coach, Help }
 import ./route_panel { RoutePanel }
 import ./score_view { ScoreView }
 import ./speaker { Speaker, WebSpeaker }
@@ -9,11 +12,12 @@ import ./town_map { TownMap }
 with Speaker = WebSpeaker {}
 
 view Page() {
-  <main class="dark">
+  <main class="dark" on.keydown={commands.press(event)}>
     <Toolbar/>
-    <div class="stage"><TownMap/></div>
+    <div class="stage"><TownMap/><Coach/></div>
     <RoutePanel/>
     <ScoreView/>
+    <Help/>
     <toasts.ToastList/>
     <tooltips.Tooltips/>
   </main>

@@ -64,7 +64,8 @@ pub fn center_of(crossing: Crossing) -> Pose {
 
 pub const line_start = -1.5
 
-// The street's middle line as an SVG path, from `line_start`. It's two cells longer than the street.
+// The street's middle line as an SVG path, from `line_start`. It's two cells longer than the
+// street.
 pub fn middle_line(street: Street) -> Text {
   points = List.filled_by(4 * (street.length + 2) + 1, i => {
     pose = pose_on(street, line_start + F64(i) / 4.0)

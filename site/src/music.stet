@@ -8,8 +8,8 @@ pub type Degree = Int where 0 <= it <= highest_degree
 pub type Root = Int where 0 <= it < 12
 
 pub table Scale    | title: Str {
-  major_pentatonic | "Major pentatonic"
-  minor_pentatonic | "Minor pentatonic"
+  major_pentatonic | "major pentatonic"
+  minor_pentatonic | "minor pentatonic"
   dorian           | "Dorian"
   lydian           | "Lydian"
   hirajoshi        | "Hirajōshi"

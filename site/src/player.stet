@@ -7,6 +7,7 @@ import ./streets { Street }
 import ./studio
 
 pub var is_playing = false
+pub var has_played = false
 pub var show = Performance(studio.groove)
 
 // While this is on, only the selected route is heard.
@@ -30,6 +31,7 @@ pub live playhead = F64(@show.step() - 1) + @progress
 pub fn play() {
   Speaker.wake()
   @is_playing = true
+  @has_played = true
 }
 
 pub fn toggle() {

@@ -32,6 +32,7 @@ view Staff(street: Street, notes: [Note]) {
     class="staff street-{street.name}"
     class.selected={studio.route == street}
     class.silenced={not player.is_heard(street)}
+    style.flex-grow={@lines.size}
     role="presentation"
     on.click={studio.select_route(street)}
   >
@@ -41,7 +42,6 @@ view Staff(street: Street, notes: [Note]) {
       preserveAspectRatio="none"
       role="img"
       aria-label="{street.title} plays {notes.size.with_noun("note", "notes")}"
-      style.height="{6 * @lines.size + 4}px"
     >
       for step in 0..steps_per_page by steps_per_beat {
         <line

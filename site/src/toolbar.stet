@@ -2,6 +2,7 @@
 import icons { Icon }
 import widgets/menus
 import ./groove { fastest_tempo, slowest_tempo }
+import ./guide
 import ./music { Scale, letters }
 import ./player
 import ./presets { Preset }
@@ -38,6 +39,9 @@ pub view Toolbar() {
       </IconButton>
       <IconButton name="Redo" disabled={not studio.can_redo} on.click={studio.go_forward()}>
         <Icon name={icons.redo_2}/>
+      </IconButton>
+      <IconButton name="How it works" on.click={guide.open_help()}>
+        <Icon name={icons.circle_help}/>
       </IconButton>
       <ShareMenu/>
     </div>
@@ -86,8 +90,7 @@ view Feel() {
 
   <menus.Popover id="feel" popup_label="Tempo and key">
     view label() {
-      "{@tempo} bpm · {letters[@key.root]} "
-      <span class="wide-only">{@key.scale.title}</span> <Icon name={icons.chevron_down}/>
+      "{@tempo} bpm · {letters[@key.root]} {@key.scale.title}" <Icon name={icons.chevron_down}/>
     }
     <div class="stack">
       <Slider

@@ -32,6 +32,11 @@
 .ripple { fill: var(--street); fill-opacity: 0.3; stroke: var(--street); stroke-width: 0.08 }
 .ripple, .car { pointer-events: none }
 
+@container (max-width: 640px) {
+  .pitch { font-size: 0.64px }
+  .road text { font-size: 0.6px }
+}
+
 @media (prefers-reduced-motion: reduce) {
   .ripple { display: none }
 }

@@ -1,6 +1,8 @@
 import test_tabs { BrowserTab, css, open_tab, wait }
+import ./listening { Listener }
+import ./speaker { Speaker }
 
-with test_tabs
+with test_tabs, Speaker = Listener {}
 
 fn has_car_at(tab: BrowserTab, street: Str, x: Str, y: Str) -> Bool {
   tab.count(css(".map .car.street-{street}[transform^='translate({x} {y})']")) == 1

@@ -1,0 +1,62 @@
+import test_tabs { css, open_tab, wait }
+
+with test_tabs
+
+test "a newcomer is led to a green wave, and isn't led again" {
+  tab = open_tab("/")
+  tab.click("Start the traffic")
+  expect tab.texts(css(".coach strong")) == ["Hear the marimba stutter?"]
+  tab.click("Make a green wave")
+  expect tab.texts(css(".coach strong")) == ["Now the taxis flow."]
+
+  tab.reload()
+  tab.click("Start the traffic")
+  expect tab.count(css(".coach")) == 0
+}
+
+test "the keys do what the help says" {
+  tab = open_tab("/")
+  tab.press("space")
+  expect tab.is_visible("Pause")
+  tab.press("2")
+  tab.press("w")
+  expect tab.texts(css("h2")) == ["Harbor Road"] and tab.is_disabled("Make a green wave")
+  tab.press("ctrl+z")
+  expect tab.is_enabled("Make a green wave")
+  tab.press("ctrl+shift+z")
+  expect tab.is_disabled("Make a green wave")
+  tab.press("s")
+  tab.press("l")
+  expect tab.is_checked("Solo") and tab.is_visible("Back to the traffic")
+  tab.press("?")
+  tab.click("Close")
+}
+
+test "Space on a control works that control alone" {
+  tab = open_tab("/")
+  tab.press_in("Solo", "space")
+  expect tab.is_checked("Solo") and tab.is_visible("Play")
+  tab.press_in("Play", "space")
+  expect tab.is_visible("Pause")
+}
+
+test "a held key doesn't switch back and forth" {
+  tab = open_tab("/")
+  tab.key_down("space")
+  tab.key_repeat("space")
+  tab.key_up("space")
+  expect tab.is_visible("Pause")
+}
+
+test "it fits a phone" {
+  tab = open_tab("/")
+  tab.resize(360, 740)
+  expect not tab.overflows_horizontally(css("html"))
+}
+
+test "random use doesn't break it" {
+  set_time_limit(180s)
+  tab = open_tab("/")
+  tab.set_frame_rate(8)
+  tab.run_random_steps(60)
+}

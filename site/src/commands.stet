@@ -1,0 +1,51 @@
+// The keyboard shortcuts.
+import browser
+import widgets/shortcuts { Command }
+import ./guide
+import ./player
+import ./streets { Street }
+import ./studio
+
+pub type Action = play | route(Street) | wave | lone_car | solo | undo | redo | help
+
+pub const all: List<Command<Action>> = [
+  Command { id: :play, label: "Play or pause", keys: "space" },
+  Command { id: :wave, label: "Make a green wave", keys: "w" },
+  Command { id: :lone_car, label: "Send a lone car", keys: "l" },
+  Command { id: :solo, label: "Solo the route", keys: "s" },
+  Command { id: :undo, label: "Undo", keys: "mod+z" },
+  Command { id: :redo, label: "Redo", keys: "mod+shift+z" },
+  route_command(:main, "1"),
+  route_command(:harbor, "2"),
+  route_command(:garden, "3"),
+  route_command(:depot, "4"),
+  route_command(:mill, "5"),
+  Command { id: :help, label: "How it works", keys: "?" },
+]
+
+fn route_command(street: Street, keys: shortcuts.Keys) -> Command<Action> {
+  Command { id: :route(street), label: street.title, keys }
+}
+
+var listener = shortcuts.Listener()
+
+// Space is how a keyboard presses these, so it's left to them.
+fn is_on_a_button() -> Bool {
+  document.active_element?.matches("button:enabled, [type=checkbox]") else false
+}
+
+pub fn press(key: KeyEvent) {
+  if key.key == " " and is_on_a_button() { return }
+  chosen = @listener.press(key, all) else return
+  if key.repeat and chosen is not :undo | :redo { return }
+  match chosen {
+    :play => player.toggle()
+    :route(street) => studio.select_route(street)
+    :wave => studio.make_wave()
+    :lone_car => player.toggle_lone_car()
+    :solo => player.set_solo(not player.is_solo)
+    :undo => studio.go_back()
+    :redo => studio.go_forward()
+    :help => guide.open_help()
+  }
+}
