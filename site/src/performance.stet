@@ -14,7 +14,8 @@ pub type Performance {
 
 pub fn Performance.new(groove: Groove) -> Performance {
   town = score.warmed_up(groove)
-  Performance { movements: scene.movements(town, town), traffic: town }
+  before = score.warmed_up(groove, steps: town.step - 1)
+  Performance { movements: scene.movements(before, town), traffic: town }
 }
 
 // The street's first car, with the whole town to itself.

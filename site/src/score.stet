@@ -58,9 +58,9 @@ pub fn forecast(
 }
 
 // The traffic after a page has gone by unheard, so that a groove starts with cars on every block.
-pub fn warmed_up(groove: Groove) -> Traffic {
+pub fn warmed_up(groove: Groove, steps: Int = steps_per_page) -> Traffic {
   var town = Traffic.empty()
-  for _ in 0..steps_per_page { town.advance(groove) }
+  for _ in 0..steps { town.advance(groove) }
   town
 }
 

@@ -23,6 +23,7 @@ test "each dial shows its crossing's pitch and both greens" {
 test "a taxi waits at Main Street's first light, and crosses when the first step turns it green" {
   tab = open_tab("/")
   expect has_car_at(tab, "main", "6.50", "4.50") and tab.count(css(".at-main_depot .green")) == 0
+  expect tab.count(css(".car.street-main .brake-glow")) == 3
 
   tab.click("Play")
   wait(80ms)
