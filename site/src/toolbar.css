@@ -3,12 +3,16 @@ h1 { display: flex; align-items: center; gap: 9px; margin: 0; font-size: 1.25rem
 h1 img { width: 32px; height: 32px }
 .group { display: flex; align-items: center; gap: 6px }
 .play { min-width: 6rem }
-.settings :global(#grooves) { min-width: 10rem; justify-content: space-between }
 .tools { margin-left: auto }
+
+/* An edit renames the groove, which shouldn't move the button beside it. */
+@media (min-width: 601px) {
+  .settings :global(#grooves) { min-width: 10.4rem; justify-content: space-between }
+}
 
 @media (max-width: 600px) {
   header { gap: 6px }
   h1 { flex: 1; font-size: 1.05rem }
-  .settings, .tools { flex-basis: 100%; justify-content: space-between }
+  .settings, .tools { flex-basis: 100%; flex-wrap: wrap; justify-content: space-between }
   .settings > :global(button) { flex: auto; padding-inline: 8px; font-size: 0.78rem }
 }
