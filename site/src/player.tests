@@ -41,6 +41,7 @@ test "a pause neither drops nor repeats a note" {
 
 test "a lone car waits at each red, and then the traffic comes back as it was" {
   tab = open_tab("/")
+  tab.set_frame_rate(15)
   cars = tab.count(css(".map .car"))
   tab.click("Send a lone car")
   wait(1s)

@@ -1,4 +1,4 @@
-import test_tabs { becomes_true, open_tab }
+import test_tabs { open_tab, wait }
 import ./groove_code
 import ./presets { Preset }
 import ./signal { Signal }
@@ -10,7 +10,15 @@ fn download(groove: Groove) -> List<u8> {
   tab = open_tab("/#{groove_code.encode(groove)}")
   tab.click("Share")
   tab.click("Download 8 bars as WAV")
-  expect becomes_true(60s, () => tab.downloads().size == 1)
+
+  // The browser renders in real time, which the page's clock outruns. So this polls, and leaves the
+  // deadline to the test's time limit.
+  while tab.downloads().is_empty() {
+    expect not tab.is_visible("This browser couldn't record the groove.")
+    wait(10ms)
+  }
+
+  expect tab.downloads().size == 1
   tab.downloads()[0].body
 }
 

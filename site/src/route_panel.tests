@@ -6,6 +6,7 @@ with test_tabs, Speaker = Listener {}
 
 test "a green wave takes away a lone car's stops, and is heard as even eighth notes" {
   tab = open_tab("/")
+  tab.set_frame_rate(15)
   expect tab.texts(css(".verdict")) == ["A lone car stops at 4 of 4 lights, for 24 steps."]
   tab.click("Make a green wave")
   expect tab.texts(css(".verdict")) == ["A lone car rolls through all 4 lights."]
@@ -38,6 +39,7 @@ test "a crossing's two streets share its pitch, and divide its bar" {
 
 test "cars that are already on the street keep their kind" {
   tab = open_tab("/")
+  tab.set_frame_rate(15)
   tab.type("Kind", "Scooter: bells")
   tab.click("Play")
   wait(12s)
@@ -47,6 +49,7 @@ test "cars that are already on the street keep their kind" {
 
 test "when a street stops sending cars, those on it finish their trips" {
   tab = open_tab("/")
+  tab.set_frame_rate(15)
   buses = tab.count(css(".map .car.street-depot"))
   tab.click("Depot")
   tab.click("Send cars")

@@ -40,6 +40,7 @@ test "an edit leaves the notes that have been played as they were" {
 
 test "the notes on a page are the ones that are then heard, and the page turns" {
   tab = open_tab("/")
+  tab.set_frame_rate(15)
   expect tab.texts(css(".bars span")) == ["Bar 1", "Bar 2", "Bar 3", "Bar 4"]
   drawn = List.filled_by(64, x => tab.count(css(".staff rect[x='{x}']")))
   tab.click("Play")

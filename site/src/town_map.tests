@@ -36,6 +36,7 @@ test "a taxi waits at Main Street's first light, and crosses when the first step
 
 test "no crossing is ever drawn with two greens" {
   tab = open_tab("/")
+  tab.set_frame_rate(15)
   tab.click("Play")
   always(() => tab.count(css(".lamp.green + .lamp.green")) == 0, () => wait(3s))
   expect tab.count(css(".lamp + .lamp.green")) > 0
