@@ -1,6 +1,6 @@
 // Green waves, and the trip of a lone car, which shows whether a route has one.
 import ./groove { Green, Groove }
-import ./signal { Phase, phase_of, steps_per_bar }
+import ./signal { Phase, longest_green, phase_of, steps_per_bar }
 import ./streets { Crossing, Street }
 import ./traffic { Traffic, is_alone_at, is_on_schedule, planned_green }
 
@@ -42,19 +42,41 @@ pub fn make_wave(edit groove: Groove, street: Street) {
 
 // A wave is only as wide as the route's shortest green.
 pub fn shortest_green(groove: Groove, street: Street) -> Int {
-  lengths = street.crossings().map(crossing => groove.green(crossing, street).length)
-  lengths.min() else panic("every street has a crossing")
+  claim 1 <= result
+  claim every crossing: Crossing {
+    if crossing.is_on(street) { result <= groove.green(crossing, street).length }
+  }
+
+  var shortest = longest_green
+  for crossing in Crossing.all {
+    if crossing.is_on(street) {
+      shortest = min(shortest, groove.green(crossing, street).length)
+    }
+  }
+
+  shortest
 }
 
-// This states the wave's promise in terms of the traffic itself, and only tests run it. In any bar,
-// and whatever is on the other streets, a car that enters the empty route on its first car's step
-// moves on by a cell in every step, until it has left by the far end.
+// The step is the first car's in its bar, or is later by less than each of the route's greens.
+spec fn is_in_band(groove: Groove, street: Street, departure: Size) -> Bool {
+  lateness = phase_of(departure - groove.stream(street).first)
+  every crossing: Crossing {
+    if crossing.is_on(street) { lateness < groove.green(crossing, street).length }
+  }
+}
+
+// This states the wave's promise in terms of the traffic itself, and only tests run it. Whatever is
+// on the other streets, a car that enters the empty route within the wave's band moves on by a cell
+// in every step, until it has left by the far end.
 pub fn lone_car_never_stops(edit groove: Groove, street: Street, edit traffic: Traffic) -> Bool {
-  require traffic.lane(street).is_empty() and phase_of(traffic.step) == groove.stream(street).first
+  require traffic.lane(street).is_empty()
+  require phase_of(traffic.step - groove.stream(street).first) < shortest_green(groove, street)
   claim result
 
-  make_wave(edit groove, street)
   spec departure = traffic.step
+  prove is_in_band(groove, street, departure)
+  make_wave(edit groove, street)
+  prove is_in_band(groove, street, departure)
   traffic.advance_with(groove, [street])
   for at in 0..street.length {
     invariant traffic.step == departure + at + 1 and is_on_schedule(traffic, groove)
@@ -63,14 +85,36 @@ pub fn lone_car_never_stops(edit groove: Groove, street: Street, edit traffic: T
     if traffic.lane(street).cells[at] is none { return false }
     others = groove.arrivals_on(traffic.step).filter(other => other != street)
     prove not others.has(street)
-    prove if street.crossing_at(at + 1) is some(next) {
-      planned_green(groove, next, traffic.step) == street
+    prove every next: Crossing {
+      if street.crossing_at(at + 1) == next { planned_green(groove, next, traffic.step) == street }
+    } by {
+      wave_is_green_on_arrival(groove, street, next, departure)
     }
 
     traffic.advance_with(groove, others)
   }
 
   traffic.lane(street).is_empty()
+}
+
+proof fn wave_is_green_on_arrival(
+  groove: Groove,
+  street: Street,
+  crossing: Crossing,
+  departure: Size,
+) {
+  spec green = groove.green(crossing, street)
+  spec lateness = phase_of(departure - groove.stream(street).first)
+  spec arrival = departure + crossing.cell_on(street)
+
+  require crossing.is_on(street)
+    and is_wave(groove, street)
+    and is_in_band(groove, street, departure)
+
+  claim planned_green(groove, crossing, arrival) == street
+
+  prove phase_of(phase_of(arrival) - green.start) == lateness
+  prove groove.signal(crossing).is_green(crossing.axis_of(street), arrival)
 }
 
 // A lone car's passage through one light: the step on which it would cross if it didn't have to

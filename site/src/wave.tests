@@ -13,7 +13,8 @@ test "a lone car rides the wave through the other streets' traffic" (
 ) {
   var groove = copy any_groove, town = Traffic.empty()
   groove.stream(street).is_open = false
-  for _ in 0..32 + groove.stream(street).first { town.advance(groove) }
+  lateness = each(0, 1) * (shortest_green(groove, street) - 1)
+  for _ in 0..32 + groove.stream(street).first + lateness { town.advance(groove) }
   expect lone_car_never_stops(edit groove, street, edit town)
   expect stop_count(lone_trip(groove, street)) == 0
 }
