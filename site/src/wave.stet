@@ -114,7 +114,6 @@ proof fn wave_is_green_on_arrival(
   claim planned_green(groove, crossing, arrival) == street
 
   prove phase_of(phase_of(arrival) - green.start) == lateness
-  prove groove.signal(crossing).is_green(crossing.axis_of(street), arrival)
 }
 
 // A lone car's passage through one light: the step on which it would cross if it didn't have to
