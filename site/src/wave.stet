@@ -42,7 +42,10 @@ pub fn make_wave(edit groove: Groove, street: Street) {
 
 // A wave is only as wide as the route's shortest green.
 pub fn shortest_green(groove: Groove, street: Street) -> Int {
-  claim 1 <= result
+  claim any crossing: Crossing {
+    crossing.is_on(street) and result == groove.green(crossing, street).length
+  }
+
   claim every crossing: Crossing {
     if crossing.is_on(street) { result <= groove.green(crossing, street).length }
   }
