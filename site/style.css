@@ -31,9 +31,30 @@ svg text { text-rendering: geometricPrecision }
 .car .glass { fill: #121a2b }
 .car .trim { fill: #f4f7ff }
 
-.slider { display: grid; grid-template-columns: 5.2rem minmax(0, 1fr) 3.6rem; align-items: center; gap: 8px; font-weight: 400; color: var(--muted-foreground) }
+.slider {
+  display: grid;
+  grid-template-columns: 5.2rem minmax(0, 1fr) 3.6rem;
+  align-items: center;
+  gap: 8px;
+  font-weight: 400;
+  color: var(--muted-foreground);
+}
+
 .slider select { grid-column: span 2 }
-.slider input { grid-column: auto; height: 24px; accent-color: var(--street, var(--green)); margin: 0; width: 100% }
-.slider .reading { color: var(--foreground); text-align: end; font-variant-numeric: tabular-nums; white-space: nowrap }
+
+.slider input {
+  grid-column: auto;
+  height: 24px;
+  accent-color: var(--street, var(--green));
+  margin: 0;
+  width: 100%;
+}
+
+.slider .reading {
+  color: var(--foreground);
+  text-align: end;
+  font-variant-numeric: tabular-nums;
+  white-space: nowrap;
+}
 
 .toast { overflow-wrap: anywhere }

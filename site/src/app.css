@@ -15,7 +15,13 @@ main {
   main > :global(.panel) { grid-row: span 2; contain: size }
 }
 
-.stage { container-type: inline-size; position: relative; border: 1px solid var(--line); border-radius: 14px; overflow: hidden }
+.stage {
+  container-type: inline-size;
+  position: relative;
+  border: 1px solid var(--line);
+  border-radius: 14px;
+  overflow: hidden;
+}
 
 @media (max-width: 940px) {
   main { grid-template: none / minmax(0, 1fr); gap: 8px; padding: 8px }

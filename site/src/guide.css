@@ -4,7 +4,15 @@
 
 /* Where there's room, the card floats on the harbor and covers no street. */
 @container (min-width: 640px) {
-  .coach { position: absolute; right: 14px; bottom: 14px; width: min(33%, 270px); border: 1px solid #34415c; border-radius: 12px; box-shadow: 0 8px 28px rgb(0 0 0 / 0.45) }
+  .coach {
+    position: absolute;
+    right: 14px;
+    bottom: 14px;
+    width: min(33%, 270px);
+    border: 1px solid #34415c;
+    border-radius: 12px;
+    box-shadow: 0 8px 28px rgb(0 0 0 / 0.45);
+  }
 }
 
 .help { width: min(40rem, 100vw - 2rem); max-width: none }

@@ -1,8 +1,31 @@
-.panel { background: var(--ground); border: 1px solid var(--line); border-radius: 14px; overflow: hidden auto }
+.panel {
+  background: var(--ground);
+  border: 1px solid var(--line);
+  border-radius: 14px;
+  overflow: hidden auto;
+}
 
-.panel :global([role=tablist]) { display: grid; grid-template-columns: repeat(5, 1fr); gap: 0; margin: 0 }
-.panel :global([role=tab]) { display: grid; justify-items: center; gap: 3px; height: auto; padding: 10px 0 7px; font-size: 0.8rem }
-.panel :global([role=tab][aria-selected=true]) { border-color: var(--street); background: color-mix(in srgb, var(--street) 10%, transparent) }
+.panel :global([role=tablist]) {
+  display: grid;
+  grid-template-columns: repeat(5, 1fr);
+  gap: 0;
+  margin: 0;
+}
+
+.panel :global([role=tab]) {
+  display: grid;
+  justify-items: center;
+  gap: 3px;
+  height: auto;
+  padding: 10px 0 7px;
+  font-size: 0.8rem;
+}
+
+.panel :global([role=tab][aria-selected=true]) {
+  border-color: var(--street);
+  background: color-mix(in srgb, var(--street) 10%, transparent);
+}
+
 .panel :global([role=tabpanel]) { margin: 0; padding: 0 }
 .car { width: 32px; height: 22px }
 .car.closed { opacity: 0.3 }

@@ -1,12 +1,43 @@
-.timing { display: grid; grid-template-columns: 5.2rem minmax(0, 1fr); gap: 4px 8px; align-items: center }
-.ruler { grid-column: 2; display: grid; grid-template-columns: repeat(4, 1fr); color: var(--muted-foreground); font-size: 0.7rem; line-height: 1 }
+.timing {
+  display: grid;
+  grid-template-columns: 5.2rem minmax(0, 1fr);
+  gap: 4px 8px;
+  align-items: center;
+}
+
+.ruler {
+  grid-column: 2;
+  display: grid;
+  grid-template-columns: repeat(4, 1fr);
+  color: var(--muted-foreground);
+  font-size: 0.7rem;
+  line-height: 1;
+}
+
 small { font-size: 0.72rem }
 
-button { display: flex; justify-content: space-between; align-items: center; min-height: 0; padding: 3px 6px; border-radius: 6px; font-size: 0.8rem }
+button {
+  display: flex;
+  justify-content: space-between;
+  align-items: center;
+  min-height: 0;
+  padding: 3px 6px;
+  border-radius: 6px;
+  font-size: 0.8rem;
+}
+
 button[aria-pressed=true] { background: #2b354b }
 .name { color: var(--street); font-weight: 600 }
 
-.strip { width: 100%; border-radius: 5px; background: #4d1f2b; cursor: pointer; touch-action: pan-y; user-select: none }
+.strip {
+  width: 100%;
+  border-radius: 5px;
+  background: #4d1f2b;
+  cursor: pointer;
+  touch-action: pan-y;
+  user-select: none;
+}
+
 .go { fill: #1fa968; cursor: grab }
 .handle { fill: #c8ffe2; stroke: transparent; stroke-width: 0.25; cursor: ew-resize }
 line { stroke: var(--ground); stroke-width: 0.05; opacity: 0.45 }

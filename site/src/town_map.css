@@ -1,12 +1,31 @@
 .map { display: block; width: 100%; background: var(--ground); user-select: none }
 
 .curb, .asphalt, .studs { fill: none }
-.curb { stroke: color-mix(in srgb, var(--street) 22%, var(--ground)); stroke-width: 1.24; transition: stroke 0.2s }
+
+.curb {
+  stroke: color-mix(in srgb, var(--street) 22%, var(--ground));
+  stroke-width: 1.24;
+  transition: stroke 0.2s;
+}
+
 .curb.selected { stroke: var(--street) }
 .asphalt { stroke: #232b3d; stroke-width: 1.1 }
-.studs { stroke: var(--street); stroke-width: 0.07; stroke-dasharray: 0.2 0.8; stroke-dashoffset: 0.6; opacity: 0.3 }
 
-.wave { fill: none; stroke: var(--green); stroke-opacity: 0.24; stroke-width: 1.1; pointer-events: none }
+.studs {
+  stroke: var(--street);
+  stroke-width: 0.07;
+  stroke-dasharray: 0.2 0.8;
+  stroke-dashoffset: 0.6;
+  opacity: 0.3;
+}
+
+.wave {
+  fill: none;
+  stroke: var(--green);
+  stroke-opacity: 0.24;
+  stroke-width: 1.1;
+  pointer-events: none;
+}
 
 .road, .junction { cursor: pointer }
 .road:hover .asphalt { stroke: #2b354b }
