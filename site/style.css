@@ -13,7 +13,7 @@
 }
 
 @media (min-width: 1500px) and (min-height: 900px) {
-  :root { --font-size: 16px }
+  :root { --font-size: 16px; font-size: 114% }
 }
 
 html, body, main { background: var(--night) }

@@ -12,7 +12,7 @@ fn building(x: F64, y: F64, columns: Int, floors: Int) -> Building {
 }
 
 const buildings = [
-  building(0.6, 0.7, 6, 3), building(3.8, 0.5, 4, 4), building(11.0, 1.7, 3, 3),
+  building(0.6, 1.4, 6, 2), building(3.8, 1.4, 4, 2), building(10.9, 0.5, 3, 6),
   building(14.6, 0.4, 4, 1), building(16.9, 0.4, 3, 6), building(20.6, 0.4, 4, 1),
   building(22.9, 0.5, 3, 5), building(29.2, 1.7, 5, 3), building(0.6, 5.8, 4, 7),
   building(3.0, 5.8, 6, 2), building(3.0, 7.4, 5, 4), building(8.7, 5.6, 6, 1),

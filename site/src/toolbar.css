@@ -1,4 +1,4 @@
-header { grid-column: 1 / -1; display: flex; flex-wrap: wrap; align-items: center; gap: 8px 16px }
+header { grid-column: 1 / -1; display: flex; flex-wrap: wrap; align-items: center; gap: 8px min(16px, 0.9vw) }
 
 h1 {
   display: flex;

@@ -30,6 +30,7 @@
 .road, .junction { cursor: pointer }
 .road:hover .asphalt { stroke: #2b354b }
 .road text { fill: var(--street); font-size: 0.52px; font-weight: 600 }
+.road.street-depot text { text-anchor: end }
 .backlog { fill: var(--red) }
 
 .box { fill: #303a52 }
@@ -51,7 +52,7 @@
 .ripple { fill: var(--street); fill-opacity: 0.3; stroke: var(--street); stroke-width: 0.08 }
 .ripple, .car { pointer-events: none }
 
-@container (max-width: 640px) {
+@container (max-width: 580px) {
   .pitch { font-size: 0.64px }
   .road text { font-size: 0.6px }
 }

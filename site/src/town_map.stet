@@ -41,7 +41,7 @@ table sign_of(street: Street) -> Sign {
   :main   => Sign { x: 0.5, y: 3.45, arrow: "→" }
   :harbor => Sign { x: 26.6, y: 0.95, arrow: "↓" }
   :garden => Sign { x: 0.5, y: 13.45, arrow: "→" }
-  :depot  => Sign { x: 8.6, y: 0.95, arrow: "↓" }
+  :depot  => Sign { x: 6.5, y: 0.95, arrow: "↓" }
   :mill   => Sign { x: 14.6, y: 18.4, arrow: "↑" }
 }
 
