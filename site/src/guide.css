@@ -3,12 +3,12 @@
 .coach strong { display: block; margin-bottom: 2px; color: white; font-size: 1.05rem }
 
 /* Where there's room, the card floats on the harbor and covers no street. */
-@container (min-width: 580px) {
+@container (min-width: 700px) {
   .coach {
     position: absolute;
     right: 14px;
     bottom: 14px;
-    width: min(34%, 270px);
+    width: min(35%, 270px);
     border: 1px solid #34415c;
     border-radius: 12px;
     box-shadow: 0 8px 28px rgb(0 0 0 / 0.45);

@@ -19,6 +19,10 @@ h1 img { width: 32px; height: 32px }
   .settings :global(#grooves) { min-width: 10.4rem; justify-content: space-between }
 }
 
+@media (min-width: 941px) and (max-width: 1080px) {
+  h1 { font-size: 1rem }
+}
+
 @media (max-width: 600px) {
   header { gap: 6px }
   h1 { flex: 1; font-size: 1.05rem }
