@@ -19,6 +19,7 @@ fn read_bar(tab: BrowserTab, street: Street, bar: Int) -> Text {
 
 test "the score shows an edit before it's played" {
   tab = open_tab("/")
+  expect tab.texts(css(".instrument")) == ["marimba", "guitar", "bells", "bass", "drums"]
   expect read_bar(tab, :main, 3) == "1.1.44..33..22.."
   expect read_bar(tab, :depot, 0) == "22....33..11...."
   tab.click("Make a green wave")

@@ -16,6 +16,7 @@ fn drag(tab: BrowserTab, from: F64, to: F64) {
 test "the chart draws each green, and where a lone car waits for it" {
   tab = open_tab("/")
   expect tab.texts(css(".timing .name")) == ["Depot", "Mill", "Garden", "Harbor"]
+  expect tab.texts(css(".timing .name + span")) == ["E4", "A4", "D5", "C5"]
   expect tab.count(css(".of-main_mill .go")) == 2
   expect tab.count(css(".of-main_mill .go[x='12'][width='4'], .of-main_mill .go[x='0'][width='5']"))
     == 2

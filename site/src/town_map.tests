@@ -30,6 +30,8 @@ test "a taxi waits at Main Street's first light, and crosses when the first step
   tab.click("Pause")
   wait(2s)
   expect has_car_at(tab, "main", "7.50", "4.50")
+  expect tab.attribute(css(".at-main_depot .hand"), "transform") == "rotate(11.25)"
+  expect tab.attribute(css(".of-main_depot .now"), "x") == "0"
   expect tab.count(css(".at-main_depot .green.street-main")) == 1
   expect tab.count(css(".ripple.street-main[cx='7.5']")) == 1
 }
