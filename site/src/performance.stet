@@ -3,7 +3,7 @@ import ./groove { Groove }
 import ./scene { Movement }
 import ./score { Note, steps_per_page }
 import ./streets { Street }
-import ./traffic { Demand, Traffic }
+import ./traffic { Demand, Traffic, is_step }
 
 pub type Performance {
   pub readonly traffic: Traffic,
@@ -39,6 +39,8 @@ pub fn Performance.page_start(self) -> Int {
 
 // Takes a step, and returns its notes.
 pub fn Performance.advance(edit self, groove: Groove) -> List<Note> {
+  claim is_step(old @traffic, @traffic, groove, @demand) and @demand == old @demand
+
   before = copy @traffic
   @traffic.advance(groove, demand: @demand)
   @movements = scene.movements(before, @traffic)

@@ -80,6 +80,8 @@ fn is_red(lights: Lights, street: Street, at: Int) -> Bool {
   street.crossing_at(at) is some(crossing) and lights[Int(crossing)] != street
 }
 
+pub spec fn Traffic.shows_red(self, street: Street, at: Size) -> Bool { is_red(@lights, street, at) }
+
 fn drive(edit lane: Lane, lights: Lights, has_arrival: Bool, vehicle: Vehicle) {
   claim lane.street == old lane.street and obeys(lane, lights)
   claim keeps_its_cars(old lane, lane, has_arrival)
@@ -94,7 +96,9 @@ fn drive(edit lane: Lane, lights: Lights, has_arrival: Bool, vehicle: Vehicle) {
 // Every arrival is counted, and each car stays, moves on by one cell or leaves by the far end.
 spec fn keeps_its_cars(before: Lane, after: Lane, has_arrival: Bool) -> Bool {
   arrived = before.waiting + before.entered + (if has_arrival { 1 } else { 0 })
+  is_leaving = before.cells[before.cells.size - 1] is not none
   after.waiting + after.entered == arrived
+    and after.exited == before.exited + (if is_leaving { 1 } else { 0 })
     and every at in 0..before.cells.size - 1 { stays_or_moves_on(before.cells, after.cells, at) }
 }
 
@@ -121,6 +125,26 @@ pub spec fn is_on_schedule(traffic: Traffic, groove: Groove) -> Bool {
   }
 }
 
+// From the second step after a change, the lights show just what the groove says.
+spec fn lights_follow(before: Traffic, after: Traffic, groove: Groove) -> Bool {
+  is_as_planned = every crossing: Crossing {
+    after.lights[Int(crossing)] == planned_green(groove, crossing, before.step)
+  }
+
+  is_on_schedule(after, groove) and (is_as_planned or not is_on_schedule(before, groove))
+}
+
+// Green never passes straight to the other street, even if the groove has just been changed.
+spec fn greens_are_parted(before: Traffic, after: Traffic) -> Bool {
+  every crossing: Crossing {
+    every street: Street {
+      if before.is_green(crossing, street) {
+        not after.is_green(crossing, crossing.other_street(street))
+      }
+    }
+  }
+}
+
 // Takes one step, in which a car arrives on each of the streets in `arrivals`.
 pub fn Traffic.advance_with(edit self, groove: Groove, arrivals: [Street]) {
   spec before = old self
@@ -133,22 +157,8 @@ pub fn Traffic.advance_with(edit self, groove: Groove, arrivals: [Street]) {
     moves_a_lone_car(before.lane(street), @lane(street), @lights, arrivals.has(street))
   }
 
-  // From the second step after a change, the lights show just what the groove says.
-  claim is_on_schedule(self, groove)
-  claim if is_on_schedule(before, groove) {
-    every crossing: Crossing {
-      @lights[Int(crossing)] == planned_green(groove, crossing, before.step)
-    }
-  }
-
-  // Green never passes straight to the other street, even if the groove has just been changed.
-  claim every crossing: Crossing {
-    every street: Street {
-      if before.is_green(crossing, street) {
-        not @is_green(crossing, crossing.other_street(street))
-      }
-    }
-  }
+  claim lights_follow(before, self, groove)
+  claim greens_are_parted(before, self)
 
   @lights = next_lights(@lights, groove, @step)
   for i in 0..street_count {
@@ -162,7 +172,31 @@ pub fn Traffic.advance_with(edit self, groove: Groove, arrivals: [Street]) {
 // Where cars come from: the groove's regular streams, or just one car on one street.
 pub type Demand = streams | lone_car(Street)
 
+// An open street gets a car on its first step and after each interval. A lone car comes just once.
+spec fn is_car_due(traffic: Traffic, groove: Groove, demand: Demand, street: Street) -> Bool {
+  stream = groove.stream(street)
+  since_first = traffic.step - stream.first
+  match demand {
+    :streams => stream.is_open and since_first >= 0 and since_first % stream.interval == 0
+    :lone_car(route) => street == route and traffic.lane(street).entered == 0
+  }
+}
+
+// All that a step promises. Each function on the way from the page to `advance_with` claims it.
+pub spec fn is_step(before: Traffic, after: Traffic, groove: Groove, demand: Demand) -> Bool {
+  after.step == before.step + 1
+    and lights_follow(before, after, groove)
+    and greens_are_parted(before, after)
+    and every street: Street {
+      has_arrival = is_car_due(before, groove, demand, street)
+      keeps_its_cars(before.lane(street), after.lane(street), has_arrival)
+        and moves_a_lone_car(before.lane(street), after.lane(street), after.lights, has_arrival)
+    }
+}
+
 pub fn Traffic.advance(edit self, groove: Groove, demand: Demand = :streams) {
+  claim is_step(old self, self, groove, demand)
+
   arrivals: List<Street> = match demand {
     :streams => groove.arrivals_on(@step)
     :lone_car(street) => if @lane(street).entered == 0 { [street] } else { [] }

@@ -95,6 +95,7 @@ pub fn lone_car_never_stops(edit groove: Groove, street: Street, edit traffic: T
     }
 
     traffic.advance_with(groove, others)
+    prove not traffic.shows_red(street, at + 1)
   }
 
   traffic.lane(street).is_empty()
