@@ -16,6 +16,8 @@ pub type Lane {
   claim @cells.size == @street.length
   // Every car that drove on is still here, or drove off the far end.
   claim @entered == @cells.count(cell => cell is not none) + @exited
+  // Cars stay in the order that they drove on, so none overtakes, and none is in two cells.
+  claim are_in_order(@cells, @entered)
   // A car that's in a crossing always has room to leave it.
   claim every at in 0..@cells.size { can_clear(@street, @cells, at) }
 
@@ -36,7 +38,7 @@ fn has_room(street: Street, cells: [Car?], from: Size) -> Bool {
   not is_crossing(street, from) and (cells[from] is none or has_room(street, cells, from + 1))
 }
 
-proof fn room_depends_on_cells_ahead(street: Street, a: [Car?], b: [Car?], from: Size) {
+pub proof fn room_depends_on_cells_ahead(street: Street, a: [Car?], b: [Car?], from: Size) {
   require a.size == b.size and every at in from..a.size { a[at] == b[at] }
   claim has_room(street, a, from) == has_room(street, b, from)
 
@@ -60,6 +62,9 @@ pub fn Lane.advance(edit self, is_red: [Bool]) {
   claim @exited == old @exited + (if before[before.size - 1] is none { 0 } else { 1 })
   claim every at in 0..@cells.size { came_lawfully(@street, before, @cells, is_red, at) }
   claim every at in 0..@cells.size - 1 { moves_if_clear(before, @cells, is_red, at) }
+  claim every at in 0..@cells.size - 1 {
+    moves_unless_held(@street, before, @cells, is_red[at + 1], at)
+  }
 
   last = @cells.size - 1
   if @cells[last].take() is not none { @exited += 1 }
@@ -70,6 +75,8 @@ pub fn Lane.advance(edit self, is_red: [Bool]) {
     invariant if has_room(@street, before, at) or is_crossing(@street, at) { @cells[at] is none }
     invariant every i in at..last { stays_or_moves_on(before, @cells, i) }
     invariant every i in at..last { moves_if_clear(before, @cells, is_red, i) }
+    invariant every i in at..last { moves_unless_held(@street, before, @cells, is_red[i + 1], i) }
+    invariant are_in_order(@cells, @entered)
     invariant every i in at..@cells.size { came_lawfully(@street, before, @cells, is_red, i) }
     invariant every i in at..@cells.size { can_clear(@street, @cells, i) }
     invariant @entered == @cells.count(cell => cell is not none) + @exited
@@ -79,6 +86,12 @@ pub fn Lane.advance(edit self, is_red: [Bool]) {
       @cells.swap(at, at + 1)
       prove every i in at + 1..@cells.size { can_clear(@street, @cells, i) } by {
         room_depends_on_cells_ahead(@street, unmoved, @cells, i + 1)
+      }
+
+      prove every i in at + 1..last {
+        moves_unless_held(@street, before, @cells, is_red[i + 1], i)
+      } by {
+        room_depends_on_cells_ahead(@street, unmoved, @cells, i + 2)
       }
     }
   }
@@ -90,8 +103,9 @@ pub fn Lane.arrive(edit self) { @waiting += 1 }
 // Lets the first waiting car onto the street, if the first cell is free.
 pub fn Lane.admit(edit self, vehicle: Vehicle) {
   claim @waiting + @entered == old (@waiting + @entered)
+  claim @waiting == 0 or @cells[0] is not none
   claim every at in 0..@cells.size {
-    if (old @cells)[at] is some(car) { @cells[at] == car }
+    if at > 0 or (old @cells)[at] is not none { @cells[at] == (old @cells)[at] }
   }
 
   if @waiting == 0 or @cells[0] is not none { return }
@@ -105,6 +119,16 @@ pub fn Lane.admit(edit self, vehicle: Vehicle) {
 
 spec fn can_clear(street: Street, cells: [Car?], at: Size) -> Bool {
   if cells[at] is not none and is_crossing(street, at) { has_room(street, cells, at + 1) }
+}
+
+spec fn are_in_order(cells: [Car?], entered: Int) -> Bool {
+  every at in 0..cells.size {
+    if cells[at] is some(car) {
+      car.number < entered and every behind in 0..at {
+        if cells[behind] is some(follower) { follower.number > car.number }
+      }
+    }
+  }
 }
 
 pub spec fn stays_or_moves_on(before: [Car?], after: [Car?], at: Int) -> Bool {
@@ -133,4 +157,21 @@ pub spec fn moves_if_clear(before: [Car?], after: [Car?], is_red: [Bool], at: In
   is_clear = before[at + 1] is none and (at + 2 == before.size or before[at + 2] is none)
   has_left = after[at] is none or (at > 0 and after[at] == before[at - 1])
   if is_clear and not is_red[at + 1] { has_left and after[at + 1] == before[at] }
+}
+
+// A car stands only behind one that stands, at a red light, or before a full block. So a whole
+// queue sets off at once.
+pub spec fn moves_unless_held(
+  street: Street,
+  before: [Car?],
+  after: [Car?],
+  is_red_ahead: Bool,
+  at: Size,
+) -> Bool {
+  if before[at] is none or after[at + 1] == before[at] { return true }
+  if is_crossing(street, at + 1) {
+    is_red_ahead or not has_room(street, after, at + 2)
+  } else {
+    before[at + 1] is not none and after[at + 1] == before[at + 1]
+  }
 }

@@ -1,6 +1,6 @@
 // The whole town, one step at a time: the lights change, the cars move, and new ones arrive.
 import ./groove { Groove }
-import ./lane { Car, Lane, stays_or_moves_on }
+import ./lane { Car, Lane, moves_unless_held, room_depends_on_cells_ahead, stays_or_moves_on }
 import ./streets { Crossing, Street, crossing_count, street_count }
 import ./vehicle { Vehicle }
 
@@ -80,17 +80,26 @@ fn is_red(lights: Lights, street: Street, at: Int) -> Bool {
   street.crossing_at(at) is some(crossing) and lights[Int(crossing)] != street
 }
 
-pub spec fn Traffic.shows_red(self, street: Street, at: Size) -> Bool { is_red(@lights, street, at) }
+pub spec fn Traffic.shows_red(self, street: Street, at: Size) -> Bool {
+  is_red(@lights, street, at)
+}
 
 fn drive(edit lane: Lane, lights: Lights, has_arrival: Bool, vehicle: Vehicle) {
   claim lane.street == old lane.street and obeys(lane, lights)
   claim keeps_its_cars(old lane, lane, has_arrival)
+  claim keeps_moving(old lane, lane, lights)
   claim moves_a_lone_car(old lane, lane, lights, has_arrival)
 
   street = lane.street
   lane.advance(List.filled_by(street.length, at => is_red(lights, street, at)))
   if has_arrival { lane.arrive() }
+  spec moved = lane.cells
   lane.admit(vehicle)
+  prove every at in 0..street.length - 1 {
+    moves_unless_held(street, old lane.cells, lane.cells, is_red(lights, street, at + 1), at)
+  } by {
+    room_depends_on_cells_ahead(street, moved, lane.cells, at + 2)
+  }
 }
 
 // Every arrival is counted, and each car stays, moves on by one cell or leaves by the far end.
@@ -100,6 +109,14 @@ spec fn keeps_its_cars(before: Lane, after: Lane, has_arrival: Bool) -> Bool {
   after.waiting + after.entered == arrived
     and after.exited == before.exited + (if is_leaving { 1 } else { 0 })
     and every at in 0..before.cells.size - 1 { stays_or_moves_on(before.cells, after.cells, at) }
+}
+
+// No car stands without a reason, and none waits beyond the map while the first cell is free.
+spec fn keeps_moving(before: Lane, after: Lane, lights: Lights) -> Bool {
+  street = before.street
+  (after.waiting == 0 or after.cells[0] is not none) and every at in 0..street.length - 1 {
+    moves_unless_held(street, before.cells, after.cells, is_red(lights, street, at + 1), at)
+  }
 }
 
 // The lane's only car is in this cell. For a cell past the street's end, the lane is empty.
@@ -157,6 +174,7 @@ pub fn Traffic.advance_with(edit self, groove: Groove, arrivals: [Street]) {
     moves_a_lone_car(before.lane(street), @lane(street), @lights, arrivals.has(street))
   }
 
+  claim every street: Street { keeps_moving(before.lane(street), @lane(street), @lights) }
   claim lights_follow(before, self, groove)
   claim greens_are_parted(before, self)
 
@@ -190,6 +208,7 @@ pub spec fn is_step(before: Traffic, after: Traffic, groove: Groove, demand: Dem
     and every street: Street {
       has_arrival = is_car_due(before, groove, demand, street)
       keeps_its_cars(before.lane(street), after.lane(street), has_arrival)
+        and keeps_moving(before.lane(street), after.lane(street), after.lights)
         and moves_a_lone_car(before.lane(street), after.lane(street), after.lights, has_arrival)
     }
 }
