@@ -3,7 +3,8 @@ import ./groove { Groove }
 import ./scene { Movement }
 import ./score { Note, steps_per_page }
 import ./streets { Street }
-import ./traffic { Demand, Traffic, is_step }
+import ./traffic { Demand, Traffic, is_alone_at, is_on_schedule, is_step }
+import ./wave { is_wave, wave_is_green_on_arrival }
 
 pub type Performance {
   pub readonly traffic: Traffic,
@@ -20,8 +21,21 @@ pub fn Performance.new(groove: Groove) -> Performance {
 
 // The street's first car, with the whole town to itself.
 pub fn Performance.of_lone_car(groove: Groove, street: Street) -> Performance {
+  claim is_on_time(result, groove, street) and result.traffic.lane(street).entered == 0
+
   town = Traffic.empty(step: steps_per_page + groove.stream(street).first)
   Performance { traffic: town, movements: [], demand: :lone_car(street) }
+}
+
+// The lone car is the street's first, and has moved on by a cell in every step since it set off.
+spec fn is_on_time(show: Performance, groove: Groove, street: Street) -> Bool {
+  lane = show.traffic.lane(street)
+  cell = show.step() - (steps_per_page + groove.stream(street).first)
+  show.demand == :lone_car(street)
+    and is_on_schedule(show.traffic, groove)
+    and cell >= -1
+    and is_alone_at(lane, cell)
+    and lane.entered == (if cell < 0 { 0 } else { 1 })
 }
 
 // Only a lone car's performance ever ends.
@@ -41,8 +55,14 @@ pub fn Performance.page_start(self) -> Int {
 pub fn Performance.advance(edit self, groove: Groove) -> List<Note> {
   claim is_step(old @traffic, @traffic, groove, @demand) and @demand == old @demand
 
+  // On a green wave, the lone car never stops.
+  claim if @demand is :lone_car(street) and is_wave(groove, street) {
+    if is_on_time(old self, groove, street) { is_on_time(self, groove, street) }
+  }
+
   before = copy @traffic
   @traffic.advance(groove, demand: @demand)
+  proof wave_keeps_it_on_time(old self, self, groove)
   @movements = scene.movements(before, @traffic)
 
   notes = score.notes_of(@traffic, groove)
@@ -50,6 +70,24 @@ pub fn Performance.advance(edit self, groove: Groove) -> List<Note> {
   @played.retain(note => note.step >= oldest)
   @played.extend(notes)
   notes
+}
+
+proof fn wave_keeps_it_on_time(before: Performance, after: Performance, groove: Groove) {
+  require is_step(before.traffic, after.traffic, groove, before.demand)
+  require after.demand == before.demand
+  claim if before.demand is :lone_car(street) and is_wave(groove, street) {
+    if is_on_time(before, groove, street) { is_on_time(after, groove, street) }
+  }
+
+  :lone_car(street) = before.demand else return
+  if not (is_wave(groove, street) and is_on_time(before, groove, street)) { return }
+  departure = steps_per_page + groove.stream(street).first
+  cell = after.step() - departure
+  if street.crossing_at(cell) is some(next) {
+    wave_is_green_on_arrival(groove, street, next, departure)
+  }
+
+  prove not after.traffic.shows_red(street, cell)
 }
 
 // The current page's notes: those that were played, and those to come if nothing is changed.

@@ -99,6 +99,9 @@ task play_while_hidden {
 }
 
 fn keep_time() {
+  // Time alone never starts the traffic afresh, however long the page plays.
+  claim Performance.new never called and Performance.of_lone_car never called
+
   now = seconds_now()
   if now >= @step_end and @show.is_over() { unpark() }
   if @is_playing and now >= @step_end { begin_step(now) }

@@ -1,5 +1,11 @@
 import test_tabs { css, open_tab, wait }
+import ./groove { Stream }
+import ./groove_code
 import ./listening { Listener, heard, heard_on }
+import ./presets { Preset }
+import ./signal { Signal }
+import ./streets { Crossing }
+import ./traffic
 
 with test_tabs, Speaker = Listener {}
 
@@ -60,6 +66,38 @@ test "on a green wave, a lone car never stops" {
   expect heard_on(:main) == "10:E4 16:A4 22:D5 28:C5" and tab.is_visible("Send a lone car")
 }
 
+// Each step is the street's first step plus the crossing's cell.
+table wave_tune(street: Street) -> Str {
+  :main   => "10:E4 16:A4 22:D5 28:C5"
+  :harbor => "4:C4 15:G3 21:E4 27:A2"
+  :garden => "14:C5 20:A4 29:G5 35:D6"
+  :depot  => "16:E2 22:A1 26:C2"
+  :mill   => "16:A1 20:E3 26:A2"
+}
+
+test "the wave and the lone car are for the selected route, whichever that is" {
+  street = Street.all[each(0..5)]
+  tab = open_tab("/")
+  tab.set_frame_rate(15)
+  tab.click(street.short_title)
+  tab.type("Green from", "9")
+  tab.click("Make a green wave")
+  tab.click("Send a lone car")
+  wait(2500ms)
+  expect tab.count(css(".map .car")) == 1 and tab.count(css(".map .car.street-{street.name}")) == 1
+  wait(4500ms)
+  expect heard_on(street) == wave_tune(street) and heard().all(note => note.street == street)
+  expect tab.is_visible("Send a lone car")
+}
+
+test "a lone car is still heard if another route is soloed on its way" {
+  tab = open_tab("/")
+  tab.set_frame_rate(15)
+  for key in ["2", "w", "l", "s", "1"] { tab.press(key) }
+  wait(6s)
+  expect heard_on(:harbor) == wave_tune(:harbor)
+}
+
 test "a lone car's trip can be cut short, and the music goes on from where it was" {
   tab = open_tab("/")
   tab.click("Play")
@@ -91,4 +129,37 @@ test "a pitch that's chosen during a pause is played at once" {
   tab = open_tab("/")
   tab.type("Pitch", "5")
   expect heard().map(note => note.pitch) == [69]
+}
+
+test "a long jam loses no car as the page plays, pauses, is edited and sends a lone car" {
+  set_time_limit(120s)
+
+  // Every street gets eight cars a bar, and has a light that lets one through.
+  var jammed = Groove { ..Preset.rush_hour.groove(), tempo: 150 }
+  jammed.streams.fill(Stream { vehicle: :taxi, interval: 2 })
+  jammed.signals.fill(Signal { offset: 0, split: 1 })
+  for crossing in [Crossing.main_depot, :garden_mill] { jammed.signals[Int(crossing)].split = 13 }
+
+  tab = open_tab("/#{groove_code.encode(jammed)}")
+  tab.set_frame_rate(12)
+  tab.click("Play")
+  wait(16s)
+  tab.type("Pitch", "2")
+  tab.click("Pause")
+  wait(1s)
+  signs = tab.texts(css(".backlog"))
+
+  var town = traffic.Traffic.empty()
+  for _ in 0..64 + Speaker.play.calls.size { town.advance(jammed) }
+  expect signs == town.lanes.map(lane => "+{lane.waiting}")
+  expect town.lanes.all(lane => lane.waiting > 70)
+
+  tab.click("Make a green wave")
+  tab.click("Shuffle the lights")
+  tab.click("Undo")
+  tab.click("Solo")
+  tab.click("Send a lone car")
+  wait(1s)
+  tab.click("Back to the traffic")
+  expect tab.texts(css(".backlog")) == signs
 }

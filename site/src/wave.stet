@@ -61,7 +61,7 @@ pub fn shortest_green(groove: Groove, street: Street) -> Int {
 }
 
 // The step is the first car's in its bar, or is later by less than each of the route's greens.
-spec fn is_in_band(groove: Groove, street: Street, departure: Size) -> Bool {
+pub spec fn is_in_band(groove: Groove, street: Street, departure: Size) -> Bool {
   lateness = phase_of(departure - groove.stream(street).first)
   every crossing: Crossing {
     if crossing.is_on(street) { lateness < groove.green(crossing, street).length }
@@ -101,7 +101,7 @@ pub fn lone_car_never_stops(edit groove: Groove, street: Street, edit traffic: T
   traffic.lane(street).is_empty()
 }
 
-proof fn wave_is_green_on_arrival(
+pub proof fn wave_is_green_on_arrival(
   groove: Groove,
   street: Street,
   crossing: Crossing,
