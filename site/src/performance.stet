@@ -1,7 +1,7 @@
 // A groove as it's being played: the traffic now, and the notes that it has made on this page.
 import ./groove { Groove }
-import ./scene { Movement }
-import ./score { Note, steps_per_page }
+import ./scene { Movement, is_picture_of }
+import ./score { Note, is_sound_of, steps_per_page }
 import ./streets { Street }
 import ./traffic { Demand, Traffic, is_alone_at, is_on_schedule, is_step }
 import ./wave { is_wave, wave_is_green_on_arrival }
@@ -12,8 +12,11 @@ pub type Performance {
   pub readonly played: List<Note> = [],
   demand: Demand = :streams,
 }
+  claim is_picture_of(@movements, @traffic)
 
 pub fn Performance.new(groove: Groove) -> Performance {
+  claim result.demand == :streams
+
   town = score.warmed_up(groove)
   before = score.warmed_up(groove, steps: town.step - 1)
   Performance { movements: scene.movements(before, town), traffic: town }
@@ -54,6 +57,7 @@ pub fn Performance.page_start(self) -> Int {
 // Takes a step, and returns its notes.
 pub fn Performance.advance(edit self, groove: Groove) -> List<Note> {
   claim is_step(old @traffic, @traffic, groove, @demand) and @demand == old @demand
+  claim is_sound_of(result, @traffic, groove)
 
   // On a green wave, the lone car never stops.
   claim if @demand is :lone_car(street) and is_wave(groove, street) {
@@ -62,8 +66,8 @@ pub fn Performance.advance(edit self, groove: Groove) -> List<Note> {
 
   before = copy @traffic
   @traffic.advance(groove, demand: @demand)
-  proof wave_keeps_it_on_time(old self, self, groove)
   @movements = scene.movements(before, @traffic)
+  proof wave_keeps_it_on_time(old self, self, groove)
 
   notes = score.notes_of(@traffic, groove)
   oldest = @step() - steps_per_page

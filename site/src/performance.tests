@@ -1,3 +1,4 @@
+import ./geometry { pose_on }
 import ./groove { Green, Stream }
 import ./presets { Preset }
 
@@ -20,4 +21,32 @@ test "a queue of hundreds loses no car, and all get through once the lights allo
 
   for _ in 0..1000 { _ = show.advance(jammed) }
   expect show.traffic.lane(street).is_empty() and show.traffic.lane(street).exited == 500
+}
+
+test "no car jumps: each is drawn setting off from where the step before left it" (
+  grooves: [Groove; 3],
+) {
+  var show = Performance(grooves[0])
+  for step in 0..21 {
+    earlier = copy show.movements
+    _ = show.advance(grooves[step / 7])
+    for car in show.movements {
+      same = earlier.first_where(it => it.street == car.street and it.number == car.number)
+      expect car.pose(0.0) == (same?.pose(1.0) else pose_on(car.street, -1.0))
+    }
+  }
+}
+
+test "the score stays the same all through a page, and is what that page plays" (groove: Groove) {
+  var show = Performance(groove), played = List<Note>()
+  first_page = show.page(groove)
+  while show.step() < 128 {
+    played.append(show.advance(groove))
+    if show.step() is 64 | 65 | 100 | 127 | 128 { expect show.page(groove) == first_page }
+  }
+
+  played.append(show.advance(groove))
+  second_page = show.page(groove)
+  while show.step() < 191 { played.append(show.advance(groove)) }
+  expect played == first_page + second_page
 }

@@ -24,11 +24,54 @@ pub fn Note.new(groove: Groove, crossing: Crossing, street: Street, vehicle: Veh
   Note { crossing, street, vehicle, pitch: groove.pitch(crossing) + 12 * vehicle.octave }
 }
 
+// Each car in a crossing has one note, of its own kind at the crossing's pitch, and there's no
+// other.
+pub spec fn is_sound_of(notes: [Note], traffic: Traffic, groove: Groove) -> Bool {
+  has_every_car = every crossing: Crossing {
+    notes_at(notes, crossing) == cars_in(traffic, crossing)
+  }
+
+  has_every_car and every note in notes { is_played_by_a_car(note, traffic, groove) }
+}
+
+spec fn notes_at(notes: [Note], crossing: Crossing) -> Int {
+  notes.count(note => note.crossing == crossing)
+}
+
+spec fn cars_in(traffic: Traffic, crossing: Crossing) -> Int {
+  Int(traffic.car_in(crossing, crossing.east_west) is not none)
+    + Int(traffic.car_in(crossing, crossing.north_south) is not none)
+}
+
+spec fn is_played_by_a_car(note: Note, traffic: Traffic, groove: Groove) -> Bool {
+  note.crossing.is_on(note.street)
+    and traffic.car_in(note.crossing, note.street)?.vehicle == note.vehicle
+    and note.pitch == groove.pitch(note.crossing) + 12 * note.vehicle.octave
+    and note.step == traffic.step - 1
+}
+
 // The notes of the step that the traffic has just taken.
 pub fn notes_of(traffic: Traffic, groove: Groove) -> List<Note> {
+  claim is_sound_of(result, traffic, groove)
+
   var notes = List<Note>()
-  for crossing in Crossing.all {
-    for street in [crossing.east_west, crossing.north_south] {
+  for done, crossing in Crossing.all {
+    invariant every note in notes { is_played_by_a_car(note, traffic, groove) }
+    invariant every other: Crossing {
+      notes_at(notes, other) == (if Int(other) < done { cars_in(traffic, other) } else { 0 })
+    }
+
+    spec earlier = notes
+    for tried, street in [crossing.east_west, crossing.north_south] {
+      invariant every note in notes { is_played_by_a_car(note, traffic, groove) }
+      invariant every other: Crossing {
+        other == crossing or notes_at(notes, other) == notes_at(earlier, other)
+      }
+
+      invariant notes_at(notes, crossing)
+        == Int(tried > 0 and traffic.car_in(crossing, crossing.east_west) is not none)
+          + Int(tried > 1 and traffic.car_in(crossing, crossing.north_south) is not none)
+
       car = traffic.car_in(crossing, street) else continue
       notes.push(Note {
         ..Note(groove, crossing, street, car.vehicle),
