@@ -5,11 +5,12 @@ import ./commands
 import ./guide { Coach, Help }
 import ./route_panel { RoutePanel }
 import ./score_view { ScoreView }
+import ./sound_card { SoundCard, WebSoundCard }
 import ./speaker { Speaker, WebSpeaker }
 import ./toolbar { Toolbar }
 import ./town_map { TownMap }
 
-with Speaker = WebSpeaker {}
+with SoundCard = WebSoundCard {}, Speaker = WebSpeaker {}
 
 view Page() {
   <main class="dark" on.keydown={commands.press(event)}>

@@ -1,8 +1,7 @@
 // The page's sound goes out through this port, so that a test can listen to it.
-import browser
 import ./groove { Groove }
-import ./mixer { Mixer }
 import ./score { Note }
+import ./sound_card { SoundCard }
 
 pub port Speaker {
   // A browser allows sound only after a click or a key press, so this has to be called from one.
@@ -20,7 +19,6 @@ const tolerated_drift = 0.05
 // A context takes a moment to start, and the first beat shouldn't be lost to that.
 const waking_seconds = 0.1
 
-var output: (AudioContext, Mixer)? = none
 var woken_at = 0.0
 
 // The audio clock's time, less the page's.
@@ -34,31 +32,18 @@ pub WebSpeaker is Speaker {
 }
 
 fn wake_output() {
-  if @output is some((context, _)) {
-    resume(context)
-  } else if window.supports("AudioContext") {
-    context = AudioContext()
-    @output = (context, Mixer(context))
-  }
-
+  SoundCard.wake()
   @woken_at = seconds_now()
 }
 
 fn schedule(notes: [Note], groove: Groove, due: F64) {
-  if edit @output is some((context, desk)) {
-    // A stopped clock would save up the notes, and then play them all at once.
-    if context.state != :running and seconds_now() > @woken_at + waking_seconds { return }
+  audio = SoundCard.clock() else return
 
-    offset = context.current_time - seconds_now()
-    if (offset - @clock_offset).abs() > tolerated_drift { @clock_offset = offset }
-    step_time = max(due + @clock_offset, context.current_time)
-    for note in notes { desk.play(note, groove, step_time) }
-  }
-}
+  // A stopped clock would save up the notes, and then play them all at once.
+  if not audio.is_running and seconds_now() > @woken_at + waking_seconds { return }
 
-// A phone suspends the sound for a call. If it won't resume, the next press of Play asks again.
-action resume(context: AudioContext) {
-  restart if running
-
-  await context.resume() catch _ { return }
+  offset = audio.seconds - seconds_now()
+  if (offset - @clock_offset).abs() > tolerated_drift { @clock_offset = offset }
+  step_time = max(due + @clock_offset, audio.seconds)
+  for note in notes { SoundCard.play(note, groove, step_time) }
 }
