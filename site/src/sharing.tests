@@ -38,10 +38,11 @@ test "the latest edit can be had back after a preset and a reload" {
   expect tab.value("Green from") == "11"
 }
 
-test "undoing back to a friend's groove doesn't replace the latest edit" {
+test "undoing back to a friend's groove doesn't replace the latest edit, even after a reload" {
   tab = open_tab("/")
   tab.click("Make a green wave")
   tab.visit("/#g1-781491073134012f7147c157c129c98949a5e525d8a5357608410")
+  if each(false, true) { tab.reload() }
   tab.click(css("#grooves"))
   tab.click("Night Bus")
   tab.click("Undo")
@@ -49,6 +50,27 @@ test "undoing back to a friend's groove doesn't replace the latest edit" {
   tab.click(css("#grooves"))
   tab.click("Your latest edit")
   expect tab.value("Green from") == "11"
+}
+
+test "undoing back to the latest edit after a reload makes it the latest again" {
+  tab = open_tab("/")
+  tab.click("Make a green wave")
+  tab.reload()
+  tab.click("Shuffle the lights")
+  tab.click("Undo")
+  tab.click(css("#grooves"))
+  expect tab.is_checked("Your latest edit")
+}
+
+test "when two tabs edit in turn, each keeps its own groove and the later edit is saved" {
+  (first, second) = (open_tab("/"), open_tab("/"))
+  first.type("Green from", "2")
+  second.type("Green from", "3")
+  first.type("Green from", "4")
+  expect second.value("Green from") == "3" and open_tab("/").value("Green from") == "4"
+  second.click(css("#grooves"))
+  second.click("Your latest edit")
+  expect second.value("Green from") == "4"
 }
 
 test "a save that can't be read gives the first preset" {

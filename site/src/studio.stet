@@ -17,8 +17,9 @@ pub live latest_edit = groove_code.decode(@saved_edit.value)
 pub var groove: Groove = groove_code.decode(@saved_open.value) else Preset.morning_commute.groove()
 var history = undo.History<Groove>.new()
 
-// Undo can come back to a groove that was only opened, which isn't an edit.
-var opened: List<Groove> = []
+// Undo can come back to a groove that was only opened, which isn't an edit. The one that the page
+// starts with may have been opened before a reload.
+var opened: List<Groove> = if @latest_edit == @groove { [] } else { [@groove] }
 
 // The groove as it was before the drag that's under way, if there is one.
 var before_drag: Groove? = none
