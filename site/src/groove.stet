@@ -5,6 +5,8 @@ import ./signal { GreenLength, Phase, Signal, steps_per_bar }
 import ./streets { Crossing, Street, crossing_count, street_count }
 import ./vehicle { Vehicle }
 
+must only panic explicitly
+
 pub const slowest_tempo = 60
 pub const fastest_tempo = 150
 pub const shortest_interval = 2

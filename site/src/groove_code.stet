@@ -6,6 +6,8 @@ import ./presets { Preset }
 import ./signal { GreenLength, Phase, Signal }
 import ./vehicle { Vehicle }
 
+must only panic explicitly
+
 const prefix = "g1-"
 
 pub fn encode(groove: Groove) -> Text {

@@ -2,6 +2,8 @@
 import ./streets { Street }
 import ./vehicle { Vehicle }
 
+must only panic explicitly
+
 // A street numbers its cars in the order that they drive onto it.
 pub data Car { number: Size, vehicle: Vehicle }
 
@@ -48,6 +50,8 @@ pub proof fn room_depends_on_cells_ahead(street: Street, a: [Car?], b: [Car?], f
 // Drivers here never block a crossing: they enter only on green, and only with room beyond it. So
 // one street's queue can't hold up another, and the map can't lock solid.
 fn may_enter(street: Street, cells: [Car?], is_red: [Bool], at: Size) -> Bool {
+  require at < is_red.size
+
   not is_crossing(street, at) or (not is_red[at] and has_room(street, cells, at + 1))
 }
 

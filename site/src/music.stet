@@ -31,6 +31,11 @@ pub data Key { root: Root, scale: Scale }
 
 // The degree's MIDI note. Degree 0 is the root that's nearest to middle C.
 pub fn Key.pitch(self, degree: Degree) -> Int {
+  claim never panics
+
+  // The instruments' tests cover this range.
+  claim 54 <= result <= 89
+
   steps = semitones(@scale)
   tonic = middle_c + (if @root < 6 { @root } else { @root - 12 })
   tonic + 12 * (degree / steps.size) + steps[degree % steps.size]

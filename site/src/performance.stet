@@ -6,6 +6,8 @@ import ./streets { Street }
 import ./traffic { Demand, Traffic, is_alone_at, is_on_schedule, is_step }
 import ./wave { is_wave, wave_is_green_on_arrival }
 
+must only panic explicitly
+
 pub type Performance {
   pub readonly traffic: Traffic,
   pub readonly movements: List<Movement>,

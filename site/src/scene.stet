@@ -4,6 +4,8 @@ import ./streets { Street, street_count }
 import ./traffic { Traffic }
 import ./vehicle { Vehicle }
 
+must only panic explicitly
+
 pub data Movement { street: Street, number: Int, vehicle: Vehicle, to_cell: Int, is_standing: Bool }
 
 // The picture has each car on the streets just once, in its own cell, and has no other.

@@ -12,6 +12,19 @@ test "the two streets of a crossing meet there at a right angle" {
   }
 }
 
+// The proofs take the table of crossings as given, so a crossing that it left out would have no
+// light.
+test "cars in any two cells of the map are apart, unless those cells are a listed crossing" {
+  cells = Street.all.flat_map(street => List.filled_by(street.length, at => (street, at)))
+  for i, (street, at) in cells {
+    for (other, other_at) in cells[..i] {
+      is_shared =
+        street.crossing_at(at) is some(crossing) and other.crossing_at(other_at) == crossing
+      expect are_apart(pose_on(street, F64(at)), pose_on(other, F64(other_at))) != is_shared
+    }
+  }
+}
+
 test "cars come and go out of sight" {
   for street in Street.all {
     for distance in [-1.0, F64(street.length - 1)] {

@@ -5,6 +5,8 @@ import ./streets { Crossing, Street }
 import ./traffic { Demand, Traffic }
 import ./vehicle { Vehicle }
 
+must only panic explicitly
+
 // The score shows this many bars at a time.
 pub const bars_per_page = 4
 pub const steps_per_page = bars_per_page * steps_per_bar

@@ -1,6 +1,8 @@
 // The timing of one traffic signal. Time is counted in whole steps, each a sixteenth note, and
 // every signal goes through its cycle once in a bar.
 
+must only panic explicitly
+
 pub const steps_per_bar = 16
 pub const steps_per_beat = 4
 

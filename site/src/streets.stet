@@ -2,6 +2,8 @@
 // apiece, and the nine cells that two streets share. Where they're drawn is in geometry.stet.
 import ./signal { Axis }
 
+must only panic explicitly
+
 pub type Cell = Int where 0 <= it < 64
 
 pub table Street | title: Str     | short_title: Str | length: Cell {

@@ -4,6 +4,8 @@ import ./lane { Car, Lane, moves_unless_held, room_depends_on_cells_ahead, stays
 import ./streets { Crossing, Street, crossing_count, street_count }
 import ./vehicle { Vehicle }
 
+must only panic explicitly
+
 // For each crossing, the street that has green. It's none while both have red.
 type Lights = [Street?; crossing_count]
 
@@ -40,6 +42,8 @@ pub fn Traffic.is_green(self, crossing: Crossing, street: Street) -> Bool {
 }
 
 pub fn Traffic.car_in(self, crossing: Crossing, street: Street) -> Car? {
+  require crossing.is_on(street)
+
   @lane(street).cells[crossing.cell_on(street)]
 }
 

@@ -4,6 +4,8 @@ import ./signal { Phase, longest_green, phase_of, steps_per_bar }
 import ./streets { Crossing, Street }
 import ./traffic { Traffic, is_alone_at, is_on_schedule, planned_green }
 
+must only panic explicitly
+
 // Each light on the route turns green just as the street's first car gets there.
 pub fn is_wave(groove: Groove, street: Street) -> Bool {
   claim result == every crossing: Crossing {
@@ -126,8 +128,12 @@ pub data Passage { crossing: Crossing, due: Int, wait: Int }
 
 // The trip of the street's first car, if it had the street to itself.
 pub fn lone_trip(groove: Groove, street: Street) -> List<Passage> {
+  claim if is_wave(groove, street) { stop_count(result) == 0 }
+
   var trip = List<Passage>(), waited = 0
   for crossing in street.crossings() {
+    invariant if is_wave(groove, street) { waited == 0 and stop_count(trip) == 0 }
+
     due = groove.stream(street).first + crossing.cell_on(street) + waited
     green = groove.green(crossing, street)
     since_green = phase_of(due - green.start)
