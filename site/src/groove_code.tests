@@ -4,6 +4,12 @@ test "a link that has been shared keeps its meaning" {
   expect decode(morning_code) == Preset.morning_commute.groove()
 }
 
+test "the tables that a link counts in keep their order" {
+  expect Vehicle.all.map(it => it.name).join(" ") == "taxi coupe scooter van bus truck sweeper"
+  expect Scale.all.map(it => it.name).join(" ")
+    == "major_pentatonic minor_pentatonic dorian lydian hirajoshi"
+}
+
 test "every groove reads back" (groove: Groove) { expect decode(encode(groove)) == groove }
 
 test "a code that's cut short, too long or out of range is refused" {

@@ -115,6 +115,18 @@ test "the real mixer sounds each note on its step, with swing, and is quiet betw
   }
 }
 
+test "a recording keeps the groove's own tempo" {
+  set_time_limit(120s)
+
+  // The sweeper is at Depot Avenue on the first step of each bar, and a bar takes 2.4 s.
+  file = download(Groove { ..light_traffic([:sweeper]), tempo: 100 })
+  expect file.size == 44 + 4 * 441 * 2120
+  for bar in 1..8 {
+    onset = 2400 * bar
+    expect peak(file, onset, onset + 25) > 10 * peak(file, onset - 25, onset)
+  }
+}
+
 test "a town full of buses on one pitch doesn't clip" {
   set_time_limit(120s)
 

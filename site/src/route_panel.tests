@@ -1,5 +1,7 @@
 import test_tabs { css, open_tab, wait }
+import ./groove_code
 import ./listening { Listener, heard, heard_on }
+import ./presets { Preset }
 import ./speaker { Speaker }
 
 with test_tabs, Speaker = Listener {}
@@ -72,4 +74,45 @@ test "a queue that runs off the map is counted there" {
   expect tab.texts(css(".jam"))
     == ["9 cars are queued off the map. Lengthen a green, or send fewer."]
   expect tab.texts(css(".street-main .backlog")) == ["+9"]
+}
+
+test "each control changes its own part of the selected route, and nothing else" {
+  street = Street.all[each(0..5)]
+  crossing = street.crossings()[2]
+  tab = open_tab("/")
+  tab.press("{Int(street) + 1}")
+  tab.click(crossing.title())
+  tab.type("Kind", "Sweeper: shaker")
+  tab.type("Pitch", "2")
+  tab.type("Green from", "6")
+  tab.type("Green for", "3")
+  tab.type("One every", "11")
+  tab.type("First car on", "10")
+  tab.click("Send cars")
+
+  var edited = Preset.morning_commute.groove()
+  edited.stream(street) = Stream { vehicle: :sweeper, interval: 11, first: 9, is_open: false }
+  edited.degree(crossing) = 2
+  edited.set_green(crossing, street, Green { start: 5, length: 3 })
+  expect tab.stored(:local, "open-groove") == "\"{groove_code.encode(edited)}\""
+
+  // The pitch is D4, which a sweeper plays two octaves up.
+  expect heard().map(note => (note.crossing, note.vehicle, note.pitch))
+    == [(crossing, :sweeper, 86)]
+}
+
+test "the verdict and the map's band follow the selected route" {
+  street = Street.all[each(0..5)]
+  lights = if street is :depot | :mill { 3 } else { 4 }
+  band = css(".wave.street-{street.name}")
+  tab = open_tab("/")
+  tab.click(street.short_title)
+  tab.type("First car on", "3")
+  tab.click("Make a green wave")
+  expect tab.texts(css(".verdict")) == ["A lone car rolls through all {lights} lights."]
+  expect tab.count(band) == 1 and tab.count(css(".strip .wait")) == 0
+
+  tab.type("First car on", "1")
+  expect tab.texts(css(".verdict")) == ["A lone car stops at 1 of {lights} lights, for 2 steps."]
+  expect tab.count(band) == 0 and tab.count(css(".strip .wait")) == 1
 }

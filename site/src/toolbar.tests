@@ -38,6 +38,27 @@ test "the tempo, key and scale change what's heard" {
   expect heard_on(:main) == "0:A♭4 2:A♭4 4:C♯5"
 }
 
+test "tempo and swing reach the speaker from the next step, while the music plays" {
+  tab = open_tab("/")
+  tab.click("Play")
+  wait(200ms)
+  tab.click(css("#feel"))
+  tab.type("Tempo", "60")
+  tab.type("Swing", "70")
+  wait(400ms)
+  expect Speaker.play.calls.map(call => "{call.args.due.to_fixed(2)} {call.args.groove.swing}%")
+    == ["0.15 20%", "0.30 20%", "0.55 70%", "0.80 70%"]
+}
+
+test "starting over plays the first bar again" {
+  tab = open_tab("/")
+  tab.click("Play")
+  wait(700ms)
+  tab.click("Start over with fresh traffic")
+  wait(750ms)
+  expect heard_on(:main) == "0:E4 2:E4 4:C5 0:E4 2:E4 4:C5"
+}
+
 test "a shuffle changes the lights alone, and is one step to undo" {
   tab = open_tab("/")
   pitches = tab.texts(css(".pitch"))

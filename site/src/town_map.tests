@@ -1,5 +1,7 @@
 import test_tabs { BrowserTab, css, open_tab, wait }
 import ./listening { Listener }
+import ./presets { Preset }
+import ./score
 import ./speaker { Speaker }
 
 with test_tabs, Speaker = Listener {}
@@ -34,6 +36,42 @@ test "a taxi waits at Main Street's first light, and crosses when the first step
   expect tab.attribute(css(".of-main_depot .now"), "x") == "0"
   expect tab.count(css(".at-main_depot .green.street-main")) == 1
   expect tab.count(css(".ripple.street-main[cx='7.5']")) == 1
+}
+
+test "the map shows every car in its cell, and every lamp as its light is" {
+  tab = open_tab("/")
+  tab.set_frame_rate(15)
+  for _ in 0..4 {
+    tab.click("Play")
+    wait(550ms)
+    tab.click("Pause")
+    wait(1s)
+
+    town = score.warmed_up(Preset.morning_commute.groove(), steps: 64 + Speaker.play.calls.size)
+    for lane in town.lanes {
+      name = lane.street.name
+      expect tab.count(css(".map .car.street-{name}")) == lane.entered - lane.exited
+      for at, cell in lane.cells {
+        pose = pose_on(lane.street, F64(at))
+        expect cell is none or has_car_at(tab, name, pose.x.to_fixed(2), pose.y.to_fixed(2))
+      }
+
+      for crossing in lane.street.crossings() {
+        place = pose_on(lane.street, F64(crossing.cell_on(lane.street))).transform()
+        expect tab.count(css(".lamp.green.street-{name}[transform='{place}']"))
+          == Int(town.is_green(crossing, lane.street))
+      }
+    }
+  }
+}
+
+test "a car glides from one cell to the next as its step goes by" {
+  tab = open_tab("/")
+  tab.click("Play")
+  wait(50ms)
+  expect has_car_at(tab, "main", "6.83", "4.50")
+  wait(50ms)
+  expect has_car_at(tab, "main", "7.17", "4.50")
 }
 
 test "no crossing is ever drawn with two greens" {

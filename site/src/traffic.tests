@@ -34,6 +34,8 @@ test "every car is where the slow model puts it" (groove: Groove, street: Street
   var traffic = Traffic.empty()
   for step in 0..80 {
     traffic.advance(groove)
+    kind = groove.stream(street).vehicle
+    expect traffic.lane(street).cells.all(cell => cell is none or cell?.vehicle == kind)
     found = traffic.lane(street).cells.map(cell => cell.map(car => Int(car.number)))
     expect found == List.filled_by(
       street.length,
