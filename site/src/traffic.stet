@@ -1,6 +1,7 @@
 // The whole town, one step at a time: the lights change, the cars move, and new ones arrive.
 import ./groove { Groove }
 import ./lane { Car, Lane, moves_unless_held, room_depends_on_cells_ahead, stays_or_moves_on }
+import ./signal { steps_per_bar }
 import ./streets { Crossing, Street, crossing_count, street_count }
 import ./vehicle { Vehicle }
 
@@ -54,6 +55,13 @@ pub proof fn crossings_are_safe(traffic: Traffic, crossing: Crossing) {
 }
 
 pub fn planned_green(groove: Groove, crossing: Crossing, step: Int) -> Street? {
+  // A street has green for just the steps that the chart and the sliders give it.
+  claim every street: Street {
+    green = groove.green(crossing, street)
+    (result == street)
+      == (crossing.is_on(street) and (step - green.start).floor_mod(steps_per_bar) < green.length)
+  }
+
   timing = groove.signal(crossing)
   if timing.is_green(:east_west, step) { return crossing.east_west }
   if timing.is_green(:north_south, step) { return crossing.north_south }
