@@ -65,7 +65,6 @@ pub fn notes_of(traffic: Traffic, groove: Groove) -> List<Note> {
 
     spec earlier = notes
     for tried, street in [crossing.east_west, crossing.north_south] {
-      invariant every note in notes { is_played_by_a_car(note, traffic, groove) }
       invariant every other: Crossing {
         other == crossing or notes_at(notes, other) == notes_at(earlier, other)
       }

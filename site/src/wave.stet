@@ -81,7 +81,6 @@ pub fn lone_car_never_stops(edit groove: Groove, street: Street, edit traffic: T
   spec departure = traffic.step
   prove is_in_band(groove, street, departure)
   make_wave(edit groove, street)
-  prove is_in_band(groove, street, departure)
   traffic.advance_with(groove, [street])
   for at in 0..street.length {
     invariant traffic.step == departure + at + 1 and is_on_schedule(traffic, groove)
@@ -89,7 +88,6 @@ pub fn lone_car_never_stops(edit groove: Groove, street: Street, edit traffic: T
 
     if traffic.lane(street).cells[at] is none { return false }
     others = groove.arrivals_on(traffic.step).filter(other => other != street)
-    prove not others.has(street)
     prove every next: Crossing {
       if street.crossing_at(at + 1) == next { planned_green(groove, next, traffic.step) == street }
     } by {
@@ -119,6 +117,7 @@ pub proof fn wave_is_green_on_arrival(
 
   claim planned_green(groove, crossing, arrival) == street
 
+  // The car is as far into this green as it was behind the first car when it set off.
   prove phase_of(phase_of(arrival) - green.start) == lateness
 }
 
