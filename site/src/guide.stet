@@ -24,7 +24,7 @@ fn with_wave_on_main() -> Groove {
 }
 
 pub view Coach() {
-  var is_dismissed = studio.latest_edit is not none
+  var is_dismissed = not studio.own_grooves.is_empty()
   live is_touring = not @is_dismissed and studio.route == :main
 
   if not player.has_played {

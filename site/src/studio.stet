@@ -4,25 +4,30 @@ import extra/undo
 import ./groove { Groove }
 import ./groove_code
 import ./presets { Preset }
+import ./shelf { Shelf }
 import ./signal { Signal, steps_per_bar }
 import ./streets { Crossing, Street }
 import ./wave
 
-// The latest edit is kept apart from what's open, so that trying a preset or a link doesn't lose
-// it.
+// A person's own grooves are kept apart from what's open, so that trying a preset or a link doesn't
+// lose them. An earlier version of the page kept just one, as "latest-edit".
 live saved_open = storage.slot("open-groove", "")
-live saved_edit = storage.slot("latest-edit", "")
-pub live latest_edit = groove_code.decode(@saved_edit.value)
+live only_edit = storage.slot("latest-edit", "")
+live saved_edits = storage.slot("edits", Shelf(@only_edit.value))
 
-pub var groove: Groove = groove_code.decode(@saved_open.value) else Preset.morning_commute.groove()
-var history = undo.History<Groove>.new()
+// The latest is first.
+pub live own_grooves = @saved_edits.value.grooves()
 
-// Undo can come back to a groove that was only opened, which isn't an edit. The one that the page
-// starts with may have been opened before a reload.
-var opened: List<Groove> = if @latest_edit == @groove { [] } else { [@groove] }
+// One step of the history. Opening a groove begins a new `piece` of work, so two steps of the same
+// piece differ by an edit. A preset or a link isn't the person's own until they edit it.
+data Version { groove: Groove, piece: Int, is_own: Bool }
 
-// The groove as it was before the drag that's under way, if there is one.
-var before_drag: Groove? = none
+var version = opened(groove_code.decode(@saved_open.value) else Preset.morning_commute.groove(), 0)
+var history = undo.History<Version>.new()
+pub live groove = @version.groove
+
+// The version from before the drag that's under way, if there is one.
+var before_drag: Version? = none
 
 pub live can_undo = @history.can_undo()
 pub live can_redo = @history.can_redo()
@@ -49,27 +54,46 @@ pub fn select_crossing(chosen: Crossing) {
 pub fn adjust(make_change: fn(edit Groove)) {
   var changed = copy @groove
   make_change(edit changed)
-  if @before_drag is none { @before_drag = @groove }
-  @groove = changed
+  start = @before_drag else @version
+  @before_drag = start
+  @version = if changed == start.groove {
+    start
+  } else {
+    Version { ..start, groove: changed, is_own: Preset.matching(changed) is none }
+  }
 }
 
 pub fn settle() {
   before = @before_drag.take() else return
-  if before == @groove { return }
+  if before == @version { return }
   @history.record(before)
-  save_edit()
+  save(before)
 }
 
-fn save_edit() {
-  code = groove_code.encode(@groove)
-  @saved_open.set(code)
-  if Preset.matching(@groove) is none and not @opened.has(@groove) { @saved_edit.set(code) }
+fn save(before: Version) {
+  if before.piece == @version.piece {
+    (from, to) = (before.own_code(), @version.own_code())
+    @saved_edits.change(it => it.revise(from, to))
+  }
+
+  @saved_open.set(groove_code.encode(@groove))
+}
+
+fn Version.own_code(self) -> Text? {
+  if @is_own { groove_code.encode(@groove) } else { none }
+}
+
+fn opened(chosen: Groove, piece: Int) -> Version {
+  Version { groove: chosen, piece, is_own: @own_grooves.has(chosen) }
 }
 
 pub fn open(chosen: Groove) {
   settle()
-  if @latest_edit != chosen { @opened.push(chosen) }
-  @history.change(edit @groove, it => it = chosen)
+  if chosen != @groove {
+    @history.record(@version)
+    @version = opened(chosen, @version.piece + 1)
+  }
+
   @saved_open.set(groove_code.encode(chosen))
 }
 
@@ -82,12 +106,14 @@ pub fn change(make_change: fn(edit Groove)) {
 
 pub fn go_back() {
   settle()
-  if @history.undo(edit @groove) { save_edit() }
+  before = copy @version
+  if @history.undo(edit @version) { save(before) }
 }
 
 pub fn go_forward() {
   settle()
-  if @history.redo(edit @groove) { save_edit() }
+  before = copy @version
+  if @history.redo(edit @version) { save(before) }
 }
 
 pub fn make_wave() {

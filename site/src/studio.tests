@@ -1,4 +1,5 @@
-import test_tabs { BrowserTab, css, open_tab, role }
+import random
+import test_tabs { BrowserTab, css, open_blank_tab, open_tab, role }
 
 with test_tabs
 
@@ -60,10 +61,60 @@ test "two tabs that take one groove different ways both keep theirs" {
   expect kept_grooves() == ["7", "6"]
 }
 
+test "a groove has one place in the menu, however often it's edited, reopened or undone" {
+  tab = open_tab("/")
+  for step in ["5", "6"] { tab.type("Green from", step) }
+  tab.reload()
+  tab.type("Green from", "7")
+  pick(tab, "Night Bus")
+  tab.type("Green from", "8")
+  pick(tab, "Earlier edit 1")
+  for step in ["9", "10"] { tab.type("Green from", step) }
+  tab.click("Undo")
+  expect kept_grooves() == ["9", "8"]
+}
+
+test "new work that passes through an earlier groove leaves that one kept" {
+  tab = open_tab("/")
+  tab.type("Green from", "5")
+  pick(tab, "Morning Commute")
+  tab.type("Green from", "5")
+  expect kept_grooves() == ["5"]
+  tab.type("Green from", "6")
+  expect kept_grooves() == ["6", "5"]
+}
+
+test "the one edit that an earlier version of the page saved is kept too" {
+  tab = open_blank_tab()
+  tab.store(:local, "latest-edit", `"g1-641491073134012f7147c157c149c98949a5e525d8a5357608410"`)
+  tab.visit("/")
+  tab.type("Green from", "6")
+  expect kept_grooves() == ["6", "5"]
+}
+
+test "a groove that this version can't read isn't offered, and isn't erased" {
+  tab = open_blank_tab()
+  tab.store(:local, "edits", `{"codes":["g2-future"]}`)
+  tab.visit("/")
+  tab.type("Green from", "6")
+  expect kept_grooves() == ["6"]
+  expect (tab.stored(:local, "edits") else "").starts_with(`{"codes":["g2-future",`)
+}
+
+test "edits that were made while the storage was full are saved once it has room" {
+  tab = open_tab("/")
+  tab.set_storage_full(true)
+  tab.type("Green from", "5")
+  expect tab.is_visible("Your changes couldn't be saved on this device.")
+  pick(tab, "Night Bus")
+  tab.set_storage_full(false)
+  tab.type("Green from", "6")
+  expect kept_grooves() == ["6", "5"]
+}
+
 type Move = compose | open_preset | open_link | open_latest | undo | redo | reload
 
-// An edit may follow any move, so that there are enough of them to lose.
-data Turn { is_second_tab: Bool, move: Move, then_composes: Bool }
+const other_moves = Move.all.filter(move => move != :compose)
 
 // What a person remembers of one tab: whether each step that they could undo or redo was an edit.
 data Memory { done: List<Bool> = [], undone: List<Bool> = [] }
@@ -109,27 +160,26 @@ fn make_move(tab: BrowserTab, move: Move, unused_step: Int, edit memory: Memory)
   move == :compose
 }
 
-test "whatever two tabs do, a groove that someone made is kept until they edit that very groove" (
-  turns: [Turn; 6],
-) {
+// A session takes seconds, so this draws a few long ones from seeds. Each ends when it has used up
+// the steps that tell its edits apart.
+test "whatever two tabs do, a groove that someone made is kept until they edit that very groove" {
   set_time_limit(120s)
 
   tabs = [open_tab("/"), open_tab("/")]
-  var memories = [Memory {}, Memory {}], made = Set<Text>(), unused_step = 4
-  for turn in turns {
-    (tab, i) = (tabs[Int(turn.is_second_tab)], Int(turn.is_second_tab))
-    moves: List<Move> = if turn.then_composes { [turn.move, :compose] } else { [turn.move] }
-    for move in moves {
-      before = tab.value("Green from")
-      if make_move(tab, move, unused_step, edit memories[i]) {
-        _ = made.swap_remove(before)
-        if tab.value("Green from") is not "1" | "3" { made.add(tab.value("Green from")) }
-      }
-
-      unused_step += 1
+  var dice = random.new(each(0..6)), memories = [Memory {}, Memory {}], made = Set<Text>()
+  for unused_step in 4..=16 {
+    i = dice.below(2)
+    moves = List.filled_by(dice.below(4), _ => other_moves[dice.below(other_moves.size)])
+    for move in if dice.chance(0.7) { [Move.compose] + moves } else { moves } {
+      before = tabs[i].value("Green from")
+      if not make_move(tabs[i], move, unused_step, edit memories[i]) { continue }
+      after = tabs[i].value("Green from")
+      _ = made.swap_remove(before)
+      if after is not "1" | "3" { made.add(after) }
     }
   }
 
   kept = kept_grooves()
+  expect not made.is_empty()
   for step in made { expect kept.has(step) }
 }

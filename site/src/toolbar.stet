@@ -64,10 +64,10 @@ view GrooveMenu() {
         {preset.title}
       </menus.RadioItem>
     }
-    if studio.latest_edit is some(edited) {
-      <hr/>
-      <menus.RadioItem checked={edited == studio.groove} on.click={player.load(edited)}>
-        "Your latest edit"
+    if not studio.own_grooves.is_empty() { <hr/> }
+    for age, own in studio.own_grooves key age {
+      <menus.RadioItem checked={own == studio.groove} on.click={player.load(own)}>
+        if age == 0 { "Your latest edit" } else { "Earlier edit {studio.own_grooves.size - age}" }
       </menus.RadioItem>
     }
   </menus.Menu>
