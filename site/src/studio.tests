@@ -112,6 +112,32 @@ test "edits that were made while the storage was full are saved once it has room
   expect kept_grooves() == ["6", "5"]
 }
 
+test "a tempo is kept if Escape closes its slider before the pointer lets go" {
+  set_time_limit(120s)
+  tab = open_tab("/")
+  tab.click(css("#feel"))
+  tab.point_at("Tempo", 20.0, 12.0)
+  tab.pointer_down()
+  tab.point_at("Tempo", 500.0, 12.0)
+  tab.press("escape")
+  tab.pointer_up()
+  expect tab.texts(css("#feel")) == ["150 bpm · A minor pentatonic"]
+  tab.reload()
+  expect tab.texts(css("#feel")) == ["150 bpm · A minor pentatonic"]
+}
+
+test "a slider's drag that a phone interrupts is kept, and can be undone" {
+  set_time_limit(120s)
+  tab = open_tab("/")
+  tab.finger_down("Green from", 10.0, 12.0)
+  tab.finger_move("Green from", 220.0, 12.0)
+  tab.cancel_touch()
+  expect tab.value("Green from") == "16"
+  expect kept_grooves() == ["16"]
+  tab.click("Undo")
+  expect tab.value("Green from") == "1"
+}
+
 type Move = compose | open_preset | open_link | open_latest | undo | redo | reload
 
 const other_moves = Move.all.filter(move => move != :compose)
