@@ -138,6 +138,39 @@ test "a slider's drag that a phone interrupts is kept, and can be undone" {
   expect tab.value("Green from") == "1"
 }
 
+test "whatever is being dragged, what shows is saved and can be undone before the drag ends" {
+  set_time_limit(120s)
+
+  tab = open_tab("/")
+  in_panel: List<Text> = ["Pitch", "Green from", "Green for", "One every", "First car on"]
+  in_popover: List<Text> = ["Tempo", "Swing", "Key"]
+  for name in in_panel + in_popover + ["a green"] {
+    if in_popover.has(name) {
+      tab.click(css("#feel"))
+      expect tab.count(css("[type=range]")) == in_panel.size + in_popover.size
+    }
+
+    // A slider is measured in pixels, and the chart in steps.
+    (target, from, to, y) = if name == "a green" {
+      (css(".strip.of-main_depot"), 2.5, 8.5, 0.4)
+    } else {
+      (role(:field, name), 10.0, 120.0, 12.0)
+    }
+
+    tab.point_at(target, from, y)
+    tab.pointer_down()
+    tab.point_at(target, to, y)
+    expect tab.is_enabled("Undo")
+    during = (tab.stored(:local, "open-groove"), tab.stored(:local, "edits"))
+
+    tab.pointer_up()
+    expect during == (tab.stored(:local, "open-groove"), tab.stored(:local, "edits"))
+    if in_popover.has(name) { tab.press("escape") }
+    tab.click("Undo")
+    expect tab.texts(css("#grooves")) == ["Morning Commute"] and tab.is_disabled("Undo")
+  }
+}
+
 type Move = compose | open_preset | open_link | open_latest | undo | redo | reload
 
 const other_moves = Move.all.filter(move => move != :compose)
