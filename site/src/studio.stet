@@ -29,8 +29,9 @@ pub live groove = @version.groove
 // The version from before the drag that's under way, if there is one.
 var before_drag: Version? = none
 
-pub live can_undo = @history.can_undo()
-pub live can_redo = @history.can_redo()
+live is_unsettled = @before_drag is some(before) and before != @version
+pub live can_undo = @is_unsettled or @history.can_undo()
+pub live can_redo = not @is_unsettled and @history.can_redo()
 
 // The selected crossing is always on the selected route.
 pub var route = Street.main
@@ -50,33 +51,33 @@ pub fn select_crossing(chosen: Crossing) {
   if not chosen.is_on(@route) { @route = chosen.east_west }
 }
 
-// Makes part of a drag. It's heard at once, and `settle` makes the whole drag one step to undo.
+// Makes part of a drag, and `settle` makes the whole drag one step to undo. It's heard and saved at
+// once, since a browser doesn't always say when a drag has ended.
 pub fn adjust(make_change: fn(edit Groove)) {
   var changed = copy @groove
   make_change(edit changed)
+  if changed == @groove { return }
+
   start = @before_drag else @version
   @before_drag = start
-  @version = if changed == start.groove {
-    start
-  } else {
-    Version { ..start, groove: changed, is_own: Preset.matching(changed) is none }
-  }
+  if changed == start.groove { return move_to(start) }
+  move_to(Version { ..start, groove: changed, is_own: Preset.matching(changed) is none })
 }
 
 pub fn settle() {
   before = @before_drag.take() else return
-  if before == @version { return }
-  @history.record(before)
-  save(before)
+  if before != @version { @history.record(before) }
 }
 
-fn save(before: Version) {
-  if before.piece == @version.piece {
-    (from, to) = (before.own_code(), @version.own_code())
+// Every change of groove goes through here, so that what shows is always saved.
+fn move_to(next: Version) {
+  if next.piece == @version.piece {
+    (from, to) = (@version.own_code(), next.own_code())
     @saved_edits.change(it => it.revise(from, to))
   }
 
-  @saved_open.set(groove_code.encode(@groove))
+  @saved_open.set(groove_code.encode(next.groove))
+  @version = next
 }
 
 fn Version.own_code(self) -> Text? {
@@ -89,12 +90,11 @@ fn opened(chosen: Groove, piece: Int) -> Version {
 
 pub fn open(chosen: Groove) {
   settle()
-  if chosen != @groove {
-    @history.record(@version)
-    @version = opened(chosen, @version.piece + 1)
-  }
 
-  @saved_open.set(groove_code.encode(chosen))
+  // Another tab may have saved a different one as open.
+  if chosen == @groove { return @saved_open.set(groove_code.encode(chosen)) }
+  @history.record(@version)
+  move_to(opened(chosen, @version.piece + 1))
 }
 
 // Makes a change that's a step to undo by itself.
@@ -106,14 +106,14 @@ pub fn change(make_change: fn(edit Groove)) {
 
 pub fn go_back() {
   settle()
-  before = copy @version
-  if @history.undo(edit @version) { save(before) }
+  var earlier = copy @version
+  if @history.undo(edit earlier) { move_to(earlier) }
 }
 
 pub fn go_forward() {
   settle()
-  before = copy @version
-  if @history.redo(edit @version) { save(before) }
+  var later = copy @version
+  if @history.redo(edit later) { move_to(later) }
 }
 
 pub fn make_wave() {
