@@ -98,3 +98,20 @@ test "a pitch that's chosen during a pause wakes the sound card, and is never ti
   expect SoundCard.play.calls.map(call => call.args.step_time)
     == SoundCard.clock.calls.filter_map(call => (try call.result)?.seconds)
 }
+
+// A phone allows sound only once a finger has lifted, so its first drag finds the clock stopped.
+test "pitches that are tried before sound is allowed don't all sound when it is"
+    with SoundCard = FakeCard { stops_for: 2.0 } {
+  tab = open_tab("/")
+  tab.set_frame_rate(frame_rate)
+  wait(3s)
+  for degree in 4..=10 {
+    tab.type("Pitch", "{degree}")
+    wait(150ms)
+  }
+
+  wait(2s)
+  expect SoundCard.play.calls.size == 0
+  tab.type("Pitch", "5")
+  expect SoundCard.play.calls.map(call => call.args.note.pitch) == [69]
+}
