@@ -12,6 +12,9 @@ import ./town_map { TownMap }
 
 with SoundCard = WebSoundCard {}, Speaker = WebSpeaker {}
 
+// Every live note goes through `schedule`, which checks that the audio clock is running.
+claim never uses SoundCard.play except [speaker.schedule]
+
 view Page() {
   <main class="dark" on.keydown={commands.press(event)}>
     <Toolbar/>

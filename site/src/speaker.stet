@@ -37,6 +37,10 @@ fn wake_output() {
 }
 
 fn schedule(notes: [Note], groove: Groove, due: F64) {
+  claim before SoundCard.play(_, _, _) {
+    last SoundCard.clock returned some(reading) and reading.is_running
+  }
+
   audio = SoundCard.clock() else return
 
   // A stopped clock would save up the notes, and then play them all at once.
