@@ -16,10 +16,8 @@ pub fn seconds_now() -> F64 { F64(Clock.monotonic_micros()) / 1_000_000.0 }
 // The audio clock ticks coarsely, so following it exactly would make the beat uneven.
 const tolerated_drift = 0.05
 
-// A context takes a moment to start, and the first beat shouldn't be lost to that.
-const waking_seconds = 0.1
-
-var woken_at = 0.0
+// A context takes a moment to start, so a note may wait for it until it's this many seconds late.
+const tolerated_delay = 0.5
 
 // The audio clock's time, less the page's.
 var clock_offset = 0.0
@@ -27,24 +25,25 @@ var clock_offset = 0.0
 pub data WebSpeaker {}
 
 pub WebSpeaker is Speaker {
-  fn wake(self) { wake_output() }
+  fn wake(self) { SoundCard.wake() }
   fn play(self, notes: [Note], groove: Groove, due: F64) { schedule(notes, groove, due) }
 }
 
-fn wake_output() {
-  SoundCard.wake()
-  @woken_at = seconds_now()
-}
+// A stopped clock would save up notes and then play them all at once. So they wait here, where the
+// next step's take their place.
+action schedule(notes: List<Note>, groove: Groove, due: F64) {
+  restart if running
 
-fn schedule(notes: [Note], groove: Groove, due: F64) {
   claim before SoundCard.play(_, _, _) {
     last SoundCard.clock returned some(reading) and reading.is_running
   }
 
-  audio = SoundCard.clock() else return
-
-  // A stopped clock would save up the notes, and then play them all at once.
-  if not audio.is_running and seconds_now() > @woken_at + waking_seconds { return }
+  var audio = SoundCard.clock() else return
+  while not audio.is_running {
+    _ = await Window.next_frame()
+    if seconds_now() > due + tolerated_delay { return }
+    audio = SoundCard.clock() else return
+  }
 
   offset = audio.seconds - seconds_now()
   if (offset - @clock_offset).abs() > tolerated_drift { @clock_offset = offset }

@@ -76,7 +76,9 @@ test "the first beat is kept while the sound card starts"
     with SoundCard = FakeCard { stops_for: 0.04 } {
   start_playing()
   wait(100ms)
-  expect placements() == List.filled(5, (0, 0))
+
+  // The audio clock lost 40 ms, so this is in time with the cars.
+  expect placements() == List.filled(5, (0, -40))
 }
 
 test "a phone call's notes are dropped and not saved up, and the beat is back when it ends"
@@ -84,7 +86,7 @@ test "a phone call's notes are dropped and not saved up, and the beat is back wh
   start_playing()
   wait(2050ms)
   expect Set.of(placements())
-    == Set.of([(0, 0), (1, 0), (2, 0), (11, -1200), (12, -1200), (13, -1200)])
+    == Set.of([(0, 0), (1, 0), (2, 0), (10, -1200), (11, -1200), (12, -1200), (13, -1200)])
 }
 
 test "a pitch that's chosen during a pause wakes the sound card, and is never timed in its past"
@@ -99,6 +101,21 @@ test "a pitch that's chosen during a pause wakes the sound card, and is never ti
     == SoundCard.clock.calls.filter_map(call => (try call.result)?.seconds)
 }
 
+// While the page is paused, a fake's time moves on only between waits.
+fn wait_paused(seconds: Int) {
+  for _ in 0..seconds * frame_rate { wait(1s / frame_rate) }
+}
+
+test "the first pitch that's tried is heard, though the sound card takes a moment to start"
+    with SoundCard = FakeCard { stops_for: 0.3 } {
+  tab = open_tab("/")
+  tab.set_frame_rate(frame_rate)
+  wait(3s)
+  tab.type("Pitch", "5")
+  wait_paused(1)
+  expect SoundCard.play.calls.map(call => call.args.note.pitch) == [69]
+}
+
 // A phone allows sound only once a finger has lifted, so its first drag finds the clock stopped.
 test "pitches that are tried before sound is allowed don't all sound when it is"
     with SoundCard = FakeCard { stops_for: 2.0 } {
@@ -110,7 +127,7 @@ test "pitches that are tried before sound is allowed don't all sound when it is"
     wait(150ms)
   }
 
-  wait(2s)
+  wait_paused(2)
   expect SoundCard.play.calls.size == 0
   tab.type("Pitch", "5")
   expect SoundCard.play.calls.map(call => call.args.note.pitch) == [69]
