@@ -32,6 +32,14 @@ test "the keys do what the help says" {
   tab.click("Close")
 }
 
+// A laptop's window is this small when it's zoomed to 200%.
+test "the help lists the keys in a small window too" {
+  tab = open_tab("/")
+  tab.resize(640, 400)
+  tab.press("?")
+  expect tab.is_visible("Play or pause")
+}
+
 test "Space on a control works that control alone" {
   tab = open_tab("/")
   tab.press_in("Solo", "space")
