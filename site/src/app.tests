@@ -62,6 +62,18 @@ test "it fits a phone" {
   expect not tab.overflows_horizontally(css("html"))
 }
 
+test "a narrow window shows all that a wide one does, with the help open or closed" {
+  set_time_limit(120s)
+
+  tab = open_tab("/")
+  if each(false, true) { tab.press("?") }
+  wide = tab.screen()
+  for width in [900, 640, 360] {
+    tab.resize(width, 740)
+    expect tab.screen() == wide
+  }
+}
+
 test "random use doesn't break it" {
   set_time_limit(180s)
   tab = open_tab("/")
