@@ -16,6 +16,6 @@
 }
 
 .help { width: min(40rem, 100vw - 2rem); max-width: none }
-.help :global(.shortcuts) { display: block; columns: 2; column-gap: 2rem }
+.help :global(.shortcuts) { display: block; columns: 14rem 2; column-gap: 2rem }
 header { display: flex; align-items: center; justify-content: space-between }
 h2 { margin: 0 }

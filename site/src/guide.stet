@@ -72,7 +72,7 @@ pub view Help() {
         <strong>"A green wave "</strong>
         "opens each light on a route just as its first car arrives. Lengthen the greens, and more cars ride along. The cross streets get what's left, so listen to them too."
       </p>
-      <div class="wide-only"><shortcuts.Sheet commands={commands.all}/></div>
+      <shortcuts.Sheet commands={commands.all}/>
     </dialog.Dialog>
   }
 }
