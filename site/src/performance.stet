@@ -48,6 +48,13 @@ pub fn Performance.is_over(self) -> Bool {
   @demand is :lone_car(street) and @traffic.lane(street).exited > 0
 }
 
+// The page ends the trip by `is_over`, so a car that never stops also gets to the far end.
+pub proof fn trip_ends_at_far_end(show: Performance, groove: Groove, street: Street) {
+  require is_on_time(show, groove, street)
+  claim show.is_over()
+    == (show.step() >= steps_per_page + groove.stream(street).first + street.length)
+}
+
 // The step that was taken last. Its notes sound as it ends, when their cars are in mid-crossing.
 pub fn Performance.step(self) -> Int { @traffic.step - 1 }
 

@@ -127,6 +127,7 @@ pub data Passage { crossing: Crossing, due: Int, wait: Int }
 
 // The trip of the street's first car, if it had the street to itself.
 pub fn lone_trip(groove: Groove, street: Street) -> List<Passage> {
+  claim result.map(passage => passage.crossing) == street.crossings()
   claim if is_wave(groove, street) { stop_count(result) == 0 }
 
   var trip = List<Passage>(), waited = 0
