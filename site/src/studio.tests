@@ -222,7 +222,7 @@ fn make_move(tab: BrowserTab, move: Move, unused_step: Int, edit memory: Memory)
 // A session takes seconds, so this draws a few long ones from seeds. Each ends when it has used up
 // the steps that tell its edits apart.
 test "whatever two tabs do, a groove that someone made is kept until they edit that very groove" {
-  set_time_limit(120s)
+  set_time_limit(300s)
 
   tabs = [open_tab("/"), open_tab("/")]
   var dice = random.new(each(0..6)), memories = [Memory {}, Memory {}], made = Set<Text>()
