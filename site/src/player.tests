@@ -90,6 +90,26 @@ test "the wave and the lone car are for the selected route, whichever that is" {
   expect tab.is_visible("Send a lone car")
 }
 
+test "a wave that's made during a trip sends the car afresh, and so does its Undo" {
+  tab = open_tab("/")
+  tab.set_frame_rate(15)
+  tab.click("Send a lone car")
+  wait(3100ms)
+  expect heard_on(:main) == "16:E4"
+  tab.click("Make a green wave")
+  if each(false, true) {
+    wait(1500ms)
+    tab.click("Undo")
+    wait(10s)
+    expect heard_on(:main) == "16:E4 10:E4 16:E4 28:A4 40:D5 52:C5"
+  } else {
+    wait(6s)
+    expect heard_on(:main) == "16:E4 10:E4 16:A4 22:D5 28:C5"
+  }
+
+  expect tab.is_visible("Send a lone car")
+}
+
 test "a lone car is still heard if another route is soloed on its way" {
   tab = open_tab("/")
   tab.set_frame_rate(15)
