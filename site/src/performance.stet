@@ -2,9 +2,9 @@
 import ./groove { Groove }
 import ./scene { Movement, is_picture_of }
 import ./score { Note, is_sound_of, steps_per_page }
-import ./streets { Street }
-import ./traffic { Demand, Traffic, is_alone_at, is_on_schedule, is_step }
-import ./wave { is_wave, wave_is_green_on_arrival }
+import ./streets { Crossing, Street }
+import ./traffic { Demand, Traffic, is_alone_at, is_on_schedule, is_on_schedule_at, is_step }
+import ./wave { delay_at, is_wave, wave_is_green_on_arrival }
 
 must only panic explicitly
 
@@ -27,6 +27,7 @@ pub fn Performance.new(groove: Groove) -> Performance {
 // The street's first car, with the whole town to itself.
 pub fn Performance.of_lone_car(groove: Groove, street: Street) -> Performance {
   claim is_on_time(result, groove, street) and result.traffic.lane(street).entered == 0
+  claim is_true_to_panel(result, groove, street)
 
   town = Traffic.empty(step: steps_per_page + groove.stream(street).first)
   Performance { traffic: town, movements: [], demand: :lone_car(street) }
@@ -41,6 +42,28 @@ spec fn is_on_time(show: Performance, groove: Groove, street: Street) -> Bool {
     and cell >= -1
     and is_alone_at(lane, cell)
     and lane.entered == (if cell < 0 { 0 } else { 1 })
+}
+
+// Until it leaves by the far end, the lone car has made just the waits that the panel counts for
+// the lights behind it, and no more than that at the next.
+pub spec fn is_true_to_panel(show: Performance, groove: Groove, street: Street) -> Bool {
+  lane = show.traffic.lane(street)
+  has_same_lights = every crossing: Crossing {
+    if crossing.is_on(street) { is_on_schedule_at(show.traffic, groove, crossing) }
+  }
+
+  show.demand == :lone_car(street)
+    and has_same_lights
+    and (lane.exited > 0 or any cell in -1..street.length { is_due_in(show, groove, street, cell) })
+}
+
+// Cell -1 is before the street's start.
+spec fn is_due_in(show: Performance, groove: Groove, street: Street, cell: Int) -> Bool {
+  lane = show.traffic.lane(street)
+  waited = show.step() - (steps_per_page + groove.stream(street).first) - cell
+  is_alone_at(lane, cell)
+    and lane.entered == (if cell < 0 { 0 } else { 1 })
+    and delay_at(groove, street, cell) <= waited <= delay_at(groove, street, cell + 1)
 }
 
 // Only a lone car's performance ever ends.
@@ -73,10 +96,16 @@ pub fn Performance.advance(edit self, groove: Groove) -> List<Note> {
     if is_on_time(old self, groove, street) { is_on_time(self, groove, street) }
   }
 
+  // On any route, it makes just the stops that the panel counts.
+  claim if @demand is :lone_car(street) and is_true_to_panel(old self, groove, street) {
+    is_true_to_panel(self, groove, street)
+  }
+
   before = copy @traffic
   @traffic.advance(groove, demand: @demand)
   @movements = scene.movements(before, @traffic)
   proof wave_keeps_it_on_time(old self, self, groove)
+  proof step_keeps_it_true(old self, self, groove)
 
   notes = score.notes_of(@traffic, groove)
   oldest = @step() - steps_per_page
@@ -101,6 +130,27 @@ proof fn wave_keeps_it_on_time(before: Performance, after: Performance, groove: 
   }
 
   prove not after.traffic.shows_red(street, cell)
+}
+
+proof fn step_keeps_it_true(before: Performance, after: Performance, groove: Groove) {
+  require is_step(before.traffic, after.traffic, groove, before.demand)
+  require after.demand == before.demand
+  claim if before.demand is :lone_car(street) and is_true_to_panel(before, groove, street) {
+    is_true_to_panel(after, groove, street)
+  }
+
+  :lone_car(street) = before.demand else return
+  if not is_true_to_panel(before, groove, street) { return }
+  prove every cell in -1..street.length - 1 {
+    if is_due_in(before, groove, street, cell) {
+      is_held = after.traffic.shows_red(street, cell + 1)
+      is_due_in(after, groove, street, if is_held { cell } else { cell + 1 })
+    }
+  } by {
+    if is_due_in(before, groove, street, cell) {
+      wave.red_lasts_for_the_delay(groove, street, cell, before.traffic.step)
+    }
+  }
 }
 
 // The current page's notes: those that were played, and those to come if nothing is changed.

@@ -1,4 +1,5 @@
-import test_tabs { css, open_tab, wait }
+import random
+import test_tabs { BrowserTab, css, open_tab, wait }
 import ./groove { Stream }
 import ./groove_code
 import ./listening { Listener, heard, heard_on }
@@ -6,6 +7,7 @@ import ./presets { Preset }
 import ./signal { Signal }
 import ./streets { Crossing }
 import ./traffic
+import ./vehicle { Vehicle }
 
 with test_tabs, Speaker = Listener {}
 
@@ -108,6 +110,100 @@ test "a wave that's made during a trip sends the car afresh, and so does its Und
   }
 
   expect tab.is_visible("Send a lone car")
+}
+
+type Meddling =
+  | wave
+  | shuffle
+  | undo
+  | redo
+  | move_green
+  | stretch_green
+  | first_car
+  | pick_tab
+  | pick_staff
+  | pick_junction
+  | pitch
+  | interval
+  | kind
+  | send_cars
+  | solo
+  | pause
+
+fn meddle(tab: BrowserTab, meddling: Meddling, edit dice: random.Rng) {
+  street = Street.all[dice.below(Street.all.size)]
+  crossing = Crossing.all[dice.below(Crossing.all.size)]
+  number = "{2 + dice.below(9)}"
+  match meddling {
+    :wave => tab.press("w")
+    :shuffle => tab.click("Shuffle the lights")
+    :undo => tab.press("ctrl+z")
+    :redo => tab.press("ctrl+shift+z")
+    :move_green => tab.type("Green from", number)
+    :stretch_green => tab.type("Green for", number)
+    :first_car => tab.type("First car on", number)
+    :pick_tab => tab.click(street.short_title)
+    :pick_staff => tab.click(css(".staff.street-{street.name}"))
+    :pick_junction => tab.click(css(".at-{crossing.name} .face"))
+    :pitch => tab.type("Pitch", number)
+    :interval => tab.type("One every", number)
+    :kind => tab.type("Kind", Vehicle.all[dice.below(Vehicle.all.size)].name)
+    :send_cars => tab.click("Send cars")
+    :solo => tab.click("Solo")
+    :pause => tab.click(css("header .play"))
+  }
+}
+
+fn shown_route(tab: BrowserTab) -> Street {
+  Street.all.first_where(it => tab.texts(css("h2")) == [it.title]) else panic("no route shows")
+}
+
+// The route, its greens and its First car on, as the panel has them.
+fn shown_timing(tab: BrowserTab) -> Text {
+  street = shown_route(tab)
+  greens = street.crossings().map(it => tab.name_of(css(".strip.of-{it.name}")))
+  "{street.title}, {greens.join(", ")}, {tab.value("First car on")}"
+}
+
+// This leaves out a pitch that's played as it's chosen.
+fn notes_of_cars() -> List<Note> { heard().filter(note => note.step > 0) }
+
+// What the panel should say of a car that played these notes.
+fn verdict_on(notes: [Note], first_step: Int) -> Text {
+  delays = [0] + notes.map(it => it.step - 64 - first_step - it.crossing.cell_on(it.street))
+  stops = List.filled_by(notes.size, i => delays[i + 1] > delays[i]).count(it => it)
+  if stops == 0 { return "A lone car rolls through all {notes.size} lights." }
+  delay = delays[notes.size].with_noun("step", "steps")
+  "A lone car stops at {stops} of {notes.size} lights, for {delay}."
+}
+
+// Each kind of meddling comes last once, after others that are drawn from a seed.
+test "whatever is done during a trip, the car makes just the stops that the panel counts" {
+  set_time_limit(120s)
+
+  last = Meddling.all[each(0..16)]
+  var dice = random.new(Int(last)), earlier_notes = 0
+  tab = open_tab("/")
+  tab.set_frame_rate(10)
+  for _ in 0..2 { tab.click("Shuffle the lights") }
+  tab.click("Undo")
+  tab.click("Send a lone car")
+  for meddling in dice.sample(Meddling.all, 3) + [last] {
+    wait(700ms)
+    (timing, was_paused) = (shown_timing(tab), tab.is_visible("Play"))
+    meddle(tab, meddling, edit dice)
+    if shown_timing(tab) != timing { earlier_notes = notes_of_cars().size }
+    expect tab.is_visible("Back to the traffic")
+    expect tab.is_visible("Play") == (was_paused != (meddling == :pause))
+  }
+
+  if tab.is_visible("Play") { tab.click("Play") }
+  wait(16s)
+  (street, trip) = (shown_route(tab), notes_of_cars()[earlier_notes..])
+  expect trip.map(note => (note.street, note.crossing))
+    == street.crossings().map(it => (street, it))
+  first_step = (tab.value("First car on").to_int() else panic("not a step")) - 1
+  expect tab.texts(css(".verdict")) == [verdict_on(trip, first_step)]
 }
 
 test "a lone car is still heard if another route is soloed on its way" {

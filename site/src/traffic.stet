@@ -140,27 +140,29 @@ pub spec fn is_alone_at(lane: Lane, at: Int) -> Bool {
 spec fn moves_a_lone_car(before: Lane, after: Lane, lights: Lights, has_arrival: Bool) -> Bool {
   if has_arrival { return not before.is_empty() or is_alone_at(after, 0) }
   every at in 0..before.cells.size {
-    if is_alone_at(before, at) and not is_red(lights, before.street, at + 1) {
-      is_alone_at(after, at + 1)
+    if is_alone_at(before, at) {
+      is_alone_at(after, if is_red(lights, before.street, at + 1) { at } else { at + 1 })
     }
   }
 }
 
 // Every green that's showing is one that the groove planned for the step just taken.
 pub spec fn is_on_schedule(traffic: Traffic, groove: Groove) -> Bool {
-  every crossing: Crossing {
-    shown = traffic.lights[Int(crossing)]
-    shown is none or shown == planned_green(groove, crossing, traffic.step - 1)
-  }
+  every crossing: Crossing { is_on_schedule_at(traffic, groove, crossing) }
+}
+
+pub spec fn is_on_schedule_at(traffic: Traffic, groove: Groove, crossing: Crossing) -> Bool {
+  shown = traffic.lights[Int(crossing)]
+  shown is none or shown == planned_green(groove, crossing, traffic.step - 1)
 }
 
 // From the second step after a change, the lights show just what the groove says.
 spec fn lights_follow(before: Traffic, after: Traffic, groove: Groove) -> Bool {
-  is_as_planned = every crossing: Crossing {
-    after.lights[Int(crossing)] == planned_green(groove, crossing, before.step)
+  is_on_schedule(after, groove) and every crossing: Crossing {
+    if is_on_schedule_at(before, groove, crossing) {
+      after.lights[Int(crossing)] == planned_green(groove, crossing, before.step)
+    }
   }
-
-  is_on_schedule(after, groove) and (is_as_planned or not is_on_schedule(before, groove))
 }
 
 // Green never passes straight to the other street, even if the groove has just been changed.

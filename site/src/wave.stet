@@ -1,5 +1,6 @@
 // Green waves, and the trip of a lone car, which shows whether a route has one.
 import ./groove { Green, Groove }
+import ./score { steps_per_page }
 import ./signal { Phase, longest_green, phase_of, steps_per_bar }
 import ./streets { Crossing, Street }
 import ./traffic { Traffic, is_alone_at, is_on_schedule, planned_green }
@@ -125,15 +126,56 @@ pub proof fn wave_is_green_on_arrival(
 // stop, and how many steps it waits.
 pub data Passage { crossing: Crossing, due: Int, wait: Int }
 
+// How many steps it is from `step` until the light is green.
+pub spec fn time_to_green(green: Green, step: Int) -> Int {
+  is_green = (step - green.start).floor_mod(steps_per_bar) < green.length
+  if is_green { 0 } else { (green.start - step).floor_mod(steps_per_bar) }
+}
+
+// How many steps a lone car has waited in all, once it has got to this cell.
+pub spec fn delay_at(groove: Groove, street: Street, cell: Int) -> Int {
+  claim result >= 0
+
+  if cell < 0 { return 0 }
+  earlier = delay_at(groove, street, cell - 1)
+  crossing = street.crossing_at(cell) else return earlier
+  due = groove.stream(street).first + cell + earlier
+  earlier + time_to_green(groove.green(crossing, street), due)
+}
+
+proof fn only_lights_delay(groove: Groove, street: Street, from: Int, to: Int) {
+  require -1 <= from <= to
+  require every crossing: Crossing {
+    not (crossing.is_on(street) and from < crossing.cell_on(street) <= to)
+  }
+
+  claim delay_at(groove, street, to) == delay_at(groove, street, from)
+
+  if from < to { only_lights_delay(groove, street, from, to - 1) }
+}
+
+spec fn is_true_passage(passage: Passage, groove: Groove, street: Street) -> Bool {
+  cell = passage.crossing.cell_on(street)
+  earlier = delay_at(groove, street, cell - 1)
+  passage.due == groove.stream(street).first + cell + earlier
+    and passage.wait == delay_at(groove, street, cell) - earlier
+}
+
 // The trip of the street's first car, if it had the street to itself.
 pub fn lone_trip(groove: Groove, street: Street) -> List<Passage> {
   claim result.map(passage => passage.crossing) == street.crossings()
   claim if is_wave(groove, street) { stop_count(result) == 0 }
 
-  var trip = List<Passage>(), waited = 0
-  for crossing in street.crossings() {
-    invariant if is_wave(groove, street) { waited == 0 and stop_count(trip) == 0 }
+  claim every passage in result { is_true_passage(passage, groove, street) }
 
+  var trip = List<Passage>(), waited = 0
+  for done, crossing in street.crossings() {
+    invariant if is_wave(groove, street) { waited == 0 and stop_count(trip) == 0 }
+    invariant every passage in trip { is_true_passage(passage, groove, street) }
+    invariant waited == delay_at(groove, street, last_light(street, done))
+
+    proof no_light_is_skipped(street, done)
+    proof only_lights_delay(groove, street, last_light(street, done), crossing.cell_on(street) - 1)
     due = groove.stream(street).first + crossing.cell_on(street) + waited
     green = groove.green(crossing, street)
     since_green = phase_of(due - green.start)
@@ -143,6 +185,32 @@ pub fn lone_trip(groove: Groove, street: Street) -> List<Passage> {
   }
 
   trip
+}
+
+spec fn last_light(street: Street, passed: Int) -> Int {
+  if passed == 0 { -1 } else { street.crossings()[passed - 1].cell_on(street) }
+}
+
+proof fn no_light_is_skipped(street: Street, passed: Int) {
+  require 0 <= passed < street.crossings().size
+
+  spec next = street.crossings()[passed].cell_on(street)
+  claim last_light(street, passed) < next
+  claim every other: Crossing {
+    not (other.is_on(street) and last_light(street, passed) < other.cell_on(street) < next)
+  }
+}
+
+// A car that has got to `cell` stands there while the next is red, which is just for that delay.
+pub proof fn red_lasts_for_the_delay(groove: Groove, street: Street, cell: Int, step: Size) {
+  spec waited = step - 1 - (steps_per_page + groove.stream(street).first) - cell
+
+  require -1 <= cell < street.length
+  require delay_at(groove, street, cell) <= waited <= delay_at(groove, street, cell + 1)
+
+  claim (waited < delay_at(groove, street, cell + 1))
+    == (street.crossing_at(cell + 1) is some(next) and planned_green(groove, next, step) != street)
+  claim delay_at(groove, street, cell + 1) <= delay_at(groove, street, cell + 2)
 }
 
 pub fn stop_count(trip: [Passage]) -> Int { trip.count(passage => passage.wait > 0) }
