@@ -4,7 +4,7 @@ import ./scene { Movement, is_picture_of }
 import ./score { Note, is_sound_of, steps_per_page }
 import ./streets { Crossing, Street }
 import ./traffic { Demand, Traffic, is_alone_at, is_on_schedule, is_on_schedule_at, is_step }
-import ./wave { delay_at, is_wave, wave_is_green_on_arrival }
+import ./wave { Course, delay_at, is_wave, wave_is_green_on_arrival }
 
 must only panic explicitly
 
@@ -55,6 +55,18 @@ pub spec fn is_true_to_panel(show: Performance, groove: Groove, street: Street) 
   show.demand == :lone_car(street)
     and has_same_lights
     and (lane.exited > 0 or any cell in -1..street.length { is_due_in(show, groove, street, cell) })
+}
+
+// So the page need only send the car afresh when its course changes.
+pub proof fn other_edits_leave_it_true(show: Performance, before: Groove, after: Groove, street: Street) {
+  require is_true_to_panel(show, before, street) and Course(before, street) == Course(after, street)
+  claim is_true_to_panel(show, after, street)
+
+  prove every cell in -1..=street.length {
+    delay_at(before, street, cell) == delay_at(after, street, cell)
+  } by {
+    wave.course_sets_the_delays(before, after, street, cell)
+  }
 }
 
 // Cell -1 is before the street's start.

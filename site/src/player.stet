@@ -5,6 +5,7 @@ import ./score { Note }
 import ./speaker { Speaker, seconds_now }
 import ./streets { Street }
 import ./studio
+import ./wave { Course }
 
 pub var is_playing = false
 pub var has_played = false
@@ -58,6 +59,16 @@ pub fn toggle_lone_car() {
   @parked = Parked { show: @show, was_playing: @is_playing }
   @show = Performance.of_lone_car(studio.groove, studio.route)
   play()
+}
+
+live course = Course(studio.groove, studio.route)
+
+// The panel counts a whole trip on the course as it is now, so a car that set off on another starts
+// again.
+task follow_course {
+  restart on @course
+
+  if @has_lone_car { @show = Performance.of_lone_car(studio.groove, studio.route) }
 }
 
 fn unpark() {

@@ -206,10 +206,73 @@ test "whatever is done during a trip, the car makes just the stops that the pane
   expect tab.texts(css(".verdict")) == [verdict_on(trip, first_step)]
 }
 
+fn places_of_cars(tab: BrowserTab) -> List<Text?> {
+  List.filled_by(
+    tab.count(css(".map .car")),
+    i => tab.attribute(css(".map .car:nth-last-child({i + 1})"), "transform"),
+  )
+}
+
+test "picking another route moves the trip there, and the traffic still comes back as it was" {
+  tab = open_tab("/")
+  tab.set_frame_rate(15)
+  cars = places_of_cars(tab)
+  tab.click("Send a lone car")
+  wait(500ms)
+  expect tab.count(css(".map .car.street-main")) == 1
+  tab.click("Harbor")
+  expect tab.count(css(".map .car")) == 0
+  wait(11s)
+  expect heard_on(:harbor) == "14:C4 34:G3 46:E4 58:A2"
+  expect heard().map(note => note.vehicle) == [Vehicle.van; 4]
+  expect places_of_cars(tab) == cars and tab.is_visible("Play")
+}
+
+test "a lone car drives on through a change of tempo or pitch" {
+  tab = open_tab("/")
+  tab.set_frame_rate(15)
+  tab.click("Make a green wave")
+  tab.click("Send a lone car")
+  wait(2s)
+  tab.click(css("#feel"))
+  tab.type("Tempo", "120")
+  tab.press("escape")
+  tab.type("Pitch", "5")
+  expect tab.texts(css(".crossing .reading"))[0] == "A4"
+  wait(6s)
+  expect heard_on(:main) == "10:E4 16:A4 22:D5 28:C5"
+}
+
+test "a lone car drives on if only another route's light changes" {
+  tab = open_tab("/")
+  tab.set_frame_rate(15)
+  tab.click("Garden")
+  tab.type("Green from", "2")
+  for key in ["1", "l"] { tab.press(key) }
+  wait(3100ms)
+  tab.click("Undo")
+  wait(8s)
+  expect heard_on(:main) == "16:E4 28:A4 40:D5 52:C5"
+}
+
+test "a paused trip that's sent afresh waits for Play" {
+  tab = open_tab("/")
+  tab.set_frame_rate(15)
+  tab.click("Send a lone car")
+  wait(3100ms)
+  tab.click("Pause")
+  tab.click("Make a green wave")
+  wait(3s)
+  expect heard_on(:main) == "16:E4" and tab.count(css(".map .car")) == 0
+  tab.click("Play")
+  wait(6s)
+  expect heard_on(:main) == "16:E4 10:E4 16:A4 22:D5 28:C5"
+}
+
 test "a lone car is still heard if another route is soloed on its way" {
   tab = open_tab("/")
   tab.set_frame_rate(15)
-  for key in ["2", "w", "l", "s", "1"] { tab.press(key) }
+  for key in ["2", "w", "1", "l", "s", "2"] { tab.press(key) }
   wait(6s)
   expect heard_on(:harbor) == wave_tune(:harbor)
 }
@@ -225,10 +288,16 @@ test "a lone car's trip can be cut short, and the music goes on from where it wa
   expect heard_on(:main) == "0:E4 2:E4 4:C5 5:C5 8:D5 9:D5"
 }
 
-test "starting over ends a lone car's trip" {
+test "starting over or opening another groove ends a lone car's trip" {
   tab = open_tab("/")
   tab.click("Send a lone car")
-  tab.click("Start over with fresh traffic")
+  if each(false, true) {
+    tab.click(css("#grooves"))
+    tab.click("Night Bus")
+  } else {
+    tab.click("Start over with fresh traffic")
+  }
+
   expect tab.is_visible("Send a lone car") and tab.count(css(".map .car")) > 1
 }
 

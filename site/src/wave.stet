@@ -126,6 +126,21 @@ pub proof fn wave_is_green_on_arrival(
 // stop, and how many steps it waits.
 pub data Passage { crossing: Crossing, due: Int, wait: Int }
 
+// All that a lone car's trip depends on. There's a green for each crossing that's on the street.
+pub data Course { street: Street, first: Phase, greens: List<Green?> }
+
+pub fn Course.new(groove: Groove, street: Street) -> Course {
+  greens = Crossing.all.map(it => if it.is_on(street) { groove.green(it, street) } else { none })
+  Course { street, first: groove.stream(street).first, greens }
+}
+
+pub proof fn course_sets_the_delays(one: Groove, other: Groove, street: Street, cell: Int) {
+  require Course(one, street) == Course(other, street)
+  claim delay_at(one, street, cell) == delay_at(other, street, cell)
+
+  if cell >= 0 { course_sets_the_delays(one, other, street, cell - 1) }
+}
+
 // How many steps it is from `step` until the light is green.
 pub spec fn time_to_green(green: Green, step: Int) -> Int {
   is_green = (step - green.start).floor_mod(steps_per_bar) < green.length
