@@ -1,4 +1,4 @@
-import test_tabs { css, open_tab, wait }
+import test_tabs { BrowserTab, css, open_tab, wait }
 import ./groove_code
 import ./listening { Listener, heard, heard_on }
 import ./presets { Preset }
@@ -74,6 +74,24 @@ test "a queue that runs off the map is counted there" {
   expect tab.texts(css(".jam"))
     == ["9 cars are queued off the map. Lengthen a green, or send fewer."]
   expect tab.texts(css(".street-main .backlog")) == ["+9"]
+}
+
+const jammed_link = "/#g1-641491013134012f7147c157c101c98949a5e525d8a5357608410"
+
+// Whether the panel shows all of it, without being scrolled.
+fn shows_whole(tab: BrowserTab, target: Str) -> Bool {
+  (box, panel) = (tab.bounding_box(target), tab.bounding_box(css(".panel")))
+  panel.y <= box.y and box.y + box.height <= panel.y + panel.height
+}
+
+test "all of the message about a jam shows at 1280 by 720" {
+  set_time_limit(120s)
+  tab = open_tab(jammed_link)
+  tab.resize(1280, 720)
+  wait(6s)
+  expect not tab.is_visible("Opened a shared groove.")
+  expect tab.has_text(css(".jam"), "21 cars are queued off the map.")
+  expect shows_whole(tab, css(".jam")) and tab.bounding_box(css("html")).height == 720.0
 }
 
 test "each control changes its own part of the selected route, and nothing else" {
