@@ -1,4 +1,4 @@
-import test_tabs { BrowserTab, css, open_tab, wait }
+import test_tabs { BoundingBox, css, open_tab, wait }
 import ./groove_code
 import ./listening { Listener, heard, heard_on }
 import ./presets { Preset }
@@ -78,10 +78,11 @@ test "a queue that runs off the map is counted there" {
 
 const jammed_link = "/#g1-641491013134012f7147c157c101c98949a5e525d8a5357608410"
 
-// Whether the panel shows all of it, without being scrolled.
-fn shows_whole(tab: BrowserTab, target: Str) -> Bool {
-  (box, panel) = (tab.bounding_box(target), tab.bounding_box(css(".panel")))
-  panel.y <= box.y and box.y + box.height <= panel.y + panel.height
+fn is_inside(box: BoundingBox, outer: BoundingBox) -> Bool {
+  outer.x <= box.x
+    and box.x + box.width <= outer.x + outer.width
+    and outer.y <= box.y
+    and box.y + box.height <= outer.y + outer.height
 }
 
 test "all of the message about a jam shows at 1280 by 720" {
@@ -91,7 +92,32 @@ test "all of the message about a jam shows at 1280 by 720" {
   wait(6s)
   expect not tab.is_visible("Opened a shared groove.")
   expect tab.has_text(css(".jam"), "21 cars are queued off the map.")
-  expect shows_whole(tab, css(".jam")) and tab.bounding_box(css("html")).height == 720.0
+  expect is_inside(tab.bounding_box(css(".jam")), tab.bounding_box(css(".panel")))
+  expect tab.bounding_box(css("html")).height == 720.0
+}
+
+test "on every route, in every window, the panel shows each of its messages whole" {
+  set_time_limit(120s)
+
+  // The route is jammed, and its first green is its longest.
+  street = Street.all[each(0..5)]
+  var jammed = Preset.morning_commute.groove()
+  jammed.stream(street).interval = 2
+  for i, crossing in street.crossings() {
+    jammed.set_green(crossing, street, Green { start: 0, length: if i == 0 { 2 } else { 1 } })
+  }
+
+  tab = open_tab("/#{groove_code.encode(jammed)}")
+  tab.click(street.short_title)
+  tab.click("Make a green wave")
+  expect tab.count(css(".jam")) == 1
+  for (width, height) in [
+    (1280, 720), (1280, 600), (1024, 768), (1366, 650), (1536, 900), (1920, 1080), (360, 740),
+  ] {
+    tab.resize(width, height)
+    panel = tab.bounding_box(css(".panel"))
+    for message in tab.bounding_boxes(css(".panel p")) { expect is_inside(message, panel) }
+  }
 }
 
 test "each control changes its own part of the selected route, and nothing else" {
