@@ -3,6 +3,7 @@
   border: 1px solid var(--line);
   border-radius: 14px;
   overflow: hidden auto;
+  scroll-padding-bottom: 6rem;
 }
 
 .panel :global([role=tablist]) {
@@ -40,4 +41,13 @@ h3 { font-size: 0.9rem }
 .verdict.flowing { color: var(--green) }
 .actions { display: grid; grid-template-columns: 6fr 5fr; gap: 8px }
 .actions button { padding-inline: 6px }
-.jam { color: var(--red); font-size: 0.8rem }
+
+/* In a window that's too short for the whole panel, the controls scroll and the warnings stay. */
+.warnings { position: sticky; bottom: 0; padding: 0 16px; background: var(--ground) }
+.warnings p { padding-bottom: 6px; font-size: 0.8rem; line-height: 1.3 }
+.jam { color: var(--red) }
+
+@media (min-width: 941px) and (max-height: 800px) {
+  .panel :global([role=tab]) { padding: 6px 0 4px }
+  section { gap: 5px; padding-block: 8px }
+}

@@ -28,6 +28,7 @@ pub view RoutePanel() {
       <Lights street={studio.route}/>
       <CrossingDetail crossing={studio.crossing} street={studio.route}/>
       <Cars street={studio.route}/>
+      <Warnings street={studio.route}/>
     </tabs.Panel>
   </aside>
 }
@@ -130,7 +131,6 @@ view CrossingDetail(crossing: Crossing, street: Street) {
 
 view Cars(street: Street) {
   live stream = studio.groove.stream(street)
-  live waiting = player.show.traffic.lane(street).waiting
 
   <section class="cars">
     <header>
@@ -172,10 +172,19 @@ view Cars(street: Street) {
       high={steps_per_bar}
       on.slide={studio.adjust(it => it.stream(street).first = value - 1)}
     />
+  </section>
+}
+
+// These come last, so that a control doesn't move while it's being dragged.
+view Warnings(street: Street) {
+  live waiting = player.show.traffic.lane(street).waiting
+
+  <div class="warnings">
     if @waiting > 0 {
       <p class="jam">
-        "{@waiting.with_noun("car is", "cars are")} queued off the map. Lengthen a green, or send fewer."
+        "{@waiting.with_noun("car is", "cars are")} queued off the map. Lengthen a green, or send fewer. "
+        "Start over brings fresh traffic."
       </p>
     }
-  </section>
+  </div>
 }

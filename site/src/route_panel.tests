@@ -71,9 +71,15 @@ test "a queue that runs off the map is counted there" {
   // Two cars are on the first block, which holds seven. In two bars 16 more come, and two cross.
   tab.click("Play")
   wait(4700ms)
-  expect tab.texts(css(".jam"))
-    == ["9 cars are queued off the map. Lengthen a green, or send fewer."]
+  expect tab.texts(css(".jam")) == [
+    "9 cars are queued off the map. Lengthen a green, or send fewer. Start over brings fresh traffic.",
+  ]
   expect tab.texts(css(".street-main .backlog")) == ["+9"]
+
+  for _ in 0..3 { tab.press("ctrl+z") }
+  expect tab.texts(css("#grooves")) == ["Morning Commute"] and tab.count(css(".jam")) == 1
+  tab.click("Start over with fresh traffic")
+  expect tab.count(css(".jam")) == 0
 }
 
 const jammed_link = "/#g1-641491013134012f7147c157c101c98949a5e525d8a5357608410"
@@ -94,6 +100,7 @@ test "all of the message about a jam shows at 1280 by 720" {
   expect tab.has_text(css(".jam"), "21 cars are queued off the map.")
   expect is_inside(tab.bounding_box(css(".jam")), tab.bounding_box(css(".panel")))
   expect tab.bounding_box(css("html")).height == 720.0
+  expect not tab.bounding_box(css(".jam")).overlaps(tab.bounding_box(css(".cars")))
 }
 
 test "on every route, in every window, the panel shows each of its messages whole" {
