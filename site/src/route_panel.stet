@@ -11,7 +11,7 @@ import ./streets { Crossing, Street }
 import ./studio
 import ./timing_chart { TimingChart }
 import ./vehicle { Vehicle }
-import ./wave { is_wave, lone_trip, stop_count }
+import ./wave { bottleneck, is_wave, lone_trip, stop_count }
 
 pub view RoutePanel() {
   <aside class="panel street-{studio.route.name}" aria-label="Route">
@@ -180,6 +180,14 @@ view Warnings(street: Street) {
   live waiting = player.show.traffic.lane(street).waiting
 
   <div class="warnings">
+    <div role="status">
+      if bottleneck(studio.groove, street) is some(narrow) {
+        <p class="bottleneck">
+          "Groups may split at {narrow.crossing.title()}, which is green for "
+          "{narrow.length.with_noun("step", "steps")} against {narrow.first_length} at the first light."
+        </p>
+      }
+    </div>
     if @waiting > 0 {
       <p class="jam">
         "{@waiting.with_noun("car is", "cars are")} queued off the map. Lengthen a green, or send fewer. "

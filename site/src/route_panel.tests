@@ -1,4 +1,4 @@
-import test_tabs { BoundingBox, css, open_tab, wait }
+import test_tabs { BoundingBox, BrowserTab, css, open_tab, wait }
 import ./groove_code
 import ./listening { Listener, heard, heard_on }
 import ./presets { Preset }
@@ -26,6 +26,43 @@ test "a light that opens one step late breaks the wave" {
   tab.type("Green from", "12")
   expect tab.texts(css(".verdict")) == ["A lone car stops at 1 of 4 lights, for 1 step."]
   expect tab.is_enabled("Make a green wave")
+}
+
+fn bottlenecks(tab: BrowserTab) -> List<Text> { tab.texts(css(".bottleneck")) }
+
+fn warning(crossing: Str, lengths: Str) -> Text {
+  "Groups may split at {crossing}, which is green for {lengths} at the first light."
+}
+
+test "a wave's shorter green is named, for as long as there's a wave and it's shorter" {
+  tab = open_tab("/")
+  tab.click("Make a green wave")
+  expect bottlenecks(tab).is_empty()
+  tab.click("Undo")
+  tab.click("Mill")
+  expect bottlenecks(tab).is_empty()
+  tab.click("Make a green wave")
+  expect bottlenecks(tab) == [warning("Main & Mill", "5 steps against 9")]
+
+  tab.click("Main & Mill")
+  tab.type("Green for", "9")
+  expect bottlenecks(tab).is_empty()
+  tab.type("Green for", "1")
+  expect bottlenecks(tab) == [warning("Main & Mill", "1 step against 9")]
+  tab.type("First car on", "1")
+  expect bottlenecks(tab).is_empty()
+}
+
+test "of two shorter greens, the one that a car meets first is named" {
+  tab = open_tab("/")
+  tab.click(css("#grooves"))
+  tab.click("Rush Hour")
+  tab.click("Garden")
+  tab.click("Make a green wave")
+  expect bottlenecks(tab) == [warning("Garden & Mill", "2 steps against 11")]
+  tab.click("Garden & Mill")
+  tab.type("Green for", "11")
+  expect bottlenecks(tab) == [warning("Harbor & Garden", "9 steps against 11")]
 }
 
 test "a crossing's two streets share its pitch, and divide its bar" {
@@ -91,7 +128,7 @@ fn is_inside(box: BoundingBox, outer: BoundingBox) -> Bool {
     and box.y + box.height <= outer.y + outer.height
 }
 
-test "all of the message about a jam shows at 1280 by 720" {
+test "all of the message about a jam shows at 1280 by 720, and so does one about a wave" {
   set_time_limit(120s)
   tab = open_tab(jammed_link)
   tab.resize(1280, 720)
@@ -101,6 +138,16 @@ test "all of the message about a jam shows at 1280 by 720" {
   expect is_inside(tab.bounding_box(css(".jam")), tab.bounding_box(css(".panel")))
   expect tab.bounding_box(css("html")).height == 720.0
   expect not tab.bounding_box(css(".jam")).overlaps(tab.bounding_box(css(".cars")))
+
+  tab.click("Make a green wave")
+  tab.type("Green for", "13")
+  expect bottlenecks(tab) == [warning("Main & Mill", "9 steps against 13")]
+  for message in [css(".bottleneck"), css(".jam")] {
+    expect is_inside(tab.bounding_box(message), tab.bounding_box(css(".panel")))
+    expect not tab.bounding_box(message).overlaps(tab.bounding_box(css(".cars")))
+  }
+
+  expect tab.bounding_box(css("html")).height == 720.0
 }
 
 test "on every route, in every window, the panel shows each of its messages whole" {
@@ -117,7 +164,7 @@ test "on every route, in every window, the panel shows each of its messages whol
   tab = open_tab("/#{groove_code.encode(jammed)}")
   tab.click(street.short_title)
   tab.click("Make a green wave")
-  expect tab.count(css(".jam")) == 1
+  expect tab.count(css(".jam")) == 1 and bottlenecks(tab).size == 1
   for (width, height) in [
     (1280, 720), (1280, 600), (1024, 768), (1366, 650), (1536, 900), (1920, 1080), (360, 740),
   ] {
