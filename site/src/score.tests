@@ -1,3 +1,4 @@
+import ./groove { Green }
 import ./presets { Preset }
 import ./wave { make_wave }
 
@@ -30,6 +31,16 @@ test "a bus plays its crossing two octaves down, and only the last of a run ring
   notes = forecast(warmed_up(groove), groove, 66).filter(note => note.street == :depot)
   expect notes.map(note => (note.step, note.vehicle, note.pitch, note.is_clipped))
     == [(64, :bus, 33, true), (65, :bus, 33, false)]
+}
+
+test "a note with a car right behind it is cut short, even if that car then has to stop" {
+  // Eight cars come in a bar, and the light lets two through.
+  var groove = Preset.morning_commute.groove()
+  groove.stream(:main).interval = 2
+  groove.set_green(:main_depot, :main, Green { start: 0, length: 2 })
+  notes = forecast(warmed_up(groove), groove, 80)
+    .filter(note => note.street == :main and note.crossing == :main_depot)
+  expect notes.map(note => (note.step, note.is_clipped)) == [(64, true), (65, true)]
 }
 
 test "no preset jams" {
