@@ -92,6 +92,22 @@ test "the wave and the lone car are for the selected route, whichever that is" {
   expect tab.is_visible("Send a lone car")
 }
 
+test "a street that sends no cars stays closed under a wave, and a lone car can still try it" {
+  tab = open_tab("/")
+  tab.set_frame_rate(15)
+  tab.click(css("#grooves"))
+  tab.click("Sunday Drive")
+  tab.click("Harbor")
+  expect not tab.is_checked("Send cars")
+  tab.click("Make a green wave")
+  expect not tab.is_checked("Send cars")
+  tab.click("Send a lone car")
+  wait(8s)
+  expect heard_on(:harbor) == "4:B3 15:A3 21:E4 27:D3"
+  expect heard().map(note => note.vehicle) == [Vehicle.van; 4]
+  expect tab.is_visible("Send a lone car") and not tab.is_checked("Send cars")
+}
+
 test "a wave that's made during a trip sends the car afresh, and so does its Undo" {
   tab = open_tab("/")
   tab.set_frame_rate(15)

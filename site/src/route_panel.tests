@@ -199,6 +199,23 @@ test "each control changes its own part of the selected route, and nothing else"
     == [(crossing, :sweeper, 86)]
 }
 
+test "on any route, open or closed, the wave's button changes only that route's offsets" {
+  street = Street.all[each(0..5)]
+  var groove = Preset.night_bus.groove()
+  is_open = each(false, true)
+  for edit stream in groove.streams { stream.is_open = is_open }
+  tab = open_tab("/#{groove_code.encode(groove)}")
+  tab.click(street.short_title)
+  tab.click("Make a green wave")
+
+  for crossing in street.crossings() {
+    start = (groove.stream(street).first + crossing.cell_on(street)) % steps_per_bar
+    groove.set_green(crossing, street, Green { ..groove.green(crossing, street), start })
+  }
+
+  expect tab.stored(:local, "open-groove") == "\"{groove_code.encode(groove)}\""
+}
+
 test "the verdict and the map's band follow the selected route" {
   street = Street.all[each(0..5)]
   lights = if street is :depot | :mill { 3 } else { 4 }
