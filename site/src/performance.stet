@@ -58,7 +58,12 @@ pub spec fn is_true_to_panel(show: Performance, groove: Groove, street: Street) 
 }
 
 // So the page need only send the car afresh when its course changes.
-pub proof fn other_edits_leave_it_true(show: Performance, before: Groove, after: Groove, street: Street) {
+pub proof fn other_edits_leave_it_true(
+  show: Performance,
+  before: Groove,
+  after: Groove,
+  street: Street,
+) {
   require is_true_to_panel(show, before, street) and Course(before, street) == Course(after, street)
   claim is_true_to_panel(show, after, street)
 

@@ -68,19 +68,24 @@ pub data Bottleneck { crossing: Crossing, length: Int, first_length: Int }
 
 // The earliest one, if the route has a wave.
 pub fn bottleneck(groove: Groove, street: Street) -> Bottleneck? {
-  claim (result is not none) == (is_wave(groove, street) and any crossing: Crossing { is_narrower(groove, street, crossing) })
+  claim (result is not none)
+    == (is_wave(groove, street)
+      and any crossing: Crossing { is_narrower(groove, street, crossing) })
   claim if result is some(found) {
     is_narrower(groove, street, found.crossing)
       and found.length == groove.green(found.crossing, street).length
       and found.first_length == groove.green(street.crossings()[0], street).length
       and every other: Crossing {
-        if is_narrower(groove, street, other) { found.crossing.cell_on(street) <= other.cell_on(street) }
+        if is_narrower(groove, street, other) {
+          found.crossing.cell_on(street) <= other.cell_on(street)
+        }
       }
   }
 
   if not is_wave(groove, street) { return none }
   first_length = groove.green(street.crossings()[0], street).length
-  shorter = Crossing.all.filter(it => it.is_on(street) and groove.green(it, street).length < first_length)
+  shorter =
+    Crossing.all.filter(it => it.is_on(street) and groove.green(it, street).length < first_length)
   crossing = try shorter.min_by(it => it.cell_on(street))
   Bottleneck { crossing, length: groove.green(crossing, street).length, first_length }
 }
