@@ -1,5 +1,6 @@
 // Keeps time, and steps the performance along.
 import ./groove { Groove }
+import ./library { Kept }
 import ./performance { Performance }
 import ./score { Note }
 import ./speaker { Speaker, seconds_now }
@@ -45,8 +46,8 @@ pub fn rewind() {
   @show = Performance(studio.groove)
 }
 
-pub fn load(chosen: Groove) {
-  studio.open(chosen)
+pub fn load(chosen: Groove, own: Kept? = none) {
+  studio.open(chosen, own)
   rewind()
 }
 

@@ -1,4 +1,4 @@
-import test_tabs { css, open_blank_tab, open_tab }
+import test_tabs { css, open_blank_tab, open_tab, role }
 
 with test_tabs
 
@@ -15,7 +15,7 @@ test "a link opens the same groove in another browser, where edits then outlast 
   expect friend.value("Green from") == "11"
   friend.type("Green from", "2")
   friend.reload()
-  expect friend.value("Green from") == "2"
+  expect friend.value("Green from") == "2" and friend.texts(css("#grooves")) == ["Shared edit 1"]
 }
 
 test "a broken link says so, and leaves the saved groove alone" {
@@ -34,7 +34,7 @@ test "the latest edit can be had back after a preset and a reload" {
   tab.reload()
   expect tab.texts(css("#grooves")) == ["Night Bus"]
   tab.click(css("#grooves"))
-  tab.click("Your latest edit")
+  tab.click("Morning Commute edit 1")
   expect tab.value("Green from") == "11"
 }
 
@@ -48,7 +48,7 @@ test "undoing back to a friend's groove doesn't replace the latest edit, even af
   tab.click("Undo")
   expect tab.value("Green from") == "3"
   tab.click(css("#grooves"))
-  tab.click("Your latest edit")
+  tab.click("Morning Commute edit 1")
   expect tab.value("Green from") == "11"
 }
 
@@ -59,7 +59,7 @@ test "undoing back to the latest edit after a reload makes it the latest again" 
   tab.click("Shuffle the lights")
   tab.click("Undo")
   tab.click(css("#grooves"))
-  expect tab.is_checked("Your latest edit")
+  expect tab.is_checked(role(:menuitemradio, "Morning Commute edit 1"))
 }
 
 test "when two tabs edit in turn, each keeps its own groove and the later edit is saved" {
@@ -69,7 +69,9 @@ test "when two tabs edit in turn, each keeps its own groove and the later edit i
   first.type("Green from", "4")
   expect second.value("Green from") == "3" and open_tab("/").value("Green from") == "4"
   second.click(css("#grooves"))
-  second.click("Your latest edit")
+  expect second.texts(role(:menuitemradio))[5..]
+    == ["Morning Commute edit 1", "Morning Commute edit 2"]
+  second.click("Morning Commute edit 1")
   expect second.value("Green from") == "4"
 }
 

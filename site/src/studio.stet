@@ -1,8 +1,11 @@
 // The groove that's being composed, its history, and the part of it that's selected.
+import json { Json }
+import page
 import storage
 import extra/undo
 import ./groove { Groove }
 import ./groove_code
+import ./library { Kept, Library }
 import ./presets { Preset }
 import ./shelf { Shelf }
 import ./signal { Signal, steps_per_bar }
@@ -10,26 +13,58 @@ import ./streets { Crossing, Street }
 import ./wave
 
 // A person's own grooves are kept apart from what's open, so that trying a preset or a link doesn't
-// lose them. An earlier version of the page kept just one, as "latest-edit".
+// lose them.
 live saved_open = storage.slot("open-groove", "")
+live saved_opening = storage.slot("opened-as", Opening {})
+live saved_library = storage.slot("grooves", Library())
+
+// Which of their own the open groove is, if any. An earlier page saved only "open-groove", so this
+// counts only while the two have the same code.
+data Opening { code: Text = "", own: Kept? = none }
+Opening is Json
+
+// Earlier pages kept just one groove, and then a list without names. Those slots are only read.
 live only_edit = storage.slot("latest-edit", "")
-live saved_edits = storage.slot("edits", Shelf(@only_edit.value))
+live unnamed_edits = storage.slot("edits", Shelf(@only_edit.value))
+
+live library = with_adopted(@saved_library.value, @unnamed_edits.value)
+
+fn with_adopted(take saved: Library, unnamed: Shelf) -> Library {
+  saved.adopt(unnamed)
+  saved
+}
 
 // The latest is first.
-pub live own_grooves = @saved_edits.value.grooves()
+pub live own_grooves = @library.grooves()
 
 // One step of the history. Opening a groove begins a new `piece` of work, so two steps of the same
 // piece differ by an edit. A preset or a link isn't the person's own until they edit it.
-data Version { groove: Groove, piece: Int, is_own: Bool }
+data Version { groove: Groove, piece: Int, own: Kept? }
 
-var version = opened(groove_code.decode(@saved_open.value) else Preset.morning_commute.groove(), 0)
+var version = last_open()
 var history = undo.History<Version>.new()
 pub live groove = @version.groove
+pub live own = @version.own
+pub live preset = if @own is none { Preset.matching(@groove) } else { none }
+
+fn last_open() -> Version {
+  code = @saved_open.value
+  found = groove_code.decode(code)
+    else return Version { groove: Preset.morning_commute.groove(), piece: 0, own: none }
+  opening = @saved_opening.value
+  kept = if opening.code == code {
+    opening.own
+  } else {
+    @own_grooves.map(it => it.0).first_where(it => it.code == code)
+  }
+
+  Version { groove: found, piece: 0, own: kept }
+}
 
 // The version from before the drag that's under way, if there is one.
 var before_drag: Version? = none
 
-live is_unsettled = @before_drag is some(before) and before != @version
+live is_unsettled = @before_drag is some(before) and before.groove != @groove
 pub live can_undo = @is_unsettled or @history.can_undo()
 pub live can_redo = not @is_unsettled and @history.can_redo()
 
@@ -61,40 +96,56 @@ pub fn adjust(make_change: fn(edit Groove)) {
   start = @before_drag else @version
   @before_drag = start
   if changed == start.groove { return move_to(start) }
-  move_to(Version { ..start, groove: changed, is_own: Preset.matching(changed) is none })
+  if @own is not none { return move_to(Version { ..@version, groove: changed }) }
+
+  (id, stem, code) =
+    (page.uuid(), "{@preset?.title else "Shared"} edit", groove_code.encode(changed))
+  show(Version { ..start, groove: changed, own: change_library(it => it.begin(id, stem, code)) })
 }
 
 pub fn settle() {
   before = @before_drag.take() else return
-  if before != @version { @history.record(before) }
+  if before.groove != @groove { @history.record(before) }
 }
 
-// Every change of groove goes through here, so that what shows is always saved.
+// Goes to another version. Within a piece, that changes the person's own groove to match.
 fn move_to(next: Version) {
-  if next.piece == @version.piece {
-    (from, to) = (@version.own_code(), next.own_code())
-    @saved_edits.change(it => it.revise(from, to))
-  }
+  if next.piece != @version.piece { return show(next) }
 
-  @saved_open.set(groove_code.encode(next.groove))
+  (from, to, code, spare_id) = (@own, next.own, groove_code.encode(next.groove), page.uuid())
+  saved = change_library(it => {
+    if from is some(before) and to is not none { return it.revise(before, code, spare_id) }
+    if from is some(before) { it.remove(before) }
+    it.put(try to, spare_id)
+  })
+
+  show(Version { ..next, own: saved })
+}
+
+fn change_library(make_change: pure fn(edit Library) -> Kept?) -> Kept? {
+  unnamed = copy @unnamed_edits.value
+  @saved_library.change(it => {
+    it.adopt(unnamed)
+    make_change(edit it)
+  })
+}
+
+// Every change of groove goes through here, so that a reload opens what shows.
+fn show(next: Version) {
+  code = groove_code.encode(next.groove)
+  @saved_open.set(code)
+  @saved_opening.set(Opening { code, own: next.own })
   @version = next
 }
 
-fn Version.own_code(self) -> Text? {
-  if @is_own { groove_code.encode(@groove) } else { none }
-}
-
-fn opened(chosen: Groove, piece: Int) -> Version {
-  Version { groove: chosen, piece, is_own: @own_grooves.has(chosen) }
-}
-
-pub fn open(chosen: Groove) {
+// Opens a preset or a link, or else the one of the person's own that's given.
+pub fn open(chosen: Groove, kept: Kept?) {
   settle()
 
   // Another tab may have saved a different one as open.
-  if chosen == @groove { return @saved_open.set(groove_code.encode(chosen)) }
+  if chosen == @groove and kept?.id == @own?.id { return show(@version) }
   @history.record(@version)
-  move_to(opened(chosen, @version.piece + 1))
+  show(Version { groove: chosen, piece: @version.piece + 1, own: kept })
 }
 
 // Makes a change that's a step to undo by itself.

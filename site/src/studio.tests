@@ -1,5 +1,6 @@
 import random
 import test_tabs { BrowserTab, css, open_blank_tab, open_tab, role }
+import ./groove { Tempo }
 
 with test_tabs
 
@@ -12,16 +13,109 @@ fn pick(tab: BrowserTab, name: Str) {
   tab.click(role(:menuitemradio, name))
 }
 
-// Opens each of the person's own grooves from the menu in a new tab, as they might the next day.
-fn kept_grooves() -> List<Text> {
-  tab = open_tab("/")
+fn button(tab: BrowserTab) -> Text { tab.texts(css("#grooves")).join("") }
+
+// The person's own grooves, as the menu lists them.
+fn names(tab: BrowserTab) -> List<Text> {
   tab.click(css("#grooves"))
-  names = tab.texts(role(:menuitemradio))
+  listed = tab.texts(role(:menuitemradio))
   tab.press("escape")
-  names[Preset.all.size..].map(name => {
-    pick(tab, name)
-    tab.value("Green from")
+  listed[Preset.all.size..]
+}
+
+// Opens one of those by its place in the menu, since names needn't differ.
+fn pick_own(tab: BrowserTab, place: Int) {
+  tab.click(css("#grooves"))
+  tab.click(css(".own > :nth-child({place + 1})"))
+}
+
+// Opens each of the person's own grooves from the menu in a new tab, as they might the next day.
+fn named_grooves() -> List<(Text, Text)> {
+  tab = open_tab("/")
+  List.filled_by(names(tab).size, place => {
+    pick_own(tab, place)
+    (button(tab), tab.value("Green from"))
   })
+}
+
+fn kept_grooves() -> List<Text> { named_grooves().map(it => it.1) }
+
+fn set_tempo(tab: BrowserTab, tempo: Int) {
+  tab.click(css("#feel"))
+  tab.type("Tempo", "{tempo}")
+  tab.press("escape")
+}
+
+fn shows_tempo(tab: BrowserTab, tempo: Int) -> Bool {
+  tab.texts(css("#feel"))[0].starts_with("{tempo} bpm")
+}
+
+fn code_at(tempo: Tempo) -> Text {
+  groove_code.encode(Groove { ..Preset.morning_commute.groove(), tempo })
+}
+
+// Saves grooves as the page did before they had names, with the oldest first.
+fn store_unnamed(tab: BrowserTab, tempos: [Tempo]) {
+  tab.store(:local, "edits", "\{\"codes\":{json.encode(tempos.map(code_at))}}")
+}
+
+test "a new groove is named for where it began, and the latest edited is listed first" {
+  tab = open_tab("/")
+  for tempo in [90, 92] {
+    pick(tab, "Night Bus")
+    set_tempo(tab, tempo)
+  }
+
+  expect names(tab) == ["Night Bus edit 2", "Night Bus edit 1"]
+    and button(tab) == "Night Bus edit 2"
+  tab.visit(friends_link)
+  tab.type("Green from", "6")
+  pick(tab, "Night Bus edit 1")
+  expect names(tab) == ["Shared edit 1", "Night Bus edit 2", "Night Bus edit 1"]
+  set_tempo(tab, 94)
+  tab.reload()
+  expect names(tab) == ["Night Bus edit 1", "Shared edit 1", "Night Bus edit 2"]
+  expect button(tab) == "Night Bus edit 1" and shows_tempo(tab, 94)
+}
+
+test "a groove that's edited back to a preset's music keeps its name, and the preset still opens" {
+  tab = open_tab("/")
+  for step in ["5", "1"] { tab.type("Green from", step) }
+  tab.reload()
+  expect button(tab) == "Morning Commute edit 1"
+  pick(tab, "Morning Commute")
+  tab.reload()
+  expect button(tab) == "Morning Commute"
+  tab.type("Green from", "6")
+  expect named_grooves() == [("Morning Commute edit 2", "6"), ("Morning Commute edit 1", "1")]
+}
+
+test "editing a link to your own groove leaves that groove as it is" {
+  tab = open_tab("/")
+  set_tempo(tab, 70)
+  tab.visit("/#{code_at(70)}")
+  if each(false, true) { tab.reload() }
+  tab.type("Green from", "6")
+  expect named_grooves() == [("Shared edit 1", "6"), ("Morning Commute edit 1", "1")]
+}
+
+test "grooves that were saved without names are numbered, and the open one is still edited in place" {
+  tab = open_blank_tab()
+  store_unnamed(tab, [80, 70, 80, 90])
+  tab.store(:local, "open-groove", json.encode(code_at(80)))
+  tab.visit("/")
+  expect names(tab) == ["Edit 3", "Edit 2", "Edit 1"] and button(tab) == "Edit 2"
+  tab.type("Green from", "6")
+  expect named_grooves() == [("Edit 2", "6"), ("Edit 3", "1"), ("Edit 1", "1")]
+}
+
+test "what a tab that still runs the earlier page saves is kept too" {
+  tab = open_blank_tab()
+  store_unnamed(tab, [70])
+  tab.visit("/")
+  tab.type("Green from", "6")
+  store_unnamed(tab, [70, 80])
+  expect names(tab) == ["Edit 2", "Morning Commute edit 1", "Edit 1"]
 }
 
 test "changing a preset or a friend's groove doesn't lose your own" {
@@ -58,7 +152,13 @@ test "two tabs that take one groove different ways both keep theirs" {
   second = open_tab("/")
   first.type("Green from", "6")
   second.type("Green from", "7")
-  expect kept_grooves() == ["7", "6"]
+  expect named_grooves() == [("Morning Commute edit 1", "7"), ("Morning Commute edit 1", "6")]
+
+  // From here on each tab edits its own, even where the two pass through the same music.
+  for step in ["6", "8"] { second.type("Green from", step) }
+  expect kept_grooves() == ["8", "6"]
+  for _ in 0..3 { second.press("ctrl+z") }
+  expect kept_grooves() == ["5", "6"]
 }
 
 test "a groove has one place in the menu, however often it's edited, reopened or undone" {
@@ -68,7 +168,7 @@ test "a groove has one place in the menu, however often it's edited, reopened or
   tab.type("Green from", "7")
   pick(tab, "Night Bus")
   tab.type("Green from", "8")
-  pick(tab, "Earlier edit 1")
+  pick(tab, "Morning Commute edit 1")
   for step in ["9", "10"] { tab.type("Green from", step) }
   tab.click("Undo")
   expect kept_grooves() == ["9", "8"]
@@ -79,7 +179,7 @@ test "new work that passes through an earlier groove leaves that one kept" {
   tab.type("Green from", "5")
   pick(tab, "Morning Commute")
   tab.type("Green from", "5")
-  expect kept_grooves() == ["5"]
+  expect kept_grooves() == ["5", "5"]
   tab.type("Green from", "6")
   expect kept_grooves() == ["6", "5"]
 }
@@ -95,10 +195,13 @@ test "the one edit that an earlier version of the page saved is kept too" {
 test "a groove that this version can't read isn't offered, and isn't erased" {
   tab = open_blank_tab()
   tab.store(:local, "edits", `{"codes":["g2-future"]}`)
+  future = `{"id":"a","name":"Later","code":"g2-later","edited_at":0}`
+  tab.store(:local, "grooves", "\{\"kept\":[{future}]}")
   tab.visit("/")
   tab.type("Green from", "6")
   expect kept_grooves() == ["6"]
-  expect (tab.stored(:local, "edits") else "").starts_with(`{"codes":["g2-future",`)
+  expect tab.stored(:local, "edits") == `{"codes":["g2-future"]}`
+  expect (tab.stored(:local, "grooves") else "").contains(future)
 }
 
 test "edits that were made while the storage was full are saved once it has room" {
@@ -161,10 +264,10 @@ test "whatever is being dragged, what shows is saved and can be undone before th
     tab.pointer_down()
     tab.point_at(target, to, y)
     expect tab.is_enabled("Undo")
-    during = (tab.stored(:local, "open-groove"), tab.stored(:local, "edits"))
+    during = (tab.stored(:local, "open-groove"), tab.stored(:local, "grooves"))
 
     tab.pointer_up()
-    expect during == (tab.stored(:local, "open-groove"), tab.stored(:local, "edits"))
+    expect during == (tab.stored(:local, "open-groove"), tab.stored(:local, "grooves"))
     if in_popover.has(name) { tab.press("escape") }
     tab.click("Undo")
     expect tab.texts(css("#grooves")) == ["Morning Commute"] and tab.is_disabled("Undo")
@@ -185,14 +288,7 @@ fn make_move(tab: BrowserTab, move: Move, unused_step: Int, edit memory: Memory)
     :compose => tab.type("Green from", "{unused_step}")
     :open_preset => pick(tab, "Morning Commute")
     :open_link => tab.visit(friends_link)
-    :open_latest => {
-      tab.click(css("#grooves"))
-      if tab.is_visible("Your latest edit") {
-        tab.click("Your latest edit")
-      } else {
-        tab.press("escape")
-      }
-    }
+    :open_latest => if not names(tab).is_empty() { pick_own(tab, 0) }
     :undo => {
       was_edit = memory.done.pop() else return false
       memory.undone.push(was_edit)

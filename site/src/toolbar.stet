@@ -53,23 +53,27 @@ view IconButton(name: Str, children: view(), ...button) {
 }
 
 view GrooveMenu() {
-  live current = Preset.matching(studio.groove)
-
-  <menus.Menu id="grooves">
+  <menus.Menu id="grooves" popup_class="groove-list">
     view label() {
-      {@current?.title else "Your groove"} <Icon name={icons.chevron_down}/>
+      <span class="name">{studio.own?.name else studio.preset?.title else "Your groove"}</span>
+      <Icon name={icons.chevron_down}/>
     }
     for preset in Preset.all {
-      <menus.RadioItem checked={@current == preset} on.click={player.load(preset.groove())}>
+      <menus.RadioItem checked={studio.preset == preset} on.click={player.load(preset.groove())}>
         {preset.title}
       </menus.RadioItem>
     }
     if not studio.own_grooves.is_empty() { <hr/> }
-    for age, own in studio.own_grooves key age {
-      <menus.RadioItem checked={own == studio.groove} on.click={player.load(own)}>
-        if age == 0 { "Your latest edit" } else { "Earlier edit {studio.own_grooves.size - age}" }
-      </menus.RadioItem>
-    }
+    <div class="own" role="group" aria-label="Your grooves">
+      for place, (own, music) in studio.own_grooves key place {
+        <menus.RadioItem
+          checked={own.id == studio.own?.id and own.code == studio.own?.code}
+          on.click={player.load(music, own: own)}
+        >
+          {own.name}
+        </menus.RadioItem>
+      }
+    </div>
   </menus.Menu>
 }
 

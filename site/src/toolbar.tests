@@ -9,7 +9,7 @@ fn groove_name(tab: BrowserTab) -> Text { tab.texts(css("#grooves")).join("") }
 test "a preset starts from its first bar, and Undo brings back the work that it replaced" {
   tab = open_tab("/")
   tab.type("Green for", "4")
-  expect groove_name(tab) == "Your groove"
+  expect groove_name(tab) == "Morning Commute edit 1"
   tab.click(css("#grooves"))
   tab.click("Rush Hour")
   expect groove_name(tab) == "Rush Hour"
@@ -18,7 +18,7 @@ test "a preset starts from its first bar, and Undo brings back the work that it 
   expect heard_on(:main) == "0:G4 1:G4 2:G4 3:G4 4:D5"
 
   tab.click("Undo")
-  expect groove_name(tab) == "Your groove" and tab.value("One every") == "8"
+  expect groove_name(tab) == "Morning Commute edit 1" and tab.value("One every") == "8"
   tab.click("Undo")
   expect groove_name(tab) == "Morning Commute" and tab.is_disabled("Undo")
   tab.click("Redo")
@@ -63,7 +63,7 @@ test "a shuffle changes the lights alone, and is one step to undo" {
   tab = open_tab("/")
   pitches = tab.texts(css(".pitch"))
   tab.click("Shuffle the lights")
-  expect groove_name(tab) == "Your groove" and tab.texts(css(".pitch")) == pitches
+  expect groove_name(tab) == "Morning Commute edit 1" and tab.texts(css(".pitch")) == pitches
   tab.click("Undo")
   expect groove_name(tab) == "Morning Commute"
 }

@@ -1,0 +1,107 @@
+// The grooves that a person has made.
+import json { Json }
+import ./groove { Groove }
+import ./groove_code
+import ./shelf { Shelf }
+
+must only panic explicitly
+
+// Only the id tells grooves apart, since two may have the same name or the same music. The music is
+// kept as a code, so one that this version can't read stays as it is. `edited_at` counts edits.
+pub data Kept { id: Text, name: Text, code: Text, edited_at: Int }
+pub Kept is Json
+
+pub type Library {
+  kept: List<Kept> = [],
+  edit_count: Size = 0,
+  // The codes that have been taken over from the Shelf.
+  adopted: List<Text> = [],
+}
+
+pub Library is Json
+
+pub fn Library.new() -> Library { Library {} }
+
+// Those that can be read, with the latest edited first.
+pub fn Library.grooves(self) -> List<(Kept, Groove)> {
+  @kept
+    .sorted_by(it => it.edited_at)
+    .reversed()
+    .filter_map(it => (it, try groove_code.decode(it.code)))
+}
+
+pub fn Library.name_of(self, id: Str) -> Text? { @kept.first_where(it => it.id == id)?.name }
+
+// The lowest number that makes an unused name, when it's put after `stem`.
+fn Library.free_number(self, stem: Str) -> Size {
+  claim result >= 1 and not @kept.any(it => it.name == "{stem} {result}")
+  claim every lower in 1..result { @kept.any(it => it.name == "{stem} {lower}") }
+
+  names = Set.of(@kept.map(it => it.name))
+  var number: Size = 1
+  while names.has("{stem} {number}") { number += 1 }
+  number
+}
+
+// Adds a new groove, as the latest.
+pub fn Library.begin(edit self, id: Str, stem: Str, code: Str) -> Kept {
+  claim @kept == old @kept + [result] and result.code == code
+  claim result.name == "{stem} {old @free_number(stem)}"
+
+  @edit_count += 1
+  made = Kept { id, name: "{stem} {@free_number(stem)}", code, edited_at: @edit_count }
+  @kept.push(made)
+  made
+}
+
+// Puts a groove back. If another tab has taken it a different way, this one gets `spare_id`.
+pub fn Library.put(edit self, groove: Kept, spare_id: Str) -> Kept {
+  claim @kept == old @kept + [result] and result == Kept { ..groove, id: result.id }
+  claim result.id == (if (old @kept).any(it => it.id == groove.id) { spare_id } else { groove.id })
+
+  placed = if @name_of(groove.id) is none { groove } else { Kept { ..groove, id: spare_id } }
+  @kept.push(placed)
+  placed
+}
+
+// Takes a groove away, unless another tab has edited or renamed it since.
+pub fn Library.remove(edit self, groove: Kept) {
+  claim every other: Kept {
+    @kept.has(other) == ((old @kept).has(other) and not other.is_same(groove))
+  }
+
+  @kept.retain(it => not it.is_same(groove))
+}
+
+fn Kept.is_same(self, other: Kept) -> Bool {
+  @id == other.id and @name == other.name and @code == other.code
+}
+
+// Saves an edit, under whatever name the groove has by now.
+pub fn Library.revise(edit self, groove: Kept, code: Str, spare_id: Str) -> Kept {
+  claim @kept.has(result) and result.code == code
+  claim result.name == (old @name_of(groove.id) else groove.name)
+
+  // No groove is lost or changed but the edited one, and that only if no other tab has edited it.
+  claim every other in old @kept {
+    @kept.has(other) or (other.id == groove.id and other.code == groove.code)
+  }
+
+  named = Kept { ..groove, name: @name_of(groove.id) else groove.name }
+  @remove(named)
+  @edit_count += 1
+  @put(Kept { ..named, code, edited_at: @edit_count }, spare_id)
+}
+
+// Names each groove on the shelf, once. A tab that still runs the earlier page may add more at any
+// time.
+pub fn Library.adopt(edit self, shelf: Shelf) {
+  claim every groove in old @kept { @kept.has(groove) }
+
+  for at, code in shelf.codes {
+    if @adopted.has(code) or shelf.codes[at + 1..].has(code) { continue }
+    if groove_code.decode(code) is none { continue }
+    @adopted.push(code)
+    _ = @begin(code, "Edit", code)
+  }
+}
