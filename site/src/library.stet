@@ -55,7 +55,7 @@ pub fn Library.begin(edit self, id: Str, stem: Str, code: Str) -> Kept {
 }
 
 // Puts a groove back. If another tab has taken it a different way, this one gets `spare_id`.
-pub fn Library.put(edit self, groove: Kept, spare_id: Str) -> Kept {
+fn Library.put(edit self, groove: Kept, spare_id: Str) -> Kept {
   claim @kept == old @kept + [result] and result == Kept { ..groove, id: result.id }
   claim result.id == (if (old @kept).any(it => it.id == groove.id) { spare_id } else { groove.id })
 
@@ -65,7 +65,7 @@ pub fn Library.put(edit self, groove: Kept, spare_id: Str) -> Kept {
 }
 
 // Takes a groove away, unless another tab has edited or renamed it since.
-pub fn Library.remove(edit self, groove: Kept) {
+fn Library.remove(edit self, groove: Kept) {
   claim every other: Kept {
     @kept.has(other) == ((old @kept).has(other) and not other.is_same(groove))
   }
@@ -91,6 +91,24 @@ pub fn Library.revise(edit self, groove: Kept, code: Str, spare_id: Str) -> Kept
   @remove(named)
   @edit_count += 1
   @put(Kept { ..named, code, edited_at: @edit_count }, spare_id)
+}
+
+// Renames a groove, takes it away if `to` is none, or brings it back if `from` is.
+pub fn Library.replace(edit self, from: Kept?, to: Kept?, spare_id: Str) -> Kept? {
+  claim (result is none) == (to is none)
+  claim if result is some(placed) and to is some(wanted) {
+    placed.name == wanted.name and placed.code == (from?.code else wanted.code)
+  }
+
+  // Just that groove goes, and only if it's as `from` has it. Just the result is added.
+  claim every other: Kept {
+    is_replaced = from is some(before) and other.is_same(before)
+    @kept.has(other) == (other == result or ((old @kept).has(other) and not is_replaced))
+  }
+
+  before = from else return @put(try to, spare_id)
+  @remove(before)
+  @put(Kept { ..before, name: try to?.name }, spare_id)
 }
 
 // Names each groove on the shelf, once. A tab that still runs the earlier page may add more at any

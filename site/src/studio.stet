@@ -16,7 +16,7 @@ import ./wave
 // lose them.
 live saved_open = storage.slot("open-groove", "")
 live saved_opening = storage.slot("opened-as", Opening {})
-live saved_library = storage.slot("grooves", Library())
+live saved_library = storage.slot("grooves", Library(), on.outside_change: follow_name())
 
 // Which of their own the open groove is, if any. An earlier page saved only "open-groove", so this
 // counts only while the two have the same code.
@@ -38,7 +38,9 @@ fn with_adopted(take saved: Library, unnamed: Shelf) -> Library {
 pub live own_grooves = @library.grooves()
 
 // One step of the history. Opening a groove begins a new `piece` of work, so two steps of the same
-// piece differ by an edit. A preset or a link isn't the person's own until they edit it.
+// piece differ by an edit or a rename. A preset or a link isn't the person's own until they edit
+// it. `own` has the name as this tab left it, so that Undo can tell if another has renamed it
+// since.
 data Version { groove: Groove, piece: Int, own: Kept? }
 
 var version = last_open()
@@ -46,6 +48,12 @@ var history = undo.History<Version>.new()
 pub live groove = @version.groove
 pub live own = @version.own
 pub live preset = if @own is none { Preset.matching(@groove) } else { none }
+
+// The name of the person's own groove. It follows a rename in another tab.
+pub var name = saved_name() else @own?.name
+
+fn saved_name() -> Text? { @library.name_of(try @own?.id) }
+fn follow_name() { @name = saved_name() else @name }
 
 fn last_open() -> Version {
   code = @saved_open.value
@@ -112,17 +120,21 @@ pub fn settle() {
 fn move_to(next: Version) {
   if next.piece != @version.piece { return show(next) }
 
-  (from, to, code, spare_id) = (@own, next.own, groove_code.encode(next.groove), page.uuid())
-  saved = change_library(it => {
-    if from is some(before) and to is not none { return it.revise(before, code, spare_id) }
-    if from is some(before) { it.remove(before) }
-    it.put(try to, spare_id)
-  })
+  spare_id = page.uuid()
+  if named_own() is some(before) and next.own is some(after) and next.groove != @groove {
+    code = groove_code.encode(next.groove)
+    saved = change_library(it => it.revise(before, code, spare_id))
+    return show(Version { ..next, own: Kept { ..saved, name: after.name } })
+  }
 
-  show(Version { ..next, own: saved })
+  (from, to) = (@own, next.own)
+  show(Version { ..next, own: change_library(it => it.replace(from, to, spare_id)) })
 }
 
-fn change_library(make_change: pure fn(edit Library) -> Kept?) -> Kept? {
+// The open groove under the name that shows.
+fn named_own() -> Kept? { Kept { ..try @own, name: try @name } }
+
+fn change_library<R: Owned>(make_change: pure fn(edit Library) -> R) -> R {
   unnamed = copy @unnamed_edits.value
   @saved_library.change(it => {
     it.adopt(unnamed)
@@ -136,6 +148,7 @@ fn show(next: Version) {
   @saved_open.set(code)
   @saved_opening.set(Opening { code, own: next.own })
   @version = next
+  @name = saved_name() else next.own?.name
 }
 
 // Opens a preset or a link, or else the one of the person's own that's given.
@@ -146,6 +159,15 @@ pub fn open(chosen: Groove, kept: Kept?) {
   if chosen == @groove and kept?.id == @own?.id { return show(@version) }
   @history.record(@version)
   show(Version { groove: chosen, piece: @version.piece + 1, own: kept })
+}
+
+pub fn rename(to: Str) {
+  settle()
+  before = named_own() else return
+  if before.name == to { return }
+  @version.own = before
+  @history.record(@version)
+  move_to(Version { ..@version, own: Kept { ..before, name: to } })
 }
 
 // Makes a change that's a step to undo by itself.

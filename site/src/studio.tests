@@ -46,6 +46,13 @@ fn set_tempo(tab: BrowserTab, tempo: Int) {
   tab.press("escape")
 }
 
+fn rename_to(tab: BrowserTab, typed: Str) {
+  tab.click(css("#grooves"))
+  tab.click("Rename…")
+  tab.type("Name", typed)
+  tab.click("Rename")
+}
+
 fn shows_tempo(tab: BrowserTab, tempo: Int) -> Bool {
   tab.texts(css("#feel"))[0].starts_with("{tempo} bpm")
 }
@@ -76,6 +83,102 @@ test "a new groove is named for where it began, and the latest edited is listed 
   tab.reload()
   expect names(tab) == ["Night Bus edit 1", "Shared edit 1", "Night Bus edit 2"]
   expect button(tab) == "Night Bus edit 1" and shows_tempo(tab, 94)
+}
+
+test "a name lasts through edits and reloads, frees the old one, and can't be empty or long" {
+  tab = open_tab("/")
+  for tempo in [90, 92] {
+    pick(tab, "Night Bus")
+    set_tempo(tab, tempo)
+  }
+
+  rename_to(tab, "  Last stop ")
+  set_tempo(tab, 94)
+  tab.reload()
+  expect button(tab) == "Last stop" and shows_tempo(tab, 94)
+
+  rename_to(tab, "   ")
+  expect tab.texts(css("dialog [role=alert]")) == ["A name can't be empty, or just spaces."]
+  tab.type("Name", "w".repeat(41))
+  tab.click("Rename")
+  expect tab.texts(css("dialog [role=alert]"))
+    == ["A name can have up to 40 characters, and this has 41."]
+  tab.click("Cancel")
+  expect button(tab) == "Last stop" and tab.is_disabled("Undo")
+
+  pick(tab, "Night Bus")
+  set_tempo(tab, 96)
+  expect names(tab) == ["Night Bus edit 2", "Last stop", "Night Bus edit 1"]
+}
+
+test "a rename is one step for Undo and Redo, keeps its place, and may repeat a name" {
+  tab = open_blank_tab()
+  store_unnamed(tab, [70, 80])
+  tab.visit("/")
+  pick(tab, "Edit 1")
+  for _ in 0..2 { rename_to(tab, "Edit 2") }
+  expect names(tab) == ["Edit 2", "Edit 2"]
+  tab.click("Undo")
+  expect names(tab) == ["Edit 2", "Edit 1"] and button(tab) == "Edit 1"
+  tab.click("Redo")
+  tab.reload()
+  expect button(tab) == "Edit 2" and shows_tempo(tab, 70)
+  pick_own(tab, 0)
+  expect button(tab) == "Edit 2" and shows_tempo(tab, 80)
+}
+
+test "typing a name works none of the page's keys" {
+  tab = open_tab("/")
+  tab.type("Green from", "5")
+  tab.click(css("#grooves"))
+  tab.click("Rename…")
+  expect tab.is_focused("Name") and tab.value("Name") == "Morning Commute edit 1"
+  for key in ["w", "space", "l", "2"] { tab.press(key) }
+  tab.press("escape")
+  expect tab.value("Green from") == "5"
+    and tab.is_visible("Play")
+    and tab.is_visible("Send a lone car")
+}
+
+test "a name that's being typed isn't given to another groove" {
+  tab = open_tab("/")
+  tab.type("Green from", "5")
+  tab.click(css("#grooves"))
+  tab.click("Rename…")
+  tab.visit(friends_link)
+  tab.type("Green from", "6")
+  expect not tab.is_visible("Rename")
+}
+
+test "a rename in one tab shows in another, and outlasts that tab's edits and Undos" {
+  first = open_tab("/")
+  first.type("Green from", "5")
+  second = open_tab("/")
+  rename_to(second, "Keeper")
+  expect button(first) == "Keeper"
+  first.type("Green from", "6")
+  expect named_grooves() == [("Keeper", "6")]
+  for _ in 0..2 { first.click("Undo") }
+  expect button(first) == "Morning Commute" and named_grooves() == [("Keeper", "5")]
+}
+
+test "a rename in a tab that was left open doesn't touch what another has made since" {
+  first = open_tab("/")
+  first.type("Green from", "5")
+  second = open_tab("/")
+  first.type("Green from", "6")
+  rename_to(second, "Before")
+  expect named_grooves() == [("Morning Commute edit 1", "6"), ("Before", "5")]
+}
+
+test "undoing a rename doesn't take away a name that another tab has given since" {
+  first = open_tab("/")
+  first.type("Green from", "5")
+  rename_to(first, "Dawn")
+  rename_to(open_tab("/"), "Dusk")
+  first.click("Undo")
+  expect button(first) == "Morning Commute edit 1"
+    and names(first) == ["Morning Commute edit 1", "Dusk"]
 }
 
 test "a groove that's edited back to a preset's music keeps its name, and the preset still opens" {

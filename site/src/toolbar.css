@@ -14,9 +14,6 @@ h1 img { width: 32px; height: 32px }
 .play { min-width: 6rem }
 .tools { margin-left: auto }
 
-.name { overflow: hidden; text-overflow: ellipsis }
-:global(.groove-list) { max-width: min(26rem, 100vw - 1rem); overflow-wrap: anywhere }
-
 /* An edit can change the button's name, which shouldn't move the button beside it. */
 @media (min-width: 601px) {
   .settings :global(#grooves) { width: clamp(10.4rem, 17.5vw, 14.5rem); justify-content: space-between }

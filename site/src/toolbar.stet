@@ -2,10 +2,10 @@
 import icons { Icon }
 import widgets/menus
 import ./groove { fastest_tempo, slowest_tempo }
+import ./groove_menu { GrooveMenu }
 import ./guide
 import ./music { Scale, letters }
 import ./player
-import ./presets { Preset }
 import ./recording { recorded_bars }
 import ./sharing
 import ./slider { Slider }
@@ -50,31 +50,6 @@ pub view Toolbar() {
 
 view IconButton(name: Str, children: view(), ...button) {
   <button class="ghost icon" aria-label={name} data-tip={name} ...>children()</button>
-}
-
-view GrooveMenu() {
-  <menus.Menu id="grooves" popup_class="groove-list">
-    view label() {
-      <span class="name">{studio.own?.name else studio.preset?.title else "Your groove"}</span>
-      <Icon name={icons.chevron_down}/>
-    }
-    for preset in Preset.all {
-      <menus.RadioItem checked={studio.preset == preset} on.click={player.load(preset.groove())}>
-        {preset.title}
-      </menus.RadioItem>
-    }
-    if not studio.own_grooves.is_empty() { <hr/> }
-    <div class="own" role="group" aria-label="Your grooves">
-      for place, (own, music) in studio.own_grooves key place {
-        <menus.RadioItem
-          checked={own.id == studio.own?.id and own.code == studio.own?.code}
-          on.click={player.load(music, own: own)}
-        >
-          {own.name}
-        </menus.RadioItem>
-      }
-    </div>
-  </menus.Menu>
 }
 
 view ShareMenu() {

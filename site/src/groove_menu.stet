@@ -1,0 +1,91 @@
+// The menu that opens a preset or one of the person's own grooves, and renames theirs.
+import icons { Icon }
+import widgets/dialog
+import widgets/menus
+import ./naming { tidy_name }
+import ./player
+import ./presets { Preset }
+import ./studio
+
+pub view GrooveMenu() {
+  var is_renaming = false
+
+  // A link can open another groove even while the dialog is up.
+  task close_on_leaving {
+    restart on studio.own?.id
+
+    @is_renaming = false
+  }
+
+  <menus.Menu id="grooves" popup_class="groove-list">
+    view label() {
+      <span class="name">{studio.name else studio.preset?.title else "Your groove"}</span>
+      <Icon name={icons.chevron_down}/>
+    }
+    for preset in Preset.all {
+      <menus.RadioItem checked={studio.preset == preset} on.click={player.load(preset.groove())}>
+        {preset.title}
+      </menus.RadioItem>
+    }
+    // These come before a list that may be long.
+    if studio.own is not none {
+      <hr/>
+      <menus.MenuItem on.click={@is_renaming = true}>
+        <Icon name={icons.pencil}/>"Rename…"
+      </menus.MenuItem>
+    }
+    if not studio.own_grooves.is_empty() { <hr/><OwnGrooves/> }
+  </menus.Menu>
+  if @is_renaming and studio.name is some(name) {
+    <RenameDialog name={name} on.close={@is_renaming = false}/>
+  }
+}
+
+view OwnGrooves() {
+  <div class="own" role="group" aria-label="Your grooves">
+    for place, (own, music) in studio.own_grooves key place {
+      <menus.RadioItem
+        checked={own.id == studio.own?.id and own.code == studio.own?.code}
+        on.click={player.load(music, own: own)}
+      >
+        {own.name}
+      </menus.RadioItem>
+    }
+  </div>
+}
+
+view RenameDialog(name: Str, on.close) {
+  var typed: Text = name
+  var refusal: Text? = none
+
+  fn submit() {
+    tidied = tidy_name(@typed) catch e {
+      @refusal = e.reason()
+      return
+    }
+
+    studio.rename(tidied)
+    on.close()
+  }
+
+  <dialog.Dialog aria-label="Rename this groove" on.close={on.close()}>
+    <form on.submit={submit()}>
+      <h2>"Rename this groove"</h2>
+      <label>
+        "Name"
+        <input
+          value={edit @typed}
+          autofocus
+          autocomplete="off"
+          aria-invalid={@refusal is not none}
+          on.input={@refusal = none}
+        />
+      </label>
+      if @refusal is some(reason) { <p class="danger" role="alert">{reason}</p> }
+      <footer>
+        <button type="button" on.click={on.close()}>"Cancel"</button>
+        <button class="primary">"Rename"</button>
+      </footer>
+    </form>
+  </dialog.Dialog>
+}
