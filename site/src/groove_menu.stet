@@ -1,4 +1,4 @@
-// The menu that opens a preset or one of the person's own grooves, and renames theirs.
+// The menu that opens a preset or one of the person's own grooves, and renames or deletes theirs.
 import icons { Icon }
 import widgets/dialog
 import widgets/menus
@@ -32,6 +32,9 @@ pub view GrooveMenu() {
       <hr/>
       <menus.MenuItem on.click={@is_renaming = true}>
         <Icon name={icons.pencil}/>"Rename…"
+      </menus.MenuItem>
+      <menus.MenuItem on.click={player.delete_groove()}>
+        <Icon name={icons.trash_2}/>"Delete"
       </menus.MenuItem>
     }
     if not studio.own_grooves.is_empty() { <hr/><OwnGrooves/> }

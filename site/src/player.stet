@@ -51,6 +51,11 @@ pub fn load(chosen: Groove, own: Kept? = none) {
   rewind()
 }
 
+pub fn delete_groove() {
+  studio.delete()
+  rewind()
+}
+
 pub fn set_solo(is_on: Bool) { @is_solo = is_on }
 
 pub fn is_heard(street: Street) -> Bool { not @is_solo or @has_lone_car or street == studio.route }

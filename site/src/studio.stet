@@ -38,9 +38,9 @@ fn with_adopted(take saved: Library, unnamed: Shelf) -> Library {
 pub live own_grooves = @library.grooves()
 
 // One step of the history. Opening a groove begins a new `piece` of work, so two steps of the same
-// piece differ by an edit or a rename. A preset or a link isn't the person's own until they edit
-// it. `own` has the name as this tab left it, so that Undo can tell if another has renamed it
-// since.
+// piece differ by an edit, a rename or a delete. A preset or a link isn't the person's own until
+// they edit it. `own` has the name as this tab left it, so that Undo can tell if another has
+// renamed it since.
 data Version { groove: Groove, piece: Int, own: Kept? }
 
 var version = last_open()
@@ -162,12 +162,21 @@ pub fn open(chosen: Groove, kept: Kept?) {
 }
 
 pub fn rename(to: Str) {
-  settle()
   before = named_own() else return
-  if before.name == to { return }
+  if before.name != to { replace_own(before, @groove, Kept { ..before, name: to }) }
+}
+
+pub fn delete() {
+  before = named_own() else return
+  replace_own(before, Preset.morning_commute.groove(), none)
+}
+
+// Makes a step that Undo takes back to the name that showed, whichever tab gave it.
+fn replace_own(before: Kept, next: Groove, kept: Kept?) {
+  settle()
   @version.own = before
   @history.record(@version)
-  move_to(Version { ..@version, own: Kept { ..before, name: to } })
+  move_to(Version { ..@version, groove: next, own: kept })
 }
 
 // Makes a change that's a step to undo by itself.

@@ -53,6 +53,11 @@ fn rename_to(tab: BrowserTab, typed: Str) {
   tab.click("Rename")
 }
 
+fn delete_open(tab: BrowserTab) {
+  tab.click(css("#grooves"))
+  tab.click("Delete")
+}
+
 fn shows_tempo(tab: BrowserTab, tempo: Int) -> Bool {
   tab.texts(css("#feel"))[0].starts_with("{tempo} bpm")
 }
@@ -179,6 +184,84 @@ test "undoing a rename doesn't take away a name that another tab has given since
   first.click("Undo")
   expect button(first) == "Morning Commute edit 1"
     and names(first) == ["Morning Commute edit 1", "Dusk"]
+}
+
+test "a delete opens Morning Commute, and is one step for Undo and Redo" {
+  tab = open_blank_tab()
+  store_unnamed(tab, [70, 80, 90])
+  tab.visit("/")
+  expect names(tab) == ["Edit 3", "Edit 2", "Edit 1"]
+  pick(tab, "Edit 2")
+  delete_open(tab)
+  expect button(tab) == "Morning Commute"
+    and shows_tempo(tab, 100)
+    and names(tab) == ["Edit 3", "Edit 1"]
+  tab.click("Undo")
+  expect button(tab) == "Edit 2" and shows_tempo(tab, 80)
+  if each(false, true) {
+    tab.click("Redo")
+    tab.reload()
+    expect button(tab) == "Morning Commute" and names(tab) == ["Edit 3", "Edit 1"]
+  } else {
+    tab.reload()
+    expect button(tab) == "Edit 2" and names(tab) == ["Edit 3", "Edit 2", "Edit 1"]
+  }
+}
+
+test "work that's begun after a delete is a new groove, and Undo goes back through both" {
+  tab = open_tab("/")
+  tab.type("Green from", "5")
+  rename_to(tab, "Old")
+  delete_open(tab)
+  tab.type("Green from", "6")
+  expect named_grooves() == [("Morning Commute edit 1", "6")]
+  for _ in 0..2 { tab.click("Undo") }
+  expect named_grooves() == [("Old", "5")]
+  for _ in 0..2 { tab.click("Undo") }
+  expect names(tab).is_empty() and tab.is_disabled("Undo")
+}
+
+test "a delete brings Morning Commute's own traffic" {
+  cars = open_tab("/").count(css(".map .car"))
+  tab = open_tab("/")
+  pick(tab, "Rush Hour")
+  tab.type("Green from", "5")
+  expect tab.count(css(".map .car")) != cars
+  tab.click("Send a lone car")
+  delete_open(tab)
+  expect tab.count(css(".map .car")) == cars and tab.is_visible("Send a lone car")
+}
+
+test "only a groove of your own can be renamed or deleted" {
+  tab = open_tab("/")
+  tab.type("Green from", "5")
+  tab.click(css("#grooves"))
+  expect tab.texts(role(:menuitem)) == ["Rename…", "Delete"]
+  tab.press("escape")
+  if each(false, true) { pick(tab, "Night Bus") } else { tab.visit(friends_link) }
+  tab.click(css("#grooves"))
+  expect tab.count(role(:menuitem)) == 0
+}
+
+test "a delete in a tab that was left open doesn't erase what another has made since" {
+  first = open_tab("/")
+  first.type("Green from", "5")
+  second = open_tab("/")
+  first.type("Green from", "6")
+  delete_open(second)
+  expect kept_grooves() == ["6"]
+}
+
+test "a groove that one tab deletes and another goes on editing keeps its name" {
+  first = open_tab("/")
+  first.type("Green from", "5")
+  second = open_tab("/")
+  rename_to(first, "Keeper")
+  delete_open(first)
+  expect button(second) == "Keeper" and names(second).is_empty()
+  second.type("Green from", "6")
+  first.click("Undo")
+  expect named_grooves() == [("Keeper", "6"), ("Keeper", "5")]
 }
 
 test "a groove that's edited back to a preset's music keeps its name, and the preset still opens" {
