@@ -1,3 +1,3 @@
 .name { overflow: hidden; text-overflow: ellipsis }
-:global(.groove-list) { max-width: min(26rem, 100vw - 1rem); overflow-wrap: anywhere }
+.own span { max-width: min(24rem, 100vw - 5rem); overflow-wrap: anywhere; white-space: normal }
 h2, p { margin: 0 }

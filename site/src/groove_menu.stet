@@ -17,7 +17,7 @@ pub view GrooveMenu() {
     @is_renaming = false
   }
 
-  <menus.Menu id="grooves" popup_class="groove-list">
+  <menus.Menu id="grooves">
     view label() {
       <span class="name">{studio.name else studio.preset?.title else "Your groove"}</span>
       <Icon name={icons.chevron_down}/>
@@ -51,7 +51,7 @@ view OwnGrooves() {
         checked={own.id == studio.own?.id and own.code == studio.own?.code}
         on.click={player.load(music, own: own)}
       >
-        {own.name}
+        <span>{own.name}</span>
       </menus.RadioItem>
     }
   </div>

@@ -1,4 +1,11 @@
-header { grid-column: 1 / -1; display: flex; flex-wrap: wrap; align-items: center; gap: 8px min(16px, 0.9vw) }
+header {
+  container-type: inline-size;
+  grid-column: 1 / -1;
+  display: flex;
+  flex-wrap: wrap;
+  align-items: center;
+  gap: 8px min(16px, 0.9vw);
+}
 
 h1 {
   display: flex;
@@ -14,13 +21,18 @@ h1 img { width: 32px; height: 32px }
 .play { min-width: 6rem }
 .tools { margin-left: auto }
 
-/* An edit can change the button's name, which shouldn't move the button beside it. */
+/* The groove's name mustn't move the button beside it, so it gets the room that the bar can spare. */
 @media (min-width: 601px) {
-  .settings :global(#grooves) { width: clamp(10.4rem, 17.5vw, 14.5rem); justify-content: space-between }
+  .settings :global(#grooves) {
+    width: clamp(10.4rem, 100cqw - 52.5rem, 14.5rem);
+    justify-content: space-between;
+  }
 }
 
-@media (min-width: 941px) and (max-width: 1080px) {
-  h1 { font-size: 1rem }
+@media (min-width: 941px) {
+  @container (max-width: 1120px) {
+    h1 { font-size: 1rem }
+  }
 }
 
 @media (max-width: 600px) {
@@ -28,4 +40,5 @@ h1 img { width: 32px; height: 32px }
   h1 { flex: 1; font-size: 1.05rem }
   .settings, .tools { flex-basis: 100%; flex-wrap: wrap; justify-content: space-between }
   .settings > :global(button) { flex: auto; padding-inline: 8px; font-size: 0.78rem }
+  .settings > :global(#grooves) { width: 8.8rem }
 }

@@ -67,3 +67,30 @@ test "a shuffle changes the lights alone, and is one step to undo" {
   tab.click("Undo")
   expect groove_name(tab) == "Morning Commute"
 }
+
+test "the widest name moves nothing in the bar, and fits a phone" {
+  set_time_limit(120s)
+  tab = open_tab("/")
+  sizes = [(1280, 720), (1366, 650), (1024, 768), (1920, 1080), (360, 740)]
+  before = sizes.map(((width, height)) => {
+    tab.resize(width, height)
+    tab.bounding_box(css("#feel"))
+  })
+
+  tab.click("Make a green wave")
+  tab.click(css("#grooves"))
+  tab.click("Rename…")
+  tab.type("Name", "W".repeat(40))
+  tab.press("enter")
+  expect groove_name(tab) == "W".repeat(40)
+  for i, (width, height) in sizes {
+    tab.resize(width, height)
+    expect tab.bounding_box(css("#feel")) == before[i]
+    if width > 940 { expect tab.bounding_box(css("main > header")).height < 40.0 }
+  }
+
+  expect not tab.overflows_horizontally(css("html"))
+  tab.click(css("#grooves"))
+  entry = tab.bounding_box(css(".own > *"))
+  expect entry.x >= 0.0 and entry.x + entry.width <= 360.0
+}
