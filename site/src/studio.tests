@@ -460,67 +460,107 @@ test "whatever is being dragged, what shows is saved and can be undone before th
   }
 }
 
-type Move = compose | open_preset | open_link | open_latest | undo | redo | reload
+type Move = compose | rename | delete | open_preset | open_link | open_own | undo | redo | reload
 
 const other_moves = Move.all.filter(move => move != :compose)
 
-// What a person remembers of one tab: whether each step that they could undo or redo was an edit.
-data Memory { done: List<Bool> = [], undone: List<Bool> = [] }
+// What a person remembers of one tab: the moves that they could undo, and those they could redo.
+data Memory { done: List<Move> = [], undone: List<Move> = [] }
 
-// Makes the move, and returns whether it edited the open groove. An edit sets `unused_step`.
-fn make_move(tab: BrowserTab, move: Move, unused_step: Int, edit memory: Memory) -> Bool {
+// Makes the move if it can be made, and returns the one that was done, undone or redone. An edit
+// sets `unused_step`.
+fn make_move(
+  tab: BrowserTab,
+  move: Move,
+  unused_step: Int,
+  edit memory: Memory,
+  edit dice: random.Rng,
+) -> Move? {
   before = tab.value("Green from")
+  is_own = before is not "1" | "3"
   match move {
     :compose => tab.type("Green from", "{unused_step}")
+    :rename => if is_own { rename_to(tab, "Take {dice.next()}") } else { return none }
+    :delete => if is_own { delete_open(tab) } else { return none }
     :open_preset => pick(tab, "Morning Commute")
     :open_link => tab.visit(friends_link)
-    :open_latest => if not names(tab).is_empty() { pick_own(tab, 0) }
+    :open_own => {
+      count = saved_grooves(tab).size
+      if count == 0 { return none }
+      entry = css(".own > :nth-child({dice.below(count) + 1})")
+      tab.click(css("#grooves"))
+      was_open = tab.is_checked(entry)
+      tab.click(entry)
+      if was_open { return none }
+    }
     :undo => {
-      was_edit = memory.done.pop() else return false
-      memory.undone.push(was_edit)
+      undone = try memory.done.pop()
+      memory.undone.push(undone)
       tab.click("Undo")
-      return was_edit
+      return undone
     }
     :redo => {
-      was_edit = memory.undone.pop() else return false
-      memory.done.push(was_edit)
+      redone = try memory.undone.pop()
+      memory.done.push(redone)
       tab.click("Redo")
-      return was_edit
+      return redone
     }
     :reload => {
       tab.reload()
       memory = Memory {}
-      return false
+      return none
     }
   }
 
-  if tab.value("Green from") != before {
-    memory = Memory { done: memory.done + [move == :compose] }
-  }
-
-  move == :compose
+  if move is :open_preset | :open_link and tab.value("Green from") == before { return none }
+  memory = Memory { done: memory.done + [move] }
+  move
 }
 
-// A session takes seconds, so this draws a few long ones from seeds. Each ends when it has used up
-// the steps that tell its edits apart.
-test "whatever two tabs do, a groove that someone made is kept until they edit that very groove" {
+// Each saved groove's name and step. This is much quicker than opening them from the menu.
+fn saved_grooves(tab: BrowserTab) -> List<(Text, Text)> {
+  text = tab.stored(:local, "grooves") else return []
+  saved = json.try_decode<Library>(text) else panic("the grooves can't be read")
+  saved.grooves().map(((kept, music)) => (kept.name, "{music.green(:main_depot, :main).start + 1}"))
+}
+
+fn shown_groove(tab: BrowserTab) -> (Text, Text) { (button(tab), tab.value("Green from")) }
+
+// A session takes seconds, so this draws a few long ones from seeds. Each ends with an edit, when
+// it has used up the steps that tell its edits apart.
+test "whatever two tabs do, no groove is lost or renamed unless that's done to that very groove" {
   set_time_limit(300s)
 
   tabs = [open_tab("/"), open_tab("/")]
   var dice = random.new(each(0..6)), memories = [Memory {}, Memory {}], made = Set<Text>()
   for unused_step in 4..=16 {
     i = dice.below(2)
-    moves = List.filled_by(dice.below(4), _ => other_moves[dice.below(other_moves.size)])
-    for move in if dice.chance(0.7) { [Move.compose] + moves } else { moves } {
-      before = tabs[i].value("Green from")
-      if not make_move(tabs[i], move, unused_step, edit memories[i]) { continue }
-      after = tabs[i].value("Green from")
-      _ = made.swap_remove(before)
-      if after is not "1" | "3" { made.add(after) }
+    moves = List.filled_by(dice.below(5), _ => other_moves[dice.below(other_moves.size)])
+    is_composing = dice.chance(0.7) or unused_step == 16
+    for move in if is_composing { moves + [Move.compose] } else { moves } {
+      (before, were_saved) = (shown_groove(tabs[i]), saved_grooves(tabs[i]))
+      done = make_move(tabs[i], move, unused_step, edit memories[i], edit dice)
+      (after, are_saved) = (shown_groove(tabs[i]), saved_grooves(tabs[i]))
+      if done is not some(:compose | :rename | :delete) {
+        expect are_saved == were_saved
+        continue
+      }
+
+      // At most the groove that showed is gone, and at most the one that shows now is new.
+      for saved in were_saved + are_saved {
+        gain = are_saved.count(it => it == saved) - were_saved.count(it => it == saved)
+        expect -Int(saved == before) <= gain <= Int(saved == after)
+      }
+
+      _ = made.swap_remove(before.1)
+      if after.1 is "1" | "3" { continue }
+      made.add(after.1)
+      expect are_saved.has(after)
+      if done == :compose and before.1 is not "1" | "3" { expect after.0 == before.0 }
     }
   }
 
-  kept = kept_grooves()
-  expect not made.is_empty()
-  for step in made { expect kept.has(step) }
+  kept = named_grooves()
+  expect not made.is_empty() and kept == saved_grooves(tabs[0])
+  for step in made { expect kept.any(it => it.1 == step) }
 }
