@@ -87,6 +87,12 @@ pub fn Library.revise(edit self, groove: Kept, code: Str, spare_id: Str) -> Kept
     @kept.has(other) or (other.id == groove.id and other.code == groove.code)
   }
 
+  // It takes the earlier version's place, and nothing else is added.
+  claim every other in @kept {
+    other == result
+      or ((old @kept).has(other) and not other.is_same(Kept { ..groove, name: result.name }))
+  }
+
   named = Kept { ..groove, name: @name_of(groove.id) else groove.name }
   @remove(named)
   @edit_count += 1
@@ -116,8 +122,9 @@ pub fn Library.replace(edit self, from: Kept?, to: Kept?, spare_id: Str) -> Kept
 pub fn Library.adopt(edit self, shelf: Shelf) {
   claim every groove in old @kept { @kept.has(groove) }
 
+  known = Set.of(@adopted)
   for at, code in shelf.codes {
-    if @adopted.has(code) or shelf.codes[at + 1..].has(code) { continue }
+    if known.has(code) or shelf.codes[at + 1..].has(code) { continue }
     if groove_code.decode(code) is none { continue }
     @adopted.push(code)
     _ = @begin(code, "Edit", code)
