@@ -19,7 +19,7 @@ pub view GrooveMenu() {
 
   <menus.Menu id="grooves">
     view label() {
-      <span class="name">{studio.name else studio.preset?.title else "Your groove"}</span>
+      <span class="name">{studio.name else studio.preset?.title else "Shared groove"}</span>
       <Icon name={icons.chevron_down}/>
     }
     for preset in Preset.all {

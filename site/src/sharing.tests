@@ -12,7 +12,7 @@ test "a link opens the same groove in another browser, where edits then outlast 
 
   friend = open_tab("/#{code}", browser: "friend")
   expect friend.is_visible("Opened a shared groove.") and friend.address() == "/"
-  expect friend.value("Green from") == "11"
+  expect friend.value("Green from") == "11" and friend.texts(css("#grooves")) == ["Shared groove"]
   friend.type("Green from", "2")
   friend.reload()
   expect friend.value("Green from") == "2" and friend.texts(css("#grooves")) == ["Shared edit 1"]
