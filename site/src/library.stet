@@ -24,10 +24,40 @@ pub fn Library.new() -> Library { Library {} }
 
 // Those that can be read, with the latest edited first.
 pub fn Library.grooves(self) -> List<(Kept, Groove)> {
-  @kept
-    .sorted_by(it => it.edited_at)
-    .reversed()
-    .filter_map(it => (it, try groove_code.decode(it.code)))
+  claim every groove in @kept {
+    if @is_latest(groove) and groove_code.decode(groove.code) is not none {
+      result.first()?.0 == groove
+    }
+  }
+
+  @latest_first().filter_map(it => (it, try groove_code.decode(it.code)))
+}
+
+fn Library.latest_first(self) -> List<Kept> {
+  claim every groove in @kept {
+    if @is_latest(groove) { result.first() == groove }
+  }
+
+  @kept.sorted_by(it => it.edited_at).reversed()
+}
+
+spec fn Library.is_latest(self, groove: Kept) -> Bool {
+  @kept.has(groove)
+    and every other in @kept { other == groove or other.edited_at < groove.edited_at }
+}
+
+// Undo can put back a groove that's ahead of the count, if the storage has been cleared or has lost
+// a save since.
+fn Library.count_edit(edit self) {
+  claim @kept == old @kept and every groove in @kept { groove.edited_at < @edit_count }
+
+  for groove in @kept {
+    if groove.edited_at > @edit_count {
+      @edit_count = Size.of(groove.edited_at) else panic("no page counts so many edits")
+    }
+  }
+
+  @edit_count += 1
 }
 
 pub fn Library.name_of(self, id: Str) -> Text? { @kept.first_where(it => it.id == id)?.name }
@@ -47,8 +77,9 @@ fn Library.free_number(self, stem: Str) -> Size {
 pub fn Library.begin(edit self, id: Str, stem: Str, code: Str) -> Kept {
   claim @kept == old @kept + [result] and result.code == code
   claim result.name == "{stem} {old @free_number(stem)}"
+  claim @is_latest(result)
 
-  @edit_count += 1
+  @count_edit()
   made = Kept { id, name: "{stem} {@free_number(stem)}", code, edited_at: @edit_count }
   @kept.push(made)
   made
@@ -79,7 +110,7 @@ fn Kept.is_same(self, other: Kept) -> Bool {
 
 // Saves an edit, under whatever name the groove has by now.
 pub fn Library.revise(edit self, groove: Kept, code: Str, spare_id: Str) -> Kept {
-  claim @kept.has(result) and result.code == code
+  claim @is_latest(result) and result.code == code
   claim result.name == (old @name_of(groove.id) else groove.name)
 
   // No groove is lost or changed but the edited one, and that only if no other tab has edited it.
@@ -95,7 +126,7 @@ pub fn Library.revise(edit self, groove: Kept, code: Str, spare_id: Str) -> Kept
 
   named = Kept { ..groove, name: @name_of(groove.id) else groove.name }
   @remove(named)
-  @edit_count += 1
+  @count_edit()
   @put(Kept { ..named, code, edited_at: @edit_count }, spare_id)
 }
 

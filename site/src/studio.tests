@@ -90,6 +90,15 @@ test "a new groove is named for where it began, and the latest edited is listed 
   expect button(tab) == "Night Bus edit 1" and shows_tempo(tab, 94)
 }
 
+test "an edit is listed first even if the saved count of edits has fallen behind" {
+  tab = open_blank_tab()
+  ahead = Kept { id: "a", name: "Ahead", code: code_at(70), edited_at: 9 }
+  tab.store(:local, "grooves", "\{\"kept\":[{json.encode(ahead)}],\"edit_count\":1}")
+  tab.visit("/")
+  set_tempo(tab, 90)
+  expect names(tab) == ["Morning Commute edit 1", "Ahead"]
+}
+
 test "a name lasts through edits and reloads, frees the old one, and can't be empty or long" {
   tab = open_tab("/")
   for tempo in [90, 92] {
