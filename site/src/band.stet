@@ -1,6 +1,6 @@
 // A green as a band along one bar, which can be dragged. Positions are in steps from the bar's
 // start, and a band that runs past the bar's end carries on at its start.
-import ./groove { Green }
+import ./section { Green }
 import ./signal { Phase, longest_green, phase_of, steps_per_bar }
 
 pub data Span { from: Int, length: Int }

@@ -1,8 +1,9 @@
 // A groove as a short text of hex digits, for links and for saving. People keep these, so a change
 // to the layout, or to the order of a table that it counts in, needs a new prefix.
-import ./groove { Groove, Interval, Percent, Stream, Tempo }
+import ./groove { Groove, Percent, Tempo }
 import ./music { Degree, Key, Root, Scale }
 import ./presets { Preset }
+import ./section { Interval, Stream }
 import ./signal { GreenLength, Phase, Signal }
 import ./vehicle { Vehicle }
 
@@ -13,12 +14,12 @@ const prefix = "g1-"
 pub fn encode(groove: Groove) -> Text {
   var code = "{prefix}{groove.tempo.hex(2)}{groove.swing.hex(2)}"
   code += digits([groove.key.root, Int(groove.key.scale)])
-  for stream in groove.streams {
+  for stream in groove.sections[0].streams {
     code += digits([Int(stream.vehicle), stream.interval - 1, stream.first, Int(stream.is_open)])
   }
 
-  for timing in groove.signals { code += digits([timing.offset, timing.split]) }
-  for degree in groove.degrees { code += digits([degree]) }
+  for timing in groove.sections[0].signals { code += digits([timing.offset, timing.split]) }
+  for degree in groove.sections[0].degrees { code += digits([degree]) }
   code
 }
 
@@ -37,9 +38,9 @@ pub fn decode(code: Str) -> Groove? {
     scale: try Scale.all.get(try reader.digit()),
   }
 
-  for edit stream in found.streams { stream = try reader.stream() }
-  for edit timing in found.signals { timing = try reader.signal() }
-  for edit degree in found.degrees { degree = try Degree.of(try reader.digit()) }
+  for edit stream in found.sections[0].streams { stream = try reader.stream() }
+  for edit timing in found.sections[0].signals { timing = try reader.signal() }
+  for edit degree in found.sections[0].degrees { degree = try Degree.of(try reader.digit()) }
   if encode(found) == code { found } else { none }
 }
 

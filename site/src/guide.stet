@@ -19,7 +19,7 @@ const flowing = with_wave_on_main()
 
 fn with_wave_on_main() -> Groove {
   var changed = stuttering
-  wave.make_wave(edit changed, :main)
+  wave.make_wave(edit changed.sections[0], :main)
   changed
 }
 

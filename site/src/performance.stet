@@ -1,7 +1,9 @@
 // A groove as it's being played: the traffic now, and the notes that it has made on this page.
 import ./groove { Groove }
+import ./music { Key }
 import ./scene { Movement, is_picture_of }
 import ./score { Note, is_sound_of, steps_per_page }
+import ./section { Section }
 import ./streets { Crossing, Street }
 import ./traffic { Demand, Traffic, is_alone_at, is_on_schedule, is_on_schedule_at, is_step }
 import ./wave { Course, delay_at, is_wave, wave_is_green_on_arrival }
@@ -25,20 +27,20 @@ pub fn Performance.new(groove: Groove) -> Performance {
 }
 
 // The street's first car, with the whole town to itself.
-pub fn Performance.of_lone_car(groove: Groove, street: Street) -> Performance {
-  claim is_on_time(result, groove, street) and result.traffic.lane(street).entered == 0
-  claim is_true_to_panel(result, groove, street)
+pub fn Performance.of_lone_car(section: Section, street: Street) -> Performance {
+  claim is_on_time(result, section, street) and result.traffic.lane(street).entered == 0
+  claim is_true_to_panel(result, section, street)
 
-  town = Traffic.empty(step: steps_per_page + groove.stream(street).first)
+  town = Traffic.empty(step: steps_per_page + section.stream(street).first)
   Performance { traffic: town, movements: [], demand: :lone_car(street) }
 }
 
 // The lone car is the street's first, and has moved on by a cell in every step since it set off.
-spec fn is_on_time(show: Performance, groove: Groove, street: Street) -> Bool {
+spec fn is_on_time(show: Performance, section: Section, street: Street) -> Bool {
   lane = show.traffic.lane(street)
-  cell = show.step() - (steps_per_page + groove.stream(street).first)
+  cell = show.step() - (steps_per_page + section.stream(street).first)
   show.demand == :lone_car(street)
-    and is_on_schedule(show.traffic, groove)
+    and is_on_schedule(show.traffic, section)
     and cell >= -1
     and is_alone_at(lane, cell)
     and lane.entered == (if cell < 0 { 0 } else { 1 })
@@ -46,22 +48,23 @@ spec fn is_on_time(show: Performance, groove: Groove, street: Street) -> Bool {
 
 // Until it leaves by the far end, the lone car has made just the waits that the panel counts for
 // the lights behind it, and no more than that at the next.
-pub spec fn is_true_to_panel(show: Performance, groove: Groove, street: Street) -> Bool {
+pub spec fn is_true_to_panel(show: Performance, section: Section, street: Street) -> Bool {
   lane = show.traffic.lane(street)
   has_same_lights = every crossing: Crossing {
-    if crossing.is_on(street) { is_on_schedule_at(show.traffic, groove, crossing) }
+    if crossing.is_on(street) { is_on_schedule_at(show.traffic, section, crossing) }
   }
 
   show.demand == :lone_car(street)
     and has_same_lights
-    and (lane.exited > 0 or any cell in -1..street.length { is_due_in(show, groove, street, cell) })
+    and (lane.exited > 0
+      or any cell in -1..street.length { is_due_in(show, section, street, cell) })
 }
 
 // So the page need only send the car afresh when its course changes.
 pub proof fn other_edits_leave_it_true(
   show: Performance,
-  before: Groove,
-  after: Groove,
+  before: Section,
+  after: Section,
   street: Street,
 ) {
   require is_true_to_panel(show, before, street) and Course(before, street) == Course(after, street)
@@ -75,12 +78,12 @@ pub proof fn other_edits_leave_it_true(
 }
 
 // Cell -1 is before the street's start.
-spec fn is_due_in(show: Performance, groove: Groove, street: Street, cell: Int) -> Bool {
+spec fn is_due_in(show: Performance, section: Section, street: Street, cell: Int) -> Bool {
   lane = show.traffic.lane(street)
-  waited = show.step() - (steps_per_page + groove.stream(street).first) - cell
+  waited = show.step() - (steps_per_page + section.stream(street).first) - cell
   is_alone_at(lane, cell)
     and lane.entered == (if cell < 0 { 0 } else { 1 })
-    and delay_at(groove, street, cell) <= waited <= delay_at(groove, street, cell + 1)
+    and delay_at(section, street, cell) <= waited <= delay_at(section, street, cell + 1)
 }
 
 // Only a lone car's performance ever ends.
@@ -89,10 +92,10 @@ pub fn Performance.is_over(self) -> Bool {
 }
 
 // The page ends the trip by `is_over`, so a car that never stops also gets to the far end.
-pub proof fn trip_ends_at_far_end(show: Performance, groove: Groove, street: Street) {
-  require is_on_time(show, groove, street)
+pub proof fn trip_ends_at_far_end(show: Performance, section: Section, street: Street) {
+  require is_on_time(show, section, street)
   claim show.is_over()
-    == (show.step() >= steps_per_page + groove.stream(street).first + street.length)
+    == (show.step() >= steps_per_page + section.stream(street).first + street.length)
 }
 
 // The step that was taken last. Its notes sound as it ends, when their cars are in mid-crossing.
@@ -104,68 +107,68 @@ pub fn Performance.page_start(self) -> Int {
 }
 
 // Takes a step, and returns its notes.
-pub fn Performance.advance(edit self, groove: Groove) -> List<Note> {
-  claim is_step(old @traffic, @traffic, groove, @demand) and @demand == old @demand
-  claim is_sound_of(result, @traffic, groove)
+pub fn Performance.advance(edit self, section: Section, key: Key) -> List<Note> {
+  claim is_step(old @traffic, @traffic, section, @demand) and @demand == old @demand
+  claim is_sound_of(result, @traffic, section, key)
 
   // On a green wave, the lone car never stops.
-  claim if @demand is :lone_car(street) and is_wave(groove, street) {
-    if is_on_time(old self, groove, street) { is_on_time(self, groove, street) }
+  claim if @demand is :lone_car(street) and is_wave(section, street) {
+    if is_on_time(old self, section, street) { is_on_time(self, section, street) }
   }
 
   // On any route, it makes just the stops that the panel counts.
-  claim if @demand is :lone_car(street) and is_true_to_panel(old self, groove, street) {
-    is_true_to_panel(self, groove, street)
+  claim if @demand is :lone_car(street) and is_true_to_panel(old self, section, street) {
+    is_true_to_panel(self, section, street)
   }
 
   before = copy @traffic
-  @traffic.advance(groove, demand: @demand)
+  @traffic.advance(section, demand: @demand)
   @movements = scene.movements(before, @traffic)
-  proof wave_keeps_it_on_time(old self, self, groove)
-  proof step_keeps_it_true(old self, self, groove)
+  proof wave_keeps_it_on_time(old self, self, section)
+  proof step_keeps_it_true(old self, self, section)
 
-  notes = score.notes_of(@traffic, groove)
+  notes = score.notes_of(@traffic, section, key)
   oldest = @step() - steps_per_page
   @played.retain(note => note.step >= oldest)
   @played.extend(notes)
   notes
 }
 
-proof fn wave_keeps_it_on_time(before: Performance, after: Performance, groove: Groove) {
-  require is_step(before.traffic, after.traffic, groove, before.demand)
+proof fn wave_keeps_it_on_time(before: Performance, after: Performance, section: Section) {
+  require is_step(before.traffic, after.traffic, section, before.demand)
   require after.demand == before.demand
-  claim if before.demand is :lone_car(street) and is_wave(groove, street) {
-    if is_on_time(before, groove, street) { is_on_time(after, groove, street) }
+  claim if before.demand is :lone_car(street) and is_wave(section, street) {
+    if is_on_time(before, section, street) { is_on_time(after, section, street) }
   }
 
   :lone_car(street) = before.demand else return
-  if not (is_wave(groove, street) and is_on_time(before, groove, street)) { return }
-  departure = steps_per_page + groove.stream(street).first
+  if not (is_wave(section, street) and is_on_time(before, section, street)) { return }
+  departure = steps_per_page + section.stream(street).first
   cell = after.step() - departure
   if street.crossing_at(cell) is some(next) {
-    wave_is_green_on_arrival(groove, street, next, departure)
+    wave_is_green_on_arrival(section, street, next, departure)
   }
 
   prove not after.traffic.shows_red(street, cell)
 }
 
-proof fn step_keeps_it_true(before: Performance, after: Performance, groove: Groove) {
-  require is_step(before.traffic, after.traffic, groove, before.demand)
+proof fn step_keeps_it_true(before: Performance, after: Performance, section: Section) {
+  require is_step(before.traffic, after.traffic, section, before.demand)
   require after.demand == before.demand
-  claim if before.demand is :lone_car(street) and is_true_to_panel(before, groove, street) {
-    is_true_to_panel(after, groove, street)
+  claim if before.demand is :lone_car(street) and is_true_to_panel(before, section, street) {
+    is_true_to_panel(after, section, street)
   }
 
   :lone_car(street) = before.demand else return
-  if not is_true_to_panel(before, groove, street) { return }
+  if not is_true_to_panel(before, section, street) { return }
   prove every cell in -1..street.length - 1 {
-    if is_due_in(before, groove, street, cell) {
+    if is_due_in(before, section, street, cell) {
       is_held = after.traffic.shows_red(street, cell + 1)
-      is_due_in(after, groove, street, if is_held { cell } else { cell + 1 })
+      is_due_in(after, section, street, if is_held { cell } else { cell + 1 })
     }
   } by {
-    if is_due_in(before, groove, street, cell) {
-      wave.red_lasts_for_the_delay(groove, street, cell, before.traffic.step)
+    if is_due_in(before, section, street, cell) {
+      wave.red_lasts_for_the_delay(section, street, cell, before.traffic.step)
     }
   }
 }

@@ -63,18 +63,20 @@ pub fn is_heard(street: Street) -> Bool { not @is_solo or @has_lone_car or stree
 pub fn toggle_lone_car() {
   if @has_lone_car { return unpark() }
   @parked = Parked { show: @show, was_playing: @is_playing }
-  @show = Performance.of_lone_car(studio.groove, studio.route)
+  @show = Performance.of_lone_car(studio.section, studio.route)
   play()
 }
 
-live course = Course(studio.groove, studio.route)
+live course = Course(studio.section, studio.route)
 
 // The panel counts a whole trip on the course as it is now, so a car that set off on another starts
 // again.
 task follow_course {
   restart on @course
 
-  if @has_lone_car { @show = Performance.of_lone_car(studio.groove, studio.route) }
+  if @has_lone_car {
+    @show = Performance.of_lone_car(studio.section, studio.route)
+  }
 }
 
 fn unpark() {
@@ -86,10 +88,10 @@ fn unpark() {
 // Lets someone hear the pitch that they're choosing, when no car will play it for them.
 pub fn audition() {
   if @is_playing { return }
-  vehicle = studio.groove.stream(studio.route).vehicle
+  vehicle = studio.section.stream(studio.route).vehicle
   Speaker.wake()
   Speaker.play(
-    [Note(studio.groove, studio.crossing, studio.route, vehicle)],
+    [Note(studio.section, studio.groove.key, studio.crossing, studio.route, vehicle)],
     studio.groove,
     seconds_now(),
   )
@@ -134,6 +136,6 @@ fn begin_step(now: F64) {
 
   // The notes are due as the step ends, which leaves the speaker a whole step to place them
   // exactly.
-  notes = @show.advance(studio.groove).filter(note => is_heard(note.street))
+  notes = @show.advance(studio.section, studio.groove.key).filter(note => is_heard(note.street))
   Speaker.play(notes, studio.groove, @step_end)
 }

@@ -1,9 +1,9 @@
 import random
 import test_tabs { BrowserTab, css, open_tab, wait }
-import ./groove { Stream }
 import ./groove_code
 import ./listening { Listener, heard, heard_on }
 import ./presets { Preset }
+import ./section { Stream }
 import ./signal { Signal }
 import ./streets { Crossing }
 import ./traffic
@@ -337,9 +337,11 @@ test "a long jam loses no car as the page plays, pauses, is edited and sends a l
 
   // Every street gets eight cars a bar, and has a light that lets one through.
   var jammed = Groove { ..Preset.rush_hour.groove(), tempo: 150 }
-  jammed.streams.fill(Stream { vehicle: :taxi, interval: 2 })
-  jammed.signals.fill(Signal { offset: 0, split: 1 })
-  for crossing in [Crossing.main_depot, :garden_mill] { jammed.signals[Int(crossing)].split = 13 }
+  jammed.sections[0].streams.fill(Stream { vehicle: :taxi, interval: 2 })
+  jammed.sections[0].signals.fill(Signal { offset: 0, split: 1 })
+  for crossing in [Crossing.main_depot, :garden_mill] {
+    jammed.sections[0].signals[Int(crossing)].split = 13
+  }
 
   tab = open_tab("/#{groove_code.encode(jammed)}")
   tab.set_frame_rate(12)
@@ -351,7 +353,7 @@ test "a long jam loses no car as the page plays, pauses, is edited and sends a l
   signs = tab.texts(css(".backlog"))
 
   var town = traffic.Traffic.empty()
-  for _ in 0..64 + Speaker.play.calls.size { town.advance(jammed) }
+  for _ in 0..64 + Speaker.play.calls.size { town.advance(jammed.sections[0]) }
   expect signs == town.lanes.map(lane => "+{lane.waiting}")
   expect town.lanes.all(lane => lane.waiting > 70)
 

@@ -1,6 +1,7 @@
 // Grooves to start from. Streams are in the order of Street, and the rest in that of Crossing.
-import ./groove { Groove, Interval, Stream }
+import ./groove { Groove }
 import ./music { Key }
+import ./section { Interval, Section, Stream }
 import ./signal { GreenLength, Phase, Signal }
 import ./vehicle { Vehicle }
 
@@ -38,72 +39,93 @@ const morning_commute = Groove {
   tempo: 100,
   swing: 20,
   key: Key { root: 9, scale: :minor_pentatonic },
-  streams: [
-    cars(:taxi, 8, 3), cars(:van, 5, 0), cars(:scooter, 16, 7), cars(:bus, 8, 12),
-    cars(:truck, 8, 12),
+  sections: [
+    Section {
+      streams: [
+        cars(:taxi, 8, 3), cars(:van, 5, 0), cars(:scooter, 16, 7), cars(:bus, 8, 12),
+        cars(:truck, 8, 12),
+      ],
+      signals: [
+        light(0, 9), light(12, 9), light(8, 9), light(4, 9), light(10, 5),
+        light(14, 5), light(2, 5), light(13, 8), light(10, 5),
+      ],
+      degrees: [3, 5, 7, 6, 0, 8, 4, 1, 0],
+    },
   ],
-  signals: [
-    light(0, 9), light(12, 9), light(8, 9), light(4, 9), light(10, 5), light(14, 5), light(2, 5),
-    light(13, 8), light(10, 5),
-  ],
-  degrees: [3, 5, 7, 6, 0, 8, 4, 1, 0],
 }
 
 const sunday_drive = Groove {
   tempo: 84,
   swing: 45,
   key: Key { root: 2, scale: :major_pentatonic },
-  streams: [
-    cars(:coupe, 8, 9), closed(:van), cars(:scooter, 12, 1), cars(:bus, 16, 6),
-    cars(:sweeper, 6, 0),
+  sections: [
+    Section {
+      streams: [
+        cars(:coupe, 8, 9), closed(:van), cars(:scooter, 12, 1), cars(:bus, 16, 6),
+        cars(:sweeper, 6, 0),
+      ],
+      signals: [
+        light(0, 9), light(6, 9), light(12, 9), light(2, 9), light(8, 7),
+        light(14, 5), light(8, 5), light(12, 9), light(6, 5),
+      ],
+      degrees: [3, 5, 7, 4, 0, 6, 3, 4, 2],
+    },
   ],
-  signals: [
-    light(0, 9), light(6, 9), light(12, 9), light(2, 9), light(8, 7), light(14, 5), light(8, 5),
-    light(12, 9), light(6, 5),
-  ],
-  degrees: [3, 5, 7, 4, 0, 6, 3, 4, 2],
 }
 
 const rush_hour = Groove {
   tempo: 124,
   swing: 0,
   key: Key { root: 7, scale: :minor_pentatonic },
-  streams: [
-    cars(:taxi, 4, 0), cars(:sweeper, 4, 0), cars(:coupe, 8, 0), cars(:bus, 6, 0),
-    cars(:truck, 8, 12),
+  sections: [
+    Section {
+      streams: [
+        cars(:taxi, 4, 0), cars(:sweeper, 4, 0), cars(:coupe, 8, 0), cars(:bus, 6, 0),
+        cars(:truck, 8, 12),
+      ],
+      signals: [
+        light(0, 4), light(12, 4), light(8, 4), light(4, 4), light(10, 5),
+        light(14, 5), light(8, 5), light(10, 11), light(13, 2),
+      ],
+      degrees: [5, 4, 6, 8, 0, 9, 7, 3, 0],
+    },
   ],
-  signals: [
-    light(0, 4), light(12, 4), light(8, 4), light(4, 4), light(10, 5), light(14, 5), light(8, 5),
-    light(10, 11), light(13, 2),
-  ],
-  degrees: [5, 4, 6, 8, 0, 9, 7, 3, 0],
 }
 
 const night_bus = Groove {
   tempo: 88,
   swing: 60,
   key: Key { root: 0, scale: :dorian },
-  streams: [
-    cars(:bus, 11, 9), cars(:coupe, 8, 2), cars(:scooter, 16, 5), cars(:sweeper, 6, 0),
-    cars(:truck, 8, 12),
+  sections: [
+    Section {
+      streams: [
+        cars(:bus, 11, 9), cars(:coupe, 8, 2), cars(:scooter, 16, 5), cars(:sweeper, 6, 0),
+        cars(:truck, 8, 12),
+      ],
+      signals: [
+        light(0, 4), light(6, 5), light(12, 4), light(3, 4), light(6, 6),
+        light(14, 5), light(4, 7), light(12, 5), light(10, 5),
+      ],
+      degrees: [0, 2, 4, 6, 8, 9, 7, 2, 0],
+    },
   ],
-  signals: [
-    light(0, 4), light(6, 5), light(12, 4), light(3, 4), light(6, 6), light(14, 5), light(4, 7),
-    light(12, 5), light(10, 5),
-  ],
-  degrees: [0, 2, 4, 6, 8, 9, 7, 2, 0],
 }
 
 const lantern_parade = Groove {
   tempo: 112,
   swing: 0,
   key: Key { root: 11, scale: :hirajoshi },
-  streams: [
-    cars(:van, 5, 0), cars(:taxi, 7, 0), cars(:scooter, 13, 0), closed(:bus), cars(:truck, 10, 12),
+  sections: [
+    Section {
+      streams: [
+        cars(:van, 5, 0), cars(:taxi, 7, 0), cars(:scooter, 13, 0), closed(:bus),
+        cars(:truck, 10, 12),
+      ],
+      signals: [
+        light(0, 10), light(8, 5), light(4, 8), light(12, 6), light(2, 12),
+        light(6, 9), light(0, 8), light(4, 11), light(6, 9),
+      ],
+      degrees: [5, 3, 7, 8, 10, 2, 6, 4, 0],
+    },
   ],
-  signals: [
-    light(0, 10), light(8, 5), light(4, 8), light(12, 6), light(2, 12), light(6, 9), light(0, 8),
-    light(4, 11), light(6, 9),
-  ],
-  degrees: [5, 3, 7, 8, 10, 2, 6, 4, 0],
 }

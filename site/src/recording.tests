@@ -3,6 +3,7 @@ import test_tabs { open_tab, wait }
 import ./groove_code
 import ./music { Key, hertz }
 import ./presets { Preset }
+import ./section { Stream }
 import ./signal { Signal }
 import ./streets { Crossing, Street }
 import ./vehicle { Vehicle }
@@ -84,10 +85,10 @@ fn likeness(file: [u8], step: Int, sound: [F32]) -> Int {
 fn light_traffic(kinds: [Vehicle]) -> Groove {
   var light = Groove { ..Preset.rush_hour.groove(), tempo: 150 }
   light.key = Key { root: 5, scale: :major_pentatonic }
-  light.degrees = [2, 3, 4, 5, 6, 7, 8, 9, 10]
-  for edit stream in light.streams { stream.is_open = false }
+  light.sections[0].degrees = [2, 3, 4, 5, 6, 7, 8, 9, 10]
+  for edit stream in light.sections[0].streams { stream.is_open = false }
   for i, kind in kinds {
-    light.streams[i] = groove.Stream { vehicle: kind, interval: 16 }
+    light.sections[0].streams[i] = Stream { vehicle: kind, interval: 16 }
   }
 
   light
@@ -103,9 +104,9 @@ test "the real mixer sounds each note on its step, with swing, and is quiet betw
   // One sweeper a bar crosses on steps 0, 6, 12 and 2, or a step later. Each step takes 100 ms.
   lateness = each(0, 1)
   var sparse = Groove { ..Preset.morning_commute.groove(), tempo: 150, swing: 100 }
-  for edit stream in sparse.streams { stream.is_open = false }
-  sparse.stream(:main) = groove.Stream { vehicle: :sweeper, interval: 16, first: 9 + lateness }
-  make_wave(edit sparse, :main)
+  for edit stream in sparse.sections[0].streams { stream.is_open = false }
+  sparse.sections[0].stream(:main) = Stream { vehicle: :sweeper, interval: 16, first: 9 + lateness }
+  make_wave(edit sparse.sections[0], :main)
 
   file = download(sparse)
   expect file.size == 44 + 4 * 441 * 1480
@@ -131,9 +132,9 @@ test "a town full of buses on one pitch doesn't clip" {
   set_time_limit(120s)
 
   var crowded = Preset.rush_hour.groove()
-  crowded.streams.fill(groove.Stream { vehicle: :bus, interval: 2 })
-  crowded.signals.fill(Signal { offset: 0, split: 7 })
-  crowded.degrees.fill(5)
+  crowded.sections[0].streams.fill(Stream { vehicle: :bus, interval: 2 })
+  crowded.sections[0].signals.fill(Signal { offset: 0, split: 7 })
+  crowded.sections[0].degrees.fill(5)
   expect 20_000 < peak(download(crowded), 0, 2000) < 32767
 }
 
@@ -144,7 +145,10 @@ test "the pitches that are heard in a recording are just those of the score, on 
   file = download(taxis)
   notes = score_of(taxis)
   for crossing in Crossing.all {
-    levels = List.filled_by(132, step => strength(file, step, hertz(taxis.pitch(crossing))))
+    levels = List.filled_by(
+      132,
+      step => strength(file, step, hertz(taxis.sections[0].pitch(crossing, taxis.key))),
+    )
     struck = List
       .filled_by(132, step => step)
       .filter(step => levels[step] > 1500.0 and (step == 0 or levels[step] > levels[step - 1]))
@@ -160,7 +164,7 @@ test "each note of a quick run is heard and makes way for the next, and the last
 
   // Four taxis leave the light at Depot Avenue on steps 0 to 3, and that at Harbor Road on 4 to 7.
   var runs = Groove { ..Preset.rush_hour.groove(), tempo: 150 }
-  for street in Street.all { runs.stream(street).is_open = street == :main }
+  for street in Street.all { runs.sections[0].stream(street).is_open = street == :main }
   file = download(runs)
   for step in 0..4 {
     start = 100 * step

@@ -2,9 +2,9 @@
 import icons { Icon }
 import widgets/tabs
 import ./car_shape { CarShape }
-import ./groove { Green, Stream, longest_interval, shortest_interval }
 import ./music { highest_degree, pitch_name }
 import ./player
+import ./section { Green, Stream, longest_interval, shortest_interval }
 import ./signal { longest_green, steps_per_bar }
 import ./slider { Slider }
 import ./streets { Crossing, Street }
@@ -34,7 +34,7 @@ pub view RoutePanel() {
 }
 
 view RouteLabel(street: Street) {
-  live stream = studio.groove.stream(street)
+  live stream = studio.section.stream(street)
 
   <svg
     class="car street-{street.name}"
@@ -66,7 +66,7 @@ view Lights(street: Street) {
     <div class="actions">
       <button
         class="primary"
-        disabled={is_wave(studio.groove, street)}
+        disabled={is_wave(studio.section, street)}
         on.click={studio.make_wave()}
       >
         <Icon name={icons.waves}/>"Make a green wave"
@@ -79,7 +79,7 @@ view Lights(street: Street) {
 }
 
 view Verdict(street: Street) {
-  live trip = lone_trip(studio.groove, street)
+  live trip = lone_trip(studio.section, street)
   live stops = stop_count(@trip)
   live delay = @trip.sum(passage => passage.wait).with_noun("step", "steps")
 
@@ -93,20 +93,22 @@ view Verdict(street: Street) {
 }
 
 view CrossingDetail(crossing: Crossing, street: Street) {
-  live green = studio.groove.green(crossing, street)
+  live green = studio.section.green(crossing, street)
 
-  fn set_green(changed: Green) { studio.adjust(it => it.set_green(crossing, street, changed)) }
+  fn set_green(changed: Green) {
+    studio.adjust_section(it => it.set_green(crossing, street, changed))
+  }
 
   <section class="crossing">
     <header><h3>{crossing.title()}</h3></header>
     <Slider
       name="Pitch"
-      reading={pitch_name(studio.groove.pitch(crossing))}
-      position={studio.groove.degree(crossing)}
+      reading={pitch_name(studio.section.pitch(crossing, studio.groove.key))}
+      position={studio.section.degree(crossing)}
       low={0}
       high={highest_degree}
       on.slide={
-        studio.adjust(it => it.degree(crossing) = value)
+        studio.adjust_section(it => it.degree(crossing) = value)
         player.audition()
       }
     />
@@ -130,7 +132,7 @@ view CrossingDetail(crossing: Crossing, street: Street) {
 }
 
 view Cars(street: Street) {
-  live stream = studio.groove.stream(street)
+  live stream = studio.section.stream(street)
 
   <section class="cars">
     <header>
@@ -140,7 +142,7 @@ view Cars(street: Street) {
           type="checkbox"
           role="switch"
           checked={@stream.is_open}
-          on.change={studio.change(it => it.stream(street).is_open = checked)}
+          on.change={studio.change_section(it => it.stream(street).is_open = checked)}
         />
         "Send cars"
       </label>
@@ -149,7 +151,7 @@ view Cars(street: Street) {
       <span>"Kind"</span>
       <select
         value={@stream.vehicle}
-        on.change={studio.change(it => it.stream(street).vehicle = value)}
+        on.change={studio.change_section(it => it.stream(street).vehicle = value)}
       >
         for kind in Vehicle.all {
           <option value={kind.name}>"{kind.title}: {kind.instrument}"</option>
@@ -162,7 +164,7 @@ view Cars(street: Street) {
       position={@stream.interval}
       low={shortest_interval}
       high={longest_interval}
-      on.slide={studio.adjust(it => it.stream(street).interval = value)}
+      on.slide={studio.adjust_section(it => it.stream(street).interval = value)}
     />
     <Slider
       name="First car on"
@@ -170,7 +172,7 @@ view Cars(street: Street) {
       position={@stream.first + 1}
       low={1}
       high={steps_per_bar}
-      on.slide={studio.adjust(it => it.stream(street).first = value - 1)}
+      on.slide={studio.adjust_section(it => it.stream(street).first = value - 1)}
     />
   </section>
 }
@@ -181,7 +183,7 @@ view Warnings(street: Street) {
 
   <div class="warnings">
     <div role="status">
-      if bottleneck(studio.groove, street) is some(narrow) {
+      if bottleneck(studio.section, street) is some(narrow) {
         <p class="bottleneck">
           "Groups may split at {narrow.crossing.title()}, which is green for "
           "{narrow.length.with_noun("step", "steps")} against {narrow.first_length} at the first light."

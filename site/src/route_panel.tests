@@ -156,9 +156,12 @@ test "on every route, in every window, the panel shows each of its messages whol
   // The route is jammed, and its first green is its longest.
   street = Street.all[each(0..5)]
   var jammed = Preset.morning_commute.groove()
-  jammed.stream(street).interval = 2
+  jammed.sections[0].stream(street).interval = 2
   for i, crossing in street.crossings() {
-    jammed.set_green(crossing, street, Green { start: 0, length: if i == 0 { 2 } else { 1 } })
+    jammed.sections[0].set_green(crossing, street, Green {
+      start: 0,
+      length: if i == 0 { 2 } else { 1 },
+    })
   }
 
   tab = open_tab("/#{groove_code.encode(jammed)}")
@@ -189,9 +192,15 @@ test "each control changes its own part of the selected route, and nothing else"
   tab.click("Send cars")
 
   var edited = Preset.morning_commute.groove()
-  edited.stream(street) = Stream { vehicle: :sweeper, interval: 11, first: 9, is_open: false }
-  edited.degree(crossing) = 2
-  edited.set_green(crossing, street, Green { start: 5, length: 3 })
+  edited.sections[0].stream(street) = Stream {
+    vehicle: :sweeper,
+    interval: 11,
+    first: 9,
+    is_open: false,
+  }
+
+  edited.sections[0].degree(crossing) = 2
+  edited.sections[0].set_green(crossing, street, Green { start: 5, length: 3 })
   expect tab.stored(:local, "open-groove") == "\"{groove_code.encode(edited)}\""
 
   // The pitch is D4, which a sweeper plays two octaves up.
@@ -203,14 +212,17 @@ test "on any route, open or closed, the wave's button changes only that route's 
   street = Street.all[each(0..5)]
   var groove = Preset.night_bus.groove()
   is_open = each(false, true)
-  for edit stream in groove.streams { stream.is_open = is_open }
+  for edit stream in groove.sections[0].streams { stream.is_open = is_open }
   tab = open_tab("/#{groove_code.encode(groove)}")
   tab.click(street.short_title)
   tab.click("Make a green wave")
 
   for crossing in street.crossings() {
-    start = (groove.stream(street).first + crossing.cell_on(street)) % steps_per_bar
-    groove.set_green(crossing, street, Green { ..groove.green(crossing, street), start })
+    start = (groove.sections[0].stream(street).first + crossing.cell_on(street)) % steps_per_bar
+    groove.sections[0].set_green(crossing, street, Green {
+      ..groove.sections[0].green(crossing, street),
+      start,
+    })
   }
 
   expect tab.stored(:local, "open-groove") == "\"{groove_code.encode(groove)}\""

@@ -1,6 +1,6 @@
 import math { pi }
 import ./geometry { car_length, car_width, center_of, map_height, map_width }
-import ./groove { Groove }
+import ./section { Section }
 import ./streets { Crossing }
 
 test "the two streets of a crossing meet there at a right angle" {
@@ -61,12 +61,12 @@ fn are_apart(a: Pose, b: Pose) -> Bool {
 }
 
 test "no two cars touch as they're drawn, even while the lights are retimed" (
-  grooves: [Groove; 6],
+  sections: [Section; 6],
 ) {
   var town = Traffic.empty()
   for step in 0..42 {
     before = copy town
-    town.advance(grooves[step / 7])
+    town.advance(sections[step / 7])
     poses = movements(before, town).map(it => it.pose(F64(step % 4 + 1) / 4.0))
     for i, pose in poses { expect poses[..i].all(other => are_apart(pose, other)) }
   }

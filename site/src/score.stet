@@ -1,5 +1,7 @@
 // The music that the traffic makes: a note for each car that's in a crossing.
 import ./groove { Groove }
+import ./music { Key }
+import ./section { Section }
 import ./signal { steps_per_bar, steps_per_beat }
 import ./streets { Crossing, Street }
 import ./traffic { Demand, Traffic }
@@ -22,18 +24,24 @@ pub data Note {
   is_clipped: Bool = false,
 }
 
-pub fn Note.new(groove: Groove, crossing: Crossing, street: Street, vehicle: Vehicle) -> Note {
-  Note { crossing, street, vehicle, pitch: groove.pitch(crossing) + 12 * vehicle.octave }
+pub fn Note.new(
+  section: Section,
+  key: Key,
+  crossing: Crossing,
+  street: Street,
+  vehicle: Vehicle,
+) -> Note {
+  Note { crossing, street, vehicle, pitch: section.pitch(crossing, key) + 12 * vehicle.octave }
 }
 
 // Each car in a crossing has one note, of its own kind at the crossing's pitch, and there's no
 // other.
-pub spec fn is_sound_of(notes: [Note], traffic: Traffic, groove: Groove) -> Bool {
+pub spec fn is_sound_of(notes: [Note], traffic: Traffic, section: Section, key: Key) -> Bool {
   has_every_car = every crossing: Crossing {
     notes_at(notes, crossing) == cars_in(traffic, crossing)
   }
 
-  has_every_car and every note in notes { is_played_by_a_car(note, traffic, groove) }
+  has_every_car and every note in notes { is_played_by_a_car(note, traffic, section, key) }
 }
 
 spec fn notes_at(notes: [Note], crossing: Crossing) -> Int {
@@ -45,20 +53,20 @@ spec fn cars_in(traffic: Traffic, crossing: Crossing) -> Int {
     + Int(traffic.car_in(crossing, crossing.north_south) is not none)
 }
 
-spec fn is_played_by_a_car(note: Note, traffic: Traffic, groove: Groove) -> Bool {
+spec fn is_played_by_a_car(note: Note, traffic: Traffic, section: Section, key: Key) -> Bool {
   note.crossing.is_on(note.street)
     and traffic.car_in(note.crossing, note.street)?.vehicle == note.vehicle
-    and note.pitch == groove.pitch(note.crossing) + 12 * note.vehicle.octave
+    and note.pitch == section.pitch(note.crossing, key) + 12 * note.vehicle.octave
     and note.step == traffic.step - 1
 }
 
 // The notes of the step that the traffic has just taken.
-pub fn notes_of(traffic: Traffic, groove: Groove) -> List<Note> {
-  claim is_sound_of(result, traffic, groove)
+pub fn notes_of(traffic: Traffic, section: Section, key: Key) -> List<Note> {
+  claim is_sound_of(result, traffic, section, key)
 
   var notes = List<Note>()
   for done, crossing in Crossing.all {
-    invariant every note in notes { is_played_by_a_car(note, traffic, groove) }
+    invariant every note in notes { is_played_by_a_car(note, traffic, section, key) }
     invariant every other: Crossing {
       notes_at(notes, other) == (if Int(other) < done { cars_in(traffic, other) } else { 0 })
     }
@@ -75,7 +83,7 @@ pub fn notes_of(traffic: Traffic, groove: Groove) -> List<Note> {
 
       car = traffic.car_in(crossing, street) else continue
       notes.push(Note {
-        ..Note(groove, crossing, street, car.vehicle),
+        ..Note(section, key, crossing, street, car.vehicle),
         step: traffic.step - 1,
         is_clipped: traffic.lane(street).cells[crossing.cell_on(street) - 1] is not none,
       })
@@ -94,8 +102,8 @@ pub fn forecast(
 ) -> List<Note> {
   var future = copy traffic, notes = List<Note>()
   while future.step < end {
-    future.advance(groove, demand: demand)
-    notes.append(notes_of(future, groove))
+    future.advance(groove.sections[0], demand: demand)
+    notes.append(notes_of(future, groove.sections[0], groove.key))
   }
 
   notes
@@ -104,7 +112,7 @@ pub fn forecast(
 // The traffic after a page has gone by unheard, so that a groove starts with cars on every block.
 pub fn warmed_up(groove: Groove, steps: Int = steps_per_page) -> Traffic {
   var town = Traffic.empty()
-  for _ in 0..steps { town.advance(groove) }
+  for _ in 0..steps { town.advance(groove.sections[0]) }
   town
 }
 

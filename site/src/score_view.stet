@@ -36,7 +36,7 @@ view Staff(street: Street, notes: [Note]) {
     role="presentation"
     on.click={studio.select_route(street)}
   >
-    <span class="instrument">{studio.groove.stream(street).vehicle.instrument}</span>
+    <span class="instrument">{studio.section.stream(street).vehicle.instrument}</span>
     <svg
       viewBox="0 -0.3 {steps_per_page} {F64(@lines.size) + 0.6}"
       preserveAspectRatio="none"

@@ -7,6 +7,7 @@ import ./groove { Groove }
 import ./groove_code
 import ./library { Kept, Library }
 import ./presets { Preset }
+import ./section { Section }
 import ./shelf { Shelf }
 import ./signal { Signal, steps_per_bar }
 import ./streets { Crossing, Street }
@@ -46,6 +47,7 @@ data Version { groove: Groove, piece: Int, own: Kept? }
 var version = last_open()
 var history = undo.History<Version>.new()
 pub live groove = @version.groove
+pub live section = @groove.sections[0]
 pub live own = @version.own
 pub live preset = if @own is none { Preset.matching(@groove) } else { none }
 
@@ -186,6 +188,17 @@ pub fn change(make_change: fn(edit Groove)) {
   settle()
 }
 
+// These are `adjust` and `change` for the selected section.
+pub fn adjust_section(make_change: fn(edit Section)) {
+  adjust(it => make_change(edit it.sections[0]))
+}
+
+pub fn change_section(make_change: fn(edit Section)) {
+  settle()
+  adjust_section(make_change)
+  settle()
+}
+
 pub fn go_back() {
   settle()
   var earlier = copy @version
@@ -200,12 +213,12 @@ pub fn go_forward() {
 
 pub fn make_wave() {
   street = @route
-  change(it => wave.make_wave(edit it, street))
+  change_section(it => wave.make_wave(edit it, street))
 }
 
 // Both greens start on an eighth note and last at least five steps, so the result has a beat.
 pub fn shuffle_lights() {
-  change(it => {
+  change_section(it => {
     for edit timing in it.signals {
       timing = Signal {
         offset: 2 * Random.below(steps_per_bar / 2),

@@ -530,7 +530,8 @@ fn make_move(
 fn saved_grooves(tab: BrowserTab) -> List<(Text, Text)> {
   text = tab.stored(:local, "grooves") else return []
   saved = json.try_decode<Library>(text) else panic("the grooves can't be read")
-  saved.grooves().map(((kept, music)) => (kept.name, "{music.green(:main_depot, :main).start + 1}"))
+  saved.grooves()
+    .map(((kept, music)) => (kept.name, "{music.sections[0].green(:main_depot, :main).start + 1}"))
 }
 
 fn shown_groove(tab: BrowserTab) -> (Text, Text) { (button(tab), tab.value("Green from")) }

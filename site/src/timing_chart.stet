@@ -1,8 +1,8 @@
 // One bar of each light on the selected route, with the moment that a lone car gets there.
 import ./band { Grip, end_of, spans }
-import ./groove { Green }
 import ./music { pitch_name }
 import ./player
+import ./section { Green }
 import ./signal { phase_of, steps_per_bar, steps_per_beat }
 import ./studio
 import ./wave { Passage, lone_trip }
@@ -13,7 +13,7 @@ pub view TimingChart() {
     <div class="ruler" aria-hidden="true">
       for step in 0..steps_per_bar by steps_per_beat { <span>{step + 1}</span> }
     </div>
-    for passage in lone_trip(studio.groove, studio.route) key (studio.route, passage.crossing) {
+    for passage in lone_trip(studio.section, studio.route) key (studio.route, passage.crossing) {
       crossing = passage.crossing
       <button
         class="plain"
@@ -24,7 +24,7 @@ pub view TimingChart() {
         <span class="name street-{crossing.other_street(studio.route).name}">
           {crossing.other_street(studio.route).short_title}
         </span>
-        <span>{pitch_name(studio.groove.pitch(crossing))}</span>
+        <span>{pitch_name(studio.section.pitch(crossing, studio.groove.key))}</span>
       </button>
       <Strip street={studio.route} passage={passage}/>
     }
@@ -40,10 +40,10 @@ fn position_of(event: PointerEvent) -> F64 { event.x * F64(steps_per_bar) / even
 
 view Strip(street: Street, passage: Passage) {
   var drag: Drag? = none
-  live green = studio.groove.green(passage.crossing, street)
+  live green = studio.section.green(passage.crossing, street)
 
   fn set_green(changed: Green) {
-    studio.adjust(it => it.set_green(passage.crossing, street, changed))
+    studio.adjust_section(it => it.set_green(passage.crossing, street, changed))
   }
 
   fn pick_up(event: PointerEvent) {

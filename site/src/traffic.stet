@@ -1,5 +1,5 @@
 // The whole town, one step at a time: the lights change, the cars move, and new ones arrive.
-import ./groove { Groove }
+import ./section { Section }
 import ./lane { Car, Lane, moves_unless_held, room_depends_on_cells_ahead, stays_or_moves_on }
 import ./signal { steps_per_bar }
 import ./streets { Crossing, Street, crossing_count, street_count }
@@ -54,15 +54,15 @@ pub proof fn crossings_are_safe(traffic: Traffic, crossing: Crossing) {
   claim traffic.car_in(crossing, one) is none or traffic.car_in(crossing, other) is none
 }
 
-pub fn planned_green(groove: Groove, crossing: Crossing, step: Int) -> Street? {
+pub fn planned_green(section: Section, crossing: Crossing, step: Int) -> Street? {
   // A street has green for just the steps that the chart and the sliders give it.
   claim every street: Street {
-    green = groove.green(crossing, street)
+    green = section.green(crossing, street)
     (result == street)
       == (crossing.is_on(street) and (step - green.start).floor_mod(steps_per_bar) < green.length)
   }
 
-  timing = groove.signal(crossing)
+  timing = section.signal(crossing)
   if timing.is_green(:east_west, step) { return crossing.east_west }
   if timing.is_green(:north_south, step) { return crossing.north_south }
   none
@@ -70,15 +70,15 @@ pub fn planned_green(groove: Groove, crossing: Crossing, step: Int) -> Street? {
 
 // A signal that's retimed while it runs could swap its greens at once. It shows red both ways for a
 // step first, as it does in every bar.
-fn next_lights(lights: Lights, groove: Groove, step: Size) -> Lights {
+fn next_lights(lights: Lights, section: Section, step: Size) -> Lights {
   claim every crossing: Crossing {
     result[Int(crossing)]
-      == next_light(lights[Int(crossing)], planned_green(groove, crossing, step))
+      == next_light(lights[Int(crossing)], planned_green(section, crossing, step))
   }
 
   var next = lights
   for crossing in Crossing.all {
-    next[Int(crossing)] = next_light(lights[Int(crossing)], planned_green(groove, crossing, step))
+    next[Int(crossing)] = next_light(lights[Int(crossing)], planned_green(section, crossing, step))
   }
 
   next
@@ -146,26 +146,26 @@ spec fn moves_a_lone_car(before: Lane, after: Lane, lights: Lights, has_arrival:
   }
 }
 
-// Every green that's showing is one that the groove planned for the step just taken.
-pub spec fn is_on_schedule(traffic: Traffic, groove: Groove) -> Bool {
-  every crossing: Crossing { is_on_schedule_at(traffic, groove, crossing) }
+// Every green that's showing is one that the section planned for the step just taken.
+pub spec fn is_on_schedule(traffic: Traffic, section: Section) -> Bool {
+  every crossing: Crossing { is_on_schedule_at(traffic, section, crossing) }
 }
 
-pub spec fn is_on_schedule_at(traffic: Traffic, groove: Groove, crossing: Crossing) -> Bool {
+pub spec fn is_on_schedule_at(traffic: Traffic, section: Section, crossing: Crossing) -> Bool {
   shown = traffic.lights[Int(crossing)]
-  shown is none or shown == planned_green(groove, crossing, traffic.step - 1)
+  shown is none or shown == planned_green(section, crossing, traffic.step - 1)
 }
 
-// From the second step after a change, the lights show just what the groove says.
-spec fn lights_follow(before: Traffic, after: Traffic, groove: Groove) -> Bool {
-  is_on_schedule(after, groove) and every crossing: Crossing {
-    if is_on_schedule_at(before, groove, crossing) {
-      after.lights[Int(crossing)] == planned_green(groove, crossing, before.step)
+// From the second step after a change, the lights show just what the section says.
+spec fn lights_follow(before: Traffic, after: Traffic, section: Section) -> Bool {
+  is_on_schedule(after, section) and every crossing: Crossing {
+    if is_on_schedule_at(before, section, crossing) {
+      after.lights[Int(crossing)] == planned_green(section, crossing, before.step)
     }
   }
 }
 
-// Green never passes straight to the other street, even if the groove has just been changed.
+// Green never passes straight to the other street, even if the section has just been changed.
 spec fn greens_are_parted(before: Traffic, after: Traffic) -> Bool {
   every crossing: Crossing {
     every street: Street {
@@ -177,7 +177,7 @@ spec fn greens_are_parted(before: Traffic, after: Traffic) -> Bool {
 }
 
 // Takes one step, in which a car arrives on each of the streets in `arrivals`.
-pub fn Traffic.advance_with(edit self, groove: Groove, arrivals: [Street]) {
+pub fn Traffic.advance_with(edit self, section: Section, arrivals: [Street]) {
   spec before = old self
   claim @step == before.step + 1
   claim every street: Street {
@@ -189,24 +189,24 @@ pub fn Traffic.advance_with(edit self, groove: Groove, arrivals: [Street]) {
   }
 
   claim every street: Street { keeps_moving(before.lane(street), @lane(street), @lights) }
-  claim lights_follow(before, self, groove)
+  claim lights_follow(before, self, section)
   claim greens_are_parted(before, self)
 
-  @lights = next_lights(@lights, groove, @step)
+  @lights = next_lights(@lights, section, @step)
   for i in 0..street_count {
     street = Street.all[i]
-    drive(edit @lanes[i], @lights, arrivals.has(street), groove.stream(street).vehicle)
+    drive(edit @lanes[i], @lights, arrivals.has(street), section.stream(street).vehicle)
   }
 
   @step += 1
 }
 
-// Where cars come from: the groove's regular streams, or just one car on one street.
+// Where cars come from: the section's regular streams, or just one car on one street.
 pub type Demand = streams | lone_car(Street)
 
 // An open street gets a car on its first step and after each interval. A lone car comes just once.
-spec fn is_car_due(traffic: Traffic, groove: Groove, demand: Demand, street: Street) -> Bool {
-  stream = groove.stream(street)
+spec fn is_car_due(traffic: Traffic, section: Section, demand: Demand, street: Street) -> Bool {
+  stream = section.stream(street)
   since_first = traffic.step - stream.first
   match demand {
     :streams => stream.is_open and since_first >= 0 and since_first % stream.interval == 0
@@ -215,25 +215,25 @@ spec fn is_car_due(traffic: Traffic, groove: Groove, demand: Demand, street: Str
 }
 
 // All that a step promises. Each function on the way from the page to `advance_with` claims it.
-pub spec fn is_step(before: Traffic, after: Traffic, groove: Groove, demand: Demand) -> Bool {
+pub spec fn is_step(before: Traffic, after: Traffic, section: Section, demand: Demand) -> Bool {
   after.step == before.step + 1
-    and lights_follow(before, after, groove)
+    and lights_follow(before, after, section)
     and greens_are_parted(before, after)
     and every street: Street {
-      has_arrival = is_car_due(before, groove, demand, street)
+      has_arrival = is_car_due(before, section, demand, street)
       keeps_its_cars(before.lane(street), after.lane(street), has_arrival)
         and keeps_moving(before.lane(street), after.lane(street), after.lights)
         and moves_a_lone_car(before.lane(street), after.lane(street), after.lights, has_arrival)
     }
 }
 
-pub fn Traffic.advance(edit self, groove: Groove, demand: Demand = :streams) {
-  claim is_step(old self, self, groove, demand)
+pub fn Traffic.advance(edit self, section: Section, demand: Demand = :streams) {
+  claim is_step(old self, self, section, demand)
 
   arrivals: List<Street> = match demand {
-    :streams => groove.arrivals_on(@step)
+    :streams => section.arrivals_on(@step)
     :lone_car(street) => if @lane(street).entered == 0 { [street] } else { [] }
   }
 
-  @advance_with(groove, arrivals)
+  @advance_with(section, arrivals)
 }

@@ -1,5 +1,5 @@
 // Green waves, and the trip of a lone car, which shows whether a route has one.
-import ./groove { Green, Groove }
+import ./section { Green, Section }
 import ./score { steps_per_page }
 import ./signal { Phase, longest_green, phase_of, steps_per_bar }
 import ./streets { Crossing, Street }
@@ -8,55 +8,55 @@ import ./traffic { Traffic, is_alone_at, is_on_schedule, planned_green }
 must only panic explicitly
 
 // Each light on the route turns green just as the street's first car gets there.
-pub fn is_wave(groove: Groove, street: Street) -> Bool {
+pub fn is_wave(section: Section, street: Street) -> Bool {
   claim result == every crossing: Crossing {
     if crossing.is_on(street) {
-      groove.green(crossing, street).start == due_at(groove, street, crossing)
+      section.green(crossing, street).start == due_at(section, street, crossing)
     }
   }
 
   Crossing.all.all(
     crossing => not crossing.is_on(street)
-      or groove.green(crossing, street).start == due_at(groove, street, crossing)
+      or section.green(crossing, street).start == due_at(section, street, crossing)
   )
 }
 
-fn due_at(groove: Groove, street: Street, crossing: Crossing) -> Phase {
-  phase_of(groove.stream(street).first + crossing.cell_on(street))
+fn due_at(section: Section, street: Street, crossing: Crossing) -> Phase {
+  phase_of(section.stream(street).first + crossing.cell_on(street))
 }
 
 // Offsets the route's lights into a green wave.
-pub fn make_wave(edit groove: Groove, street: Street) {
-  claim is_wave(groove, street)
+pub fn make_wave(edit section: Section, street: Street) {
+  claim is_wave(section, street)
 
   // Nothing changes but the offsets of this route's lights.
-  claim identical(groove, Groove { ..old groove, signals: groove.signals })
+  claim identical(section, Section { ..old section, signals: section.signals })
   claim every crossing: Crossing {
-    (now, before) = (groove.signal(crossing), (old groove).signal(crossing))
+    (now, before) = (section.signal(crossing), (old section).signal(crossing))
     if crossing.is_on(street) { now.split == before.split } else { now == before }
   }
 
   for crossing in Crossing.all {
     if not crossing.is_on(street) { continue }
-    length = groove.green(crossing, street).length
-    groove.set_green(crossing, street, Green { start: due_at(groove, street, crossing), length })
+    length = section.green(crossing, street).length
+    section.set_green(crossing, street, Green { start: due_at(section, street, crossing), length })
   }
 }
 
 // A wave is only as wide as the route's shortest green.
-pub fn shortest_green(groove: Groove, street: Street) -> Int {
+pub fn shortest_green(section: Section, street: Street) -> Int {
   claim any crossing: Crossing {
-    crossing.is_on(street) and result == groove.green(crossing, street).length
+    crossing.is_on(street) and result == section.green(crossing, street).length
   }
 
   claim every crossing: Crossing {
-    if crossing.is_on(street) { result <= groove.green(crossing, street).length }
+    if crossing.is_on(street) { result <= section.green(crossing, street).length }
   }
 
   var shortest = longest_green
   for crossing in Crossing.all {
     if crossing.is_on(street) {
-      shortest = min(shortest, groove.green(crossing, street).length)
+      shortest = min(shortest, section.green(crossing, street).length)
     }
   }
 
@@ -67,67 +67,67 @@ pub fn shortest_green(groove: Groove, street: Street) -> Int {
 pub data Bottleneck { crossing: Crossing, length: Int, first_length: Int }
 
 // The earliest one, if the route has a wave.
-pub fn bottleneck(groove: Groove, street: Street) -> Bottleneck? {
+pub fn bottleneck(section: Section, street: Street) -> Bottleneck? {
   claim (result is not none)
-    == (is_wave(groove, street)
-      and any crossing: Crossing { is_narrower(groove, street, crossing) })
+    == (is_wave(section, street)
+      and any crossing: Crossing { is_narrower(section, street, crossing) })
   claim if result is some(found) {
-    is_narrower(groove, street, found.crossing)
-      and found.length == groove.green(found.crossing, street).length
-      and found.first_length == groove.green(street.crossings()[0], street).length
+    is_narrower(section, street, found.crossing)
+      and found.length == section.green(found.crossing, street).length
+      and found.first_length == section.green(street.crossings()[0], street).length
       and every other: Crossing {
-        if is_narrower(groove, street, other) {
+        if is_narrower(section, street, other) {
           found.crossing.cell_on(street) <= other.cell_on(street)
         }
       }
   }
 
-  if not is_wave(groove, street) { return none }
-  first_length = groove.green(street.crossings()[0], street).length
+  if not is_wave(section, street) { return none }
+  first_length = section.green(street.crossings()[0], street).length
   shorter =
-    Crossing.all.filter(it => it.is_on(street) and groove.green(it, street).length < first_length)
+    Crossing.all.filter(it => it.is_on(street) and section.green(it, street).length < first_length)
   crossing = try shorter.min_by(it => it.cell_on(street))
-  Bottleneck { crossing, length: groove.green(crossing, street).length, first_length }
+  Bottleneck { crossing, length: section.green(crossing, street).length, first_length }
 }
 
-spec fn is_narrower(groove: Groove, street: Street, crossing: Crossing) -> Bool {
+spec fn is_narrower(section: Section, street: Street, crossing: Crossing) -> Bool {
   crossing.is_on(street)
-    and groove.green(crossing, street).length < groove.green(street.crossings()[0], street).length
+    and section.green(crossing, street).length < section.green(street.crossings()[0], street).length
 }
 
 // The step is the first car's in its bar, or is later by less than each of the route's greens.
-pub spec fn is_in_band(groove: Groove, street: Street, departure: Size) -> Bool {
-  lateness = phase_of(departure - groove.stream(street).first)
+pub spec fn is_in_band(section: Section, street: Street, departure: Size) -> Bool {
+  lateness = phase_of(departure - section.stream(street).first)
   every crossing: Crossing {
-    if crossing.is_on(street) { lateness < groove.green(crossing, street).length }
+    if crossing.is_on(street) { lateness < section.green(crossing, street).length }
   }
 }
 
 // This states the wave's promise in terms of the traffic itself, and only tests run it. Whatever is
 // on the other streets, a car that enters the empty route within the wave's band moves on by a cell
 // in every step, until it has left by the far end.
-pub fn lone_car_never_stops(edit groove: Groove, street: Street, edit traffic: Traffic) -> Bool {
+pub fn lone_car_never_stops(edit section: Section, street: Street, edit traffic: Traffic) -> Bool {
   require traffic.lane(street).is_empty()
-  require phase_of(traffic.step - groove.stream(street).first) < shortest_green(groove, street)
+  require phase_of(traffic.step - section.stream(street).first) < shortest_green(section, street)
   claim result
 
   spec departure = traffic.step
-  prove is_in_band(groove, street, departure)
-  make_wave(edit groove, street)
-  traffic.advance_with(groove, [street])
+  prove is_in_band(section, street, departure)
+  make_wave(edit section, street)
+  traffic.advance_with(section, [street])
   for at in 0..street.length {
-    invariant traffic.step == departure + at + 1 and is_on_schedule(traffic, groove)
+    invariant traffic.step == departure + at + 1 and is_on_schedule(traffic, section)
     invariant is_alone_at(traffic.lane(street), at)
 
     if traffic.lane(street).cells[at] is none { return false }
-    others = groove.arrivals_on(traffic.step).filter(other => other != street)
+    others = section.arrivals_on(traffic.step).filter(other => other != street)
     prove every next: Crossing {
-      if street.crossing_at(at + 1) == next { planned_green(groove, next, traffic.step) == street }
+      if street.crossing_at(at + 1) == next { planned_green(section, next, traffic.step) == street }
     } by {
-      wave_is_green_on_arrival(groove, street, next, departure)
+      wave_is_green_on_arrival(section, street, next, departure)
     }
 
-    traffic.advance_with(groove, others)
+    traffic.advance_with(section, others)
     prove not traffic.shows_red(street, at + 1)
   }
 
@@ -135,20 +135,20 @@ pub fn lone_car_never_stops(edit groove: Groove, street: Street, edit traffic: T
 }
 
 pub proof fn wave_is_green_on_arrival(
-  groove: Groove,
+  section: Section,
   street: Street,
   crossing: Crossing,
   departure: Size,
 ) {
-  spec green = groove.green(crossing, street)
-  spec lateness = phase_of(departure - groove.stream(street).first)
+  spec green = section.green(crossing, street)
+  spec lateness = phase_of(departure - section.stream(street).first)
   spec arrival = departure + crossing.cell_on(street)
 
   require crossing.is_on(street)
-    and is_wave(groove, street)
-    and is_in_band(groove, street, departure)
+    and is_wave(section, street)
+    and is_in_band(section, street, departure)
 
-  claim planned_green(groove, crossing, arrival) == street
+  claim planned_green(section, crossing, arrival) == street
 
   // The car is as far into this green as it was behind the first car when it set off.
   prove phase_of(phase_of(arrival) - green.start) == lateness
@@ -161,12 +161,12 @@ pub data Passage { crossing: Crossing, due: Int, wait: Int }
 // All that a lone car's trip depends on. There's a green for each crossing that's on the street.
 pub data Course { street: Street, first: Phase, greens: List<Green?> }
 
-pub fn Course.new(groove: Groove, street: Street) -> Course {
-  greens = Crossing.all.map(it => if it.is_on(street) { groove.green(it, street) } else { none })
-  Course { street, first: groove.stream(street).first, greens }
+pub fn Course.new(section: Section, street: Street) -> Course {
+  greens = Crossing.all.map(it => if it.is_on(street) { section.green(it, street) } else { none })
+  Course { street, first: section.stream(street).first, greens }
 }
 
-pub proof fn course_sets_the_delays(one: Groove, other: Groove, street: Street, cell: Int) {
+pub proof fn course_sets_the_delays(one: Section, other: Section, street: Street, cell: Int) {
   require Course(one, street) == Course(other, street)
   claim delay_at(one, street, cell) == delay_at(other, street, cell)
 
@@ -180,51 +180,51 @@ pub spec fn time_to_green(green: Green, step: Int) -> Int {
 }
 
 // How many steps a lone car has waited in all, once it has got to this cell.
-pub spec fn delay_at(groove: Groove, street: Street, cell: Int) -> Int {
+pub spec fn delay_at(section: Section, street: Street, cell: Int) -> Int {
   claim result >= 0
 
   if cell < 0 { return 0 }
-  earlier = delay_at(groove, street, cell - 1)
+  earlier = delay_at(section, street, cell - 1)
   crossing = street.crossing_at(cell) else return earlier
-  due = groove.stream(street).first + cell + earlier
-  earlier + time_to_green(groove.green(crossing, street), due)
+  due = section.stream(street).first + cell + earlier
+  earlier + time_to_green(section.green(crossing, street), due)
 }
 
-proof fn only_lights_delay(groove: Groove, street: Street, from: Int, to: Int) {
+proof fn only_lights_delay(section: Section, street: Street, from: Int, to: Int) {
   require -1 <= from <= to
   require every crossing: Crossing {
     not (crossing.is_on(street) and from < crossing.cell_on(street) <= to)
   }
 
-  claim delay_at(groove, street, to) == delay_at(groove, street, from)
+  claim delay_at(section, street, to) == delay_at(section, street, from)
 
-  if from < to { only_lights_delay(groove, street, from, to - 1) }
+  if from < to { only_lights_delay(section, street, from, to - 1) }
 }
 
-spec fn is_true_passage(passage: Passage, groove: Groove, street: Street) -> Bool {
+spec fn is_true_passage(passage: Passage, section: Section, street: Street) -> Bool {
   cell = passage.crossing.cell_on(street)
-  earlier = delay_at(groove, street, cell - 1)
-  passage.due == groove.stream(street).first + cell + earlier
-    and passage.wait == delay_at(groove, street, cell) - earlier
+  earlier = delay_at(section, street, cell - 1)
+  passage.due == section.stream(street).first + cell + earlier
+    and passage.wait == delay_at(section, street, cell) - earlier
 }
 
 // The trip of the street's first car, if it had the street to itself.
-pub fn lone_trip(groove: Groove, street: Street) -> List<Passage> {
+pub fn lone_trip(section: Section, street: Street) -> List<Passage> {
   claim result.map(passage => passage.crossing) == street.crossings()
-  claim if is_wave(groove, street) { stop_count(result) == 0 }
+  claim if is_wave(section, street) { stop_count(result) == 0 }
 
-  claim every passage in result { is_true_passage(passage, groove, street) }
+  claim every passage in result { is_true_passage(passage, section, street) }
 
   var trip = List<Passage>(), waited = 0
   for done, crossing in street.crossings() {
-    invariant if is_wave(groove, street) { waited == 0 and stop_count(trip) == 0 }
-    invariant every passage in trip { is_true_passage(passage, groove, street) }
-    invariant waited == delay_at(groove, street, last_light(street, done))
+    invariant if is_wave(section, street) { waited == 0 and stop_count(trip) == 0 }
+    invariant every passage in trip { is_true_passage(passage, section, street) }
+    invariant waited == delay_at(section, street, last_light(street, done))
 
     proof no_light_is_skipped(street, done)
-    proof only_lights_delay(groove, street, last_light(street, done), crossing.cell_on(street) - 1)
-    due = groove.stream(street).first + crossing.cell_on(street) + waited
-    green = groove.green(crossing, street)
+    proof only_lights_delay(section, street, last_light(street, done), crossing.cell_on(street) - 1)
+    due = section.stream(street).first + crossing.cell_on(street) + waited
+    green = section.green(crossing, street)
     since_green = phase_of(due - green.start)
     wait = if since_green < green.length { 0 } else { steps_per_bar - since_green }
     trip.push(Passage { crossing, due, wait })
@@ -249,15 +249,15 @@ proof fn no_light_is_skipped(street: Street, passed: Int) {
 }
 
 // A car that has got to `cell` stands there while the next is red, which is just for that delay.
-pub proof fn red_lasts_for_the_delay(groove: Groove, street: Street, cell: Int, step: Size) {
-  spec waited = step - 1 - (steps_per_page + groove.stream(street).first) - cell
+pub proof fn red_lasts_for_the_delay(section: Section, street: Street, cell: Int, step: Size) {
+  spec waited = step - 1 - (steps_per_page + section.stream(street).first) - cell
 
   require -1 <= cell < street.length
-  require delay_at(groove, street, cell) <= waited <= delay_at(groove, street, cell + 1)
+  require delay_at(section, street, cell) <= waited <= delay_at(section, street, cell + 1)
 
-  claim (waited < delay_at(groove, street, cell + 1))
-    == (street.crossing_at(cell + 1) is some(next) and planned_green(groove, next, step) != street)
-  claim delay_at(groove, street, cell + 1) <= delay_at(groove, street, cell + 2)
+  claim (waited < delay_at(section, street, cell + 1))
+    == (street.crossing_at(cell + 1) is some(next) and planned_green(section, next, step) != street)
+  claim delay_at(section, street, cell + 1) <= delay_at(section, street, cell + 2)
 }
 
 pub fn stop_count(trip: [Passage]) -> Int { trip.count(passage => passage.wait > 0) }

@@ -1,33 +1,33 @@
-test "a wave opens each light as the first car arrives" (any_groove: Groove) {
-  var groove = copy any_groove
-  groove.stream(:harbor).first = 3
-  make_wave(edit groove, :harbor)
+test "a wave opens each light as the first car arrives" (any_section: Section) {
+  var section = copy any_section
+  section.stream(:harbor).first = 3
+  make_wave(edit section, :harbor)
 
   // Harbor Road's lights are at cells 4, 15, 21 and 27.
-  expect Street.harbor.crossings().map(it => Int(groove.green(it, :harbor).start)) == [7, 2, 8, 14]
+  expect Street.harbor.crossings().map(it => Int(section.green(it, :harbor).start)) == [7, 2, 8, 14]
 }
 
 test "a lone car rides the wave through the other streets' traffic" (
-  any_groove: Groove,
+  any_section: Section,
   street: Street,
 ) {
-  var groove = copy any_groove, town = Traffic.empty()
-  groove.stream(street).is_open = false
-  lateness = each(0, 1) * (shortest_green(groove, street) - 1)
-  for _ in 0..32 + groove.stream(street).first + lateness { town.advance(groove) }
-  expect lone_car_never_stops(edit groove, street, edit town)
-  expect stop_count(lone_trip(groove, street)) == 0
+  var section = copy any_section, town = Traffic.empty()
+  section.stream(street).is_open = false
+  lateness = each(0, 1) * (shortest_green(section, street) - 1)
+  for _ in 0..32 + section.stream(street).first + lateness { town.advance(section) }
+  expect lone_car_never_stops(edit section, street, edit town)
+  expect stop_count(lone_trip(section, street)) == 0
 }
 
-test "a lone trip says when a real car crosses each light" (groove: Groove, street: Street) {
-  var town = Traffic.empty(step: groove.stream(street).first), crossed = List<(Crossing, Int)>()
-  town.advance_with(groove, [street])
+test "a lone trip says when a real car crosses each light" (section: Section, street: Street) {
+  var town = Traffic.empty(step: section.stream(street).first), crossed = List<(Crossing, Int)>()
+  town.advance_with(section, [street])
   while not town.lane(street).is_empty() {
-    town.advance_with(groove, [])
+    town.advance_with(section, [])
     for crossing in street.crossings() {
       if town.car_in(crossing, street) is not none { crossed.push((crossing, town.step - 1)) }
     }
   }
 
-  expect crossed == lone_trip(groove, street).map(it => (it.crossing, it.due + it.wait))
+  expect crossed == lone_trip(section, street).map(it => (it.crossing, it.due + it.wait))
 }

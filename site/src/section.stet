@@ -1,0 +1,50 @@
+// One section of a groove: the signals' timing, the crossings' pitches, and the stream of cars that
+// enters each street.
+import ./music { Degree, Key }
+import ./signal { GreenLength, Phase, Signal }
+import ./streets { Crossing, Street, crossing_count, street_count }
+import ./vehicle { Vehicle }
+
+must only panic explicitly
+
+pub const shortest_interval = 2
+pub const longest_interval = 16
+
+pub type Interval = Int where shortest_interval <= it <= longest_interval
+
+// While the street is open, a car arrives on step `first`, and then every `interval` steps.
+pub data Stream { vehicle: Vehicle, interval: Interval, first: Phase = 0, is_open: Bool = true }
+
+pub data Section {
+  streams: [Stream; street_count],
+  signals: [Signal; crossing_count],
+  degrees: [Degree; crossing_count],
+}
+
+// One street's share of a signal.
+pub data Green { start: Phase, length: GreenLength }
+
+pub fn Stream.arrives_on(self, step: Size) -> Bool {
+  @is_open and step >= @first and (step - @first) % @interval == 0
+}
+
+pub fn Section.stream(self, street: Street) -> edit Stream { @streams[Int(street)] }
+pub fn Section.signal(self, crossing: Crossing) -> Signal { @signals[Int(crossing)] }
+pub fn Section.degree(self, crossing: Crossing) -> edit Degree { @degrees[Int(crossing)] }
+pub fn Section.pitch(self, crossing: Crossing, key: Key) -> Int { key.pitch(@degree(crossing)) }
+
+// The streets that a car arrives on in this step.
+pub fn Section.arrivals_on(self, step: Size) -> List<Street> {
+  Street.all.filter(street => @stream(street).arrives_on(step))
+}
+
+pub fn Section.green(self, crossing: Crossing, street: Street) -> Green {
+  (timing, axis) = (@signal(crossing), crossing.axis_of(street))
+  Green { start: timing.green_start(axis), length: timing.green_length(axis) }
+}
+
+pub fn Section.set_green(edit self, crossing: Crossing, street: Street, green: Green) {
+  claim @green(crossing, street) == green
+
+  @signals[Int(crossing)] = Signal.with_green(crossing.axis_of(street), green.start, green.length)
+}
