@@ -8,12 +8,32 @@ must only panic explicitly
 
 pub const slowest_tempo = 60
 pub const fastest_tempo = 150
+pub const most_sections = 8
 
 // Beats in a minute.
 pub type Tempo = Int where slowest_tempo <= it <= fastest_tempo
 pub type Percent = Int where 0 <= it <= 100
 
 pub data Groove { tempo: Tempo, swing: Percent, key: Key, sections: List<Section> }
-  where sections.size == 1
+  where 1 <= sections.size <= most_sections
 
 pub fn Groove.step_seconds(self) -> F64 { 60.0 / F64(@tempo * steps_per_beat) }
+
+pub fn Groove.bars(self) -> Int { @first_bar(@sections.size) }
+
+// Bars and sections' places are counted from zero.
+pub fn Groove.first_bar(self, place: Size) -> Int {
+  require place <= @sections.size
+
+  @sections[..place].sum(it => Int(it.bars))
+}
+
+// Sections play in order, and then repeat.
+pub fn Groove.place_of_bar(self, bar: Size) -> Size {
+  claim result < @sections.size
+  claim @first_bar(result) <= bar % @bars() < @first_bar(result) + @sections[result].bars
+
+  var place: Size = 0
+  while @first_bar(place + 1) <= bar % @bars() { place += 1 }
+  place
+}

@@ -1,25 +1,42 @@
 // A groove as a short text of hex digits, for links and for saving. People keep these, so a change
 // to the layout, or to the order of a table that it counts in, needs a new prefix.
-import ./groove { Groove, Percent, Tempo }
+import ./groove { Groove, Percent, Tempo, most_sections }
 import ./music { Degree, Key, Root, Scale }
 import ./presets { Preset }
-import ./section { Interval, Stream }
+import ./section { Bars, Interval, Section, Stream }
 import ./signal { GreenLength, Phase, Signal }
 import ./vehicle { Vehicle }
 
 must only panic explicitly
 
-const prefix = "g1-"
+// The first layout holds just one section of 8 bars, and is still used wherever it will do. The
+// second adds the number of sections, so that a code can't be cut between two, and their lengths.
+const plain_prefix = "g1-"
+const song_prefix = "g2-"
+const plain_bars = 8
+
+fn is_plain(groove: Groove) -> Bool { groove.sections is [only] and only.bars == plain_bars }
 
 pub fn encode(groove: Groove) -> Text {
-  var code = "{prefix}{groove.tempo.hex(2)}{groove.swing.hex(2)}"
-  code += digits([groove.key.root, Int(groove.key.scale)])
-  for stream in groove.sections[0].streams {
+  shared =
+    groove.tempo.hex(2) + groove.swing.hex(2) + digits([groove.key.root, Int(groove.key.scale)])
+  if is_plain(groove) {
+    return "{plain_prefix}{shared}{settings_of(groove.sections[0])}"
+  }
+
+  var code = "{song_prefix}{shared}{groove.sections.size}"
+  for section in groove.sections { code += digits([section.bars - 1]) + settings_of(section) }
+  code
+}
+
+fn settings_of(section: Section) -> Text {
+  var code = ""
+  for stream in section.streams {
     code += digits([Int(stream.vehicle), stream.interval - 1, stream.first, Int(stream.is_open)])
   }
 
-  for timing in groove.sections[0].signals { code += digits([timing.offset, timing.split]) }
-  for degree in groove.sections[0].degrees { code += digits([degree]) }
+  for timing in section.signals { code += digits([timing.offset, timing.split]) }
+  for degree in section.degrees { code += digits([degree]) }
   code
 }
 
@@ -27,20 +44,24 @@ fn digits(numbers: [Int]) -> Text { numbers.map(number => number.hex(1)).join(""
 
 // Returns none for any text that `encode` doesn't write.
 pub fn decode(code: Str) -> Groove? {
-  var reader = Reader { text: try code.strip_prefix(prefix) }
-
-  // Every part of this groove is replaced.
-  var found = Preset.morning_commute.groove()
-  found.tempo = try Tempo.of(try reader.two_digits())
-  found.swing = try Percent.of(try reader.two_digits())
-  found.key = Key {
-    root: try Root.of(try reader.digit()),
-    scale: try Scale.all.get(try reader.digit()),
+  is_song = code.starts_with(song_prefix)
+  var reader = Reader {
+    text: try code.strip_prefix(if is_song { song_prefix } else { plain_prefix }),
   }
 
-  for edit stream in found.sections[0].streams { stream = try reader.stream() }
-  for edit timing in found.sections[0].signals { timing = try reader.signal() }
-  for edit degree in found.sections[0].degrees { degree = try Degree.of(try reader.digit()) }
+  tempo = try Tempo.of(try reader.two_digits())
+  swing = try Percent.of(try reader.two_digits())
+  key = Key { root: try Root.of(try reader.digit()), scale: try Scale.all.get(try reader.digit()) }
+  count = if is_song { try reader.digit() } else { 1 }
+  if not (1 <= count <= most_sections) { return none }
+
+  var sections = List<Section>()
+  for _ in 0..count {
+    bars = if is_song { try Bars.of(1 + (try reader.digit())) } else { plain_bars }
+    sections.push(try reader.section(bars))
+  }
+
+  found = Groove { tempo, swing, key, sections }
   if encode(found) == code { found } else { none }
 }
 
@@ -55,6 +76,17 @@ fn Reader.digit(edit self) -> Int? {
 fn Reader.two_digits(edit self) -> Int? {
   high = try @digit()
   16 * high + (try @digit())
+}
+
+// Every part of this is replaced.
+const blank_section = Preset.morning_commute.groove().sections[0]
+
+fn Reader.section(edit self, bars: Bars) -> Section? {
+  var found = Section { ..blank_section, bars }
+  for edit stream in found.streams { stream = try @stream() }
+  for edit timing in found.signals { timing = try @signal() }
+  for edit degree in found.degrees { degree = try Degree.of(try @digit()) }
+  found
 }
 
 fn Reader.stream(edit self) -> Stream? {

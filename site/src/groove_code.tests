@@ -19,3 +19,34 @@ test "a code that's cut short, too long or out of range is refused" {
   expect decode(morning_code.replace("09c9", "0ec9")) is none
   expect decode(morning_code.replace("0731", "é731")) is none
 }
+
+const song_code = "g2-641491"
+  + "2"
+  + "1"
+  + "073134012f7147c157c1"
+  + "09c98949a5e525d8a5"
+  + "357608410"
+  + "f"
+  + "073134012f7147c157c1"
+  + "09c98949a5e525d8a5"
+  + "a57608410"
+
+test "a song's link keeps its meaning" {
+  var song = Preset.morning_commute.groove()
+  first = Section { ..song.sections[0], bars: 2 }
+  song.sections = [first, Section { ..first, bars: 16, degrees: [10, 5, 7, 6, 0, 8, 4, 1, 0] }]
+  expect decode(song_code) == song
+}
+
+test "any groove's code is refused if it's cut short anywhere" (groove: Groove) {
+  code = encode(groove)
+  for size in 0..code.size { expect decode(code.first_bytes(size)) is none }
+}
+
+test "a code with no sections, nine, or a plain groove in a song's layout is refused" {
+  settings = morning_code[9..]
+  expect decode("g2-6414918" + "7{settings}".repeat(8)) is not none
+  for count in [0, 1, 9] {
+    expect decode("g2-641491{count}" + "7{settings}".repeat(count)) is none
+  }
+}

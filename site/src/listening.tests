@@ -14,9 +14,11 @@ pub Listener is Speaker {
 
 pub fn heard() -> List<Note> { Speaker.play.calls.flat_map(call => call.args.notes) }
 
+pub fn heard_on(street: Street) -> Text { tune_of(heard(), street) }
+
 // Each note is written as its step, counted from the first that's heard, and its pitch.
-pub fn heard_on(street: Street) -> Text {
-  heard()
+pub fn tune_of(notes: [Note], street: Street) -> Text {
+  notes
     .filter(note => note.street == street)
     .map(note => "{note.step - 64}:{pitch_name(note.pitch)}")
     .join(" ")

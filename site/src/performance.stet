@@ -1,9 +1,9 @@
 // A groove as it's being played: the traffic now, and the notes that it has made on this page.
 import ./groove { Groove }
-import ./music { Key }
 import ./scene { Movement, is_picture_of }
-import ./score { Note, is_sound_of, steps_per_page }
+import ./score { Note, is_sound_of, place_at, steps_per_page }
 import ./section { Section }
+import ./signal { steps_per_bar }
 import ./streets { Crossing, Street }
 import ./traffic { Demand, Traffic, is_alone_at, is_on_schedule, is_on_schedule_at, is_step }
 import ./wave { Course, delay_at, is_wave, wave_is_green_on_arrival }
@@ -106,10 +106,24 @@ pub fn Performance.page_start(self) -> Int {
   max((@step() - 1) / steps_per_page, 1) * steps_per_page
 }
 
+// The place of the section that's playing.
+pub fn Performance.place(self, groove: Groove, held: Size?) -> Size {
+  place_at(groove, max(@step(), steps_per_page), held)
+}
+
+// The place of the section that begins on this step, if one does.
+pub fn Performance.beginning_on(self, groove: Groove, step: Size) -> Size? {
+  if @demand is :lone_car(_) { return none }
+  place = place_at(groove, step)
+  is_first = (step - score.first_step(groove, place)) % (groove.bars() * steps_per_bar) == 0
+  if is_first { place } else { none }
+}
+
 // Takes a step, and returns its notes.
-pub fn Performance.advance(edit self, section: Section, key: Key) -> List<Note> {
+pub fn Performance.advance(edit self, groove: Groove, held: Size? = none) -> List<Note> {
+  spec section = groove.sections[place_at(groove, old @traffic.step, held)]
   claim is_step(old @traffic, @traffic, section, @demand) and @demand == old @demand
-  claim is_sound_of(result, @traffic, section, key)
+  claim is_sound_of(result, @traffic, section, groove.key)
 
   // On a green wave, the lone car never stops.
   claim if @demand is :lone_car(street) and is_wave(section, street) {
@@ -121,13 +135,14 @@ pub fn Performance.advance(edit self, section: Section, key: Key) -> List<Note> 
     is_true_to_panel(self, section, street)
   }
 
+  playing = groove.sections[place_at(groove, @traffic.step, held)]
   before = copy @traffic
-  @traffic.advance(section, demand: @demand)
+  @traffic.advance(playing, demand: @demand)
   @movements = scene.movements(before, @traffic)
   proof wave_keeps_it_on_time(old self, self, section)
   proof step_keeps_it_true(old self, self, section)
 
-  notes = score.notes_of(@traffic, section, key)
+  notes = score.notes_of(@traffic, playing, groove.key)
   oldest = @step() - steps_per_page
   @played.retain(note => note.step >= oldest)
   @played.extend(notes)
@@ -174,8 +189,8 @@ proof fn step_keeps_it_true(before: Performance, after: Performance, section: Se
 }
 
 // The current page's notes: those that were played, and those to come if nothing is changed.
-pub fn Performance.page(self, groove: Groove) -> List<Note> {
+pub fn Performance.page(self, groove: Groove, held: Size? = none) -> List<Note> {
   (start, end) = (@page_start(), @page_start() + steps_per_page)
   @played.filter(note => start <= note.step < end)
-    + score.forecast(@traffic, groove, end, demand: @demand)
+    + score.forecast(@traffic, groove, end, demand: @demand, held: held)
 }

@@ -9,7 +9,7 @@ test "a queue of hundreds loses no car, and all get through once the lights allo
   jammed.sections[0].set_green(street.crossings()[0], street, Green { start: 0, length: 1 })
 
   var show = Performance(jammed)
-  while show.traffic.step < 1000 { _ = show.advance(jammed.sections[0], jammed.key) }
+  while show.traffic.step < 1000 { _ = show.advance(jammed) }
   queue = copy show.traffic.lane(street)
   expect queue.waiting > 400
   expect queue.waiting + show.movements.count(car => car.street == street) + queue.exited == 500
@@ -19,7 +19,7 @@ test "a queue of hundreds loses no car, and all get through once the lights allo
     jammed.sections[0].set_green(crossing, street, Green { start: 0, length: 13 })
   }
 
-  for _ in 0..1000 { _ = show.advance(jammed.sections[0], jammed.key) }
+  for _ in 0..1000 { _ = show.advance(jammed) }
   expect show.traffic.lane(street).is_empty() and show.traffic.lane(street).exited == 500
 }
 
@@ -29,7 +29,7 @@ test "no car jumps: each is drawn setting off from where the step before left it
   var show = Performance(grooves[0])
   for step in 0..21 {
     earlier = copy show.movements
-    _ = show.advance(grooves[step / 7].sections[0], grooves[step / 7].key)
+    _ = show.advance(grooves[step / 7])
     for car in show.movements {
       same = earlier.first_where(it => it.street == car.street and it.number == car.number)
       expect car.pose(0.0) == (same?.pose(1.0) else pose_on(car.street, -1.0))
@@ -41,12 +41,43 @@ test "the score stays the same all through a page, and is what that page plays" 
   var show = Performance(groove), played = List<Note>()
   first_page = show.page(groove)
   while show.step() < 128 {
-    played.append(show.advance(groove.sections[0], groove.key))
+    played.append(show.advance(groove))
     if show.step() is 64 | 65 | 100 | 127 | 128 { expect show.page(groove) == first_page }
   }
 
-  played.append(show.advance(groove.sections[0], groove.key))
+  played.append(show.advance(groove))
   second_page = show.page(groove)
-  while show.step() < 191 { played.append(show.advance(groove.sections[0], groove.key)) }
+  while show.step() < 191 { played.append(show.advance(groove)) }
   expect played == first_page + second_page
+}
+
+// A slow model, which writes the song out bar by bar. It gives the notes from bar 1 to step `end`.
+fn written_out(groove: Groove, end: Int) -> List<Note> {
+  var bars = List.filled(4, groove.sections[0]), town = Traffic.empty(), notes = List<Note>()
+  while 16 * bars.size < end {
+    for section in groove.sections { bars.append(List.filled(section.bars, section)) }
+  }
+
+  for step in 0..end {
+    town.advance(bars[step / 16])
+    if step >= 64 {
+      notes.append(score.notes_of(town, bars[step / 16], groove.key))
+    }
+  }
+
+  notes
+}
+
+// Long sections would only make these tests slow.
+fn shortened(take groove: Groove) -> Groove {
+  for edit section in groove.sections { section.bars = 1 + section.bars % 3 }
+  groove
+}
+
+test "a song plays as it's written out, and repeats" (any_groove: Groove) {
+  groove = shortened(any_groove)
+  end = 64 + 16 * (groove.bars() + 3)
+  var show = Performance(groove), played = List<Note>()
+  while show.traffic.step < end { played.append(show.advance(groove)) }
+  expect played == written_out(groove, end)
 }

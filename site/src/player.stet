@@ -20,6 +20,15 @@ data Parked { show: Performance, was_playing: Bool }
 var parked: Parked? = none
 pub live has_lone_car = @parked is not none
 
+// A lone car has the selected section for its whole trip.
+live held: Size? = if @has_lone_car { some(0) } else { none }
+
+// The section that's playing, and its place.
+pub live place = @show.place(studio.groove, @held)
+pub live section = studio.groove.sections[@place]
+
+pub live page = @show.page(studio.groove, held: @held)
+
 // How much of the current step has gone by, from 0 to 1.
 pub var progress = 1.0
 
@@ -136,6 +145,6 @@ fn begin_step(now: F64) {
 
   // The notes are due as the step ends, which leaves the speaker a whole step to place them
   // exactly.
-  notes = @show.advance(studio.section, studio.groove.key).filter(note => is_heard(note.street))
+  notes = @show.advance(studio.groove, held: @held).filter(note => is_heard(note.street))
   Speaker.play(notes, studio.groove, @step_end)
 }

@@ -5,6 +5,7 @@ import ./listening { Listener, heard, heard_on }
 import ./presets { Preset }
 import ./section { Stream }
 import ./signal { Signal }
+import ./songs { bar_5, bars_1_and_2, bars_3_and_4, open_song, verse_and_chorus }
 import ./streets { Crossing }
 import ./traffic
 import ./vehicle { Vehicle }
@@ -365,4 +366,12 @@ test "a long jam loses no car as the page plays, pauses, is edited and sends a l
   wait(1s)
   tab.click("Back to the traffic")
   expect tab.texts(css(".backlog")) == signs
+}
+
+test "a song's link plays its sections in order, and then the first again" {
+  tab = open_song(verse_and_chorus())
+  expect tab.texts(css("#grooves")) == ["Shared groove"]
+  tab.click("Play")
+  wait(11950ms)
+  expect heard_on(:main) == "{bars_1_and_2} {bars_3_and_4} {bar_5}"
 }

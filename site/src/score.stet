@@ -93,17 +93,36 @@ pub fn notes_of(traffic: Traffic, section: Section, key: Key) -> List<Note> {
   notes
 }
 
+// The step on which a section first begins. A page goes by unheard before bar 1.
+pub fn first_step(groove: Groove, place: Size) -> Size {
+  require place <= groove.sections.size
+
+  steps_per_page + groove.first_bar(place) * steps_per_bar
+}
+
+// The place of the section that a step uses. One that's `held` never ends.
+pub fn place_at(groove: Groove, step: Size, held: Size? = none) -> Size {
+  if held is some(place) { return place }
+  if step < steps_per_page {
+    0
+  } else {
+    groove.place_of_bar((step - steps_per_page) / steps_per_bar)
+  }
+}
+
 // The notes that will sound before step `end`, if the groove stays as it is.
 pub fn forecast(
   traffic: Traffic,
   groove: Groove,
   end: Int,
   demand: Demand = :streams,
+  held: Size? = none,
 ) -> List<Note> {
   var future = copy traffic, notes = List<Note>()
   while future.step < end {
-    future.advance(groove.sections[0], demand: demand)
-    notes.append(notes_of(future, groove.sections[0], groove.key))
+    section = groove.sections[place_at(groove, future.step, held)]
+    future.advance(section, demand: demand)
+    notes.append(notes_of(future, section, groove.key))
   }
 
   notes
@@ -112,7 +131,7 @@ pub fn forecast(
 // The traffic after a page has gone by unheard, so that a groove starts with cars on every block.
 pub fn warmed_up(groove: Groove, steps: Int = steps_per_page) -> Traffic {
   var town = Traffic.empty()
-  for _ in 0..steps { town.advance(groove.sections[0]) }
+  for step in 0..steps { town.advance(groove.sections[place_at(groove, step)]) }
   town
 }
 

@@ -1,5 +1,7 @@
+import ./listening { tune_of }
 import ./presets { Preset }
 import ./section { Green }
+import ./songs { two_sections }
 import ./wave { make_wave }
 
 // The first bar of one street, with each note drawn as the number of its light along the street.
@@ -48,4 +50,23 @@ test "no preset jams" {
   var town = Traffic.empty()
   for _ in 0..800 { town.advance(groove.sections[0]) }
   expect town.lanes.all(lane => lane.waiting == 0)
+}
+
+test "at a section's bar line, a green that changes streets has a step of red both ways" {
+  var song = two_sections()
+  song.sections[1].set_green(:main_harbor, :main, Green { start: 0, length: 9 })
+  crossers = forecast(warmed_up(song), song, 64 + 35)
+    .filter(note => note.crossing == :main_harbor and note.step >= 64 + 30)
+  expect crossers.map(note => (note.step - 64, note.vehicle))
+    == [(30, :van), (31, :van), (33, :taxi), (34, :taxi)]
+
+  town = warmed_up(song, steps: 64 + 33)
+  expect not town.is_green(:main_harbor, :main) and not town.is_green(:main_harbor, :harbor)
+}
+
+test "a street that's closed for a section sounds on into it, and comes back late" {
+  var song = two_sections()
+  song.sections[1].stream(:mill).is_open = false
+  notes = forecast(warmed_up(song), song, 64 + 80).filter(note => note.step >= 64 + 32)
+  expect tune_of(notes, :mill) == "32:A1 36:E3 38:A2 42:A2 72:A1 76:E3"
 }

@@ -19,7 +19,17 @@
   font-size: 0.7rem;
 }
 
-.bars span { padding-left: 4px }
+.bars div { position: relative; display: flex; flex-wrap: wrap; gap: 0 8px; padding-left: 4px }
+.bars b { color: var(--foreground); font-weight: 600 }
+
+/* A line runs down through the staves where a section begins. */
+.begins::before {
+  content: "";
+  position: absolute;
+  inset: 0 auto auto -1px;
+  height: 100vh;
+  border-left: 2px solid #8492b2;
+}
 
 .staff {
   position: relative;

@@ -7,22 +7,29 @@ import ./streets { Street }
 import ./studio
 
 pub view ScoreView() {
-  live notes = player.show.page(studio.groove)
   live page_start = player.show.page_start()
-  live first_bar = (@page_start - steps_per_page) / steps_per_bar + 1
   live played_percent = 100.0 * max(player.playhead - F64(@page_start), 0.0) / F64(steps_per_page)
 
   <section class="score" aria-label="Score">
     <div class="bars">
-      for bar in @first_bar..@first_bar + score.bars_per_page { <span>"Bar {bar}"</span> }
+      for step in @page_start..@page_start + steps_per_page by steps_per_bar { <Bar step={step}/> }
     </div>
     for street in Street.all {
-      <Staff street={street} notes={@notes.filter(note => note.street == street)}/>
+      <Staff street={street} notes={player.page.filter(note => note.street == street)}/>
     }
     <div class="sweep">
       <div class="playhead" style.translate="{@played_percent - 100.0}%"></div>
     </div>
   </section>
+}
+
+view Bar(step: Size) {
+  live beginning = player.show.beginning_on(studio.groove, step)
+
+  <div class.begins={@beginning is not none}>
+    <span>"Bar {(step - steps_per_page) / steps_per_bar + 1}"</span>
+    if @beginning is some(place) { <b>"Section {place + 1}"</b> }
+  </div>
 }
 
 view Staff(street: Street, notes: [Note]) {
@@ -36,7 +43,7 @@ view Staff(street: Street, notes: [Note]) {
     role="presentation"
     on.click={studio.select_route(street)}
   >
-    <span class="instrument">{studio.section.stream(street).vehicle.instrument}</span>
+    <span class="instrument">{player.section.stream(street).vehicle.instrument}</span>
     <svg
       viewBox="0 -0.3 {steps_per_page} {F64(@lines.size) + 0.6}"
       preserveAspectRatio="none"

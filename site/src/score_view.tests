@@ -1,5 +1,6 @@
 import test_tabs { BrowserTab, css, open_tab, wait }
 import ./listening { Listener, heard }
+import ./songs { bars_1_and_2, bars_3_and_4, drawn_on_main, open_song, verse_and_chorus }
 import ./speaker { Speaker }
 
 with test_tabs, Speaker = Listener {}
@@ -49,4 +50,17 @@ test "the notes on a page are the ones that are then heard, and the page turns" 
   notes = heard()
   for x, count in drawn { expect notes.count(note => note.step == 64 + x) == count }
   expect tab.texts(css(".bars span")) == ["Bar 5", "Bar 6", "Bar 7", "Bar 8"]
+}
+
+test "the score marks where sections begin, and forecasts across them" {
+  var song = verse_and_chorus()
+  song.sections[1].bars = 3
+  tab = open_song(song)
+  expect drawn_on_main(tab) == "{bars_1_and_2} {bars_3_and_4}"
+  expect tab.texts(css(".begins > *")) == ["Bar 1", "Section 1", "Bar 3", "Section 2"]
+  tab.click("Play")
+  wait(10s)
+  expect tab.texts(css(".begins > *")) == ["Bar 6", "Section 1", "Bar 8", "Section 2"]
+  tab.click("Send a lone car")
+  expect tab.count(css(".begins")) == 0
 }

@@ -9,13 +9,16 @@ must only panic explicitly
 
 pub const shortest_interval = 2
 pub const longest_interval = 16
+pub const longest_section = 16
 
 pub type Interval = Int where shortest_interval <= it <= longest_interval
+pub type Bars = Int where 1 <= it <= longest_section
 
 // While the street is open, a car arrives on step `first`, and then every `interval` steps.
 pub data Stream { vehicle: Vehicle, interval: Interval, first: Phase = 0, is_open: Bool = true }
 
 pub data Section {
+  bars: Bars = 8,
   streams: [Stream; street_count],
   signals: [Signal; crossing_count],
   degrees: [Degree; crossing_count],

@@ -1,5 +1,5 @@
-// The map, with its lights and its cars. A pointer can select things here, and the panel beside it
-// has the same choices for a keyboard.
+// The map, with the playing section's lights and its cars. A pointer can select things here, and
+// the panel beside it has the same choices for a keyboard.
 import ./car_shape { CarShape }
 import ./geometry { center_of, line_start, map_height, map_width, middle_line, pose_on }
 import ./music { pitch_name }
@@ -19,7 +19,7 @@ pub view TownMap() {
     for street in Street.all { <Curb street={street}/> }
     for street in Street.all { <Road street={street}/> }
     for street in Street.all {
-      if is_wave(studio.section, street) { <Wave street={street}/> }
+      if is_wave(player.section, street) { <Wave street={street}/> }
     }
     for crossing in Crossing.all { <Junction crossing={crossing}/> }
     <Ripples/>
@@ -61,8 +61,8 @@ view Road(street: Street) {
 
 // A band of green that rolls along the street once a bar. Every light opens to a car inside it.
 view Wave(street: Street) {
-  live width = shortest_green(studio.section, street)
-  live front = player.playhead - F64(studio.section.stream(street).first) + 0.5
+  live width = shortest_green(player.section, street)
+  live front = player.playhead - F64(player.section.stream(street).first) + 0.5
 
   <path
     class="wave street-{street.name}"
@@ -111,7 +111,7 @@ view Dial(crossing: Crossing) {
 
   <circle class="face" r="1.02"/>
   for street in [crossing.east_west, crossing.north_south] {
-    green = studio.section.green(crossing, street)
+    green = player.section.green(crossing, street)
     <circle
       class="arc street-{street.name}"
       r="0.78"
@@ -122,7 +122,7 @@ view Dial(crossing: Crossing) {
   }
   <circle class="hand" cy="-0.78" r="0.14" transform="rotate({@hand})"/>
   <text class="pitch" y="0.18">
-    {pitch_name(studio.section.pitch(crossing, studio.groove.key))}
+    {pitch_name(player.section.pitch(crossing, studio.groove.key))}
   </text>
 }
 

@@ -2,6 +2,7 @@ import test_tabs { BrowserTab, css, open_tab, wait }
 import ./listening { Listener }
 import ./presets { Preset }
 import ./score
+import ./songs { open_song, verse_and_chorus }
 import ./speaker { Speaker }
 
 with test_tabs, Speaker = Listener {}
@@ -100,4 +101,25 @@ test "a green wave is drawn as a band that the street's first car leads" {
   // A car that set off on step 3 has gone 60 cells. Its band starts at 55.5, or 57 along the path.
   expect tab.attribute(band, "stroke-dasharray") == "5 11"
   expect tab.attribute(band, "stroke-dashoffset") == "-57"
+}
+
+fn shown_section(tab: BrowserTab) -> (Text, Text?, Int, Text) {
+  (
+    tab.texts(css(".pitch"))[0],
+    tab.attribute(css(".at-main_depot .arc.street-main"), "transform"),
+    tab.count(css(".wave.street-main")),
+    tab.texts(css(".instrument"))[0],
+  )
+}
+
+test "the map and the score's instruments change to each section with its first step" {
+  var song = verse_and_chorus()
+  song.sections[1].degree(:main_depot) = 0
+  song.sections[1].stream(:main).vehicle = :bus
+  tab = open_song(song)
+  tab.click("Play")
+  wait(4750ms)
+  expect shown_section(tab) == ("E4", "rotate(-90)", 0, "marimba")
+  wait(150ms)
+  expect shown_section(tab) == ("A3", "rotate(135)", 1, "bass")
 }

@@ -1,0 +1,45 @@
+// Songs and steps that several files' tests use.
+import test_tabs { BrowserTab, css, open_tab }
+import ./groove { Groove }
+import ./groove_code
+import ./presets { Preset }
+import ./section { Section }
+import ./wave { make_wave }
+
+// Morning Commute, twice over for two bars.
+pub fn two_sections() -> Groove {
+  morning = Preset.morning_commute.groove()
+  short = Section { ..morning.sections[0], bars: 2 }
+  Groove { ..morning, sections: [short, short] }
+}
+
+// Those, with a green wave on Main Street in the second. Its notes there are below.
+pub fn verse_and_chorus() -> Groove {
+  var song = two_sections()
+  make_wave(edit song.sections[1], :main)
+  song
+}
+
+pub const bars_1_and_2 = "0:E4 2:E4 4:C5 5:C5 8:D5 9:D5 12:A4 13:A4 "
+  + "16:E4 18:E4 20:C5 21:C5 24:D5 25:D5 28:A4 29:A4"
+pub const bars_3_and_4 = "32:E4 33:C5 34:E4 34:C5 38:A4 38:D5 39:D5 40:A4 42:E4 44:D5 44:C5 45:C5 46:D5 "
+  + "48:A4 50:E4 50:C5 52:C5 54:D5 56:A4 58:E4 60:C5 62:D5"
+pub const bar_5 = "64:A4 66:E4 68:C5 72:D5 76:A4"
+
+pub fn open_song(song: Groove) -> BrowserTab {
+  tab = open_tab("/#{groove_code.encode(song)}")
+  tab.set_frame_rate(15)
+  tab
+}
+
+// The notes that the score draws for Morning Commute's Main Street, with steps from the page's start.
+pub fn drawn_on_main(tab: BrowserTab) -> Text {
+  pitches = ["E4", "A4", "D5", "C5"]
+  List
+    .filled_by(tab.count(css(".staff.street-main rect")), i => {
+      note = css(".staff.street-main rect:nth-of-type({i + 1})")
+      line = tab.attribute(note, "y")?.to_int() else panic("a note is on no line")
+      "{tab.attribute(note, "x") else ""}:{pitches[line]}"
+    })
+    .join(" ")
+}
