@@ -1,18 +1,18 @@
-/* The page is no wider than lets the map and the score fit the window's height together. */
+/* The page is no wider than lets the map, the strip and the score fit the window's height together. */
 main {
   --panel-width: clamp(380px, 49dvh, 480px);
 
   display: grid;
-  grid-template: auto auto 1fr / minmax(0, 1fr) var(--panel-width);
-  gap: 12px;
-  max-width: max(1080px, (76dvh - 84px) * 32 / 19 + var(--panel-width) + 44px);
+  grid-template: auto auto auto 1fr / minmax(0, 1fr) var(--panel-width);
+  gap: 8px 12px;
+  max-width: max(1080px, (76dvh - 116px) * 32 / 19 + var(--panel-width) + 44px);
   min-height: min(100dvh, 64vw);
   margin: 0 auto;
   padding: 12px 16px;
 }
 
 @media (min-width: 941px) {
-  main > :global(.panel) { grid-row: span 2; contain: size }
+  main > :global(.panel) { grid-area: 2 / 2 / span 3; contain: size }
 }
 
 .stage {

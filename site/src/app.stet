@@ -5,6 +5,7 @@ import ./commands
 import ./guide { Coach, Help }
 import ./route_panel { RoutePanel }
 import ./score_view { ScoreView }
+import ./section_strip { SectionStrip }
 import ./sound_card { SoundCard, WebSoundCard }
 import ./speaker { Speaker, WebSpeaker }
 import ./toolbar { Toolbar }
@@ -19,6 +20,7 @@ view Page() {
   <main class="dark" on.keydown={commands.press(event)}>
     <Toolbar/>
     <div class="stage"><TownMap/><Coach/></div>
+    <SectionStrip/>
     <RoutePanel/>
     <ScoreView/>
     <Help/>

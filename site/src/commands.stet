@@ -44,8 +44,8 @@ pub fn press(key: KeyEvent) {
     :wave => studio.make_wave()
     :lone_car => player.toggle_lone_car()
     :solo => player.set_solo(not player.is_solo)
-    :undo => studio.go_back()
-    :redo => studio.go_forward()
+    :undo => player.go_back()
+    :redo => player.go_forward()
     :help => guide.open_help()
   }
 }

@@ -21,11 +21,26 @@ pub fn Groove.step_seconds(self) -> F64 { 60.0 / F64(@tempo * steps_per_beat) }
 
 pub fn Groove.bars(self) -> Int { @first_bar(@sections.size) }
 
+pub fn Groove.lengths(self) -> List<Int> { @sections.map(it => Int(it.bars)) }
+
 // Bars and sections' places are counted from zero.
 pub fn Groove.first_bar(self, place: Size) -> Int {
   require place <= @sections.size
 
   @sections[..place].sum(it => Int(it.bars))
+}
+
+pub fn Groove.edit_section(edit self, place: Size, make_change: fn(edit Section)) {
+  require place < @sections.size
+
+  // It changes no other section, and nothing that they share.
+  claim identical(self, Groove { ..old self, sections: @sections })
+  claim @sections.size == old @sections.size
+  claim every other in 0..@sections.size {
+    if other != place { @sections[other] == (old @sections)[other] }
+  }
+
+  make_change(edit @sections[place])
 }
 
 // Sections play in order, and then repeat.

@@ -14,16 +14,24 @@ pub type Performance {
   pub readonly traffic: Traffic,
   pub readonly movements: List<Movement>,
   pub readonly played: List<Note> = [],
+  // The first step that's heard. Those before it went by at once.
+  pub readonly start: Size = steps_per_page,
   demand: Demand = :streams,
 }
   claim is_picture_of(@movements, @traffic)
 
-pub fn Performance.new(groove: Groove) -> Performance {
+// Cues the section at this place, with the traffic that playing from bar 1 would have there.
+pub fn Performance.new(groove: Groove, place: Size = 0) -> Performance {
+  require place < groove.sections.size
   claim result.demand == :streams
 
-  town = score.warmed_up(groove)
-  before = score.warmed_up(groove, steps: town.step - 1)
-  Performance { movements: scene.movements(before, town), traffic: town }
+  start = score.first_step(groove, place)
+  town = score.warmed_up(groove, steps: start - steps_per_page)
+  var show = Performance { movements: scene.movements(town, town), traffic: town, start }
+
+  // The score needs the notes of the last page's worth of steps.
+  for _ in 0..steps_per_page { _ = show.advance(groove) }
+  show
 }
 
 // The street's first car, with the whole town to itself.
@@ -101,14 +109,14 @@ pub proof fn trip_ends_at_far_end(show: Performance, section: Section, street: S
 // The step that was taken last. Its notes sound as it ends, when their cars are in mid-crossing.
 pub fn Performance.step(self) -> Int { @traffic.step - 1 }
 
-// The first step of the page that's being heard. The page before the first was the warm-up.
+// The first step of the page that's being heard.
 pub fn Performance.page_start(self) -> Int {
-  max((@step() - 1) / steps_per_page, 1) * steps_per_page
+  max(@step() - 1, @start) / steps_per_page * steps_per_page
 }
 
 // The place of the section that's playing.
 pub fn Performance.place(self, groove: Groove, held: Size?) -> Size {
-  place_at(groove, max(@step(), steps_per_page), held)
+  place_at(groove, max(@step(), @start), held)
 }
 
 // The place of the section that begins on this step, if one does.

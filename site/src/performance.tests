@@ -81,3 +81,19 @@ test "a song plays as it's written out, and repeats" (any_groove: Groove) {
   while show.traffic.step < end { played.append(show.advance(groove)) }
   expect played == written_out(groove, end)
 }
+
+test "from any cue, a song plays the notes that it does from bar 1, and the score shows them" (
+  any_groove: Groove,
+  choice: u8,
+) {
+  groove = shortened(any_groove)
+  place = Int(choice) % groove.sections.size
+  start = 64 + 16 * groove.lengths()[..place].sum()
+  (page_start, page_end) = (start / 64 * 64, start / 64 * 64 + 64)
+  notes = written_out(groove, page_end)
+
+  var show = Performance(groove, place: place), played = List<Note>()
+  expect show.page(groove) == notes.filter(note => note.step >= page_start)
+  while show.traffic.step < page_end { played.append(show.advance(groove)) }
+  expect played == notes.filter(note => note.step >= start)
+}

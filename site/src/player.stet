@@ -5,7 +5,7 @@ import ./performance { Performance }
 import ./score { Note }
 import ./speaker { Speaker, seconds_now }
 import ./streets { Street }
-import ./studio
+import ./studio { Deed }
 import ./wave { Course }
 
 pub var is_playing = false
@@ -21,7 +21,7 @@ var parked: Parked? = none
 pub live has_lone_car = @parked is not none
 
 // A lone car has the selected section for its whole trip.
-live held: Size? = if @has_lone_car { some(0) } else { none }
+live held: Size? = if @has_lone_car { studio.place } else { none }
 
 // The section that's playing, and its place.
 pub live place = @show.place(studio.groove, @held)
@@ -50,9 +50,38 @@ pub fn toggle() {
 }
 
 // Goes back to the first bar, with fresh traffic.
-pub fn rewind() {
+pub fn rewind() { cue(0) }
+
+fn cue(chosen: Size) {
   @parked = none
-  @show = Performance(studio.groove)
+  @show = Performance(studio.groove, place: chosen)
+}
+
+pub fn play_from_here() {
+  cue(studio.place)
+  play()
+}
+
+pub fn pick_section(chosen: Size) {
+  studio.select_section(chosen)
+  if not @is_playing { cue(chosen) }
+}
+
+pub fn go_back() { follow_history(() => studio.go_back()) }
+pub fn go_forward() { follow_history(() => studio.go_forward()) }
+
+// Takes a step through the history. The traffic drives on unless that calls for a cue.
+fn follow_history(take_step: fn() -> Deed?) {
+  (lengths, selected) = (studio.groove.lengths(), studio.place)
+  deed = take_step() else return
+
+  // Two songs may differ in their order and still have the same lengths.
+  is_rearranged = studio.groove.lengths() != lengths or (deed == :opening and lengths.size > 1)
+  if is_rearranged {
+    cue(studio.place)
+  } else if studio.place != selected {
+    pick_section(studio.place)
+  }
 }
 
 pub fn load(chosen: Groove, own: Kept? = none) {

@@ -1,4 +1,5 @@
-// The panel that edits the selected route: its lights, one crossing in detail, and its cars.
+// The panel that edits the selected route in the selected section: its lights, one crossing in
+// detail, and its cars.
 import icons { Icon }
 import widgets/tabs
 import ./car_shape { CarShape }
@@ -51,6 +52,9 @@ view Lights(street: Street) {
   <section>
     <header>
       <h2>{street.title}</h2>
+      if player.place != studio.place {
+        <p class="elsewhere">"Section {player.place + 1} is playing"</p>
+      }
       <label>
         <input
           type="checkbox"

@@ -8,7 +8,8 @@ import ./studio
 
 pub view ScoreView() {
   live page_start = player.show.page_start()
-  live played_percent = 100.0 * max(player.playhead - F64(@page_start), 0.0) / F64(steps_per_page)
+  live played_steps = max(player.playhead, F64(player.show.start)) - F64(@page_start)
+  live played_percent = 100.0 * @played_steps / F64(steps_per_page)
 
   <section class="score" aria-label="Score">
     <div class="bars">

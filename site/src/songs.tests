@@ -20,10 +20,13 @@ pub fn verse_and_chorus() -> Groove {
   song
 }
 
-pub const bars_1_and_2 = "0:E4 2:E4 4:C5 5:C5 8:D5 9:D5 12:A4 13:A4 "
-  + "16:E4 18:E4 20:C5 21:C5 24:D5 25:D5 28:A4 29:A4"
-pub const bars_3_and_4 = "32:E4 33:C5 34:E4 34:C5 38:A4 38:D5 39:D5 40:A4 42:E4 44:D5 44:C5 45:C5 46:D5 "
-  + "48:A4 50:E4 50:C5 52:C5 54:D5 56:A4 58:E4 60:C5 62:D5"
+pub const bars_1_and_2 =
+  "0:E4 2:E4 4:C5 5:C5 8:D5 9:D5 12:A4 13:A4 " + "16:E4 18:E4 20:C5 21:C5 24:D5 25:D5 28:A4 29:A4"
+
+pub const bars_3_and_4 =
+  "32:E4 33:C5 34:E4 34:C5 38:A4 38:D5 39:D5 40:A4 42:E4 44:D5 44:C5 45:C5 46:D5 "
+    + "48:A4 50:E4 50:C5 52:C5 54:D5 56:A4 58:E4 60:C5 62:D5"
+
 pub const bar_5 = "64:A4 66:E4 68:C5 72:D5 76:A4"
 
 pub fn open_song(song: Groove) -> BrowserTab {
@@ -32,7 +35,8 @@ pub fn open_song(song: Groove) -> BrowserTab {
   tab
 }
 
-// The notes that the score draws for Morning Commute's Main Street, with steps from the page's start.
+// The notes that the score draws for Morning Commute's Main Street, with steps from the page's
+// start.
 pub fn drawn_on_main(tab: BrowserTab) -> Text {
   pitches = ["E4", "A4", "D5", "C5"]
   List
@@ -42,4 +46,30 @@ pub fn drawn_on_main(tab: BrowserTab) -> Text {
       "{tab.attribute(note, "x") else ""}:{pitches[line]}"
     })
     .join(" ")
+}
+
+// These count sections from 1, as the page does.
+pub fn pick_section(tab: BrowserTab, number: Int) {
+  tab.click(css("#sections > :nth-child({number})"))
+}
+
+fn marked(tab: BrowserTab, mark: Str) -> Int {
+  [number] = tab.texts(css("#sections [{mark}=true] .place")) else panic("not just one is marked")
+  number.to_int() else panic("a section has no number")
+}
+
+pub fn selected(tab: BrowserTab) -> Int { marked(tab, "aria-pressed") }
+pub fn playing(tab: BrowserTab) -> Int { marked(tab, "aria-current") }
+
+// The bar whose line the playhead waits on, if the page is paused on one.
+pub fn paused_at(tab: BrowserTab) -> Int? {
+  if not tab.is_visible("Play") { return none }
+  style = try tab.attribute(css(".playhead"), "style")
+  bar = try ["-100%", "-75%", "-50%", "-25%"].find_where(it => style.contains(it))
+  (try tab.texts(css(".bars span"))[bar].strip_prefix("Bar ")).to_int()
+}
+
+pub fn saved_song(tab: BrowserTab) -> Groove {
+  stored = tab.stored(:local, "open-groove") else panic("nothing is saved")
+  groove_code.decode(stored.replace("\"", "")) else panic("the groove can't be read")
 }

@@ -42,12 +42,14 @@ pub live own_grooves = @library.grooves()
 // piece differ by an edit, a rename or a delete. A preset or a link isn't the person's own until
 // they edit it. `own` has the name as this tab left it, so that Undo can tell if another has
 // renamed it since.
-data Version { groove: Groove, piece: Int, own: Kept? }
+data Version { groove: Groove, piece: Int, own: Kept?, deed: Deed = :opening }
+
+// What made a version from the one before. A delete counts as opening the groove that follows it.
+pub type Deed = opening | rename | shared_edit | section_edit(place: Size)
 
 var version = last_open()
 var history = undo.History<Version>.new()
 pub live groove = @version.groove
-pub live section = @groove.sections[0]
 pub live own = @version.own
 pub live preset = if @own is none { Preset.matching(@groove) } else { none }
 
@@ -78,6 +80,17 @@ live is_unsettled = @before_drag is some(before) and before.groove != @groove
 pub live can_undo = @is_unsettled or @history.can_undo()
 pub live can_redo = not @is_unsettled and @history.can_redo()
 
+// The selected section, and its place.
+pub var place: Size = 0
+pub live section = @groove.sections[@place]
+
+tested claim @place < @groove.sections.size
+
+pub fn select_section(chosen: Size) {
+  settle()
+  @place = chosen
+}
+
 // The selected crossing is always on the selected route.
 pub var route = Street.main
 pub var crossing = Crossing.main_depot
@@ -106,11 +119,17 @@ pub fn adjust(make_change: fn(edit Groove)) {
   start = @before_drag else @version
   @before_drag = start
   if changed == start.groove { return move_to(start) }
-  if @own is not none { return move_to(Version { ..@version, groove: changed }) }
+  is_shared = changed.sections == start.groove.sections
+  save_edit(changed, if is_shared { :shared_edit } else { :section_edit(@place) })
+}
+
+fn save_edit(changed: Groove, deed: Deed) {
+  next = Version { ..@version, groove: changed, deed }
+  if @own is not none { return move_to(next) }
 
   (id, stem, code) =
     (page.uuid(), "{@preset?.title else "Shared"} edit", groove_code.encode(changed))
-  show(Version { ..start, groove: changed, own: change_library(it => it.begin(id, stem, code)) })
+  show(Version { ..next, own: change_library(it => it.begin(id, stem, code)) })
 }
 
 pub fn settle() {
@@ -119,11 +138,11 @@ pub fn settle() {
 }
 
 // Goes to another version. Within a piece, that changes the person's own groove to match.
-fn move_to(next: Version) {
+fn move_to(next: Version, is_rename: Bool = false) {
   if next.piece != @version.piece { return show(next) }
 
   spare_id = page.uuid()
-  if named_own() is some(before) and next.own is some(after) and next.groove != @groove {
+  if named_own() is some(before) and next.own is some(after) and not is_rename {
     code = groove_code.encode(next.groove)
     saved = change_library(it => it.revise(before, code, spare_id))
     return show(Version { ..next, own: Kept { ..saved, name: after.name } })
@@ -155,7 +174,7 @@ fn show(next: Version) {
 
 // Opens a preset or a link, or else the one of the person's own that's given.
 pub fn open(chosen: Groove, kept: Kept?) {
-  settle()
+  select_section(0)
 
   // Another tab may have saved a different one as open.
   if chosen == @groove and kept?.id == @own?.id { return show(@version) }
@@ -165,20 +184,23 @@ pub fn open(chosen: Groove, kept: Kept?) {
 
 pub fn rename(to: Str) {
   before = named_own() else return
-  if before.name != to { replace_own(before, @groove, Kept { ..before, name: to }) }
+  if before.name != to {
+    replace_own(before, @groove, Kept { ..before, name: to }, :rename)
+  }
 }
 
 pub fn delete() {
   before = named_own() else return
-  replace_own(before, Preset.morning_commute.groove(), none)
+  select_section(0)
+  replace_own(before, Preset.morning_commute.groove(), none, :opening)
 }
 
 // Makes a step that Undo takes back to the name that showed, whichever tab gave it.
-fn replace_own(before: Kept, next: Groove, kept: Kept?) {
+fn replace_own(before: Kept, next: Groove, kept: Kept?, deed: Deed) {
   settle()
   @version.own = before
   @history.record(@version)
-  move_to(Version { ..@version, groove: next, own: kept })
+  move_to(Version { ..@version, groove: next, own: kept, deed }, is_rename: deed == :rename)
 }
 
 // Makes a change that's a step to undo by itself.
@@ -190,7 +212,7 @@ pub fn change(make_change: fn(edit Groove)) {
 
 // These are `adjust` and `change` for the selected section.
 pub fn adjust_section(make_change: fn(edit Section)) {
-  adjust(it => make_change(edit it.sections[0]))
+  adjust(it => it.edit_section(@place, make_change))
 }
 
 pub fn change_section(make_change: fn(edit Section)) {
@@ -199,16 +221,31 @@ pub fn change_section(make_change: fn(edit Section)) {
   settle()
 }
 
-pub fn go_back() {
+// These return what they undid or redid, if there was anything.
+pub fn go_back() -> Deed? {
   settle()
   var earlier = copy @version
-  if @history.undo(edit earlier) { move_to(earlier) }
+  if not @history.undo(edit earlier) { return none }
+  retrace(earlier, copy @version.deed)
 }
 
-pub fn go_forward() {
+pub fn go_forward() -> Deed? {
   settle()
   var later = copy @version
-  if @history.redo(edit later) { move_to(later) }
+  if not @history.redo(edit later) { return none }
+  retrace(later, later.deed)
+}
+
+// Goes to the next version either way in the history, and selects the section that differs.
+fn retrace(next: Version, deed: Deed) -> Deed {
+  move_to(next, is_rename: deed == :rename)
+  @place = match deed {
+    :opening => 0
+    :rename | :shared_edit => @place
+    :section_edit(changed) => changed
+  }
+
+  deed
 }
 
 pub fn make_wave() {

@@ -26,7 +26,7 @@ pub view TimingChart() {
         </span>
         <span>{pitch_name(studio.section.pitch(crossing, studio.groove.key))}</span>
       </button>
-      <Strip street={studio.route} passage={passage}/>
+      <Strip key={studio.place} street={studio.route} passage={passage}/>
     }
   </div>
   <small class="muted">

@@ -34,10 +34,10 @@ pub view Toolbar() {
       <IconButton name="Shuffle the lights" on.click={studio.shuffle_lights()}>
         <Icon name={icons.dices}/>
       </IconButton>
-      <IconButton name="Undo" disabled={not studio.can_undo} on.click={studio.go_back()}>
+      <IconButton name="Undo" disabled={not studio.can_undo} on.click={player.go_back()}>
         <Icon name={icons.undo_2}/>
       </IconButton>
-      <IconButton name="Redo" disabled={not studio.can_redo} on.click={studio.go_forward()}>
+      <IconButton name="Redo" disabled={not studio.can_redo} on.click={player.go_forward()}>
         <Icon name={icons.redo_2}/>
       </IconButton>
       <IconButton name="How it works" on.click={guide.open_help()}>

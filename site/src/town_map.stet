@@ -127,8 +127,9 @@ view Dial(crossing: Crossing) {
 }
 
 view Ripples() {
-  live recent =
-    player.show.played.filter(note => F64(player.show.step() - note.step) <= ripple_steps)
+  live recent = player.show.played.filter(
+    note => note.step >= player.show.start and F64(player.show.step() - note.step) <= ripple_steps
+  )
 
   for note in @recent key (note.step, note.crossing) {
     age = (player.playhead - F64(note.step)) / ripple_steps

@@ -1,0 +1,130 @@
+import test_tabs { css, wait }
+import ./listening { Listener, heard, heard_on }
+import ./songs {
+  bar_5, bars_1_and_2, bars_3_and_4, drawn_on_main, open_song, paused_at, pick_section, playing,
+  saved_song, selected, two_sections, verse_and_chorus,
+}
+import ./speaker { Speaker }
+
+with test_tabs, Speaker = Listener {}
+
+test "Play from here starts the selected section with the traffic that it would have had" {
+  tab = open_song(verse_and_chorus())
+  tab.click("Play")
+  pick_section(tab, 2)
+  tab.click("Pause")
+  earlier = heard_on(:main)
+  tab.click("Play from here")
+  wait(7150ms)
+  expect heard_on(:main) == "{earlier} {bars_3_and_4} {bar_5}".trim()
+}
+
+test "a pick while the song plays changes no note, and the panel says which section is playing" {
+  tab = open_song(verse_and_chorus())
+  pick_section(tab, 2)
+  tab.click("Play")
+  wait(1s)
+  expect tab.count(css(".elsewhere")) == 0 and tab.value("Green from") == "11"
+  pick_section(tab, 1)
+  expect tab.texts(css(".elsewhere")) == ["Section 2 is playing"]
+  expect (selected(tab), playing(tab)) == (1, 2)
+
+  // The panel has section 1, and the map section 2.
+  expect tab.value("Green from") == "1" and tab.count(css(".wave.street-main")) == 1
+  wait(6150ms)
+  expect heard_on(:main) == "{bars_3_and_4} {bar_5}"
+  expect playing(tab) == 1 and tab.count(css(".elsewhere")) == 0
+}
+
+test "a pick on a paused page cues the section in silence, even if it's the selected one" {
+  set_time_limit(120s)
+  var song = verse_and_chorus()
+  song.sections.push(song.sections[0])
+  tab = open_song(song)
+  pick_section(tab, 2)
+  expect paused_at(tab) == 3 and playing(tab) == 2
+  expect drawn_on_main(tab) == "{bars_1_and_2} {bars_3_and_4}"
+  pick_section(tab, 3)
+  expect paused_at(tab) == 5 and playing(tab) == 3
+  expect heard().is_empty() and tab.count(css(".ripple")) == 0
+
+  tab.click("Start over with fresh traffic")
+  expect paused_at(tab) == 1 and (selected(tab), playing(tab)) == (3, 1)
+  pick_section(tab, 3)
+  expect paused_at(tab) == 5
+}
+
+test "the panel, the wave and the shuffle change the selected section, and no other" {
+  var song = two_sections()
+  song.sections.push(song.sections[0])
+  tab = open_song(song)
+  tab.click("Play")
+  pick_section(tab, 2)
+  tab.click("Shuffle the lights")
+  tab.type("Kind", "Sweeper: shaker")
+  for slider in ["Pitch", "Green from", "Green for", "One every", "First car on"] {
+    tab.type(slider, "2")
+  }
+
+  tab.click("Send cars")
+  tab.click("Make a green wave")
+  saved = saved_song(tab)
+  expect saved.sections[1] != song.sections[1]
+  song.sections[1] = saved.sections[1]
+  expect saved == song
+}
+
+test "Undo and Redo pick the section that they change, and a change of tempo picks none" {
+  tab = open_song(two_sections())
+  tab.type("Green from", "5")
+  pick_section(tab, 2)
+  tab.type("Green from", "6")
+  tab.click(css("#feel"))
+  tab.type("Tempo", "120")
+  tab.press("escape")
+  pick_section(tab, 1)
+
+  // The page is paused, so each pick is a cue too.
+  for (button, number, green) in [
+    ("Undo", 1, "5"), ("Undo", 2, "1"), ("Undo", 1, "1"), ("Redo", 1, "5"), ("Redo", 2, "6"),
+    ("Redo", 2, "6"),
+  ] {
+    tab.click(button)
+    expect (selected(tab), playing(tab), tab.value("Green from")) == (number, number, green)
+  }
+}
+
+test "an Undo in another section doesn't interrupt the song" {
+  tab = open_song(verse_and_chorus())
+  pick_section(tab, 2)
+  tab.type("Green from", "5")
+  pick_section(tab, 1)
+  tab.click("Play")
+  wait(1s)
+  tab.click("Undo")
+  expect (selected(tab), playing(tab)) == (2, 1)
+  wait(8550ms)
+  expect heard_on(:main) == "{bars_1_and_2} {bars_3_and_4}"
+}
+
+test "a cue ends a lone car's trip" {
+  tab = open_song(verse_and_chorus())
+  tab.click("Send a lone car")
+  if each(false, true) {
+    pick_section(tab, 2)
+    expect tab.is_visible("Back to the traffic")
+    tab.click("Play from here")
+  } else {
+    tab.click("Pause")
+    pick_section(tab, 2)
+  }
+
+  expect tab.is_visible("Send a lone car") and playing(tab) == 2
+}
+
+test "a lone car keeps the selected section's lights past that section's end" {
+  tab = open_song(verse_and_chorus())
+  tab.click("Send a lone car")
+  wait(11s)
+  expect heard_on(:main) == "16:E4 28:A4 40:D5 52:C5"
+}
