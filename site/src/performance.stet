@@ -120,8 +120,8 @@ pub fn Performance.place(self, groove: Groove, held: Size?) -> Size {
 }
 
 // The place of the section that begins on this step, if one does.
-pub fn Performance.beginning_on(self, groove: Groove, step: Size) -> Size? {
-  if @demand is :lone_car(_) { return none }
+pub fn Performance.beginning_on(self, groove: Groove, step: Size, held: Size?) -> Size? {
+  if @demand is :lone_car(_) or (held is not none and step > @start) { return none }
   place = place_at(groove, step)
   is_first = (step - score.first_step(groove, place)) % (groove.bars() * steps_per_bar) == 0
   if is_first { place } else { none }

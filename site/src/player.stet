@@ -15,13 +15,16 @@ pub var show = Performance(studio.groove)
 // While this is on, only the selected route is heard.
 pub var is_solo = false
 
+// While this is on, the selected section never ends.
+pub var is_looping = false
+
 // The performance that's set aside while a lone car makes its trip.
 data Parked { show: Performance, was_playing: Bool }
 var parked: Parked? = none
 pub live has_lone_car = @parked is not none
 
-// A lone car has the selected section for its whole trip.
-live held: Size? = if @has_lone_car { studio.place } else { none }
+// A lone car, like a loop, has the selected section throughout.
+pub live held: Size? = if @is_looping or @has_lone_car { studio.place } else { none }
 
 // The section that's playing, and its place.
 pub live place = @show.place(studio.groove, @held)
@@ -49,8 +52,8 @@ pub fn toggle() {
   if @is_playing { @is_playing = false } else { play() }
 }
 
-// Goes back to the first bar, with fresh traffic.
-pub fn rewind() { cue(0) }
+// Goes back to the first bar of the song or the loop, with fresh traffic.
+pub fn rewind() { cue(if @is_looping { studio.place } else { 0 }) }
 
 fn cue(chosen: Size) {
   @parked = none
@@ -64,7 +67,12 @@ pub fn play_from_here() {
 
 pub fn pick_section(chosen: Size) {
   studio.select_section(chosen)
-  if not @is_playing { cue(chosen) }
+  if @is_looping or not @is_playing { cue(chosen) }
+}
+
+pub fn set_looping(is_on: Bool) {
+  @is_looping = is_on
+  cue(studio.place)
 }
 
 pub fn go_back() { follow_history(() => studio.go_back()) }
@@ -77,7 +85,9 @@ fn follow_history(take_step: fn() -> Deed?) {
 
   // Two songs may differ in their order and still have the same lengths.
   is_rearranged = studio.groove.lengths() != lengths or (deed == :opening and lengths.size > 1)
-  if is_rearranged {
+  if deed == :opening and @is_looping {
+    set_looping(false)
+  } else if is_rearranged {
     cue(studio.place)
   } else if studio.place != selected {
     pick_section(studio.place)
@@ -86,11 +96,16 @@ fn follow_history(take_step: fn() -> Deed?) {
 
 pub fn load(chosen: Groove, own: Kept? = none) {
   studio.open(chosen, own)
-  rewind()
+  start_groove()
 }
 
 pub fn delete_groove() {
   studio.delete()
+  start_groove()
+}
+
+fn start_groove() {
+  @is_looping = false
   rewind()
 }
 

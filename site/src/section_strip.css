@@ -34,3 +34,5 @@
 .place { display: flex; align-items: center; gap: 2px; font-size: 0.85rem; font-weight: 600 }
 .place :global(svg) { width: 0.6rem; height: 0.6rem; fill: currentColor }
 .length { font-size: 0.6rem }
+
+label { gap: 5px; margin-inline: 2px 4px; font-size: 0.8rem }

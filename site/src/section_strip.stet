@@ -10,6 +10,15 @@ pub view SectionStrip() {
     </div>
     <div class="group">
       <button class="small" on.click={player.play_from_here()}>"Play from here"</button>
+      <label>
+        <input
+          type="checkbox"
+          role="switch"
+          checked={player.is_looping}
+          on.change={player.set_looping(checked)}
+        />
+        "Loop"
+      </label>
     </div>
   </section>
 }

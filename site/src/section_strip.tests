@@ -1,4 +1,5 @@
 import test_tabs { css, wait }
+import ./groove_code
 import ./listening { Listener, heard, heard_on }
 import ./songs {
   bar_5, bars_1_and_2, bars_3_and_4, drawn_on_main, open_song, paused_at, pick_section, playing,
@@ -127,4 +128,84 @@ test "a lone car keeps the selected section's lights past that section's end" {
   tab.click("Send a lone car")
   wait(11s)
   expect heard_on(:main) == "16:E4 28:A4 40:D5 52:C5"
+}
+
+const looped_bar_5 = "64:A4 66:E4 68:C5 70:D5 72:A4 74:E4 76:C5 78:D5"
+
+test "Loop cues the selected section and never lets it end, and switching it off cues it again" {
+  set_time_limit(120s)
+  tab = open_song(verse_and_chorus())
+  pick_section(tab, 2)
+  tab.click("Play from here")
+  wait(7150ms)
+  tab.click("Loop")
+  wait(7200ms)
+  var tune = "{bars_3_and_4} {bar_5} {bars_3_and_4} {looped_bar_5}"
+  expect heard_on(:main) == tune and playing(tab) == 2
+  expect drawn_on_main(tab).starts_with("0:A4 2:E4 4:C5 6:D5") and tab.count(css(".begins")) == 0
+
+  tab.click("Loop")
+  wait(1200ms)
+  pick_section(tab, 1)
+  expect tab.texts(css(".elsewhere")) == ["Section 2 is playing"]
+  wait(6s)
+  tune += " {bars_3_and_4} {bar_5}"
+  expect heard_on(:main) == tune
+}
+
+test "while Loop is on, Start over and a pick both cue the selected section, even during a trip" {
+  tab = open_song(verse_and_chorus())
+  tab.click("Loop")
+  expect tab.is_visible("Play") and tab.texts(css(".begins b")) == ["Section 1"]
+  tab.click("Send a lone car")
+  pick_section(tab, 2)
+  expect tab.is_visible("Send a lone car")
+
+  // The lone car had the first step of these four.
+  wait(550ms)
+  tab.click("Start over with fresh traffic")
+  wait(450ms)
+  expect heard_on(:main) == "32:E4 33:C5 34:E4 34:C5 32:E4 33:C5 34:E4 34:C5"
+}
+
+test "an Undo in the looped section doesn't restart it" {
+  tab = open_song(verse_and_chorus())
+  pick_section(tab, 2)
+  tab.click("Loop")
+  tab.type("Green from", "5")
+  tab.click("Undo")
+  tab.click("Play")
+  wait(1s)
+  tab.type("First car on", "5")
+  tab.click("Undo")
+  wait(3750ms)
+  expect heard_on(:main) == bars_3_and_4
+}
+
+type Opener = reload | own | link | preset | delete | undo
+
+test "however a groove comes to be open, section 1 is selected and cued, and Loop is off" {
+  tab = open_song(verse_and_chorus())
+  opener = Opener.all[each(0..6)]
+  if opener is :own | :delete { tab.type("Green for", "8") }
+  pick_section(tab, 2)
+  tab.click("Loop")
+  match opener {
+    :reload => tab.reload()
+    :link => tab.visit("/#{groove_code.encode(two_sections())}")
+    :undo => tab.click("Undo")
+    :own | :preset | :delete => {
+      tab.click(css("#grooves"))
+      tab.click(match opener {
+        :own => css(".own > *")
+        :preset => "Night Bus"
+        else => "Delete"
+      })
+    }
+  }
+
+  expect (selected(tab), playing(tab)) == (1, 1) and not tab.is_checked("Loop")
+  tab.click("Play")
+  wait(100ms)
+  expect heard().first()?.step == 64
 }
