@@ -1,7 +1,7 @@
 // A groove is all that a person composes: its sections, and the tempo, swing and key that they
 // share.
 import ./music { Key }
-import ./section { Section }
+import ./section { Bars, Section }
 import ./signal { steps_per_beat }
 
 must only panic explicitly
@@ -51,4 +51,57 @@ pub fn Groove.place_of_bar(self, bar: Size) -> Size {
   var place: Size = 0
   while @first_bar(place + 1) <= bar % @bars() { place += 1 }
   place
+}
+
+// A change to the sections' number, order or lengths, which is made to the section at some place.
+pub type Arrangement = set_length(Bars) | move_earlier | move_later | add_copy | remove
+
+pub fn Groove.allows(self, arrangement: Arrangement, place: Size) -> Bool {
+  match arrangement {
+    :set_length(_) => true
+    :move_earlier => place > 0
+    :move_later => place < @sections.size - 1
+    :add_copy => @sections.size < most_sections
+    :remove => @sections.size > 1
+  }
+}
+
+// Returns the place to select afterward.
+pub fn Groove.arrange(edit self, arrangement: Arrangement, place: Size) -> Size {
+  require place < @sections.size and @allows(arrangement, place)
+  spec before = old @sections
+  claim identical(self, Groove { ..old self, sections: @sections }) and result < @sections.size
+  claim match arrangement {
+    :set_length(bars) => result == place
+      and @sections == before[..place] + [Section { ..before[place], bars }] + before[place + 1..]
+    :move_earlier => result == place - 1 and is_swap(before, @sections, place - 1)
+    :move_later => result == place + 1 and is_swap(before, @sections, place)
+    :add_copy => result == place + 1 and @sections == before[..place + 1] + before[place..]
+    :remove => result == min(place, before.size - 2)
+      and @sections == before[..place] + before[place + 1..]
+  }
+
+  match arrangement {
+    :set_length(bars) => {
+      @sections[place].bars = bars
+      place
+    }
+    :move_earlier | :move_later => {
+      to = if arrangement == :move_earlier { place - 1 } else { place + 1 }
+      @sections.swap(place, to)
+      to
+    }
+    :add_copy => {
+      @sections.insert(place + 1, copy @sections[place])
+      place + 1
+    }
+    :remove => {
+      _ = @sections.remove(place)
+      min(place, @sections.size - 1)
+    }
+  }
+}
+
+spec fn is_swap(before: [Section], after: [Section], first: Int) -> Bool {
+  after == before[..first] + [before[first + 1], before[first]] + before[first + 2..]
 }

@@ -1,5 +1,5 @@
 // Keeps time, and steps the performance along.
-import ./groove { Groove }
+import ./groove { Arrangement, Groove }
 import ./library { Kept }
 import ./performance { Performance }
 import ./score { Note }
@@ -75,6 +75,11 @@ pub fn set_looping(is_on: Bool) {
   cue(studio.place)
 }
 
+pub fn arrange(arrangement: Arrangement) {
+  studio.arrange(arrangement)
+  cue(studio.place)
+}
+
 pub fn go_back() { follow_history(() => studio.go_back()) }
 pub fn go_forward() { follow_history(() => studio.go_forward()) }
 
@@ -83,8 +88,13 @@ fn follow_history(take_step: fn() -> Deed?) {
   (lengths, selected) = (studio.groove.lengths(), studio.place)
   deed = take_step() else return
 
-  // Two songs may differ in their order and still have the same lengths.
-  is_rearranged = studio.groove.lengths() != lengths or (deed == :opening and lengths.size > 1)
+  // Sections may have changed their order and still have the same lengths.
+  is_rearranged = match deed {
+    :arrangement(_, _) => true
+    :opening => lengths.size > 1 or studio.groove.lengths() != lengths
+    else => false
+  }
+
   if deed == :opening and @is_looping {
     set_looping(false)
   } else if is_rearranged {

@@ -36,3 +36,6 @@
 .length { font-size: 0.6rem }
 
 label { gap: 5px; margin-inline: 2px 4px; font-size: 0.8rem }
+select, .group :global(button) { height: 2rem; min-height: 0; font-size: 0.8rem }
+select { width: 5.1rem; padding: 0 1.5rem 0 8px; background-position-x: right 6px }
+.group :global(.icon) { width: 1.75rem; min-width: 0; padding: 0 }

@@ -1,9 +1,9 @@
-import test_tabs { css, wait }
+import test_tabs { BrowserTab, css, open_tab, wait }
 import ./groove_code
 import ./listening { Listener, heard, heard_on }
 import ./songs {
-  bar_5, bars_1_and_2, bars_3_and_4, drawn_on_main, open_song, paused_at, pick_section, playing,
-  saved_song, selected, two_sections, verse_and_chorus,
+  add_copy, make_two_sections, set_length, bar_5, bars_1_and_2, bars_3_and_4, drawn_on_main,
+  open_song, paused_at, pick_section, playing, saved_song, selected, two_sections, verse_and_chorus,
 }
 import ./speaker { Speaker }
 
@@ -208,4 +208,102 @@ test "however a groove comes to be open, section 1 is selected and cued, and Loo
   tab.click("Play")
   wait(100ms)
   expect heard().first()?.step == 64
+}
+
+fn lengths(tab: BrowserTab) -> Text { tab.texts(css("#sections .length")).join(", ") }
+
+test "a verse and a chorus are made from Morning Commute, shown in the score, and played" {
+  tab = make_two_sections()
+  expect lengths(tab) == "2 bars, 2 bars" and selected(tab) == 2
+  tab.click("Make a green wave")
+  tab.click("Start over with fresh traffic")
+  expect tab.texts(css("#grooves")) == ["Morning Commute edit 1"]
+  expect drawn_on_main(tab) == "{bars_1_and_2} {bars_3_and_4}"
+  tab.click("Play")
+  wait(11950ms)
+  expect heard_on(:main) == "{bars_1_and_2} {bars_3_and_4} {bar_5}"
+  pick_section(tab, 1)
+  expect tab.texts(css(".verdict")) == ["A lone car stops at 4 of 4 lights, for 24 steps."]
+  expect saved_song(tab) == verse_and_chorus()
+}
+
+test "sections are lengthened, copied, moved and removed, each as one step that cues" {
+  set_time_limit(120s)
+  tab = make_two_sections()
+  set_length(tab, 3)
+  add_copy(tab)
+  set_length(tab, 5)
+  for (button, expected, number, bar) in [
+    ("Move the section earlier", "2 bars, 5 bars, 3 bars", 2, 3),
+    ("Remove the section", "2 bars, 3 bars", 2, 3),
+    ("Undo", "2 bars, 5 bars, 3 bars", 2, 3),
+    ("Undo", "2 bars, 3 bars, 5 bars", 3, 6),
+  ] {
+    tab.click(button)
+    expect (lengths(tab), selected(tab), paused_at(tab)) == (expected, number, some(bar))
+  }
+
+  tab.reload()
+  expect (lengths(tab), selected(tab)) == ("2 bars, 3 bars, 5 bars", 1)
+  for (button, expected, number, bar) in [
+    ("Move the section later", "3 bars, 2 bars, 5 bars", 2, 4),
+    ("Move the section later", "3 bars, 5 bars, 2 bars", 3, 9),
+    ("Remove the section", "3 bars, 5 bars", 2, 4),
+    ("Undo", "3 bars, 5 bars, 2 bars", 3, 9),
+    ("Redo", "3 bars, 5 bars", 2, 4),
+  ] {
+    tab.click(button)
+    expect (lengths(tab), selected(tab), paused_at(tab)) == (expected, number, some(bar))
+  }
+}
+
+fn disabled_controls(tab: BrowserTab) -> List<Text> {
+  controls: List<Text> = [
+    "Move the section earlier",
+    "Move the section later",
+    "Add a copy of the section",
+    "Remove the section",
+  ]
+  controls.filter(name => tab.is_disabled(name))
+}
+
+test "whatever would pass a limit is disabled" {
+  tab = open_tab("/")
+  expect lengths(tab) == "8 bars"
+  expect disabled_controls(tab)
+    == ["Move the section earlier", "Move the section later", "Remove the section"]
+  expect tab.count(css(".song option")) == 16
+  set_length(tab, 1)
+  for _ in 0..7 { add_copy(tab) }
+  expect selected(tab) == 8 and lengths(tab) == ["1 bar"; 8].join(", ")
+  expect disabled_controls(tab) == ["Move the section later", "Add a copy of the section"]
+  pick_section(tab, 1)
+  expect disabled_controls(tab) == ["Move the section earlier", "Add a copy of the section"]
+
+  for _ in 0..8 { tab.press("ctrl+z") }
+  expect tab.texts(css("#grooves")) == ["Morning Commute"] and tab.is_disabled("Undo")
+}
+
+test "a move past an identical section is a step too, and its Undo cues a page that's playing" {
+  tab = make_two_sections()
+  tab.click("Move the section earlier")
+  expect (selected(tab), playing(tab)) == (1, 1)
+  tab.click("Play")
+  wait(500ms)
+  tab.click("Undo")
+  expect lengths(tab) == "2 bars, 2 bars" and (selected(tab), playing(tab)) == (2, 2)
+  tab.click("Undo")
+  expect lengths(tab) == "2 bars" and tab.is_visible("Pause")
+  tab.click(css("#grooves"))
+  expect tab.texts(css(".own > *")) == ["Morning Commute edit 1"]
+}
+
+test "undoing a delete or an opening brings the whole song back, cued at section 1" {
+  tab = make_two_sections()
+  tab.click(css("#grooves"))
+  tab.click(each("Delete", "Night Bus"))
+  tab.click("Play")
+  wait(5s)
+  tab.click("Undo")
+  expect lengths(tab) == "2 bars, 2 bars" and (selected(tab), playing(tab)) == (1, 1)
 }

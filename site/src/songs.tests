@@ -73,3 +73,15 @@ pub fn saved_song(tab: BrowserTab) -> Groove {
   stored = tab.stored(:local, "open-groove") else panic("nothing is saved")
   groove_code.decode(stored.replace("\"", "")) else panic("the groove can't be read")
 }
+
+pub fn set_length(tab: BrowserTab, bars: Int) { tab.type("Section length", "{bars}") }
+pub fn add_copy(tab: BrowserTab) { tab.click("Add a copy of the section") }
+
+// Makes `two_sections` by hand, in a fresh browser.
+pub fn make_two_sections() -> BrowserTab {
+  tab = open_tab("/")
+  tab.set_frame_rate(15)
+  set_length(tab, 2)
+  add_copy(tab)
+  tab
+}

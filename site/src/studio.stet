@@ -3,7 +3,7 @@ import json { Json }
 import page
 import storage
 import extra/undo
-import ./groove { Groove }
+import ./groove { Arrangement, Groove }
 import ./groove_code
 import ./library { Kept, Library }
 import ./presets { Preset }
@@ -45,7 +45,13 @@ pub live own_grooves = @library.grooves()
 data Version { groove: Groove, piece: Int, own: Kept?, deed: Deed = :opening }
 
 // What made a version from the one before. A delete counts as opening the groove that follows it.
-pub type Deed = opening | rename | shared_edit | section_edit(place: Size)
+pub type Deed =
+  | opening
+  | rename
+  | shared_edit
+  | section_edit(place: Size)
+  // These are the places that were selected before and after it.
+  | arrangement(from: Size, to: Size)
 
 var version = last_open()
 var history = undo.History<Version>.new()
@@ -221,28 +227,39 @@ pub fn change_section(make_change: fn(edit Section)) {
   settle()
 }
 
+// It's a step to undo even if it only swaps two sections that are alike.
+pub fn arrange(arrangement: Arrangement) {
+  settle()
+  var changed = copy @groove
+  to = changed.arrange(arrangement, @place)
+  @history.record(@version)
+  save_edit(changed, :arrangement(from: @place, to: to))
+  @place = to
+}
+
 // These return what they undid or redid, if there was anything.
 pub fn go_back() -> Deed? {
   settle()
   var earlier = copy @version
   if not @history.undo(edit earlier) { return none }
-  retrace(earlier, copy @version.deed)
+  retrace(earlier, copy @version.deed, is_undo: true)
 }
 
 pub fn go_forward() -> Deed? {
   settle()
   var later = copy @version
   if not @history.redo(edit later) { return none }
-  retrace(later, later.deed)
+  retrace(later, later.deed, is_undo: false)
 }
 
 // Goes to the next version either way in the history, and selects the section that differs.
-fn retrace(next: Version, deed: Deed) -> Deed {
+fn retrace(next: Version, deed: Deed, is_undo: Bool) -> Deed {
   move_to(next, is_rename: deed == :rename)
   @place = match deed {
     :opening => 0
     :rename | :shared_edit => @place
     :section_edit(changed) => changed
+    :arrangement(from, to) => if is_undo { from } else { to }
   }
 
   deed

@@ -48,7 +48,7 @@ pub view Toolbar() {
   </header>
 }
 
-view IconButton(name: Str, children: view(), ...button) {
+pub view IconButton(name: Str, children: view(), ...button) {
   <button class="ghost icon" aria-label={name} data-tip={name} ...>children()</button>
 }
 
