@@ -10,12 +10,15 @@ import ./vehicle { Vehicle }
 must only panic explicitly
 
 // The first layout holds just one section of 8 bars, and is still used wherever it will do. The
-// second adds the number of sections, so that a code can't be cut between two, and their lengths.
+// second adds the number of sections, so that a code can't be cut between two, their lengths, and
+// Mute.
 const plain_prefix = "g1-"
 const song_prefix = "g2-"
 const plain_bars = 8
 
-fn is_plain(groove: Groove) -> Bool { groove.sections is [only] and only.bars == plain_bars }
+fn is_plain(groove: Groove) -> Bool {
+  groove.sections is [only] and only.bars == plain_bars and not only.streams.any(it => it.is_muted)
+}
 
 pub fn encode(groove: Groove) -> Text {
   shared =
@@ -32,7 +35,8 @@ pub fn encode(groove: Groove) -> Text {
 fn settings_of(section: Section) -> Text {
   var code = ""
   for stream in section.streams {
-    code += digits([Int(stream.vehicle), stream.interval - 1, stream.first, Int(stream.is_open)])
+    switches = Int(stream.is_open) + 2 * Int(stream.is_muted)
+    code += digits([Int(stream.vehicle), stream.interval - 1, stream.first, switches])
   }
 
   for timing in section.signals { code += digits([timing.offset, timing.split]) }
@@ -93,7 +97,8 @@ fn Reader.stream(edit self) -> Stream? {
   vehicle = try Vehicle.all.get(try @digit())
   interval = try Interval.of(1 + (try @digit()))
   first = try Phase.of(try @digit())
-  Stream { vehicle, interval, first, is_open: @digit() == 1 }
+  switches = try @digit()
+  Stream { vehicle, interval, first, is_open: switches % 2 == 1, is_muted: switches >= 2 }
 }
 
 fn Reader.signal(edit self) -> Signal? {

@@ -38,6 +38,13 @@ test "a song's link keeps its meaning" {
   expect decode(song_code) == song
 }
 
+test "Mute needs a song's layout, even in one section of 8 bars" {
+  var muted = Preset.morning_commute.groove()
+  muted.sections[0].stream(:main).is_muted = true
+  expect decode("g2-641491170733{morning_code[13..]}") == muted
+  expect decode(morning_code.replace("0731", "0733")) is none
+}
+
 test "any groove's code is refused if it's cut short anywhere" (groove: Groove) {
   code = encode(groove)
   for size in 0..code.size { expect decode(code.first_bytes(size)) is none }

@@ -53,7 +53,9 @@ pub fn toggle() {
 }
 
 // Goes back to the first bar of the song or the loop, with fresh traffic.
-pub fn rewind() { cue(if @is_looping { studio.place } else { 0 }) }
+pub fn rewind() {
+  cue(if @is_looping { studio.place } else { 0 })
+}
 
 fn cue(chosen: Size) {
   @parked = none
@@ -122,6 +124,8 @@ fn start_groove() {
 pub fn set_solo(is_on: Bool) { @is_solo = is_on }
 
 pub fn is_heard(street: Street) -> Bool { not @is_solo or @has_lone_car or street == studio.route }
+
+pub fn is_muted(note: Note) -> Bool { note.is_muted and not @has_lone_car }
 
 pub fn toggle_lone_car() {
   if @has_lone_car { return unpark() }
@@ -199,6 +203,7 @@ fn begin_step(now: F64) {
 
   // The notes are due as the step ends, which leaves the speaker a whole step to place them
   // exactly.
-  notes = @show.advance(studio.groove, held: @held).filter(note => is_heard(note.street))
+  notes = @show.advance(studio.groove, held: @held)
+    .filter(note => is_heard(note.street) and not is_muted(note))
   Speaker.play(notes, studio.groove, @step_end)
 }

@@ -1,11 +1,13 @@
 import random
-import test_tabs { BrowserTab, css, open_tab, wait }
+import test_tabs { BrowserTab, css, open_tab, role, wait }
 import ./groove_code
-import ./listening { Listener, heard, heard_on }
+import ./listening { Listener, heard, heard_on, tune_of }
 import ./presets { Preset }
 import ./section { Stream }
 import ./signal { Signal }
-import ./songs { bar_5, bars_1_and_2, bars_3_and_4, open_song, verse_and_chorus }
+import ./songs {
+  bar_5, bars_1_and_2, bars_3_and_4, make_two_sections, open_song, paused_at, verse_and_chorus,
+}
 import ./streets { Crossing }
 import ./traffic
 import ./vehicle { Vehicle }
@@ -207,14 +209,14 @@ test "whatever is done during a trip, the car makes just the stops that the pane
   tab.click("Send a lone car")
   for meddling in dice.sample(Meddling.all, 3) + [last] {
     wait(700ms)
-    (timing, was_paused) = (shown_timing(tab), tab.is_visible("Play"))
+    (timing, was_paused) = (shown_timing(tab), tab.is_visible(role(:button, "Play")))
     meddle(tab, meddling, edit dice)
     if shown_timing(tab) != timing { earlier_notes = notes_of_cars().size }
     expect tab.is_visible("Back to the traffic")
-    expect tab.is_visible("Play") == (was_paused != (meddling == :pause))
+    expect tab.is_visible(role(:button, "Play")) == (was_paused != (meddling == :pause))
   }
 
-  if tab.is_visible("Play") { tab.click("Play") }
+  if tab.is_visible(role(:button, "Play")) { tab.click("Play") }
   wait(16s)
   (street, trip) = (shown_route(tab), notes_of_cars()[earlier_notes..])
   expect trip.map(note => (note.street, note.crossing))
@@ -374,4 +376,40 @@ test "a song's link plays its sections in order, and then the first again" {
   tab.click("Play")
   wait(11950ms)
   expect heard_on(:main) == "{bars_1_and_2} {bars_3_and_4} {bar_5}"
+}
+
+test "a street that's muted for a section drives through it unheard and dimmed, even under Solo" {
+  tab = make_two_sections()
+  tab.click("Mill")
+  tab.click("Mute")
+  tab.click("Start over with fresh traffic")
+  dimmed = List.filled_by(64, x => tab.count(css(".street-mill .dimmed[x='{x}']")))
+  expect (dimmed[..32].sum(), dimmed[32..].sum(), tab.count(css(".dimmed"))) == (0, 12, 12)
+  if each(false, true) { tab.click("Solo") }
+  tab.click("Play")
+  wait(9s)
+  expect tab.count(css(".map .car.street-mill")) > 0
+  wait(2950ms)
+  expect heard().count(note => note.street == :mill and note.step < 64 + 32) == 12
+  expect tune_of(heard().filter(note => note.step >= 64 + 32), :mill)
+    == "64:A1 68:E3 70:A2 72:A1 74:A2 76:E3"
+}
+
+test "a lone car has the selected section's lights, is heard despite Mute, and the song waits" {
+  set_time_limit(120s)
+  tab = open_song(verse_and_chorus())
+  songs.pick_section(tab, 2)
+  tab.click("Mute")
+  tab.click("Start over with fresh traffic")
+  tab.click("Send a lone car")
+  expect tab.count(css(".staff rect")) == 4 and tab.count(css(".dimmed")) == 0
+  wait(6s)
+  expect heard_on(:main) == wave_tune(:main)
+
+  tab.click("Send a lone car")
+  wait(500ms)
+  songs.pick_section(tab, 1)
+  wait(11s)
+  expect heard_on(:main) == "{wave_tune(:main)} 16:E4 28:A4 40:D5 52:C5"
+  expect paused_at(tab) == 1 and tab.is_visible("Send a lone car")
 }

@@ -27,6 +27,7 @@ pub fn record(groove: Groove) -> List<u8> {
   var desk = Mixer(context)
   town = score.warmed_up(groove)
   for note in score.forecast(town, groove, town.step + steps) {
+    if note.is_muted { continue }
     desk.play(note, groove, lead_seconds + F64(note.step - town.step) * groove.step_seconds())
   }
 

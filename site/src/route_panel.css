@@ -37,7 +37,8 @@ header { display: flex; align-items: center; justify-content: space-between; gap
 header > :not(p) { flex: none }
 h2, h3, p { margin: 0 }
 h2 { color: var(--street); font-size: 1.15rem }
-h3 { font-size: 0.9rem }
+h3 { margin-right: auto; font-size: 0.9rem }
+label:has(+ label > [role=switch]) { margin-right: 8px }
 
 .elsewhere { color: var(--warning); font-size: 0.8rem; line-height: 1; text-align: center }
 .verdict.flowing { color: var(--green) }

@@ -145,6 +145,15 @@ view Cars(street: Street) {
         <input
           type="checkbox"
           role="switch"
+          checked={@stream.is_muted}
+          on.change={studio.change_section(it => it.stream(street).is_muted = checked)}
+        />
+        "Mute"
+      </label>
+      <label>
+        <input
+          type="checkbox"
+          role="switch"
           checked={@stream.is_open}
           on.change={studio.change_section(it => it.stream(street).is_open = checked)}
         />

@@ -22,6 +22,8 @@ pub data Note {
   pitch: Int,
   // The next car is on this one's bumper, so the note is cut short to make way for it.
   is_clipped: Bool = false,
+  // Its section mutes its street.
+  is_muted: Bool = false,
 }
 
 pub fn Note.new(
@@ -58,6 +60,7 @@ spec fn is_played_by_a_car(note: Note, traffic: Traffic, section: Section, key: 
     and traffic.car_in(note.crossing, note.street)?.vehicle == note.vehicle
     and note.pitch == section.pitch(note.crossing, key) + 12 * note.vehicle.octave
     and note.step == traffic.step - 1
+    and note.is_muted == section.stream(note.street).is_muted
 }
 
 // The notes of the step that the traffic has just taken.
@@ -86,6 +89,7 @@ pub fn notes_of(traffic: Traffic, section: Section, key: Key) -> List<Note> {
         ..Note(section, key, crossing, street, car.vehicle),
         step: traffic.step - 1,
         is_clipped: traffic.lane(street).cells[crossing.cell_on(street) - 1] is not none,
+        is_muted: section.stream(street).is_muted,
       })
     }
   }

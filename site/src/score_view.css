@@ -48,6 +48,7 @@
 
 svg { position: absolute; grid-column: 2; width: 100%; height: 100% }
 rect { fill: var(--street) }
+rect.dimmed { opacity: 0.25 }
 line { stroke: var(--line); vector-effect: non-scaling-stroke }
 line.bar { stroke: #46536f }
 

@@ -62,6 +62,7 @@ view Staff(street: Street, notes: [Note]) {
       }
       for note in notes key (note.step, note.crossing) {
         <rect
+          class.dimmed={player.is_muted(note)}
           x={note.step % steps_per_page}
           y={@lines.find(note.crossing)}
           width="0.84"

@@ -14,8 +14,9 @@ pub const longest_section = 16
 pub type Interval = Int where shortest_interval <= it <= longest_interval
 pub type Bars = Int where 1 <= it <= longest_section
 
-// While the street is open, a car arrives on step `first`, and then every `interval` steps.
-pub data Stream { vehicle: Vehicle, interval: Interval, first: Phase = 0, is_open: Bool = true }
+// While the street is open, a car arrives on step `first`, and then every `interval` steps. While
+// it's muted, its cars drive on unheard.
+pub data Stream { vehicle: Vehicle, interval: Interval, first: Phase = 0, is_open: Bool = true, is_muted: Bool = false }
 
 pub data Section {
   bars: Bars = 8,

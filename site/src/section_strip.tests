@@ -67,7 +67,7 @@ test "the panel, the wave and the shuffle change the selected section, and no ot
     tab.type(slider, "2")
   }
 
-  tab.click("Send cars")
+  for switch in ["Send cars", "Mute"] { tab.click(switch) }
   tab.click("Make a green wave")
   saved = saved_song(tab)
   expect saved.sections[1] != song.sections[1]

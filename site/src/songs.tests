@@ -63,7 +63,7 @@ pub fn playing(tab: BrowserTab) -> Int { marked(tab, "aria-current") }
 
 // The bar whose line the playhead waits on, if the page is paused on one.
 pub fn paused_at(tab: BrowserTab) -> Int? {
-  if not tab.is_visible("Play") { return none }
+  if tab.is_visible("Pause") { return none }
   style = try tab.attribute(css(".playhead"), "style")
   bar = try ["-100%", "-75%", "-50%", "-25%"].find_where(it => style.contains(it))
   (try tab.texts(css(".bars span"))[bar].strip_prefix("Bar ")).to_int()
