@@ -8,7 +8,7 @@ import ./score_view { ScoreView }
 import ./section_strip { SectionStrip }
 import ./sound_card { SoundCard, WebSoundCard }
 import ./speaker { Speaker, WebSpeaker }
-import ./toolbar { Toolbar }
+import ./toolbar { RecordingProgress, Toolbar }
 import ./town_map { TownMap }
 
 with SoundCard = WebSoundCard {}, Speaker = WebSpeaker {}
@@ -23,6 +23,7 @@ view Page() {
     <SectionStrip/>
     <RoutePanel/>
     <ScoreView/>
+    <RecordingProgress/>
     <Help/>
     <toasts.ToastList/>
     <tooltips.Tooltips/>

@@ -77,8 +77,8 @@ pub fn Groove.arrange(edit self, arrangement: Arrangement, place: Size) -> Size 
     :move_earlier => result == place - 1 and is_swap(before, @sections, place - 1)
     :move_later => result == place + 1 and is_swap(before, @sections, place)
     :add_copy => result == place + 1 and @sections == before[..place + 1] + before[place..]
-    :remove => result == min(place, before.size - 2)
-      and @sections == before[..place] + before[place + 1..]
+    :remove =>
+      result == min(place, before.size - 2) and @sections == before[..place] + before[place + 1..]
   }
 
   match arrangement {

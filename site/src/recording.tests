@@ -1,20 +1,23 @@
 import math { tau }
-import test_tabs { open_tab, wait }
+import test_tabs { BrowserTab, open_tab, wait }
 import ./groove_code
 import ./music { Key, hertz }
 import ./presets { Preset }
-import ./section { Stream }
+import ./section { Section, Stream }
 import ./signal { Signal }
+import ./songs { pick_section, verse_and_chorus }
 import ./streets { Crossing, Street }
 import ./vehicle { Vehicle }
 import ./wave { make_wave }
+import ./score
 
 with test_tabs
 
-fn download(groove: Groove) -> List<u8> {
-  tab = open_tab("/#{groove_code.encode(groove)}")
+fn download(groove: Groove) -> List<u8> { download_in(open_tab("/#{groove_code.encode(groove)}")) }
+
+fn download_in(tab: BrowserTab) -> List<u8> {
   tab.click("Share")
-  tab.click("Download 8 bars as WAV")
+  tab.click("Download the song as WAV")
 
   // The browser renders in real time, which the page's clock outruns. So this polls, and leaves the
   // deadline to the test's time limit.
@@ -94,6 +97,15 @@ fn light_traffic(kinds: [Vehicle]) -> Groove {
   light
 }
 
+// Those of the first steps on which a marimba strikes this pitch. One that's left to ring loses
+// about a third of its level in a step.
+fn steps_struck(file: [u8], pitch: Int, steps: Int) -> List<Int> {
+  levels = List.filled_by(steps, step => strength(file, step, hertz(pitch)))
+  List
+    .filled_by(steps, step => step)
+    .filter(step => levels[step] > 1500.0 and (step == 0 or levels[step] > 0.85 * levels[step - 1]))
+}
+
 fn score_of(groove: Groove) -> List<score.Note> {
   score.forecast(score.warmed_up(groove), groove, 64 + 128)
 }
@@ -145,13 +157,7 @@ test "the pitches that are heard in a recording are just those of the score, on 
   file = download(taxis)
   notes = score_of(taxis)
   for crossing in Crossing.all {
-    levels = List.filled_by(
-      132,
-      step => strength(file, step, hertz(taxis.sections[0].pitch(crossing, taxis.key))),
-    )
-    struck = List
-      .filled_by(132, step => step)
-      .filter(step => levels[step] > 1500.0 and (step == 0 or levels[step] > levels[step - 1]))
+    struck = steps_struck(file, taxis.sections[0].pitch(crossing, taxis.key), 132)
 
     // Two streets cross here, once in each of eight bars.
     expect struck.size == 16
@@ -194,4 +200,40 @@ test "each note of a recording sounds more like its own car's instrument than an
     )
     expect (note.step, note.pitch, nearest) == (note.step, note.pitch, some(note.vehicle))
   }
+}
+
+test "a recording is the song once through, with its Mutes, whatever is looped or soloed" {
+  set_time_limit(120s)
+
+  // The second section has other lights and pitches, and the third mutes two streets.
+  var song = light_traffic([Vehicle.taxi; 5])
+  song.sections = [2, 1, 2].map(bars => Section { ..song.sections[0], bars })
+  make_wave(edit song.sections[1], :main)
+  song.sections[1].degrees.reverse()
+  for street in [Street.main, :mill] { song.sections[2].stream(street).is_muted = true }
+
+  tab = open_tab("/#{groove_code.encode(song)}")
+  pick_section(tab, 2)
+  for switch in ["Loop", "Solo"] { tab.click(switch) }
+  file = download_in(tab)
+  expect file.size == 44 + 4 * 441 * 1000
+
+  notes = score.forecast(score.warmed_up(song), song, 64 + 80)
+    .filter(note => not (note.step >= 64 + 48 and note.street is :main | :mill))
+  for crossing in Crossing.all {
+    pitch = song.sections[0].pitch(crossing, song.key)
+    expect steps_struck(file, pitch, 99)
+      == notes.filter(note => note.pitch == pitch).map(note => note.step - 64)
+  }
+}
+
+test "a recording lasts for the song's bars and two seconds more, even with Loop on" {
+  set_time_limit(120s)
+
+  morning = Preset.morning_commute.groove()
+  one_bar = Groove { ..morning, sections: [Section { ..morning.sections[0], bars: 1 }] }
+  (song, hundredths) = [(verse_and_chorus(), 1160), (morning, 2120), (one_bar, 440)][each(0..3)]
+  tab = open_tab("/#{groove_code.encode(song)}")
+  tab.click("Loop")
+  expect download_in(tab).size == 44 + 4 * 441 * hundredths
 }

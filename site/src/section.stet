@@ -16,7 +16,13 @@ pub type Bars = Int where 1 <= it <= longest_section
 
 // While the street is open, a car arrives on step `first`, and then every `interval` steps. While
 // it's muted, its cars drive on unheard.
-pub data Stream { vehicle: Vehicle, interval: Interval, first: Phase = 0, is_open: Bool = true, is_muted: Bool = false }
+pub data Stream {
+  vehicle: Vehicle,
+  interval: Interval,
+  first: Phase = 0,
+  is_open: Bool = true,
+  is_muted: Bool = false,
+}
 
 pub data Section {
   bars: Bars = 8,

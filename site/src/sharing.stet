@@ -23,11 +23,11 @@ pub action download_recording() {
   skip if running
 
   snapshot = copy studio.groove
-  bytes = await recording.record(snapshot) catch _ {
+  sound = await recording.record(snapshot) catch _ {
     return toasts.show("This browser couldn't record the groove.", kind: :error)
   }
 
-  Files.download(File([Uint8Array(bytes)], "green-wave-groove.wav", type: "audio/wav"))
+  Files.download(File([sound], "green-wave-groove.wav", type: "audio/wav"))
 }
 
 task open_link {

@@ -6,7 +6,7 @@ import ./groove_menu { GrooveMenu }
 import ./guide
 import ./music { Scale, letters }
 import ./player
-import ./recording { recorded_bars }
+import ./recording
 import ./sharing
 import ./slider { Slider }
 import ./studio
@@ -56,10 +56,22 @@ view ShareMenu() {
   <menus.Menu aria-busy={sharing.download_recording.running}>
     view label() { <Icon name={icons.share_2}/>"Share" }
     <menus.MenuItem on.click={sharing.copy_link()}>"Copy a link"</menus.MenuItem>
-    <menus.MenuItem on.click={sharing.download_recording()}>
-      "Download {recorded_bars} bars as WAV"
+    <menus.MenuItem
+      disabled={sharing.download_recording.running}
+      on.click={sharing.download_recording()}
+    >
+      "Download the song as WAV"
     </menus.MenuItem>
   </menus.Menu>
+}
+
+pub view RecordingProgress() {
+  if sharing.download_recording.running {
+    <label class="recording">
+      "Recording… {recording.percent_done}%"
+      <progress max="100" value={recording.percent_done}></progress>
+    </label>
+  }
 }
 
 view Feel() {

@@ -2,10 +2,9 @@
 
 const bytes_per_frame = 4
 
-pub fn encode(left: [F32], right: [F32], rate: u32) -> List<u8> {
-  require left.size == right.size
-
-  data_size = u32(left.size * bytes_per_frame)
+// A file is this, and then its frames.
+pub fn header(frame_count: Size, rate: u32) -> List<u8> {
+  data_size = u32(frame_count * bytes_per_frame)
   var file = List<u8>()
   file.extend("RIFF")
   file.put_le32(36 + data_size)
@@ -19,6 +18,13 @@ pub fn encode(left: [F32], right: [F32], rate: u32) -> List<u8> {
   file.put_le16(16)  // Bits in a sample.
   file.extend("data")
   file.put_le32(data_size)
+  file
+}
+
+pub fn frames(left: [F32], right: [F32]) -> List<u8> {
+  require left.size == right.size
+
+  var file = List<u8>()
   for i in 0..left.size {
     file.put_le16(quantize(left[i]))
     file.put_le16(quantize(right[i]))
