@@ -5,7 +5,7 @@ main {
   display: grid;
   grid-template: auto auto auto 1fr / minmax(0, 1fr) var(--panel-width);
   gap: 8px 12px;
-  max-width: max(1080px, (76dvh - 116px) * 32 / 19 + var(--panel-width) + 44px);
+  max-width: max(1040px, min(76dvh - 116px, 100dvh - 284px) * 32 / 19 + var(--panel-width) + 44px);
   min-height: min(100dvh, 64vw);
   margin: 0 auto;
   padding: 12px 16px;

@@ -1,7 +1,8 @@
-import test_tabs { BoundingBox, BrowserTab, css, open_tab, wait }
+import test_tabs { BrowserTab, css, open_tab, wait }
 import ./groove_code
 import ./listening { Listener, heard, heard_on }
 import ./presets { Preset }
+import ./songs { is_inside }
 import ./speaker { Speaker }
 
 with test_tabs, Speaker = Listener {}
@@ -120,13 +121,6 @@ test "a queue that runs off the map is counted there" {
 }
 
 const jammed_link = "/#g1-641491013134012f7147c157c101c98949a5e525d8a5357608410"
-
-fn is_inside(box: BoundingBox, outer: BoundingBox) -> Bool {
-  outer.x <= box.x
-    and box.x + box.width <= outer.x + outer.width
-    and outer.y <= box.y
-    and box.y + box.height <= outer.y + outer.height
-}
 
 test "all of the message about a jam shows at 1280 by 720, and so does one about a wave" {
   set_time_limit(120s)

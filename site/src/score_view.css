@@ -53,7 +53,8 @@ line { stroke: var(--line); vector-effect: non-scaling-stroke }
 line.bar { stroke: #46536f }
 
 @media (max-width: 600px) {
-  .score { --margin: 4.4rem }
+  .score { --margin: 4.4rem; min-height: 176px }
+  .bars div { flex-direction: column; min-height: 2lh }
 }
 
 /* The playhead is the right edge of a veil, which slides over the notes that have been played. */

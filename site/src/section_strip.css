@@ -9,17 +9,19 @@
   border-radius: 12px;
 }
 
-#sections { flex: 1 0 auto; display: flex; gap: 2px; max-width: 100% }
-.group { display: flex; align-items: center; gap: 4px }
+/* The tiles give up their room to the controls, and only then does the strip wrap. */
+#sections { flex: 99 0 auto; display: flex; gap: 2px }
+.group { flex: auto; display: flex; align-items: center; gap: 4px }
+.group :global(button) { flex: auto }
 
 .tile {
-  flex: 1 1 2.3rem;
+  container-type: inline-size;
+  flex: auto;
   display: grid;
   place-content: center;
   justify-items: center;
   gap: 2px;
-  width: 2.3rem;
-  min-width: 0;
+  width: 1.6rem;
   max-width: 5rem;
   min-height: 2rem;
   padding: 0;
@@ -35,7 +37,15 @@
 .place :global(svg) { width: 0.6rem; height: 0.6rem; fill: currentColor }
 .length { font-size: 0.6rem }
 
+@container (min-width: 3rem) {
+  .length { font-size: 0.7rem }
+}
+
+@container (max-width: 2.05rem) {
+  .unit { display: none }
+}
+
 label { gap: 5px; margin-inline: 2px 4px; font-size: 0.8rem }
 select, .group :global(button) { height: 2rem; min-height: 0; font-size: 0.8rem }
-select { width: 5.1rem; padding: 0 1.5rem 0 8px; background-position-x: right 6px }
+select { width: auto; padding: 0 1.7rem 0 8px }
 .group :global(.icon) { width: 1.75rem; min-width: 0; padding: 0 }

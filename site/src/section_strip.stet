@@ -51,11 +51,10 @@ pub view SectionStrip() {
 
 view Tile(place: Size, bars: Int) {
   live is_playing = player.place == place
-  live length = bars.with_noun("bar", "bars")
 
   <button
     class="plain tile"
-    aria-label="Section {place + 1}, {@length}"
+    aria-label="Section {place + 1}, {bars.with_noun("bar", "bars")}"
     aria-pressed={studio.place == place}
     aria-current={@is_playing}
     on.click={player.pick_section(place)}
@@ -63,7 +62,12 @@ view Tile(place: Size, bars: Int) {
     <span class="place">
       "{place + 1}" if @is_playing { <Icon name={icons.play}/> }
     </span>
-    <span class="length">{@length}</span>
+    <span class="length">
+      "{bars}"
+      <span class="unit">
+        if bars == 1 { " bar" } else { " bars" }
+      </span>
+    </span>
   </button>
 }
 

@@ -1,9 +1,10 @@
-import test_tabs { BrowserTab, css, open_tab, wait }
+import test_tabs { BoundingBox, BrowserTab, css, open_tab, wait }
 import ./groove_code
 import ./listening { Listener, heard, heard_on }
 import ./songs {
   add_copy, make_two_sections, set_length, bar_5, bars_1_and_2, bars_3_and_4, drawn_on_main,
-  open_song, paused_at, pick_section, playing, saved_song, selected, two_sections, verse_and_chorus,
+  is_inside, open_song, paused_at, pick_section, playing, saved_song, selected, two_sections,
+  verse_and_chorus,
 }
 import ./speaker { Speaker }
 
@@ -306,4 +307,50 @@ test "undoing a delete or an opening brings the whole song back, cued at section
   wait(5s)
   tab.click("Undo")
   expect lengths(tab) == "2 bars, 2 bars" and (selected(tab), playing(tab)) == (1, 1)
+}
+
+// Eight sections of 16 bars, with all three of the panel's messages.
+fn open_longest_song() -> BrowserTab {
+  tab = open_tab("/")
+  set_length(tab, 16)
+  tab.type("One every", "2")
+  tab.click("Make a green wave")
+  tab.click("Main & Mill")
+  tab.type("Green for", "5")
+  for _ in 0..7 { add_copy(tab) }
+  tab.click("Play")
+  pick_section(tab, 7)
+  tab.click("Pause")
+  expect tab.count(css(".elsewhere, .bottleneck, .jam")) == 3
+  tab
+}
+
+test "the longest song's strip, map, score and messages all show at 1280 by 720" {
+  set_time_limit(120s)
+  tab = open_longest_song()
+  tab.resize(1280, 720)
+  expect tab.bounding_box(css("html")).height == 720.0
+  window = BoundingBox { x: 0.0, y: 0.0, width: 1280.0, height: 720.0 }
+  for part in tab.bounding_boxes(css(".song, .map, .score")) { expect is_inside(part, window) }
+  for message in tab.bounding_boxes(css(".elsewhere, .bottleneck, .jam")) {
+    expect is_inside(message, tab.bounding_box(css(".panel")))
+    expect not message.overlaps(tab.bounding_box(css(".cars")))
+  }
+}
+
+test "on a phone, each of the longest song's sections and controls is in reach" {
+  set_time_limit(120s)
+  tab = open_longest_song()
+  tab.resize(each(390, 360), 800)
+  expect not tab.overflows_horizontally(css("html"))
+  controls = tab.bounding_boxes(css(".song :is(button, select, label)"))
+  expect controls.size == 15
+  for i, control in controls {
+    expect is_inside(control, tab.bounding_box(css(".song"))) and control.width >= 24.0
+    expect not controls[..i].any(other => other.overlaps(control))
+  }
+
+  for part in tab.bounding_boxes(css(".panel header > *")) {
+    expect is_inside(part, tab.bounding_box(css(".panel")))
+  }
 }

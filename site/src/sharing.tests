@@ -1,4 +1,5 @@
-import test_tabs { css, open_blank_tab, open_tab, role }
+import test_tabs { BrowserTab, css, open_blank_tab, open_tab, role }
+import ./songs { make_two_sections, saved_song, verse_and_chorus }
 
 with test_tabs
 
@@ -80,4 +81,34 @@ test "a save that can't be read gives the first preset" {
   tab.store(:local, "open-groove", `"g1-zz"`)
   tab.visit("/")
   expect tab.texts(css("#grooves")) == ["Morning Commute"]
+}
+
+fn copied_code(tab: BrowserTab) -> Text {
+  tab.click("Share")
+  tab.click("Copy a link")
+  link = tab.copied() else panic("nothing was copied")
+  link.cut('#').1 else panic("the link has no groove")
+}
+
+test "Morning Commute's link is what it always was" {
+  expect copied_code(open_tab("/")) == "g1-641491073134012f7147c157c109c98949a5e525d8a5357608410"
+}
+
+test "a song's link holds all of it, and is refused if it's cut short after any character" {
+  set_time_limit(120s)
+  tab = make_two_sections()
+  tab.click("Make a green wave")
+  code = copied_code(tab)
+
+  friend = open_tab("/", browser: "friend")
+  for size in 1..code.size {
+    friend.visit("/#{code.first_bytes(size)}")
+    expect friend.is_visible("That link doesn't hold a groove. It may have been cut short.")
+    expect friend.texts(css("#grooves")) == ["Morning Commute"]
+    friend.click("Dismiss")
+  }
+
+  friend.visit("/#{code}")
+  expect friend.texts(css("#grooves")) == ["Shared groove"]
+  expect saved_song(friend) == verse_and_chorus()
 }

@@ -1,5 +1,5 @@
 // Songs and steps that several files' tests use.
-import test_tabs { BrowserTab, css, open_tab }
+import test_tabs { BoundingBox, BrowserTab, css, open_tab }
 import ./groove { Groove }
 import ./groove_code
 import ./presets { Preset }
@@ -84,4 +84,11 @@ pub fn make_two_sections() -> BrowserTab {
   set_length(tab, 2)
   add_copy(tab)
   tab
+}
+
+pub fn is_inside(box: BoundingBox, outer: BoundingBox) -> Bool {
+  outer.x <= box.x
+    and box.x + box.width <= outer.x + outer.width
+    and outer.y <= box.y
+    and box.y + box.height <= outer.y + outer.height
 }
