@@ -1,7 +1,7 @@
 // A groove as it's being played: the traffic now, and the notes that it has made on this page.
 import ./groove { Groove }
 import ./scene { Movement, is_picture_of }
-import ./score { Note, is_sound_of, place_at, steps_per_page }
+import ./score { Note, is_sound_of, place_at, section_at, steps_per_page }
 import ./section { Section }
 import ./signal { steps_per_bar }
 import ./streets { Crossing, Street }
@@ -114,22 +114,20 @@ pub fn Performance.page_start(self) -> Int {
   max(@step() - 1, @start) / steps_per_page * steps_per_page
 }
 
-// The place of the section that's playing.
-pub fn Performance.place(self, groove: Groove, held: Size?) -> Size {
-  place_at(groove, max(@step(), @start), held)
-}
+// The place of the section that's playing, unless one is held.
+pub fn Performance.place(self, groove: Groove) -> Size { place_at(groove, max(@step(), @start)) }
 
 // The place of the section that begins on this step, if one does.
-pub fn Performance.beginning_on(self, groove: Groove, step: Size, held: Size?) -> Size? {
-  if @demand is :lone_car(_) or (held is not none and step > @start) { return none }
+pub fn Performance.beginning_on(self, groove: Groove, step: Size, is_looping: Bool) -> Size? {
+  if @demand is :lone_car(_) or (is_looping and step > @start) { return none }
   place = place_at(groove, step)
   is_first = (step - score.first_step(groove, place)) % (groove.bars() * steps_per_bar) == 0
   if is_first { place } else { none }
 }
 
 // Takes a step, and returns its notes.
-pub fn Performance.advance(edit self, groove: Groove, held: Size? = none) -> List<Note> {
-  spec section = groove.sections[place_at(groove, old @traffic.step, held)]
+pub fn Performance.advance(edit self, groove: Groove, held: Section? = none) -> List<Note> {
+  spec section = section_at(groove, old @traffic.step, held: held)
   claim is_step(old @traffic, @traffic, section, @demand) and @demand == old @demand
   claim is_sound_of(result, @traffic, section, groove.key)
 
@@ -143,7 +141,7 @@ pub fn Performance.advance(edit self, groove: Groove, held: Size? = none) -> Lis
     is_true_to_panel(self, section, street)
   }
 
-  playing = groove.sections[place_at(groove, @traffic.step, held)]
+  playing = section_at(groove, @traffic.step, held: held)
   before = copy @traffic
   @traffic.advance(playing, demand: @demand)
   @movements = scene.movements(before, @traffic)
@@ -197,7 +195,7 @@ proof fn step_keeps_it_true(before: Performance, after: Performance, section: Se
 }
 
 // The current page's notes: those that were played, and those to come if nothing is changed.
-pub fn Performance.page(self, groove: Groove, held: Size? = none) -> List<Note> {
+pub fn Performance.page(self, groove: Groove, held: Section? = none) -> List<Note> {
   (start, end) = (@page_start(), @page_start() + steps_per_page)
   @played.filter(note => start <= note.step < end)
     + score.forecast(@traffic, groove, end, demand: @demand, held: held)

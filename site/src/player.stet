@@ -3,6 +3,7 @@ import ./groove { Arrangement, Groove }
 import ./library { Kept }
 import ./performance { Performance }
 import ./score { Note }
+import ./section { Section }
 import ./speaker { Speaker, seconds_now }
 import ./streets { Street }
 import ./studio { Deed }
@@ -24,10 +25,10 @@ var parked: Parked? = none
 pub live has_lone_car = @parked is not none
 
 // A lone car, like a loop, has the selected section throughout.
-pub live held: Size? = if @is_looping or @has_lone_car { studio.place } else { none }
+live held: Section? = if @is_looping or @has_lone_car { studio.section } else { none }
 
 // The section that's playing, and its place.
-pub live place = @show.place(studio.groove, @held)
+pub live place = if @held is none { @show.place(studio.groove) } else { studio.place }
 pub live section = studio.groove.sections[@place]
 
 pub live page = @show.page(studio.groove, held: @held)

@@ -104,14 +104,20 @@ pub fn first_step(groove: Groove, place: Size) -> Size {
   steps_per_page + groove.first_bar(place) * steps_per_bar
 }
 
-// The place of the section that a step uses. One that's `held` never ends.
-pub fn place_at(groove: Groove, step: Size, held: Size? = none) -> Size {
-  if held is some(place) { return place }
+// The place of the section that a step uses, as the song is written.
+pub fn place_at(groove: Groove, step: Size) -> Size {
+  claim result < groove.sections.size
+
   if step < steps_per_page {
     0
   } else {
     groove.place_of_bar((step - steps_per_page) / steps_per_bar)
   }
+}
+
+// A section that's `held` never ends.
+pub fn section_at(groove: Groove, step: Size, held: Section? = none) -> Section {
+  held else groove.sections[place_at(groove, step)]
 }
 
 // The notes that will sound before step `end`, if the groove stays as it is.
@@ -120,11 +126,11 @@ pub fn forecast(
   groove: Groove,
   end: Int,
   demand: Demand = :streams,
-  held: Size? = none,
+  held: Section? = none,
 ) -> List<Note> {
   var future = copy traffic, notes = List<Note>()
   while future.step < end {
-    section = groove.sections[place_at(groove, future.step, held)]
+    section = section_at(groove, future.step, held: held)
     future.advance(section, demand: demand)
     notes.append(notes_of(future, section, groove.key))
   }
@@ -135,7 +141,7 @@ pub fn forecast(
 // The traffic after a page has gone by unheard, so that a groove starts with cars on every block.
 pub fn warmed_up(groove: Groove, steps: Int = steps_per_page) -> Traffic {
   var town = Traffic.empty()
-  for step in 0..steps { town.advance(groove.sections[place_at(groove, step)]) }
+  for step in 0..steps { town.advance(section_at(groove, step)) }
   town
 }
 

@@ -25,7 +25,7 @@ pub view ScoreView() {
 }
 
 view Bar(step: Size) {
-  live beginning = player.show.beginning_on(studio.groove, step, player.held)
+  live beginning = player.show.beginning_on(studio.groove, step, player.is_looping)
 
   <div class.begins={@beginning is not none}>
     <span>"Bar {(step - steps_per_page) / steps_per_bar + 1}"</span>
