@@ -1,7 +1,7 @@
 // A groove as it's being played: the traffic now, and the notes that it has made on this page.
 import ./groove { Groove }
 import ./scene { Movement, is_picture_of }
-import ./score { Note, is_sound_of, place_at, section_at, steps_per_page }
+import ./score { Note, is_sound_of, place_at, section_at, steps_per_page, written_notes }
 import ./section { Section }
 import ./signal { steps_per_bar }
 import ./streets { Crossing, Street }
@@ -23,15 +23,25 @@ pub type Performance {
 // Cues the section at this place, with the traffic that playing from bar 1 would have there.
 pub fn Performance.new(groove: Groove, place: Size = 0) -> Performance {
   require place < groove.sections.size
-  claim result.demand == :streams
+  claim result.is_as_written(groove) and result.traffic.step == score.first_step(groove, place)
+  claim result.place(groove) == place
 
   start = score.first_step(groove, place)
   town = score.warmed_up(groove, steps: start - steps_per_page)
   var show = Performance { movements: scene.movements(town, town), traffic: town, start }
 
   // The score needs the notes of the last page's worth of steps.
-  for _ in 0..steps_per_page { _ = show.advance(groove) }
+  for done in 0..steps_per_page {
+    invariant show.is_as_written(groove) and show.traffic.step == start - steps_per_page + done
+
+    _ = show.advance(groove)
+  }
+
   show
+}
+
+spec fn Performance.is_as_written(self, groove: Groove) -> Bool {
+  @demand == :streams and score.is_as_written(@traffic, groove)
 }
 
 // The street's first car, with the whole town to itself.
@@ -131,6 +141,11 @@ pub fn Performance.advance(edit self, groove: Groove, held: Section? = none) -> 
   claim is_step(old @traffic, @traffic, section, @demand) and @demand == old @demand
   claim is_sound_of(result, @traffic, section, groove.key)
 
+  // Left alone, a song plays the same notes on the same steps, wherever it was cued.
+  claim if held is none and (old self).is_as_written(groove) {
+    @is_as_written(groove) and result == written_notes(groove, old @traffic.step, @traffic.step)
+  }
+
   // On a green wave, the lone car never stops.
   claim if @demand is :lone_car(street) and is_wave(section, street) {
     if is_on_time(old self, section, street) { is_on_time(self, section, street) }
@@ -196,6 +211,12 @@ proof fn step_keeps_it_true(before: Performance, after: Performance, section: Se
 
 // The current page's notes: those that were played, and those to come if nothing is changed.
 pub fn Performance.page(self, groove: Groove, held: Section? = none) -> List<Note> {
+  claim if held is none and @is_as_written(groove) {
+    result
+      == @played.filter(note => @page_start() <= note.step < @page_start() + steps_per_page)
+        + written_notes(groove, @traffic.step, @page_start() + steps_per_page)
+  }
+
   (start, end) = (@page_start(), @page_start() + steps_per_page)
   @played.filter(note => start <= note.step < end)
     + score.forecast(@traffic, groove, end, demand: @demand, held: held)

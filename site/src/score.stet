@@ -100,6 +100,7 @@ pub fn notes_of(traffic: Traffic, section: Section, key: Key) -> List<Note> {
 // The step on which a section first begins. A page goes by unheard before bar 1.
 pub fn first_step(groove: Groove, place: Size) -> Size {
   require place <= groove.sections.size
+  claim result >= steps_per_page
 
   steps_per_page + groove.first_bar(place) * steps_per_bar
 }
@@ -120,6 +121,34 @@ pub fn section_at(groove: Groove, step: Size, held: Section? = none) -> Section 
   held else groove.sections[place_at(groove, step)]
 }
 
+// The traffic before a step, if the song is played from its start and left alone.
+spec fn written_traffic(groove: Groove, step: Size) -> Traffic? {
+  decreases step
+
+  if step == 0 { return Traffic.empty() }
+  advanced(try written_traffic(groove, step - 1), section_at(groove, step - 1))
+}
+
+// Only proofs call this. They read it as none if a counter overflows.
+fn advanced(take town: Traffic, section: Section) -> Traffic? {
+  town.advance(section)
+  town
+}
+
+pub spec fn is_as_written(traffic: Traffic, groove: Groove) -> Bool {
+  identical(written_traffic(groove, traffic.step), some(traffic))
+}
+
+// The notes that it then plays, on the steps from `from` until `end`.
+pub spec fn written_notes(groove: Groove, from: Size, end: Int) -> [Note] {
+  decreases max(end, 0)
+
+  if end <= from { return [] }
+  after = Size.of(end) else return []
+  town = written_traffic(groove, after) else return []
+  written_notes(groove, from, end - 1) + notes_of(town, section_at(groove, after - 1), groove.key)
+}
+
 // The notes that will sound before step `end`, if the groove stays as it is.
 pub fn forecast(
   traffic: Traffic,
@@ -128,8 +157,16 @@ pub fn forecast(
   demand: Demand = :streams,
   held: Section? = none,
 ) -> List<Note> {
+  spec is_left_alone = demand == :streams and held is none and is_as_written(traffic, groove)
+  claim if is_left_alone { result == written_notes(groove, traffic.step, end) }
+
   var future = copy traffic, notes = List<Note>()
   while future.step < end {
+    invariant traffic.step <= future.step <= max(end, traffic.step)
+    invariant if is_left_alone {
+      is_as_written(future, groove) and notes == written_notes(groove, traffic.step, future.step)
+    }
+
     section = section_at(groove, future.step, held: held)
     future.advance(section, demand: demand)
     notes.append(notes_of(future, section, groove.key))
@@ -139,9 +176,16 @@ pub fn forecast(
 }
 
 // The traffic after a page has gone by unheard, so that a groove starts with cars on every block.
-pub fn warmed_up(groove: Groove, steps: Int = steps_per_page) -> Traffic {
+pub fn warmed_up(groove: Groove, steps: Size = steps_per_page) -> Traffic {
+  claim is_as_written(result, groove) and result.step == steps
+
   var town = Traffic.empty()
-  for step in 0..steps { town.advance(section_at(groove, step)) }
+  for step in 0..steps {
+    invariant is_as_written(town, groove) and town.step == step
+
+    town.advance(section_at(groove, step))
+  }
+
   town
 }
 
