@@ -1,6 +1,9 @@
+import random
 import test_tabs { BoundingBox, BrowserTab, css, open_tab, wait }
+import ./groove { Groove }
 import ./groove_code
 import ./listening { Listener, heard, heard_on }
+import ./score
 import ./songs {
   add_copy, make_two_sections, set_length, bar_5, bars_1_and_2, bars_3_and_4, drawn_on_main,
   is_inside, open_song, paused_at, pick_section, playing, saved_song, selected, two_sections,
@@ -353,4 +356,75 @@ test "on a phone, each of the longest song's sections and controls is in reach" 
   for part in tab.bounding_boxes(css(".panel header > *")) {
     expect is_inside(part, tab.bounding_box(css(".panel")))
   }
+}
+
+test "after a trip in another section, the song goes on from where it waited" {
+  tab = open_song(verse_and_chorus())
+  tab.click("Play")
+  wait(4750ms)
+  pick_section(tab, 2)
+  tab.click("Send a lone car")
+  wait(500ms)
+  pick_section(tab, 1)
+  expect playing(tab) == 1 and tab.count(css(".elsewhere")) == 0
+  tab.click("Back to the traffic")
+  wait(4750ms)
+  expect heard_on(:main) == "{bars_1_and_2} {bars_3_and_4}"
+}
+
+const edits: List<Text> = [
+  "Move the section earlier", "Move the section later", "Add a copy of the section",
+  "Remove the section", "Section length", "Shuffle the lights", "Mute",
+]
+
+const other_controls: List<Text> = ["Undo", "Undo", "Redo", "Loop", "Play from here"]
+
+// An edit, with the song and the selected section on either side of it.
+data Edit { before: (Groove, Int), after: (Groove, Int) }
+
+test "whatever is done to a song, Undo and Redo retrace it, and a cue plays what's saved" {
+  set_time_limit(120s)
+  tab = open_song(verse_and_chorus())
+  tab.reload()
+  var dice = random.new(each(0..4)), done = List<Edit>(), undone = List<Edit>()
+  controls = edits + other_controls
+  for _ in 0..40 {
+    if dice.chance(0.4) {
+      pick_section(tab, 1 + dice.below(saved_song(tab).sections.size))
+    }
+
+    control = controls[dice.below(controls.size)]
+    if tab.is_disabled(control) { continue }
+
+    before = (saved_song(tab), selected(tab))
+    if control == "Section length" {
+      set_length(tab, 1 + before.0.sections[before.1 - 1].bars % 3)
+    } else {
+      tab.click(control)
+    }
+
+    after = (saved_song(tab), selected(tab))
+    if edits.has(control) {
+      done.push(Edit { before, after })
+      undone.clear()
+    } else if control == "Undo" {
+      undone.push(done.pop() else panic("there was nothing to undo"))
+      expect undone.last()?.before == after
+    } else if control == "Redo" {
+      done.push(undone.pop() else panic("there was nothing to redo"))
+      expect done.last()?.after == after
+    } else {
+      expect after == before and playing(tab) == after.1
+    }
+
+    if tab.is_checked("Loop") { expect playing(tab) == after.1 }
+  }
+
+  (song, earlier) = (saved_song(tab), heard().size)
+  start = 64 + 16 * song.lengths()[..selected(tab) - 1].sum()
+  tab.click("Play from here")
+  wait(2600ms)
+  expect heard()[earlier..].filter(note => note.step < start + 16)
+    == score.forecast(score.warmed_up(song), song, start + 16)
+      .filter(note => note.step >= start and not note.is_muted)
 }
