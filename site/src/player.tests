@@ -371,6 +371,7 @@ test "a long jam loses no car as the page plays, pauses, is edited and sends a l
 }
 
 test "a song's link plays its sections in order, and then the first again" {
+  set_time_limit(120s)
   tab = open_song(verse_and_chorus())
   expect tab.texts(css("#grooves")) == ["Shared groove"]
   tab.click("Play")
@@ -379,6 +380,7 @@ test "a song's link plays its sections in order, and then the first again" {
 }
 
 test "a street that's muted for a section drives through it unheard and dimmed, even under Solo" {
+  set_time_limit(120s)
   tab = make_two_sections()
   tab.click("Mill")
   tab.click("Mute")

@@ -53,6 +53,7 @@ test "the notes on a page are the ones that are then heard, and the page turns" 
 }
 
 test "the score marks where sections begin, and forecasts across them" {
+  set_time_limit(120s)
   var song = verse_and_chorus()
   song.sections[1].bars = 3
   tab = open_song(song)

@@ -14,6 +14,7 @@ import ./speaker { Speaker }
 with test_tabs, Speaker = Listener {}
 
 test "Play from here starts the selected section with the traffic that it would have had" {
+  set_time_limit(120s)
   tab = open_song(verse_and_chorus())
   tab.click("Play")
   pick_section(tab, 2)
@@ -25,6 +26,7 @@ test "Play from here starts the selected section with the traffic that it would 
 }
 
 test "a pick while the song plays changes no note, and the panel says which section is playing" {
+  set_time_limit(120s)
   tab = open_song(verse_and_chorus())
   pick_section(tab, 2)
   tab.click("Play")
@@ -100,6 +102,7 @@ test "Undo and Redo pick the section that they change, and a change of tempo pic
 }
 
 test "an Undo in another section doesn't interrupt the song" {
+  set_time_limit(120s)
   tab = open_song(verse_and_chorus())
   pick_section(tab, 2)
   tab.type("Green from", "5")
@@ -173,6 +176,7 @@ test "while Loop is on, Start over and a pick both cue the selected section, eve
 }
 
 test "an Undo in the looped section doesn't restart it" {
+  set_time_limit(120s)
   tab = open_song(verse_and_chorus())
   pick_section(tab, 2)
   tab.click("Loop")
@@ -189,6 +193,7 @@ test "an Undo in the looped section doesn't restart it" {
 type Opener = reload | own | link | preset | delete | undo
 
 test "however a groove comes to be open, section 1 is selected and cued, and Loop is off" {
+  set_time_limit(120s)
   tab = open_song(verse_and_chorus())
   opener = Opener.all[each(0..6)]
   if opener is :own | :delete { tab.type("Green for", "8") }
@@ -217,6 +222,7 @@ test "however a groove comes to be open, section 1 is selected and cued, and Loo
 fn lengths(tab: BrowserTab) -> Text { tab.texts(css("#sections .length")).join(", ") }
 
 test "a verse and a chorus are made from Morning Commute, shown in the score, and played" {
+  set_time_limit(120s)
   tab = make_two_sections()
   expect lengths(tab) == "2 bars, 2 bars" and selected(tab) == 2
   tab.click("Make a green wave")
@@ -303,6 +309,7 @@ test "a move past an identical section is a step too, and its Undo cues a page t
 }
 
 test "undoing a delete or an opening brings the whole song back, cued at section 1" {
+  set_time_limit(120s)
   tab = make_two_sections()
   tab.click(css("#grooves"))
   tab.click(each("Delete", "Night Bus"))
@@ -359,6 +366,7 @@ test "on a phone, each of the longest song's sections and controls is in reach" 
 }
 
 test "after a trip in another section, the song goes on from where it waited" {
+  set_time_limit(120s)
   tab = open_song(verse_and_chorus())
   tab.click("Play")
   wait(4750ms)

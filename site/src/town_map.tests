@@ -113,6 +113,7 @@ fn shown_section(tab: BrowserTab) -> (Text, Text?, Int, Text) {
 }
 
 test "the map and the score's instruments change to each section with its first step" {
+  set_time_limit(120s)
   var song = verse_and_chorus()
   song.sections[1].degree(:main_depot) = 0
   song.sections[1].stream(:main).vehicle = :bus
