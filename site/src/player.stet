@@ -88,22 +88,12 @@ pub fn go_forward() { follow_history(() => studio.go_forward()) }
 
 // Takes a step through the history. The traffic drives on unless that calls for a cue.
 fn follow_history(take_step: fn() -> Deed?) {
-  (lengths, selected) = (studio.groove.lengths(), studio.place)
+  selected = studio.place
   deed = take_step() else return
-
-  // Sections may have changed their order and still have the same lengths.
-  is_rearranged = match deed {
-    :arrangement(_, _) => true
-    :opening => lengths.size > 1 or studio.groove.lengths() != lengths
-    else => false
-  }
-
-  if deed == :opening and @is_looping {
-    set_looping(false)
-  } else if is_rearranged {
-    cue(studio.place)
-  } else if studio.place != selected {
-    pick_section(studio.place)
+  match deed {
+    :opening => start_groove()
+    :arrangement(_, _) => cue(studio.place)
+    else => if studio.place != selected { pick_section(studio.place) }
   }
 }
 

@@ -415,3 +415,37 @@ test "a lone car has the selected section's lights, is heard despite Mute, and t
   expect heard_on(:main) == "{wave_tune(:main)} 16:E4 28:A4 40:D5 52:C5"
   expect paused_at(tab) == 1 and tab.is_visible("Send a lone car")
 }
+
+fn choose_groove(tab: BrowserTab, item: Str) {
+  tab.click(css("#grooves"))
+  tab.click(item)
+}
+
+test "an opening that's undone brings back the earlier preset with its own traffic" {
+  tab = open_tab("/")
+  tab.set_frame_rate(15)
+  choose_groove(tab, "Night Bus")
+  tab.click("Undo")
+  tab.click("Play")
+  wait(2350ms)
+  expect heard_on(:main) == "0:E4 2:E4 4:C5 5:C5 8:D5 9:D5 12:A4 13:A4"
+}
+
+test "undoing or redoing an opening or a delete ends a trip, and starts that groove afresh" {
+  set_time_limit(120s)
+  tab = open_tab("/")
+  tab.set_frame_rate(15)
+  choose_groove(tab, "Night Bus")
+  tab.type("Green from", "5")
+  choose_groove(tab, each("Rush Hour", "Delete"))
+  for button in ["Undo", "Redo"] {
+    tab.click("Send a lone car")
+    tab.click(button)
+    expect tab.is_visible("Send a lone car")
+    earlier = heard().size
+    wait(3s)
+    groove = songs.saved_song(tab)
+    expect heard()[earlier..].filter(note => note.step < 80)
+      == score.forecast(score.warmed_up(groove), groove, 80)
+  }
+}
