@@ -1,6 +1,8 @@
 import test_tabs { BrowserTab, css, open_tab, wait }
-import ./listening { Listener, heard }
-import ./songs { bars_1_and_2, bars_3_and_4, drawn_on_main, open_song, verse_and_chorus }
+import ./listening { Listener, heard, heard_on }
+import ./songs {
+  bars_1_and_2, bars_3_and_4, drawn_on_main, open_song, verse_and_chorus, verse_and_chorus_code,
+}
 import ./speaker { Speaker }
 
 with test_tabs, Speaker = Listener {}
@@ -64,4 +66,18 @@ test "the score marks where sections begin, and forecasts across them" {
   expect tab.texts(css(".begins > *")) == ["Bar 6", "Section 1", "Bar 8", "Section 2"]
   tab.click("Send a lone car")
   expect tab.count(css(".begins")) == 0
+}
+
+test "while Loop is on, the score forecasts the looped section, and not the next" {
+  set_time_limit(120s)
+  tab = open_tab("/#{verse_and_chorus_code}")
+  tab.set_frame_rate(15)
+  expect drawn_on_main(tab) == "{bars_1_and_2} {bars_3_and_4}"
+  tab.click("Loop")
+  looped = "{bars_1_and_2} 32:E4 34:E4 36:C5 37:C5 40:D5 41:D5 44:A4 45:A4 "
+    + "48:E4 50:E4 52:C5 53:C5 56:D5 57:D5 60:A4 61:A4"
+  expect drawn_on_main(tab) == looped
+  tab.click("Play")
+  wait(9550ms)
+  expect heard_on(:main) == looped
 }

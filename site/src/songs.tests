@@ -29,6 +29,10 @@ pub const bars_3_and_4 =
 
 pub const bar_5 = "64:A4 66:E4 68:C5 72:D5 76:A4"
 
+pub const verse_and_chorus_code = "g2-6414912"
+  + "1073134012f7147c157c109c98949a5e525d8a5357608410"
+  + "1073134012f7147c157c1a90969c9a5e525d8a5357608410"
+
 pub fn open_song(song: Groove) -> BrowserTab {
   tab = open_tab("/#{groove_code.encode(song)}")
   tab.set_frame_rate(15)
