@@ -11,9 +11,10 @@ must only panic explicitly
 
 // The first layout holds just one section of 8 bars, and is still used wherever it will do. The
 // second adds the number of sections, so that a code can't be cut between two, their lengths, and
-// Mute.
+// Mute. The third adds each section's pins, and is used only if there are any.
 const plain_prefix = "g1-"
 const song_prefix = "g2-"
+const pinned_prefix = "g3-"
 const plain_bars = 8
 
 fn is_plain(groove: Groove) -> Bool {
@@ -23,12 +24,17 @@ fn is_plain(groove: Groove) -> Bool {
 pub fn encode(groove: Groove) -> Text {
   shared =
     groove.tempo.hex(2) + groove.swing.hex(2) + digits([groove.key.root, Int(groove.key.scale)])
-  if is_plain(groove) {
+  has_pins = groove.sections.any(it => it.pins.has(true))
+  if is_plain(groove) and not has_pins {
     return "{plain_prefix}{shared}{settings_of(groove.sections[0])}"
   }
 
-  var code = "{song_prefix}{shared}{groove.sections.size}"
-  for section in groove.sections { code += digits([section.bars - 1]) + settings_of(section) }
+  var code = "{if has_pins { pinned_prefix } else { song_prefix }}{shared}{groove.sections.size}"
+  for section in groove.sections {
+    code += digits([section.bars - 1]) + settings_of(section)
+    if has_pins { code += digits(section.pins.map(it => Int(it))) }
+  }
+
   code
 }
 
@@ -48,10 +54,9 @@ fn digits(numbers: [Int]) -> Text { numbers.map(number => number.hex(1)).join(""
 
 // Returns none for any text that `encode` doesn't write.
 pub fn decode(code: Str) -> Groove? {
-  is_song = code.starts_with(song_prefix)
-  var reader = Reader {
-    text: try code.strip_prefix(if is_song { song_prefix } else { plain_prefix }),
-  }
+  prefix = try [plain_prefix, song_prefix, pinned_prefix].first_where(it => code.starts_with(it))
+  (is_song, has_pins) = (prefix != plain_prefix, prefix == pinned_prefix)
+  var reader = Reader { text: code, at: prefix.size }
 
   tempo = try Tempo.of(try reader.two_digits())
   swing = try Percent.of(try reader.two_digits())
@@ -62,7 +67,7 @@ pub fn decode(code: Str) -> Groove? {
   var sections = List<Section>()
   for _ in 0..count {
     bars = if is_song { try Bars.of(1 + (try reader.digit())) } else { plain_bars }
-    sections.push(try reader.section(bars))
+    sections.push(try reader.section(bars, has_pins))
   }
 
   found = Groove { tempo, swing, key, sections }
@@ -82,14 +87,18 @@ fn Reader.two_digits(edit self) -> Int? {
   16 * high + (try @digit())
 }
 
-// Every part of this is replaced.
+// It has no pins, and every other part of it is replaced.
 const blank_section = Preset.morning_commute.groove().sections[0]
 
-fn Reader.section(edit self, bars: Bars) -> Section? {
+fn Reader.section(edit self, bars: Bars, has_pins: Bool) -> Section? {
   var found = Section { ..blank_section, bars }
   for edit stream in found.streams { stream = try @stream() }
   for edit timing in found.signals { timing = try @signal() }
   for edit degree in found.degrees { degree = try Degree.of(try @digit()) }
+  if has_pins {
+    for edit is_pinned in found.pins { is_pinned = (try @digit()) == 1 }
+  }
+
   found
 }
 

@@ -1,5 +1,5 @@
-// One section of a groove: the signals' timing, the crossings' pitches, and the stream of cars that
-// enters each street.
+// One section of a groove: the signals' timing and pins, the crossings' pitches, and the stream of
+// cars that enters each street.
 import ./music { Degree, Key }
 import ./signal { GreenLength, Phase, Signal }
 import ./streets { Crossing, Street, crossing_count, street_count }
@@ -29,6 +29,8 @@ pub data Section {
   streams: [Stream; street_count],
   signals: [Signal; crossing_count],
   degrees: [Degree; crossing_count],
+  // No edit changes a pinned signal.
+  pins: [Bool; crossing_count] = [false; crossing_count],
 }
 
 // One street's share of a signal.
@@ -41,6 +43,7 @@ pub fn Stream.arrives_on(self, step: Size) -> Bool {
 pub fn Section.stream(self, street: Street) -> edit Stream { @streams[Int(street)] }
 pub fn Section.signal(self, crossing: Crossing) -> Signal { @signals[Int(crossing)] }
 pub fn Section.degree(self, crossing: Crossing) -> edit Degree { @degrees[Int(crossing)] }
+pub fn Section.is_pinned(self, crossing: Crossing) -> edit Bool { @pins[Int(crossing)] }
 pub fn Section.pitch(self, crossing: Crossing, key: Key) -> Int { key.pitch(@degree(crossing)) }
 
 // The streets that a car arrives on in this step.

@@ -33,6 +33,11 @@ pub const verse_and_chorus_code = "g2-6414912"
   + "1073134012f7147c157c109c98949a5e525d8a5357608410"
   + "1073134012f7147c157c1a90969c9a5e525d8a5357608410"
 
+pub fn without_pins(take groove: Groove) -> Groove {
+  for edit section in groove.sections { section.pins.fill(false) }
+  groove
+}
+
 pub fn open_song(song: Groove) -> BrowserTab {
   tab = open_tab("/#{groove_code.encode(song)}")
   tab.set_frame_rate(15)
