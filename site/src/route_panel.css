@@ -48,7 +48,7 @@ label:has(+ label > [role=switch]) { margin-right: 8px }
 /* In a window that's too short for the whole panel, the controls scroll and the warnings stay. */
 .warnings { position: sticky; bottom: 0; padding: 0 16px; background: var(--ground) }
 .warnings p { padding-bottom: 6px; font-size: 0.8rem; line-height: 1.3 }
-.bottleneck { color: var(--warning) }
+.bottleneck, .blocked { color: var(--warning) }
 .jam { color: var(--red) }
 
 @media (min-width: 941px) and (max-height: 800px) {

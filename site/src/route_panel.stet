@@ -12,7 +12,7 @@ import ./streets { Crossing, Street }
 import ./studio
 import ./timing_chart { TimingChart }
 import ./vehicle { Vehicle }
-import ./wave { bottleneck, is_wave, lone_trip, stop_count }
+import ./wave { bottleneck, is_wave, lone_trip, pins_in_the_way, stop_count }
 
 pub view RoutePanel() {
   <aside class="panel street-{studio.route.name}" aria-label="Route">
@@ -70,7 +70,9 @@ view Lights(street: Street) {
     <div class="actions">
       <button
         class="primary"
-        disabled={is_wave(studio.section, street)}
+        disabled={
+          is_wave(studio.section, street) or not pins_in_the_way(studio.section, street).is_empty()
+        }
         on.click={studio.make_wave()}
       >
         <Icon name={icons.waves}/>"Make a green wave"
@@ -193,6 +195,7 @@ view Cars(street: Street) {
 // These come last, so that a control doesn't move while it's being dragged.
 view Warnings(street: Street) {
   live waiting = player.show.traffic.lane(street).waiting
+  live to_unpin = pins_in_the_way(studio.section, street).map(it => it.title())
 
   <div class="warnings">
     <div role="status">
@@ -201,6 +204,9 @@ view Warnings(street: Street) {
           "Groups may split at {narrow.crossing.title()}, which is green for "
           "{narrow.length.with_noun("step", "steps")} against {narrow.first_length} at the first light."
         </p>
+      }
+      if not @to_unpin.is_empty() {
+        <p class="blocked">"To make a green wave, unpin {@to_unpin.join(", ")}."</p>
       }
     </div>
     if @waiting > 0 {

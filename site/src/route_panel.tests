@@ -2,7 +2,7 @@ import test_tabs { BrowserTab, css, open_tab, wait }
 import ./groove_code
 import ./listening { Listener, heard, heard_on }
 import ./presets { Preset }
-import ./songs { is_inside }
+import ./songs { is_inside, open_song, saved_song, with_pins }
 import ./speaker { Speaker }
 
 with test_tabs, Speaker = Listener {}
@@ -236,4 +236,31 @@ test "the verdict and the map's band follow the selected route" {
   tab.type("First car on", "1")
   expect tab.texts(css(".verdict")) == ["A lone car stops at 1 of {lights} lights, for 2 steps."]
   expect tab.count(band) == 0 and tab.count(css(".strip .wait")) == 1
+}
+
+test "a wave that would move a pinned light is refused on both its streets, and the panel says why" {
+  groove = with_pins([:main_depot, :main_garden])
+  tab = open_song(groove)
+  for (route, lights) in [("Main", "Main & Depot, Main & Garden"), ("Depot", "Main & Depot")] {
+    tab.click(route)
+    expect tab.is_disabled("Make a green wave")
+    expect tab.texts(css(".blocked")) == ["To make a green wave, unpin {lights}."]
+    tab.press("w")
+    expect saved_song(tab) == groove and tab.texts(css("#grooves")) == ["Shared groove"]
+  }
+
+  tab.click("Mill")
+  expect tab.is_enabled("Make a green wave") and tab.count(css(".blocked")) == 0
+}
+
+// Main & Depot is 7 cells along, and opens on step 1.
+test "a wave is made round a pinned light that already opens as the first car arrives" {
+  tab = open_song(with_pins([:main_depot]))
+  tab.type("First car on", "11")
+  expect tab.is_disabled("Make a green wave")
+  tab.type("First car on", "10")
+  expect tab.count(css(".blocked")) == 0
+  tab.click("Make a green wave")
+  expect tab.texts(css(".verdict")) == ["A lone car rolls through all 4 lights."]
+  expect tab.texts(css(".crossing .reading")) == ["E4", "step 1", "9 steps"]
 }

@@ -56,6 +56,13 @@ pub fn Section.green(self, crossing: Crossing, street: Street) -> Green {
   Green { start: timing.green_start(axis), length: timing.green_length(axis) }
 }
 
+// Each light that was pinned has the greens that it had, on both of its streets.
+pub spec fn keeps_pinned_lights(before: Section, after: Section) -> Bool {
+  every crossing: Crossing {
+    if before.is_pinned(crossing) { after.signal(crossing) == before.signal(crossing) }
+  }
+}
+
 pub fn Section.set_green(edit self, crossing: Crossing, street: Street, green: Green) {
   claim @green(crossing, street) == green
 

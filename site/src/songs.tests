@@ -4,6 +4,7 @@ import ./groove { Groove }
 import ./groove_code
 import ./presets { Preset }
 import ./section { Section }
+import ./streets { Crossing }
 import ./wave { make_wave }
 
 // Morning Commute, twice over for two bars.
@@ -32,6 +33,13 @@ pub const bar_5 = "64:A4 66:E4 68:C5 72:D5 76:A4"
 pub const verse_and_chorus_code = "g2-6414912"
   + "1073134012f7147c157c109c98949a5e525d8a5357608410"
   + "1073134012f7147c157c1a90969c9a5e525d8a5357608410"
+
+// Morning Commute, with these lights pinned.
+pub fn with_pins(crossings: [Crossing]) -> Groove {
+  var groove = Preset.morning_commute.groove()
+  for crossing in crossings { groove.sections[0].is_pinned(crossing) = true }
+  groove
+}
 
 pub fn without_pins(take groove: Groove) -> Groove {
   for edit section in groove.sections { section.pins.fill(false) }

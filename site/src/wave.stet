@@ -1,5 +1,5 @@
 // Green waves, and the trip of a lone car, which shows whether a route has one.
-import ./section { Green, Section }
+import ./section { Green, Section, keeps_pinned_lights }
 import ./score { steps_per_page }
 import ./signal { Phase, longest_green, phase_of, steps_per_bar }
 import ./streets { Crossing, Street }
@@ -25,9 +25,30 @@ fn due_at(section: Section, street: Street, crossing: Crossing) -> Phase {
   phase_of(section.stream(street).first + crossing.cell_on(street))
 }
 
-// Offsets the route's lights into a green wave.
+// The pinned lights that a wave would have to move, in the order that a car meets them.
+pub fn pins_in_the_way(section: Section, street: Street) -> List<Crossing> {
+  claim every crossing: Crossing {
+    result.has(crossing) == is_in_the_way(section, street, crossing)
+  }
+
+  street.crossings().filter(
+    it => section.is_pinned(it) and section.green(it, street).start != due_at(section, street, it)
+  )
+}
+
+spec fn is_in_the_way(section: Section, street: Street, crossing: Crossing) -> Bool {
+  arrival = section.stream(street).first + crossing.cell_on(street)
+  crossing.is_on(street)
+    and section.is_pinned(crossing)
+    and section.green(crossing, street).start != arrival % steps_per_bar
+}
+
+// Offsets the route's lights into a green wave. Part of a wave could still stop the car, so this
+// does nothing if a pinned light is in the way.
 pub fn make_wave(edit section: Section, street: Street) {
-  claim is_wave(section, street)
+  spec is_blocked = any crossing: Crossing { is_in_the_way(old section, street, crossing) }
+  claim if is_blocked { identical(section, old section) } else { is_wave(section, street) }
+  claim keeps_pinned_lights(old section, section)
 
   // Nothing changes but the offsets of this route's lights.
   claim identical(section, Section { ..old section, signals: section.signals })
@@ -36,6 +57,7 @@ pub fn make_wave(edit section: Section, street: Street) {
     if crossing.is_on(street) { now.split == before.split } else { now == before }
   }
 
+  if not pins_in_the_way(section, street).is_empty() { return }
   for crossing in Crossing.all {
     if not crossing.is_on(street) { continue }
     length = section.green(crossing, street).length
@@ -107,7 +129,7 @@ pub spec fn is_in_band(section: Section, street: Street, departure: Size) -> Boo
 // on the other streets, a car that enters the empty route within the wave's band moves on by a cell
 // in every step, until it has left by the far end.
 pub fn lone_car_never_stops(edit section: Section, street: Street, edit traffic: Traffic) -> Bool {
-  require traffic.lane(street).is_empty()
+  require traffic.lane(street).is_empty() and pins_in_the_way(section, street).is_empty()
   require phase_of(traffic.step - section.stream(street).first) < shortest_green(section, street)
   claim result
 
