@@ -63,8 +63,19 @@ pub spec fn keeps_pinned_lights(before: Section, after: Section) -> Bool {
   }
 }
 
-pub fn Section.set_green(edit self, crossing: Crossing, street: Street, green: Green) {
-  claim @green(crossing, street) == green
+// Every edit of a light's timing comes through here, so a pin stops even a drag that's under way.
+pub fn Section.set_signal(edit self, crossing: Crossing, timing: Signal) {
+  claim keeps_pinned_lights(old self, self)
 
-  @signals[Int(crossing)] = Signal.with_green(crossing.axis_of(street), green.start, green.length)
+  if not @is_pinned(crossing) { @signals[Int(crossing)] = timing }
+}
+
+pub fn Section.set_green(edit self, crossing: Crossing, street: Street, green: Green) {
+  claim if old @is_pinned(crossing) {
+    identical(self, old self)
+  } else {
+    @green(crossing, street) == green
+  }
+
+  @set_signal(crossing, Signal.with_green(crossing.axis_of(street), green.start, green.length))
 }

@@ -270,14 +270,20 @@ pub fn make_wave() {
   change_section(it => wave.make_wave(edit it, street))
 }
 
-// Both greens start on an eighth note and last at least five steps, so the result has a beat.
+pub live can_shuffle = @section.pins.has(false)
+
 pub fn shuffle_lights() {
+  if not @can_shuffle { return }
   change_section(it => {
-    for edit timing in it.signals {
-      timing = Signal {
-        offset: 2 * Random.below(steps_per_bar / 2),
-        split: 5 + 2 * Random.below(3),
-      }
+    // With few lights unpinned, a draw can easily fall just as they were.
+    before = copy it.signals
+    while it.signals == before {
+      for crossing in Crossing.all { it.set_signal(crossing, random_signal()) }
     }
   })
+}
+
+// Both greens start on an eighth note and last at least five steps, so the result has a beat.
+fn random_signal() -> Signal {
+  Signal { offset: 2 * Random.below(steps_per_bar / 2), split: 5 + 2 * Random.below(3) }
 }

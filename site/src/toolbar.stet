@@ -31,7 +31,11 @@ pub view Toolbar() {
       <Feel/>
     </div>
     <div class="group tools">
-      <IconButton name="Shuffle the lights" on.click={studio.shuffle_lights()}>
+      <IconButton
+        name="Shuffle the lights"
+        disabled={not studio.can_shuffle}
+        on.click={studio.shuffle_lights()}
+      >
         <Icon name={icons.dices}/>
       </IconButton>
       <IconButton name="Undo" disabled={not studio.can_undo} on.click={player.go_back()}>

@@ -1,6 +1,8 @@
 import test_tabs { BrowserTab, css, open_tab, wait }
 import ./listening { Listener, heard_on }
+import ./songs { open_song, saved_song, with_pins }
 import ./speaker { Speaker }
+import ./streets { Crossing }
 
 with test_tabs, Speaker = Listener {}
 
@@ -66,6 +68,30 @@ test "a shuffle changes the lights alone, and is one step to undo" {
   expect groove_name(tab) == "Morning Commute edit 1" and tab.texts(css(".pitch")) == pitches
   tab.click("Undo")
   expect groove_name(tab) == "Morning Commute"
+}
+
+test "a shuffle changes only the unpinned lights, and never comes to nothing" {
+  set_time_limit(120s)
+  var groove = with_pins(Crossing.all.filter(it => it != :harbor_mill))
+  tab = open_song(groove)
+  for _ in 0..80 {
+    tab.click("Shuffle the lights")
+    shuffled = saved_song(tab)
+    expect shuffled != groove
+    groove.sections[0].signals[Int(Crossing.harbor_mill)] =
+      shuffled.sections[0].signal(:harbor_mill)
+    expect shuffled == groove
+  }
+}
+
+test "the shuffle is disabled just when the selected section has all nine pinned" {
+  var song = with_pins(Crossing.all)
+  song.sections.push(with_pins([]).sections[0])
+  tab = open_song(song)
+  expect tab.is_disabled("Shuffle the lights")
+  tab.click("Play")
+  songs.pick_section(tab, 2)
+  expect tab.is_enabled("Shuffle the lights")
 }
 
 test "the widest name moves nothing in the bar, and fits a phone" {

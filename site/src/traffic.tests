@@ -68,6 +68,7 @@ test "retiming the lights in mid-traffic loses no car and keeps their order" (
 
 test "a light that's swapped while green shows red both ways first" (any_section: Section) {
   var section = copy any_section, traffic = Traffic.empty()
+  section.is_pinned(:main_mill) = false
   section.set_green(:main_mill, :main, Green { start: 0, length: 7 })
   traffic.advance(section)
   expect traffic.is_green(:main_mill, :main)
