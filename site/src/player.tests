@@ -449,3 +449,32 @@ test "undoing or redoing an opening or a delete ends a trip, and starts that gro
       == score.forecast(score.warmed_up(groove), groove, 80)
   }
 }
+
+test "a lone car drives on when a light is pinned, which is one step for Undo" {
+  tab = open_tab("/")
+  tab.set_frame_rate(15)
+  tab.click("Send a lone car")
+  wait(3s)
+  tab.click("Main & Mill")
+  tab.click("Pin")
+  wait(8s)
+  expect heard_on(:main) == "16:E4 28:A4 40:D5 52:C5" and tab.is_checked("Pin")
+  tab.click("Undo")
+  expect not tab.is_checked("Pin") and tab.texts(css("#grooves")) == ["Morning Commute"]
+}
+
+test "pinning, unpinning and their Undo change no note and cue nothing, playing or paused" {
+  set_time_limit(120s)
+  tab = open_song(verse_and_chorus())
+  is_paused = each(false, true)
+  tab.click("Play")
+  for control in ["Pin", "Pin", "Undo", "Redo"] {
+    wait(1200ms)
+    if is_paused { tab.click("Pause") }
+    tab.click(control)
+    if is_paused { tab.click("Play") }
+  }
+
+  wait(4750ms)
+  expect heard_on(:main) == "{bars_1_and_2} {bars_3_and_4}"
+}

@@ -100,13 +100,25 @@ view Verdict(street: Street) {
 
 view CrossingDetail(crossing: Crossing, street: Street) {
   live green = studio.section.green(crossing, street)
+  live is_pinned = studio.section.is_pinned(crossing)
 
   fn set_green(changed: Green) {
     studio.adjust_section(it => it.set_green(crossing, street, changed))
   }
 
   <section class="crossing">
-    <header><h3>{crossing.title()}</h3></header>
+    <header>
+      <h3>{crossing.title()}</h3>
+      <label>
+        <input
+          type="checkbox"
+          role="switch"
+          checked={@is_pinned}
+          on.change={studio.change_section(it => it.is_pinned(crossing) = checked)}
+        />
+        "Pin"
+      </label>
+    </header>
     <Slider
       name="Pitch"
       reading={pitch_name(studio.section.pitch(crossing, studio.groove.key))}
@@ -124,6 +136,7 @@ view CrossingDetail(crossing: Crossing, street: Street) {
       position={@green.start + 1}
       low={1}
       high={steps_per_bar}
+      disabled={@is_pinned}
       on.slide={set_green(Green { ..@green, start: value - 1 })}
     />
     <Slider
@@ -132,6 +145,7 @@ view CrossingDetail(crossing: Crossing, street: Street) {
       position={@green.length}
       low={1}
       high={longest_green}
+      disabled={@is_pinned}
       on.slide={set_green(Green { ..@green, length: value })}
     />
   </section>

@@ -436,3 +436,17 @@ test "whatever is done to a song, Undo and Redo retrace it, and a cue plays what
     == score.forecast(score.warmed_up(song), song, start + 16)
       .filter(note => note.step >= start and not note.is_muted)
 }
+
+test "a copy starts with its original's pins, and then has its own" {
+  tab = open_tab("/")
+  tab.click("Pin")
+  add_copy(tab)
+  expect selected(tab) == 2 and tab.is_checked("Pin")
+  tab.click("Pin")
+  tab.type("Green from", "5")
+  expect tab.value("Green from") == "5"
+  pick_section(tab, 1)
+  expect tab.is_checked("Pin") and tab.value("Green from") == "1"
+  for _ in 0..2 { tab.click("Undo") }
+  expect selected(tab) == 2 and tab.is_checked("Pin") and tab.value("Green from") == "1"
+}

@@ -1,5 +1,5 @@
 import test_tabs { BrowserTab, css, open_blank_tab, open_tab, role }
-import ./songs { make_two_sections, saved_song, verse_and_chorus }
+import ./songs { make_two_sections, saved_song, verse_and_chorus, verse_and_chorus_code, with_pins }
 
 with test_tabs
 
@@ -94,12 +94,8 @@ test "Morning Commute's link is what it always was" {
   expect copied_code(open_tab("/")) == "g1-641491073134012f7147c157c109c98949a5e525d8a5357608410"
 }
 
-test "a song's link holds all of it, and is refused if it's cut short after any character" {
-  set_time_limit(120s)
-  tab = make_two_sections()
-  tab.click("Make a green wave")
-  code = copied_code(tab)
-
+// Opens a link in another browser, which first has to refuse it cut short at each character.
+fn open_only_whole(code: Str) -> BrowserTab {
   friend = open_tab("/", browser: "friend")
   for size in 1..code.size {
     friend.visit("/#{code.first_bytes(size)}")
@@ -110,5 +106,31 @@ test "a song's link holds all of it, and is refused if it's cut short after any 
 
   friend.visit("/#{code}")
   expect friend.texts(css("#grooves")) == ["Shared groove"]
-  expect saved_song(friend) == verse_and_chorus()
+  friend
+}
+
+test "a song's link holds all of it, and is refused if it's cut short after any character" {
+  set_time_limit(120s)
+  tab = make_two_sections()
+  tab.click("Make a green wave")
+  expect saved_song(open_only_whole(copied_code(tab))) == verse_and_chorus()
+}
+
+test "a pin outlasts a reload and goes in the link, which is as it always was once it's unpinned" {
+  set_time_limit(120s)
+  tab = open_tab("/")
+  tab.click("Pin")
+  tab.reload()
+  expect tab.is_checked("Pin")
+  friend = open_only_whole(copied_code(tab))
+  expect friend.is_checked("Pin") and saved_song(friend) == with_pins([:main_depot])
+
+  tab.click("Pin")
+  expect copied_code(tab) == "g1-641491073134012f7147c157c109c98949a5e525d8a5357608410"
+}
+
+test "a song's link from before there were pins has none, and is copied as it was" {
+  tab = open_tab("/#{verse_and_chorus_code}")
+  expect tab.count(css("#sections > *")) == 2 and saved_song(tab) == verse_and_chorus()
+  expect copied_code(tab) == verse_and_chorus_code
 }

@@ -99,6 +99,16 @@ test "an edit is listed first even if the saved count of edits has fallen behind
   expect names(tab) == ["Morning Commute edit 1", "Ahead"]
 }
 
+test "one of your grooves keeps its pins while another is open" {
+  tab = open_tab("/")
+  tab.click("Pin")
+  pick(tab, "Morning Commute")
+  expect not tab.is_checked("Pin")
+  tab.reload()
+  pick(tab, "Morning Commute edit 1")
+  expect tab.is_checked("Pin")
+}
+
 test "a name lasts through edits and reloads, frees the old one, and can't be empty or long" {
   tab = open_tab("/")
   for tempo in [90, 92] {

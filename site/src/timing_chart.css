@@ -40,6 +40,8 @@ button[aria-pressed=true] { background: #2b354b }
 
 .go { fill: #1fa968; cursor: grab }
 .handle { fill: #c8ffe2; stroke: transparent; stroke-width: 0.25; cursor: ew-resize }
+.pinned .go { cursor: inherit }
+.pinned .handle { display: none }
 line { stroke: var(--ground); stroke-width: 0.05; opacity: 0.45 }
 line.beat { stroke-width: 0.1; opacity: 0.9 }
 .now { fill: white; opacity: 0.16 }

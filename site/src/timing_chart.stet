@@ -41,6 +41,7 @@ fn position_of(event: PointerEvent) -> F64 { event.x * F64(steps_per_bar) / even
 view Strip(street: Street, passage: Passage) {
   var drag: Drag? = none
   live green = studio.section.green(passage.crossing, street)
+  live is_pinned = studio.section.is_pinned(passage.crossing)
 
   fn set_green(changed: Green) {
     studio.adjust_section(it => it.set_green(passage.crossing, street, changed))
@@ -49,6 +50,7 @@ view Strip(street: Street, passage: Passage) {
   fn pick_up(event: PointerEvent) {
     if event.button != 0 or @drag is not none { return }
     studio.select_crossing(passage.crossing)
+    if @is_pinned { return }
     @drag = Drag { pointer: event.id, grip: Grip(@green, position_of(event)), original: @green }
     follow(event)
   }
@@ -69,6 +71,7 @@ view Strip(street: Street, passage: Passage) {
 
   <svg
     class="strip of-{passage.crossing.name}"
+    class.pinned={@is_pinned}
     viewBox="0 0 {steps_per_bar} 1.6"
     role="img"
     aria-label="Green from step {@green.start + 1} for {@green.length}"

@@ -70,3 +70,50 @@ test "a whole drag is one step to undo" {
   tab.click("Undo")
   expect tab.name_of(first_strip()) == "Green from step 1 for 9" and tab.is_disabled("Undo")
 }
+
+test "a pinned light stays through drags and shuffles on both its streets, but its pitch can change" {
+  set_time_limit(120s)
+  tab = open_tab("/")
+  tab.click("Pin")
+  expect tab.texts(css("#grooves")) == ["Morning Commute edit 1"]
+  for (route, green) in [
+    ("Main", "Green from step 1 for 9"),
+    ("Depot", "Green from step 11 for 5"),
+  ] {
+    tab.click(route)
+
+    // On each route, one of these is on the green, one on its end and one on the red.
+    for from in [2.5, 8.9, 11.5, 14.9] { drag(tab, from, 5.5) }
+    expect tab.name_of(first_strip()) == green
+    for _ in 0..20 { tab.click("Shuffle the lights") }
+    expect tab.name_of(first_strip()) == green
+    expect tab.is_disabled("Green from") and tab.is_disabled("Green for")
+  }
+
+  tab.type("Pitch", "4")
+  expect tab.texts(css(".crossing .reading"))[0] == "G4"
+}
+
+test "a press on a pinned green selects it, and it can be dragged again once it's unpinned" {
+  tab = open_tab("/")
+  tab.click("Pin")
+  tab.click("Main & Garden")
+  expect not tab.is_checked("Pin") and tab.is_enabled("Green from") and tab.is_enabled("Green for")
+  drag(tab, 2.5, 5.5)
+  expect tab.texts(css(".crossing h3")) == ["Main & Depot"] and tab.is_checked("Pin")
+  tab.click("Pin")
+  drag(tab, 2.5, 5.5)
+  expect tab.name_of(first_strip()) == "Green from step 4 for 9"
+}
+
+test "a light that's pinned during its drag stays there, however the drag ends" {
+  tab = open_tab("/")
+  tab.finger_down(first_strip(), 2.5, 0.8)
+  tab.finger_move(first_strip(), 6.5, 0.8)
+  tab.press_in("Pin", "space")
+  tab.finger_move(first_strip(), 9.5, 0.8)
+  if each(false, true) { tab.cancel_touch() } else { tab.finger_up() }
+  expect tab.name_of(first_strip()) == "Green from step 5 for 9" and tab.is_checked("Pin")
+  tab.click("Undo")
+  expect tab.name_of(first_strip()) == "Green from step 5 for 9" and not tab.is_checked("Pin")
+}

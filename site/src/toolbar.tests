@@ -94,6 +94,31 @@ test "the shuffle is disabled just when the selected section has all nine pinned
   expect tab.is_enabled("Shuffle the lights")
 }
 
+fn pin(tab: BrowserTab, crossings: [Crossing]) {
+  for crossing in crossings {
+    tab.click(css(".at-{crossing.name} .pitch"))
+    tab.click("Pin")
+  }
+}
+
+test "a wave that's pinned plays the same after a shuffle, until there's nothing left to shuffle" {
+  set_time_limit(120s)
+  tab = open_tab("/")
+  tab.set_frame_rate(15)
+  tab.click("Make a green wave")
+  pin(tab, Crossing.all.filter(it => it.is_on(:main)))
+  for _ in 0..each(1, 2, 3) { tab.click("Shuffle the lights") }
+  tab.click("Start over with fresh traffic")
+  tab.click("Play")
+  wait(2350ms)
+  expect heard_on(:main) == "0:A4 2:E4 4:C5 6:D5 8:A4 10:E4 12:C5 14:D5"
+
+  pin(tab, Crossing.all.filter(it => not it.is_on(:main)))
+  expect tab.is_disabled("Shuffle the lights")
+  tab.click("Undo")
+  expect tab.is_enabled("Shuffle the lights")
+}
+
 test "the widest name moves nothing in the bar, and fits a phone" {
   set_time_limit(120s)
   tab = open_tab("/")
