@@ -73,6 +73,10 @@ pub view Help() {
         "opens each light on a route just as its first car arrives. Lengthen the greens, and more cars ride along. The cross streets get what's left, so listen to them too."
       </p>
       <p>
+        <strong>"Pin a light "</strong>
+        "to keep a riff that you like. No drag, shuffle or wave will change its timing until you unpin it."
+      </p>
+      <p>
         <strong>"Sections make a song. "</strong>
         "Add a copy in the strip under the map, and give it its own lights, pitches and traffic. They play in order, and the cars drive on from one to the next. Loop stays on the selected one."
       </p>

@@ -17,6 +17,7 @@
 small { font-size: 0.72rem }
 
 button {
+  position: relative;
   display: flex;
   justify-content: space-between;
   align-items: center;
@@ -28,6 +29,10 @@ button {
 
 button[aria-pressed=true] { background: #2b354b }
 .name { color: var(--street); font-weight: 600 }
+
+/* It hangs in the panel's margin, so that it covers nothing and moves nothing. */
+.pin { position: absolute; right: 100%; display: flex; color: white }
+.pin :global(svg) { width: 14px; height: 14px; fill: currentColor }
 
 .strip {
   width: 100%;

@@ -1,4 +1,5 @@
 // One bar of each light on the selected route, with the moment that a lone car gets there.
+import icons { Icon }
 import ./band { Grip, end_of, spans }
 import ./music { pitch_name }
 import ./player
@@ -15,12 +16,15 @@ pub view TimingChart() {
     </div>
     for passage in lone_trip(studio.section, studio.route) key (studio.route, passage.crossing) {
       crossing = passage.crossing
+      is_pinned = studio.section.is_pinned(crossing)
       <button
         class="plain"
         aria-label={crossing.title()}
+        aria-description={if is_pinned { "Pinned" } else { none }}
         aria-pressed={studio.crossing == crossing}
         on.click={studio.select_crossing(crossing)}
       >
+        if is_pinned { <span class="pin"><Icon name={icons.pin}/></span> }
         <span class="name street-{crossing.other_street(studio.route).name}">
           {crossing.other_street(studio.route).short_title}
         </span>

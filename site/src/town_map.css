@@ -40,6 +40,8 @@
 .arc { fill: none; stroke: var(--street); stroke-width: 0.17 }
 .hand { fill: white; stroke: #090d16; stroke-width: 0.06 }
 .pitch { fill: white; font-size: 0.5px; font-weight: 700; text-anchor: middle }
+.pin { fill: white; color: #090d16 }
+.pin :global(svg) { fill: currentColor }
 
 .lamp { fill: var(--red) }
 .lamp.green { fill: var(--green) }

@@ -1,5 +1,6 @@
 // The map, with the playing section's lights and its cars. A pointer can select things here, and
 // the panel beside it has the same choices for a keyboard.
+import icons { Icon }
 import ./car_shape { CarShape }
 import ./geometry { center_of, line_start, map_height, map_width, middle_line, pose_on }
 import ./music { pitch_name }
@@ -124,6 +125,14 @@ view Dial(crossing: Crossing) {
   <text class="pitch" y="0.18">
     {pitch_name(player.section.pitch(crossing, studio.groove.key))}
   </text>
+  if player.section.is_pinned(crossing) {
+    <g class="pin" transform="translate(1.75 0)">
+      <circle r="0.48"/>
+      <g transform="scale(0.03) translate(-12 -12)">
+        <Icon name={icons.pin} width="24" height="24"/>
+      </g>
+    </g>
+  }
 }
 
 view Ripples() {

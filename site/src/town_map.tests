@@ -2,7 +2,8 @@ import test_tabs { BrowserTab, css, open_tab, wait }
 import ./listening { Listener }
 import ./presets { Preset }
 import ./score
-import ./songs { open_song, verse_and_chorus }
+import ./signal { Signal }
+import ./songs { is_inside, open_song, pick_section, verse_and_chorus, with_pins }
 import ./speaker { Speaker }
 
 with test_tabs, Speaker = Listener {}
@@ -123,4 +124,77 @@ test "the map and the score's instruments change to each section with its first 
   expect shown_section(tab) == ("E4", "rotate(-90)", 0, "marimba")
   wait(150ms)
   expect shown_section(tab) == ("A3", "rotate(135)", 1, "bass")
+}
+
+// The lights that the map marks as pinned, and those that the chart does.
+fn marked(tab: BrowserTab) -> (List<Crossing>, List<Crossing>) {
+  (
+    Crossing.all.filter(it => tab.count(css(".at-{it.name} .pin")) == 1),
+    Crossing.all.filter(
+      it => tab.count(css(".timing [aria-label='{it.title()}'][aria-description=Pinned] .pin")) == 1
+    ),
+  )
+}
+
+test "the map and the chart mark a pinned light alone, on both its routes, until it's unpinned" {
+  tab = open_tab("/")
+  tab.click("Pin")
+  for route in ["Main", "Depot"] {
+    tab.click(route)
+    expect marked(tab) == ([:main_depot], [:main_depot]) and tab.count(css(".pin")) == 2
+  }
+
+  tab.click("Pin")
+  expect tab.count(css(".pin")) == 0
+}
+
+test "the map marks the playing section's pins, and the chart the selected section's" {
+  set_time_limit(120s)
+  var song = verse_and_chorus()
+  song.sections[0].is_pinned(:main_mill) = true
+  song.sections[1].is_pinned(:main_harbor) = true
+  tab = open_song(song)
+  tab.click("Play")
+  pick_section(tab, 2)
+  expect marked(tab) == ([:main_mill], [:main_harbor])
+  wait(4900ms)
+  pick_section(tab, 1)
+  expect marked(tab) == ([:main_harbor], [:main_mill])
+}
+
+test "with all nine pinned, the marks hide no pitch or name, and the panel's messages show whole" {
+  set_time_limit(120s)
+
+  // Every street is jammed, so its sign is long, and this key has sharps and flats.
+  var song = with_pins(Crossing.all)
+  song.key.root = 1
+  for edit stream in song.sections[0].streams { stream.interval = 2 }
+  song.sections[0].signals.fill(Signal { offset: 0, split: 7 })
+  song.sections.push(song.sections[0])
+  tab = open_song(song)
+  pick_section(tab, 2)
+  tab.click("Start over with fresh traffic")
+  (width, height) = [(1280, 720), (390, 800)][each(0, 1)]
+  tab.resize(width, height)
+  for street in Street.all {
+    tab.click(street.short_title)
+    (marks, panel) = (tab.bounding_boxes(css(".pin")), tab.bounding_box(css(".panel")))
+    expect marks.size == 9 + street.crossings().size
+    for words in tab.bounding_boxes(css(".map text, .timing span:not(.pin)")) {
+      expect not marks.any(mark => mark.overlaps(words))
+    }
+
+    for mark in marks {
+      expect mark.width >= 10.0
+      expect is_inside(mark, panel) or is_inside(mark, tab.bounding_box(css(".map")))
+    }
+
+    expect tab.count(css(".verdict, .elsewhere, .blocked, .jam")) == 4
+    for message in tab.bounding_boxes(css(".panel p")) {
+      expect is_inside(message, panel) and not message.overlaps(tab.bounding_box(css(".cars")))
+    }
+  }
+
+  expect not tab.overflows_horizontally(css("html"))
+  if width == 1280 { expect tab.bounding_box(css("html")).height == 720.0 }
 }
