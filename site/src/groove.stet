@@ -1,7 +1,7 @@
 // A groove is all that a person composes: its sections, and the tempo, swing and key that they
 // share.
 import ./music { Key }
-import ./section { Bars, Section }
+import ./section { Bars, Section, keeps_pinned_lights }
 import ./signal { steps_per_beat }
 
 must only panic explicitly
@@ -39,6 +39,9 @@ pub fn Groove.edit_section(edit self, place: Size, make_change: fn(edit Section)
   claim every other in 0..@sections.size {
     if other != place { @sections[other] == (old @sections)[other] }
   }
+
+  // Each change that the page passes in has to prove this, including one that's added later.
+  claim keeps_pinned_lights((old @sections)[place], @sections[place])
 
   make_change(edit @sections[place])
 }

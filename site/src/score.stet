@@ -149,6 +149,58 @@ pub spec fn written_notes(groove: Groove, from: Size, end: Int) -> [Note] {
   written_notes(groove, from, end - 1) + notes_of(town, section_at(groove, after - 1), groove.key)
 }
 
+// Two grooves that differ only in their pins have the same traffic, and the same notes.
+pub proof fn pins_change_no_note(one: Groove, other: Groove, from: Size, end: Size) {
+  require differ_only_in_pins(one, other)
+  decreases end
+  claim identical(written_traffic(one, end), written_traffic(other, end))
+  claim written_notes(one, from, end) == written_notes(other, from, end)
+
+  if end == 0 { return }
+  pins_change_no_note(one, other, from, end - 1)
+  pins_move_no_section(one, other, end - 1)
+  town = written_traffic(one, end - 1) else return
+  pins_change_no_step(town, section_at(one, end - 1), section_at(other, end - 1), one.key)
+  after = written_traffic(one, end) else return
+  pins_change_no_step(after, section_at(one, end - 1), section_at(other, end - 1), one.key)
+}
+
+spec fn differ_only_in_pins(one: Groove, other: Groove) -> Bool {
+  one.key == other.key
+    and one.sections.size == other.sections.size
+    and every place in 0..one.sections.size {
+      identical(other.sections[place], Section {
+        ..one.sections[place],
+        pins: other.sections[place].pins,
+      })
+    }
+}
+
+proof fn pins_move_no_section(one: Groove, other: Groove, step: Size) {
+  require differ_only_in_pins(one, other)
+  claim place_at(one, step) == place_at(other, step)
+
+  spec (here, there) = (place_at(one, step), place_at(other, step))
+  pins_move_no_bar(one, other, one.sections.size, one.sections.size)
+  if here < there { pins_move_no_bar(one, other, here + 1, there) }
+  if there < here { pins_move_no_bar(other, one, there + 1, here) }
+}
+
+// Sections begin on the same bars in both, and in order.
+proof fn pins_move_no_bar(one: Groove, other: Groove, from: Size, to: Size) {
+  require differ_only_in_pins(one, other) and from <= to <= one.sections.size
+  decreases to
+  claim one.first_bar(from) <= one.first_bar(to) == other.first_bar(to)
+
+  if to > 0 { pins_move_no_bar(one, other, min(from, to - 1), to - 1) }
+}
+
+proof fn pins_change_no_step(town: Traffic, one: Section, other: Section, key: Key) {
+  require identical(other, Section { ..one, pins: other.pins })
+  claim identical(advanced(town, one), advanced(town, other))
+  claim notes_of(town, one, key) == notes_of(town, other, key)
+}
+
 // The notes that will sound before step `end`, if the groove stays as it is.
 pub fn forecast(
   traffic: Traffic,

@@ -58,7 +58,20 @@ pub fn make_wave(edit section: Section, street: Street) {
   }
 
   if not pins_in_the_way(section, street).is_empty() { return }
-  for crossing in Crossing.all {
+  for done, crossing in Crossing.all {
+    invariant identical(section, Section { ..old section, signals: section.signals })
+    invariant every other: Crossing {
+      (now, before) = (section.signal(other), (old section).signal(other))
+      if Int(other) < done and other.is_on(street) {
+        now.split == before.split
+          and section.green(other, street).start == due_at(section, street, other)
+      } else {
+        now == before
+      }
+    }
+
+    invariant keeps_pinned_lights(old section, section)
+
     if not crossing.is_on(street) { continue }
     length = section.green(crossing, street).length
     section.set_green(crossing, street, Green { start: due_at(section, street, crossing), length })
