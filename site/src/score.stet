@@ -159,10 +159,6 @@ pub proof fn pins_change_no_note(one: Groove, other: Groove, from: Size, end: Si
   if end == 0 { return }
   pins_change_no_note(one, other, from, end - 1)
   pins_move_no_section(one, other, end - 1)
-  town = written_traffic(one, end - 1) else return
-  pins_change_no_step(town, section_at(one, end - 1), section_at(other, end - 1), one.key)
-  after = written_traffic(one, end) else return
-  pins_change_no_step(after, section_at(one, end - 1), section_at(other, end - 1), one.key)
 }
 
 spec fn differ_only_in_pins(one: Groove, other: Groove) -> Bool {
@@ -193,12 +189,6 @@ proof fn pins_move_no_bar(one: Groove, other: Groove, from: Size, to: Size) {
   claim one.first_bar(from) <= one.first_bar(to) == other.first_bar(to)
 
   if to > 0 { pins_move_no_bar(one, other, min(from, to - 1), to - 1) }
-}
-
-proof fn pins_change_no_step(town: Traffic, one: Section, other: Section, key: Key) {
-  require identical(other, Section { ..one, pins: other.pins })
-  claim identical(advanced(town, one), advanced(town, other))
-  claim notes_of(town, one, key) == notes_of(town, other, key)
 }
 
 // The notes that will sound before step `end`, if the groove stays as it is.

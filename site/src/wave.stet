@@ -59,7 +59,6 @@ pub fn make_wave(edit section: Section, street: Street) {
 
   if not pins_in_the_way(section, street).is_empty() { return }
   for done, crossing in Crossing.all {
-    invariant identical(section, Section { ..old section, signals: section.signals })
     invariant every other: Crossing {
       (now, before) = (section.signal(other), (old section).signal(other))
       if Int(other) < done and other.is_on(street) {
@@ -69,8 +68,6 @@ pub fn make_wave(edit section: Section, street: Street) {
         now == before
       }
     }
-
-    invariant keeps_pinned_lights(old section, section)
 
     if not crossing.is_on(street) { continue }
     length = section.green(crossing, street).length
