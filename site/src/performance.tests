@@ -1,6 +1,7 @@
 import ./geometry { pose_on }
 import ./presets { Preset }
 import ./section { Green, Stream }
+import ./songs { without_pins }
 
 test "a queue of hundreds loses no car, and all get through once the lights allow" {
   street = Street.all[each(0..5)]
@@ -96,4 +97,27 @@ test "from any cue, a song plays the notes that it does from bar 1, and the scor
   expect show.page(groove) == notes.filter(note => note.step >= page_start)
   while show.traffic.step < page_end { played.append(show.advance(groove)) }
   expect played == notes.filter(note => note.step >= start)
+}
+
+// The score, and then the notes of two bars: from the last section's cue, in its loop, and from a
+// lone car.
+fn three_ways(groove: Groove, street: Street) -> List<Note> {
+  place = groove.sections.size - 1
+  (section, cued) = (groove.sections[place], Performance(groove, place: place))
+  ways: List<(Performance, Section?)> = [
+    (cued, none),
+    (cued, section),
+    (Performance.of_lone_car(section, street), section),
+  ]
+  ways.flat_map(((start, held)) => {
+    var show = copy start, notes = start.page(groove, held: held)
+    for _ in 0..32 { notes.append(show.advance(groove, held: held)) }
+    notes
+  })
+}
+
+test "pins change no note of a song, a loop or a lone car" (any_groove: Groove, street: Street) {
+  set_time_limit(120s)
+  groove = shortened(any_groove)
+  expect three_ways(groove, street) == three_ways(without_pins(groove), street)
 }

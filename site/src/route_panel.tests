@@ -1,3 +1,4 @@
+import random
 import test_tabs { BrowserTab, css, open_tab, wait }
 import ./groove_code
 import ./listening { Listener, heard, heard_on }
@@ -263,4 +264,33 @@ test "a wave is made round a pinned light that already opens as the first car ar
   tab.click("Make a green wave")
   expect tab.texts(css(".verdict")) == ["A lone car rolls through all 4 lights."]
   expect tab.texts(css(".crossing .reading")) == ["E4", "step 1", "9 steps"]
+}
+
+const meddlings: List<Text> = [
+  "Pin", "Pin", "Shuffle the lights", "Green from", "Green for", "First car on", "w", "ctrl+z",
+  "ctrl+shift+z",
+]
+
+test "whatever is done, a pinned light keeps its timing, and a wave that's made stops no car" {
+  set_time_limit(120s)
+  tab = open_song(with_pins([:main_mill, :harbor_garden]))
+  var dice = random.new(each(0..3))
+  tab.reload()
+  for _ in 0..60 {
+    tab.click(css(".at-{Crossing.all[dice.below(9)].name} .pitch"))
+    tab.press("{1 + dice.below(5)}")
+    (before, meddling) = (saved_song(tab).sections[0], meddlings[dice.below(meddlings.size)])
+    match meddling {
+      "w" | "ctrl+z" | "ctrl+shift+z" => tab.press(meddling)
+      "Pin" | "Shuffle the lights" => tab.click(meddling)
+      else => if tab.is_enabled(meddling) { tab.type(meddling, "{1 + dice.below(13)}") }
+    }
+
+    after = saved_song(tab).sections[0]
+    for crossing in Crossing.all.filter(it => before.is_pinned(it) or after.is_pinned(it)) {
+      expect after.signal(crossing) == before.signal(crossing)
+    }
+
+    if meddling == "w" and after != before { expect tab.count(css(".verdict.flowing")) == 1 }
+  }
 }
