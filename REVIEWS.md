@@ -38,3 +38,62 @@ Each was seen, and may be what you want.
 - **Editing.** 1,680 random actions, among them drags that ended off the chart, pins, arranging, renames and deletes. No pinned light moved, no other section changed, and Undo and Redo retraced the groove, its name and the saved list.
 - **Saving.** A tab that was behind, frozen or reached by Back, storage that was full or blocked, 1,000 saved songs of the longest kind, odd names and damaged links.
 - **Keys and layout.** Shortcuts in menus, selects and the help, and all nine pins with a jam at 1280 by 720 and at 390 wide.
+
+## 2027-01-08, second review, of 45e2024
+
+Three small bugs were found, and none loses work. The code is the same as in the review above, so its bug is still open. Everything was tried on the released page in headless Chromium, with touch emulated, and nobody listened.
+
+### Bug 1: on a phone, scrolling over the chart acts as an edit
+
+**Input.** At 390 by 800, scroll the page with an upright swipe that begins on the red of the chart's top row. Each case starts in a fresh browser.
+
+| Before the swipe | What it did |
+|-|-|
+| Send a lone car, and wait four seconds. | The car vanished from mid-street, and set off afresh. |
+| Make a green wave, and then shuffle that groove in a second tab. Swipe in the first. | The menu gained a second "Morning Commute edit 1". |
+| The same, but delete the groove in the second tab. | The deleted groove came back. |
+| Make a green wave, open Night Bus and shuffle it, open "Morning Commute edit 1", and reload. | That groove moved to the top of the menu, and Undo stayed disabled. |
+| Press Play, and Start over. | In 2 of 20 swipes the score's notes changed, while the button still said "Morning Commute" and Undo was disabled. Eight swipes that began below the chart changed none. |
+
+**Right answer.** The page scrolls, and nothing else happens. The green ends up where it was, and there's no step to undo, so no edit was made. README.md has the lone car start afresh for a change to its route, and lists the latest *edited* groove first. The review above says that such a swipe changed nothing, which is true only of the groove's settings.
+
+### Bug 2: a rename, or an undone delete, can move a groove in the menu
+
+**Input.** In a fresh browser, in one tab:
+
+1. Shuffle Morning Commute. Open Night Bus, and shuffle it.
+2. Open "Morning Commute edit 1", then Rush Hour, and then "Morning Commute edit 1" again.
+3. Shuffle, and undo three times. "Morning Commute edit 1" is open, and is listed above "Night Bus edit 1".
+4. Rename it, or else delete it and undo.
+
+**Right answer.** It's still listed first. README.md says: "Neither a rename nor an undone delete changes a groove's place in the menu."
+
+**What it did.** Either way, it dropped below "Night Bus edit 1".
+
+### Bug 3: while the song plays, a pitch that's chosen on a muted street isn't heard
+
+**Input.** On Morning Commute, turn on Main Street's Mute and Solo, press Play, and move Pitch. Solo is only there to silence the other streets.
+
+**Right answer.** The pitch sounds. README.md says of Mute: "A lone car is still heard, and so is a pitch that's being chosen." If that was meant only for a paused page, it's the sentence that's wrong.
+
+**What it did.** Four changes of pitch made no note. On a paused page the pitch did sound.
+
+### For the owner to decide
+
+Each was seen, and may be what you want.
+
+1. **Space after a click repeats that click,** though the help lists it as Play or pause. With three sections, click Remove the section and press Space to listen: a second section goes, and nothing plays. Undo is the way back.
+2. **If the browser never reports a drag's release, the green follows the bare pointer.** With the release withheld, hovering along the row moved the green from step 3 to 14. Opening the help or pressing the right button during a drag didn't cause it.
+3. **Undo during a drag hands the drag to another groove.** Open Night Bus and then Rush Hour, drag a green, and press Ctrl+Z twice before letting go. The next movement makes "Night Bus edit 1".
+4. **The letter keys do nothing on a Russian layout.** W and Ctrl+Z were tried. They work with Caps Lock and on a French one.
+5. **Without Web Audio, Play is silent and doesn't say why.** The WAV then gives "Something went wrong", and not the page's own "This browser couldn't record the groove."
+6. **In a light high-contrast theme,** the selected route's name in its tab can't be seen, nor can the chart's pin on the selected crossing.
+
+### Tried, with no fault found
+
+- **A long play.** Rush Hour played for 25 minutes. None of its 42,038 notes was late, and neither memory nor the number of audio nodes grew.
+- **A busy page.** The beat held at 150 bpm while a green or the key was dragged, and while the longest song was recorded. With the processor slowed 4 and 6 times, it stumbled often in one run at each speed, and at most 3 times in 30 seconds in two more. The machine was shared, so try a real phone.
+- **Sound.** None of 140 dense songs clipped in its WAV, and the highest peak was 0.89. A WAV was the same, to within one level in 32,767, when made in a hidden tab or during edits and an opening. Songs of 1 bar, 2 bars and 512 seconds had the right length. Live sound played at 8 to 192 kHz.
+- **Keys during drags.** 2,536 random actions on songs that were mostly playing. No frame showed two greens at a crossing, or two cars less than a cell apart. There was no error, and the open groove always matched its entry in the saved list.
+- **Back and Forward,** with and without the browser's page cache, and across a link opened in the same tab. No control's old value came back as an edit. Links with a query, percent escapes or `index.html` were opened or refused rightly.
+- **Layout.** With eight sections, every pin and a jam, at 17 sizes from 320 by 256 to 3440 by 1000, no control was covered and nothing scrolled sideways.
