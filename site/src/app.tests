@@ -40,6 +40,13 @@ test "the help lists the keys in a small window too" {
   expect tab.is_visible("Play or pause")
 }
 
+test "the help says that a pin keeps a light's timing, and not its riff" {
+  tab = open_tab("/")
+  tab.press("?")
+  expect tab.has_text(css("dialog"), "Pin a light to keep its timing.")
+  expect tab.has_text(css("dialog"), "Its riff can still change")
+}
+
 test "Space on a control works that control alone" {
   tab = open_tab("/")
   tab.press_in("Solo", "space")

@@ -74,7 +74,7 @@ pub view Help() {
       </p>
       <p>
         <strong>"Pin a light "</strong>
-        "to keep a riff that you like. No drag, shuffle or wave will change its timing until you unpin it."
+        "to keep its timing. No drag, shuffle or wave will change that until you unpin it. Its riff can still change, since that also depends on the earlier lights and the traffic."
       </p>
       <p>
         <strong>"Sections make a song. "</strong>

@@ -335,6 +335,16 @@ test "a pitch that's chosen during a pause is played at once" {
   expect heard().map(note => note.pitch) == [69]
 }
 
+test "a pitch sounds by itself only on a paused page, even if its street is muted" {
+  tab = open_tab("/")
+  for control in ["Mute", "Solo", "Play"] { tab.click(control) }
+  tab.type("Pitch", "6")
+  tab.click("Pause")
+  expect heard().is_empty()
+  tab.type("Pitch", "5")
+  expect heard().map(note => note.pitch) == [69]
+}
+
 test "a long jam loses no car as the page plays, pauses, is edited and sends a lone car" {
   set_time_limit(120s)
 
