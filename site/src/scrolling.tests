@@ -1,0 +1,108 @@
+// A finger that scrolls a phone's page, and the taps and drags that begin in the same way.
+import test_tabs { BrowserTab, css, open_blank_tab, role, wait }
+import ./listening { Listener, heard }
+import ./speaker { Speaker }
+
+with test_tabs, Speaker = Listener {}
+
+const panel_sliders: List<Text> = ["Pitch", "Green from", "Green for", "One every", "First car on"]
+
+fn open_phone() -> BrowserTab {
+  tab = open_blank_tab()
+  tab.add_touch_screen()
+  tab.resize(390, 800)
+  tab.visit("/")
+  tab.set_frame_rate(15)
+  tab
+}
+
+// A target, a point on it, and how many pixels its coordinates count in.
+data Spot { target: Text, x: F64, y: F64, unit: F64 }
+
+// `share` is how far along the slider it is.
+fn on_slider(tab: BrowserTab, name: Str, share: F64) -> Spot {
+  target = role(:field, name)
+  Spot { target, x: share * tab.bounding_box(target).width, y: 12.0, unit: 1.0 }
+}
+
+fn top_row() -> Text { css(".strip.of-main_depot") }
+
+// The middle of a step, counted from 1.
+fn on_chart(tab: BrowserTab, row: Str, step: Int) -> Spot {
+  Spot { target: row, x: F64(step) - 0.5, y: 0.8, unit: tab.bounding_box(row).width / 16.0 }
+}
+
+fn touch(tab: BrowserTab, spot: Spot) { tab.finger_down(spot.target, spot.x, spot.y) }
+
+// Slides the finger to a point that's so many pixels from the spot.
+fn slide(tab: BrowserTab, spot: Spot, right: F64, down: F64) {
+  tab.finger_move(spot.target, spot.x + right / spot.unit, spot.y + down / spot.unit)
+}
+
+fn scrolled(tab: BrowserTab) -> F64 { -tab.bounding_box(css("main")).y }
+
+// Brings a point of the page as near to the window's middle as it goes.
+fn center(tab: BrowserTab, y: F64) { tab.scroll_by(css("html"), 0.0, y - scrolled(tab) - 400.0) }
+
+fn scroll_from(tab: BrowserTab, spot: Spot) {
+  center(tab, scrolled(tab) + tab.bounding_box(spot.target).y)
+  touch(tab, spot)
+  before = scrolled(tab)
+  slide(tab, spot, 0.0, 60.0)
+  tab.finger_up()
+  expect scrolled(tab) < before
+}
+
+fn own_grooves(tab: BrowserTab) -> List<Text> {
+  tab.click(css("#grooves"))
+  listed = tab.texts(role(:menuitemradio))
+  tab.press("escape")
+  listed[5..]
+}
+
+test "a scroll that begins on a slider only scrolls, and a tap there edits" {
+  set_time_limit(120s)
+  tab = open_phone()
+  touch(tab, on_slider(tab, "Green from", 0.78))
+  tab.finger_up()
+  expect tab.name_of(top_row()) == "Green from step 13 for 9"
+  tab.click("Undo")
+
+  for name in [Text("Green from")] + panel_sliders { scroll_from(tab, on_slider(tab, name, 0.78)) }
+  expect tab.texts(css("#grooves")) == ["Morning Commute"]
+  expect tab.name_of(top_row()) == "Green from step 1 for 9"
+  expect heard().is_empty() and own_grooves(tab).is_empty()
+  tab.click("Redo")
+  expect tab.name_of(top_row()) == "Green from step 13 for 9"
+}
+
+test "a scroll from the chart's red leaves a lone car where it is, and a drag sends it afresh" {
+  set_time_limit(120s)
+  tab = open_phone()
+  tab.click("Send a lone car")
+  wait(3s)
+  tab.click("Pause")
+  wait(1s)
+  place = tab.attribute(css(".map .car"), "transform")
+  scroll_from(tab, on_chart(tab, top_row(), 13))
+  expect tab.count(css(".map .car")) == 1 and tab.attribute(css(".map .car"), "transform") == place
+
+  touch(tab, on_chart(tab, top_row(), 3))
+  tab.finger_move(top_row(), 6.5, 0.8)
+  tab.finger_up()
+  expect tab.name_of(top_row()) == "Green from step 5 for 9"
+  expect tab.count(css(".map .car")) == 0 and tab.is_visible("Back to the traffic")
+  tab.click("Undo")
+  expect tab.name_of(top_row()) == "Green from step 1 for 9" and tab.is_disabled("Undo")
+}
+
+test "a scroll from the chart's red doesn't bring back a groove that another tab has deleted" {
+  set_time_limit(120s)
+  first = open_phone()
+  first.click("Make a green wave")
+  second = open_phone()
+  second.click(css("#grooves"))
+  second.click("Delete")
+  scroll_from(first, on_chart(first, top_row(), 7))
+  expect own_grooves(first).is_empty() and own_grooves(second).is_empty()
+}
