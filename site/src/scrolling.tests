@@ -1,4 +1,5 @@
 // A finger that scrolls a phone's page, and the taps and drags that begin in the same way.
+import random
 import test_tabs { BrowserTab, css, open_blank_tab, role, wait }
 import ./listening { Listener, heard }
 import ./speaker { Speaker }
@@ -105,4 +106,84 @@ test "a scroll from the chart's red doesn't bring back a groove that another tab
   second.click("Delete")
   scroll_from(first, on_chart(first, top_row(), 7))
   expect own_grooves(first).is_empty() and own_grooves(second).is_empty()
+}
+
+// All that shows, is saved or has sounded, and where the cars are.
+fn state_of(tab: BrowserTab) -> (Text, List<Text?>, Text?, Int) {
+  saved = tab.stored_keys(:local).map(key => tab.stored(:local, key))
+  last_car = tab.attribute(css(".map .car:last-child"), "transform")
+  (tab.screen(), saved, last_car, heard().size)
+}
+
+// It finds the controls on the page, so it also tries any that's added later. Each swipe wavers
+// sideways before the browser takes it for a scroll, and strays anywhere afterward.
+test "wherever a scroll begins and however it wavers, it changes nothing at any moment" {
+  set_time_limit(300s)
+  controls = each(
+    "input",
+    "button",
+    ".strip",
+    "select, .face, .staff",
+    ".floating-panel .slider > :nth-child(2)",
+  )
+  var dice = random.new(controls.size)
+  tab = open_phone()
+  for _ in 0..2 { tab.click("Shuffle the lights") }
+  tab.click("Undo")
+  tab.click("Main & Mill")
+  tab.click("Send a lone car")
+  wait(3s)
+  tab.click("Pause")
+  wait(1s)
+  if controls.starts_with(".floating-panel") { tab.click(css("#feel")) }
+
+  before = state_of(tab)
+  top = scrolled(tab)
+  for box in tab.bounding_boxes(css(controls)) {
+    y = top + box.y + box.height / 2.0
+    center(tab, y)
+    start = scrolled(tab)
+    down = if start > 100.0 { 1.0 } else { -1.0 }
+    spot = Spot {
+      target: css("main"),
+      x: box.x + box.width * (0.05 + 0.9 * dice.float()),
+      y,
+      unit: 1.0,
+    }
+
+    wavering = 20.0 * dice.float() - 10.0
+    touch(tab, spot)
+    expect state_of(tab) == before
+    for (right, along) in [(wavering, 0.0), (wavering, 22.0), (195.0 - spot.x, 20.0)] {
+      slide(tab, spot, right, down * along + scrolled(tab) - start)
+      expect state_of(tab) == before
+    }
+
+    tab.finger_up()
+    expect state_of(tab) == before and scrolled(tab) != start
+  }
+}
+
+test "a finger's tap or sideways drag does what the mouse does, as one step" {
+  set_time_limit(300s)
+  tab = open_phone()
+  distance = each(0.0, 20.0, -40.0)
+  on_sliders = panel_sliders.map(name => on_slider(tab, name, 0.78))
+  for spot in on_sliders
+      + [on_chart(tab, top_row(), 11), on_chart(tab, css(".strip.of-main_mill"), 8)] {
+    tab.point_at(spot.target, spot.x, spot.y)
+    tab.pointer_down()
+    tab.point_at(spot.target, spot.x + distance / spot.unit, spot.y)
+    tab.pointer_up()
+    by_mouse = tab.screen()
+    tab.click("Undo")
+    tab.click("Main & Depot")
+
+    touch(tab, spot)
+    slide(tab, spot, distance, 0.0)
+    tab.finger_up()
+    expect tab.screen() == by_mouse
+    tab.click("Undo")
+    expect tab.texts(css("#grooves")) == ["Morning Commute"] and tab.is_disabled("Undo")
+  }
 }

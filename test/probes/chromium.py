@@ -69,14 +69,18 @@ def listen(chromium, probe, seconds):
             browser.wait()
 
 
-def run_probe(name, seconds):
-    """Returns the probe's report. Without Chromium, it ends the script as skipped."""
+def find_chromium():
+    """Without Chromium, this ends the script as skipped."""
     names = [os.environ.get("CHROME_PATH"), "chromium", "chromium-browser", "google-chrome"]
     chromium = next((it for it in names if it and shutil.which(it)), None)
     if chromium is None:
         Path(os.environ["SKIP_FILE"]).write_text("Chromium isn't installed.")
         sys.exit()
+    return chromium
 
-    report = listen(chromium, Path(__file__).parent / name, seconds)
+
+def run_probe(name, seconds):
+    """Returns the probe's report."""
+    report = listen(find_chromium(), Path(__file__).parent / name, seconds)
     print(report)
     return report
