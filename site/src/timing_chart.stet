@@ -3,6 +3,7 @@ import icons { Icon }
 import ./band { Grip, end_of, spans }
 import ./music { pitch_name }
 import ./player
+import ./press { Press }
 import ./section { Green }
 import ./signal { phase_of, steps_per_bar, steps_per_beat }
 import ./studio
@@ -38,11 +39,12 @@ pub view TimingChart() {
   </small>
 }
 
-data Drag { pointer: Int, grip: Grip, original: Green }
+data Drag { grip: Grip, original: Green }
 
 fn position_of(event: PointerEvent) -> F64 { event.x * F64(steps_per_bar) / event.width }
 
 view Strip(street: Street, passage: Passage) {
+  var press: Press? = none
   var drag: Drag? = none
   live green = studio.section.green(passage.crossing, street)
   live is_pinned = studio.section.is_pinned(passage.crossing)
@@ -51,26 +53,37 @@ view Strip(street: Street, passage: Passage) {
     studio.adjust_section(it => it.set_green(passage.crossing, street, changed))
   }
 
-  fn pick_up(event: PointerEvent) {
-    if event.button != 0 or @drag is not none { return }
-    studio.select_crossing(passage.crossing)
-    if @is_pinned { return }
-    @drag = Drag { pointer: event.id, grip: Grip(@green, position_of(event)), original: @green }
-    follow(event)
+  fn begin(event: PointerEvent) {
+    if event.button != 0 or @press is not none { return }
+    @press = Press(event)
+    if @press?.counts == true { pick_up(event) }
+    follow(event, is_lifted: false)
   }
 
-  fn follow(event: PointerEvent) {
-    if @drag is some(drag) and drag.pointer == event.id {
-      set_green(drag.grip.dragged_to(position_of(event)))
+  fn pick_up(start: PointerEvent) {
+    studio.select_crossing(passage.crossing)
+    if not @is_pinned {
+      @drag = Drag { grip: Grip(@green, position_of(start)), original: @green }
     }
+  }
+
+  fn follow(event: PointerEvent, is_lifted: Bool) {
+    var held = @press else return
+    if held.start.id != event.id { return }
+    counted = held.counts
+    if is_lifted { held.lift() } else { held.move(event) }
+    @press = held
+    if held.counts and not counted { pick_up(held.start) }
+    if @drag is some(drag) { set_green(drag.grip.dragged_to(position_of(event))) }
   }
 
   fn let_go(event: PointerEvent, is_canceled: Bool) {
-    if @drag is some(drag) and drag.pointer == event.id {
-      if is_canceled { set_green(drag.original) }
-      @drag = none
-      studio.settle()
-    }
+    if @press?.start.id != event.id { return }
+    if not is_canceled and @press?.counts == false { follow(event, is_lifted: true) }
+    @press = none
+    ended = @drag.take() else return
+    if is_canceled { set_green(ended.original) }
+    studio.settle()
   }
 
   <svg
@@ -79,8 +92,9 @@ view Strip(street: Street, passage: Passage) {
     viewBox="0 0 {steps_per_bar} 1.6"
     role="img"
     aria-label="Green from step {@green.start + 1} for {@green.length}"
-    on.pointerdown={pick_up(event)}
-    on.pointermove={follow(event)}
+    on.pointerdown={begin(event)}
+    on.touchstart={if edit @press is some(held) { held.touch(event) }}
+    on.pointermove={follow(event, is_lifted: false)}
     on.pointerup={let_go(event, is_canceled: false)}
     on.pointercancel={let_go(event, is_canceled: true)}
   >
