@@ -47,3 +47,90 @@ test "Space works a button that Tab has reached, and is typed in a name" {
   tab.press("enter")
   expect open_name(tab) == "My song" and not is_playing(tab)
 }
+
+fn open_busy_page() -> BrowserTab {
+  tab = open_tab("/")
+  tab.set_frame_rate(10)
+  for _ in 0..4 { tab.click("Add a copy of the section") }
+  for _ in 0..2 { tab.click("Shuffle the lights") }
+  tab.click("Undo")
+  for _ in 0..2 { tab.click(css("header .play")) }
+  tab
+}
+
+fn all_but_play(tab: BrowserTab) -> (Text, Text?) {
+  (tab.screen().replace("[Pause]", "[Play]"), tab.stored(:local, "grooves"))
+}
+
+fn expect_space_only_plays(tab: BrowserTab) {
+  (was_playing, before) = (is_playing(tab), all_but_play(tab))
+  tab.key_down("space")
+  tab.key_repeat("space")
+  tab.key_up("space")
+  expect is_playing(tab) != was_playing and all_but_play(tab) == before
+  expect tab.count(css("select:open")) == 0
+}
+
+// It finds the controls on the page, so it also tries any that's added later. The keyboard has the
+// focus before each, and what a control opens is closed again.
+test "after a click or a tap on any control, Space plays or pauses and does nothing else" {
+  set_time_limit(300s)
+  is_touch = each(false, true)
+  controls =
+    each("button", "input, select, label > span", "[role=menu] button", ".stack .slider > *")
+  tab = open_busy_page()
+  for at in 0..50 {
+    tab.focus(role(:button, "Start over with fresh traffic"))
+    if controls.starts_with("[role=menu]") { tab.press_in(css("#grooves"), "enter") }
+    if controls.starts_with(".stack") { tab.press_in(css("#feel"), "enter") }
+    boxes = tab.bounding_boxes(css(controls)).reversed()
+    box = boxes.get(at) else break
+    main = tab.bounding_box(css("main"))
+    (x, y) = (box.x + box.width / 2.0 - main.x, box.y + box.height / 2.0 - main.y)
+    if is_touch {
+      tab.finger_down(css("main"), x, y)
+      tab.finger_up()
+    } else {
+      tab.point_at(css("main"), x, y)
+      tab.pointer_down()
+      tab.pointer_up()
+    }
+
+    if tab.count(css("[role=menu], dialog, select:open")) > 0 { tab.press("escape") }
+    expect_space_only_plays(tab)
+    if tab.count(css(".stack")) > 0 { tab.press("escape") }
+  }
+}
+
+test "other keys don't hand Space back to what was clicked, unless they move the focus" {
+  set_time_limit(120s)
+  tab = open_busy_page()
+  tab.click("Remove the section")
+  for key in ["w", "ctrl+z", "down", "?", "tab", "escape"] { tab.press(key) }
+  expect_space_only_plays(tab)
+  for key in ["tab", "shift+tab", "space"] { tab.press(key) }
+  expect section_count(tab) == 3 and is_playing(tab)
+}
+
+test "Space is left to an open menu or dialog, and to a control that the keyboard came to" {
+  set_time_limit(120s)
+  tab = open_tab("/")
+  tab.click(css("#grooves"))
+  for key in ["down", "down", "space"] { tab.press(key) }
+  expect open_name(tab) == "Sunday Drive"
+  tab.press("space")
+  expect tab.count(role(:menu)) == 1
+  tab.press("escape")
+
+  tab.click("How it works")
+  tab.press("space")
+  expect tab.count(css("dialog")) == 0
+  tab.click("Harbor")
+  for key in ["right", "space"] { tab.press(key) }
+  expect tab.texts(css("h2")) == ["Garden Lane"] and not is_playing(tab)
+
+  tab.click(css("#feel"))
+  tab_to(tab, role(:field, "Scale"))
+  tab.press("space")
+  expect tab.count(css("select:open")) == 1 and not is_playing(tab)
+}
