@@ -1,6 +1,7 @@
 // The keyboard shortcuts.
 import browser
 import widgets/shortcuts { Command }
+import ./focus
 import ./guide
 import ./player
 import ./streets { Street }
@@ -34,9 +35,19 @@ fn is_on_a_button() -> Bool {
   document.active_element?.matches("button:enabled, [type=checkbox]") else false
 }
 
+fn action_of(key: KeyEvent) -> Action? {
+  if key.key != " " { return @listener.press(key, all) }
+
+  // After a click Space is the page's, even on a closed list, which counts as a text field.
+  if focus.is_left_by_pointer() {
+    return @listener.press(KeyEvent { ..key, in_text_field: false }, all)
+  }
+
+  if is_on_a_button() { none } else { @listener.press(key, all) }
+}
+
 pub fn press(key: KeyEvent) {
-  if key.key == " " and is_on_a_button() { return }
-  chosen = @listener.press(key, all) else return
+  chosen = action_of(key) else return
   if key.repeat and chosen is not :undo | :redo { return }
   match chosen {
     :play => player.toggle()
