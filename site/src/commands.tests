@@ -1,5 +1,6 @@
 import test_tabs { BrowserTab, css, open_tab, role }
 import ./listening { Listener }
+import ./songs { saved_song }
 import ./speaker { Speaker }
 
 with test_tabs, Speaker = Listener {}
@@ -133,4 +134,38 @@ test "Space is left to an open menu or dialog, and to a control that the keyboar
   tab_to(tab, role(:field, "Scale"))
   tab.press("space")
   expect tab.count(css("select:open")) == 1 and not is_playing(tab)
+}
+
+fn own_names(tab: BrowserTab) -> List<Text> {
+  tab.click(css("#grooves"))
+  listed = tab.texts(role(:menuitemradio))
+  tab.press("escape")
+  listed[5..]
+}
+
+// Holds the last key down, with the others as its modifiers.
+fn hold(tab: BrowserTab, keys: [Str], repeats: Int = 30) {
+  for key in keys { tab.key_down(key) }
+  for _ in 0..repeats { tab.key_repeat(keys[keys.size - 1]) }
+  for key in reverse keys { tab.key_up(key) }
+}
+
+test "a held Undo or Redo goes through the open groove's steps, and only a press goes past them" {
+  tab = open_tab("/")
+  choose(tab, "Night Bus")
+  tab.click("Shuffle the lights")
+  night_bus = saved_song(tab)
+  choose(tab, "Rush Hour")
+  for _ in 0..2 { tab.click("Shuffle the lights") }
+  rush_hour = saved_song(tab)
+
+  hold(tab, ["ctrl", "z"])
+  expect open_name(tab) == "Rush Hour" and own_names(tab) == ["Night Bus edit 1"]
+  hold(tab, ["ctrl", "z"])
+  expect open_name(tab) == "Night Bus edit 1" and saved_song(tab) == night_bus
+  hold(tab, ["ctrl", "shift", "z"])
+  expect open_name(tab) == "Rush Hour" and own_names(tab) == ["Night Bus edit 1"]
+  hold(tab, ["ctrl", "shift", "z"])
+  expect open_name(tab) == "Rush Hour edit 1" and saved_song(tab) == rush_hour
+  expect own_names(tab) == ["Rush Hour edit 1", "Night Bus edit 1"] and tab.is_disabled("Redo")
 }
