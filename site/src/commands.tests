@@ -1,6 +1,8 @@
+import random
 import test_tabs { BrowserTab, css, open_tab, role }
+import ./groove { Groove }
 import ./listening { Listener }
-import ./songs { saved_song }
+import ./songs { saved_song, verse_and_chorus_code }
 import ./speaker { Speaker }
 
 with test_tabs, Speaker = Listener {}
@@ -168,4 +170,84 @@ test "a held Undo or Redo goes through the open groove's steps, and only a press
   hold(tab, ["ctrl", "shift", "z"])
   expect open_name(tab) == "Rush Hour edit 1" and saved_song(tab) == rush_hour
   expect own_names(tab) == ["Rush Hour edit 1", "Night Bus edit 1"] and tab.is_disabled("Redo")
+}
+
+// What shows after a step of a session, and whether that step opened or deleted a groove.
+data Step { name: Text, song: Groove, is_opening: Bool }
+
+fn draw_session(tab: BrowserTab, edit dice: random.Rng) -> List<Step> {
+  tab.click("Shuffle the lights")
+  tab.click("Undo")
+  var steps: List<Step> = [Step { name: open_name(tab), song: saved_song(tab), is_opening: false }]
+  for i in 0..14 {
+    (name, kind) = (open_name(tab), dice.below(7))
+    is_own = name.contains("edit")
+    match kind {
+      0 => choose(tab, if name == "Night Bus" { "Rush Hour" } else { "Night Bus" })
+      1 if is_own => choose(tab, "Delete")
+      2 if is_own => {
+        choose(tab, "Rename…")
+        tab.type("Name", "Renamed edit {i}")
+        tab.press("enter")
+      }
+      3 => tab.click("Pin")
+      4 if section_count(tab) < 8 => tab.click("Add a copy of the section")
+      else => tab.click("Shuffle the lights")
+    }
+
+    is_opening = kind == 0 or (kind == 1 and is_own)
+    steps.push(Step { name: open_name(tab), song: saved_song(tab), is_opening })
+  }
+
+  steps
+}
+
+// Enter on the button is a held key too.
+test "in any session, a held key takes one step, and then only the same groove's edits" {
+  set_time_limit(120s)
+  var dice = random.new(each(0..6))
+  tab = open_tab("/")
+  steps = draw_session(tab, edit dice)
+  var at = steps.size - 1
+  for _ in 0..16 {
+    is_undo = at == steps.size - 1 or (at > 0 and dice.chance(0.65))
+    repeats = [0, 1, 2, 15][dice.below(4)]
+    if dice.chance(0.3) {
+      tab.focus(role(:button, if is_undo { "Undo" } else { "Redo" }))
+      hold(tab, ["enter"], repeats: repeats)
+    } else if is_undo {
+      hold(tab, ["ctrl", "z"], repeats: repeats)
+    } else {
+      hold(tab, ["ctrl", "shift", "z"], repeats: repeats)
+    }
+
+    ahead: List<Step> = if is_undo { steps[1..at + 1].reversed() } else { steps[at + 1..] }
+    edits = ahead.find_where(it => it.is_opening) else ahead.size
+    taken = max(1, min(edits, 1 + repeats))
+    at += if is_undo { -taken } else { taken }
+    expect (open_name(tab), saved_song(tab)) == (steps[at].name, steps[at].song)
+  }
+}
+
+test "once another groove has opened, a key that's still held doesn't change it" {
+  set_time_limit(120s)
+  tab = open_tab("/")
+  (control, modifier, key) = each(
+    ("Pitch", "ctrl", "z"),
+    ("Undo", "", "enter"),
+    ("Shuffle the lights", "", "enter"),
+    ("Green from", "", "right"),
+  )
+  for _ in 0..2 { tab.click("Shuffle the lights") }
+  target = css("[aria-label='{control}']")
+  tab.focus(target)
+  if modifier != "" { tab.key_down(modifier) }
+  tab.key_down(key)
+
+  tab.visit("/#{verse_and_chorus_code}")
+  tab.click("Shuffle the lights")
+  before = tab.stored(:local, "grooves")
+  tab.focus(target)
+  tab.key_repeat(key)
+  expect open_name(tab) == "Shared edit 1" and tab.stored(:local, "grooves") == before
 }
