@@ -30,6 +30,22 @@ fn route_command(street: Street, keys: shortcuts.Keys) -> Command<Action> {
 
 var listener = shortcuts.Listener()
 
+// For each key, `player.openings` as it was last pressed.
+var pressed_at = Map<Text, Int>()
+
+// A held key belongs to the groove that was open when it was pressed. Once another opens, its
+// repeats reach neither the shortcuts nor any control.
+task drop_late_repeats { document.on_keydown(key => check_repeat(key), capture: true) }
+
+fn check_repeat(key: KeyboardEvent) {
+  if not key.repeat {
+    @pressed_at[key.code] = player.openings
+  } else if @pressed_at.get(key.code) != player.openings {
+    key.prevent_default()
+    key.stop_propagation()
+  }
+}
+
 // Space is how a keyboard presses these, so it's left to them.
 fn is_on_a_button() -> Bool {
   document.active_element?.matches("button:enabled, [type=checkbox]") else false
@@ -55,8 +71,8 @@ pub fn press(key: KeyEvent) {
     :wave => studio.make_wave()
     :lone_car => player.toggle_lone_car()
     :solo => player.set_solo(not player.is_solo)
-    :undo => player.go_back()
-    :redo => player.go_forward()
+    :undo => player.go_back(is_repeat: key.repeat)
+    :redo => player.go_forward(is_repeat: key.repeat)
     :help => guide.open_help()
   }
 }

@@ -245,7 +245,7 @@ test "once another groove has opened, a key that's still held doesn't change it"
   tab.key_down(key)
 
   tab.visit("/#{verse_and_chorus_code}")
-  tab.click("Shuffle the lights")
+  tab.click(role(:button, "Shuffle the lights"))
   before = tab.stored(:local, "grooves")
   tab.focus(target)
   tab.key_repeat(key)

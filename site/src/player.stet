@@ -83,8 +83,8 @@ pub fn arrange(arrangement: Arrangement) {
   cue(studio.place)
 }
 
-pub fn go_back() { follow_history(() => studio.go_back()) }
-pub fn go_forward() { follow_history(() => studio.go_forward()) }
+pub fn go_back(is_repeat: Bool = false) { follow_history(() => studio.go_back(is_repeat)) }
+pub fn go_forward(is_repeat: Bool = false) { follow_history(() => studio.go_forward(is_repeat)) }
 
 // Takes a step through the history. The traffic drives on unless that calls for a cue.
 fn follow_history(take_step: fn() -> Deed?) {
@@ -107,7 +107,11 @@ pub fn delete_groove() {
   start_groove()
 }
 
+// How many times a groove has been opened, in any way.
+pub var openings = 0
+
 fn start_groove() {
+  @openings += 1
   @is_looping = false
   rewind()
 }

@@ -237,18 +237,25 @@ pub fn arrange(arrangement: Arrangement) {
   @place = to
 }
 
-// These return what they undid or redid, if there was anything.
-pub fn go_back() -> Deed? {
+// These return what they undid or redid, if there was anything. A held key's repeat stops short of
+// an opening or a delete.
+pub fn go_back(is_repeat: Bool) -> Deed? {
   settle()
+  if is_repeat and @version.deed == :opening { return none }
   var earlier = copy @version
   if not @history.undo(edit earlier) { return none }
   retrace(earlier, copy @version.deed, is_undo: true)
 }
 
-pub fn go_forward() -> Deed? {
+pub fn go_forward(is_repeat: Bool) -> Deed? {
   settle()
   var later = copy @version
   if not @history.redo(edit later) { return none }
+  if is_repeat and later.deed == :opening {
+    @history.undo(edit later)
+    return none
+  }
+
   retrace(later, later.deed, is_undo: false)
 }
 

@@ -38,12 +38,12 @@ pub view Toolbar() {
       >
         <Icon name={icons.dices}/>
       </IconButton>
-      <IconButton name="Undo" disabled={not studio.can_undo} on.click={player.go_back()}>
+      <HistoryButton name="Undo" can_step={studio.can_undo} on.step={player.go_back(is_repeat: value)}>
         <Icon name={icons.undo_2}/>
-      </IconButton>
-      <IconButton name="Redo" disabled={not studio.can_redo} on.click={player.go_forward()}>
+      </HistoryButton>
+      <HistoryButton name="Redo" can_step={studio.can_redo} on.step={player.go_forward(is_repeat: value)}>
         <Icon name={icons.redo_2}/>
-      </IconButton>
+      </HistoryButton>
       <IconButton name="How it works" on.click={guide.open_help()}>
         <Icon name={icons.circle_help}/>
       </IconButton>
@@ -54,6 +54,23 @@ pub view Toolbar() {
 
 pub view IconButton(name: Str, children: view(), ...button) {
   <button class="ghost icon" aria-label={name} data-tip={name} ...>children()</button>
+}
+
+// A held Enter would click it again and again, so `on.step` is told which steps are repeats.
+view HistoryButton(name: Str, can_step: Bool, children: view(), on.step: Bool) {
+  <IconButton
+    name={name}
+    disabled={not can_step}
+    on.click={on.step(false)}
+    on.keydown={
+      if event.key == "Enter" and event.repeat {
+        event.prevent_default()
+        on.step(true)
+      }
+    }
+  >
+    children()
+  </IconButton>
 }
 
 view ShareMenu() {
