@@ -151,6 +151,26 @@ test "a rename is one step for Undo and Redo, keeps its place, and may repeat a 
   expect button(tab) == "Edit 2" and shows_tempo(tab, 80)
 }
 
+test "a rename or an undone delete keeps a groove's place, after Undo has gone back to it" {
+  tab = open_tab("/")
+  tab.click("Shuffle the lights")
+  pick(tab, "Night Bus")
+  tab.click("Shuffle the lights")
+  for name in ["Morning Commute edit 1", "Rush Hour", "Morning Commute edit 1"] { pick(tab, name) }
+  tab.click("Shuffle the lights")
+  for _ in 0..3 { tab.click("Undo") }
+  expect button(tab) == "Morning Commute edit 1"
+    and names(tab) == ["Morning Commute edit 1", "Night Bus edit 1"]
+  if each(false, true) {
+    rename_to(tab, "Mine")
+    expect names(tab) == ["Mine", "Night Bus edit 1"]
+  } else {
+    delete_open(tab)
+    tab.click("Undo")
+    expect names(tab) == ["Morning Commute edit 1", "Night Bus edit 1"]
+  }
+}
+
 test "typing a name works none of the page's keys" {
   tab = open_tab("/")
   tab.type("Green from", "5")
