@@ -137,6 +137,11 @@ pub fn Library.replace(edit self, from: Kept?, to: Kept?, spare_id: Str) -> Kept
     placed.name == wanted.name and placed.code == (from?.code else wanted.code)
   }
 
+  // A renamed groove is as recent as it was saved, however out of date `from` is.
+  claim if from is some(before) and result is some(placed) and (old @kept).any(it => it.is_same(before)) {
+    (old @kept).any(it => it.is_same(before) and it.edited_at == placed.edited_at)
+  }
+
   // Just that groove goes, and only if it's as `from` has it. Just the result is added.
   claim every other: Kept {
     is_replaced = from is some(before) and other.is_same(before)

@@ -1,6 +1,7 @@
 import random
 import test_tabs { BrowserTab, css, open_blank_tab, open_tab, role }
 import ./groove { Tempo }
+import ./section { Green }
 
 with test_tabs
 
@@ -603,4 +604,74 @@ test "whatever two tabs do, no groove is lost or renamed unless that's done to t
   kept = named_grooves()
   expect not made.is_empty() and kept == saved_grooves(tabs[0])
   for step in made { expect kept.any(it => it.1 == step) }
+}
+
+// The saved grooves, as the menu lists them.
+fn listed(tab: BrowserTab) -> List<Kept> {
+  saved =
+    json.try_decode<Library>(tab.stored(:local, "grooves") else "") else panic("none are saved")
+  saved.grooves().map(it => it.0)
+}
+
+// Saves three grooves. Two tabs can leave several with one count of edits, as `are_tied` does.
+fn store_three(tab: BrowserTab, are_tied: Bool) {
+  kept = List.filled_by(3, i => {
+    var music = Preset.morning_commute.groove()
+    music.sections[0].set_green(:main_depot, :main, Green { start: 4 + i, length: 9 })
+    edited_at = if are_tied { 1 } else { i }
+    Kept { id: "{i}", name: "Kept {i}", code: groove_code.encode(music), edited_at }
+  })
+
+  tab.store(:local, "grooves", "\{\"kept\":{json.encode(kept)}}")
+}
+
+// Each round edits some of the grooves, undoes most of that, and then renames or deletes one.
+test "in any session, only an edit to its music moves a groove in the menu" {
+  set_time_limit(300s)
+  tab = open_blank_tab()
+  store_three(tab, are_tied: each(false, true))
+  tab.visit("/")
+  var dice = random.new(each(0..2)), memory = Memory {}
+
+  // This keeps the place of a groove that has gone, in case it comes back.
+  var order = listed(tab).map(it => it.id)
+  endings: List<List<Move>> = [[:rename, :undo, :redo], [:delete, :undo], [:reload, :rename]]
+  for round in 0..4 {
+    wandering: List<Move> =
+      List.filled_by(2 + dice.below(3), _ => [Move.open_own, :compose]).flat_map(it => it)
+    moves: List<Move> = wandering
+      + List.filled(wandering.size - dice.below(3), Move.undo)
+      + endings[round % endings.size]
+    for move in moves {
+      (before, step) = (listed(tab), if tab.value("Green from") == "9" { 10 } else { 9 })
+      _ = make_move(tab, move, step, edit memory, edit dice)
+      after = listed(tab)
+      for kept in after {
+        if not order.has(kept.id) or before.any(it => it.id == kept.id and it.code != kept.code) {
+          order = [kept.id] + order.filter(it => it != kept.id)
+        }
+      }
+
+      expect after.map(it => it.id) == order.filter(id => after.any(it => it.id == id))
+    }
+  }
+}
+
+test "a groove that another tab has made the latest stays there, whatever takes it away and back" {
+  first = open_tab("/")
+  first.type("Green from", "5")
+  second = open_tab("/")
+  pick(second, "Night Bus")
+  second.type("Green from", "6")
+  pick(second, "Morning Commute edit 1")
+  second.type("Green from", "7")
+  second.click("Undo")
+  match each(Move.rename, :delete, :undo) {
+    :rename => rename_to(first, "Mine")
+    :delete => delete_open(first)
+    else => first.click("Undo")
+  }
+
+  first.click(if first.is_enabled("Undo") { "Undo" } else { "Redo" })
+  expect names(first) == ["Morning Commute edit 1", "Night Bus edit 1"]
 }
