@@ -85,13 +85,24 @@ pub fn Library.begin(edit self, id: Str, stem: Str, code: Str) -> Kept {
   made
 }
 
+// Finds a groove's place in the menu, since a tab's own copy may have an older count of edits. It
+// gives the groove as it's saved, and the ids above it that two tabs have left with the same count.
+pub fn Library.locate(self, groove: Kept) -> (Kept, List<Text>) {
+  at = @kept.find_where(it => it.is_same(groove)) else return (groove, [])
+  saved = @kept[at]
+  (saved, @kept[at + 1..].filter(it => it.edited_at == saved.edited_at).map(it => it.id))
+}
+
 // Puts a groove back. If another tab has taken it a different way, this one gets `spare_id`.
-fn Library.put(edit self, groove: Kept, spare_id: Str) -> Kept {
-  claim @kept == old @kept + [result] and result == Kept { ..groove, id: result.id }
+fn Library.put(edit self, groove: Kept, spare_id: Str, ties_above: [Text] = []) -> Kept {
+  claim any at in 0..=(old @kept).size {
+    @kept == (old @kept)[..at] + [result] + (old @kept)[at..]
+  }
+  claim result == Kept { ..groove, id: result.id }
   claim result.id == (if (old @kept).any(it => it.id == groove.id) { spare_id } else { groove.id })
 
   placed = if @name_of(groove.id) is none { groove } else { Kept { ..groove, id: spare_id } }
-  @kept.push(placed)
+  @kept.insert(@kept.find_where(it => ties_above.has(it.id)) else @kept.size, placed)
   placed
 }
 
@@ -130,8 +141,9 @@ pub fn Library.revise(edit self, groove: Kept, code: Str, spare_id: Str) -> Kept
   @put(Kept { ..named, code, edited_at: @edit_count }, spare_id)
 }
 
-// Renames a groove, takes it away if `to` is none, or brings it back if `from` is.
-pub fn Library.replace(edit self, from: Kept?, to: Kept?, spare_id: Str) -> Kept? {
+// Renames a groove, takes it away if `to` is none, or brings it back if `from` is. For that,
+// `to` and `ties_above` are what `locate` gave before it went.
+pub fn Library.replace(edit self, from: Kept?, to: Kept?, ties_above: [Text], spare_id: Str) -> Kept? {
   claim (result is none) == (to is none)
   claim if result is some(placed) and to is some(wanted) {
     placed.name == wanted.name and placed.code == (from?.code else wanted.code)
@@ -148,9 +160,10 @@ pub fn Library.replace(edit self, from: Kept?, to: Kept?, spare_id: Str) -> Kept
     @kept.has(other) == (other == result or ((old @kept).has(other) and not is_replaced))
   }
 
-  before = from else return @put(try to, spare_id)
+  before = from else return @put(try to, spare_id, ties_above: ties_above)
+  (saved, saved_ties) = @locate(before)
   @remove(before)
-  @put(Kept { ..before, name: try to?.name }, spare_id)
+  @put(Kept { ..saved, name: try to?.name }, spare_id, ties_above: saved_ties)
 }
 
 // Names each groove on the shelf, once. A tab that still runs the earlier page may add more at any

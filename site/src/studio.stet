@@ -42,7 +42,13 @@ pub live own_grooves = @library.grooves()
 // piece differ by an edit, a rename or a delete. A preset or a link isn't the person's own until
 // they edit it. `own` has the name as this tab left it, so that Undo can tell if another has
 // renamed it since.
-data Version { groove: Groove, piece: Int, own: Kept?, deed: Deed = :opening }
+data Version {
+  groove: Groove,
+  piece: Int,
+  own: Kept?,
+  deed: Deed = :opening,
+  ties_above: List<Text> = [],
+}
 
 // What made a version from the one before. A delete counts as opening the groove that follows it.
 pub type Deed =
@@ -154,8 +160,14 @@ fn move_to(next: Version, is_rename: Bool = false) {
     return show(Version { ..next, own: Kept { ..saved, name: after.name } })
   }
 
-  (from, to) = (@own, next.own)
-  show(Version { ..next, own: change_library(it => it.replace(from, to, spare_id)) })
+  (from, to, ties_above) = (@own, next.own, next.ties_above)
+  show(Version { ..next, own: change_library(it => it.replace(from, to, ties_above, spare_id)) })
+}
+
+// The open version with its groove's present place in the menu, for a step that may take it out.
+fn located() -> Version {
+  (saved, ties_above) = @library.locate(@own else return @version)
+  Version { ..@version, own: saved, ties_above }
 }
 
 // The open groove under the name that shows.
@@ -205,7 +217,7 @@ pub fn delete() {
 fn replace_own(before: Kept, next: Groove, kept: Kept?, deed: Deed) {
   settle()
   @version.own = before
-  @history.record(@version)
+  @history.record(located())
   move_to(Version { ..@version, groove: next, own: kept, deed }, is_rename: deed == :rename)
 }
 
@@ -242,14 +254,14 @@ pub fn arrange(arrangement: Arrangement) {
 pub fn go_back(is_repeat: Bool) -> Deed? {
   settle()
   if is_repeat and @version.deed == :opening { return none }
-  var earlier = copy @version
+  var earlier = located()
   if not @history.undo(edit earlier) { return none }
   retrace(earlier, copy @version.deed, is_undo: true)
 }
 
 pub fn go_forward(is_repeat: Bool) -> Deed? {
   settle()
-  var later = copy @version
+  var later = located()
   if not @history.redo(edit later) { return none }
   if is_repeat and later.deed == :opening {
     @history.undo(edit later)
