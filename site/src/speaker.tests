@@ -81,6 +81,18 @@ test "the first beat is kept while the sound card starts"
   expect placements() == List.filled(5, (0, -40))
 }
 
+test "the first beat is kept too if the tab is hidden while the sound card starts"
+    with SoundCard = FakeCard { stops_for: 0.08 } {
+  tab = open_tab("/")
+  tab.set_frame_rate(frame_rate)
+  wait(3s)
+  tab.click("Play")
+  wait(10ms)
+  if each(false, true) { tab.hide() }
+  wait(130ms)
+  expect placements().map(it => it.0) == [0; 5]
+}
+
 test "a phone call's notes are dropped and not saved up, and the beat is back when it ends"
     with SoundCard = FakeCard { stops_at: 0.4, stops_for: 1.2 } {
   start_playing()
