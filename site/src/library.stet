@@ -95,9 +95,7 @@ pub fn Library.locate(self, groove: Kept) -> (Kept, List<Text>) {
 
 // Puts a groove back. If another tab has taken it a different way, this one gets `spare_id`.
 fn Library.put(edit self, groove: Kept, spare_id: Str, ties_above: [Text] = []) -> Kept {
-  claim any at in 0..=(old @kept).size {
-    @kept == (old @kept)[..at] + [result] + (old @kept)[at..]
-  }
+  claim any at in 0..=(old @kept).size { @kept == (old @kept)[..at] + [result] + (old @kept)[at..] }
   claim result == Kept { ..groove, id: result.id }
   claim result.id == (if (old @kept).any(it => it.id == groove.id) { spare_id } else { groove.id })
 
@@ -143,14 +141,22 @@ pub fn Library.revise(edit self, groove: Kept, code: Str, spare_id: Str) -> Kept
 
 // Renames a groove, takes it away if `to` is none, or brings it back if `from` is. For that,
 // `to` and `ties_above` are what `locate` gave before it went.
-pub fn Library.replace(edit self, from: Kept?, to: Kept?, ties_above: [Text], spare_id: Str) -> Kept? {
+pub fn Library.replace(
+  edit self,
+  from: Kept?,
+  to: Kept?,
+  ties_above: [Text],
+  spare_id: Str,
+) -> Kept? {
   claim (result is none) == (to is none)
   claim if result is some(placed) and to is some(wanted) {
     placed.name == wanted.name and placed.code == (from?.code else wanted.code)
   }
 
   // A renamed groove is as recent as it was saved, however out of date `from` is.
-  claim if from is some(before) and result is some(placed) and (old @kept).any(it => it.is_same(before)) {
+  claim if from is some(before)
+      and result is some(placed)
+      and (old @kept).any(it => it.is_same(before)) {
     (old @kept).any(it => it.is_same(before) and it.edited_at == placed.edited_at)
   }
 

@@ -38,10 +38,18 @@ pub view Toolbar() {
       >
         <Icon name={icons.dices}/>
       </IconButton>
-      <HistoryButton name="Undo" can_step={studio.can_undo} on.step={player.go_back(is_repeat: value)}>
+      <HistoryButton
+        name="Undo"
+        can_step={studio.can_undo}
+        on.step={player.go_back(is_repeat: value)}
+      >
         <Icon name={icons.undo_2}/>
       </HistoryButton>
-      <HistoryButton name="Redo" can_step={studio.can_redo} on.step={player.go_forward(is_repeat: value)}>
+      <HistoryButton
+        name="Redo"
+        can_step={studio.can_redo}
+        on.step={player.go_forward(is_repeat: value)}
+      >
         <Icon name={icons.redo_2}/>
       </HistoryButton>
       <IconButton name="How it works" on.click={guide.open_help()}>
