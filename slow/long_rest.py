@@ -1,5 +1,5 @@
 #!/usr/bin/env python3
-"""Plays songs with long rests in hidden tabs, which takes two minutes. To run it:
+"""Plays songs with long rests in hidden tabs, which takes six minutes. To run it:
 
     stet build && SITE=site/tmp/site slow/long_rest.py
 
@@ -24,7 +24,8 @@ def listen(rests, is_hidden, is_solo=False):
     return pool.submit(hear, f"g2-641491{1 + len(rests)}{MUSIC}{''.join(rests)}", 110, is_hidden, is_solo)
 
 
-with ThreadPoolExecutor(5) as pool:
+# More browsers at once overload the machine, and then a shown tab drops beats too.
+with ThreadPoolExecutor(2) as pool:
     muted = listen([MUTED], is_hidden=True)
     solo = [listen([MAIN_MUTED], is_hidden, is_solo=True) for is_hidden in (True, False)]
     empty = [listen([EMPTY, EMPTY], is_hidden) for is_hidden in (True, False)]

@@ -1,9 +1,11 @@
 // Keeps time, and steps the performance along.
+import tab
 import ./groove { Arrangement, Groove }
 import ./library { Kept }
 import ./performance { Performance }
 import ./score { Note }
 import ./section { Section }
+import ./sound_card
 import ./speaker { Speaker, seconds_now }
 import ./streets { Street }
 import ./studio { Deed }
@@ -171,11 +173,11 @@ task animate {
 
 // A hidden tab gets no frames, but its music should go on.
 task play_while_hidden {
-  run while @is_playing
+  run while @is_playing and not tab.visible
 
   loop {
-    await sleep(25ms)
-    if not Window.is_visible() { keep_time() }
+    await sound_card.wait_unthrottled(25ms)
+    keep_time()
   }
 }
 

@@ -44,6 +44,19 @@ fn mix(note: Note, groove: Groove, step_time: F64) {
   if edit @output is some((_, desk)) { desk.play(note, groove, step_time) }
 }
 
+// A browser slows the timers of a tab that's hidden and silent, to as little as one a minute, but
+// it always reports a sound's end at once. So this also plays a silence of that length.
+pub fn wait_unthrottled(time: Duration) {
+  (context, _) = @output else return await sleep(time)
+  if context.state != :running { return await sleep(time) }
+
+  silence = ConstantSourceNode(context, offset: 0)
+  silence.connect(context.destination)
+  silence.start()
+  silence.stop(context.current_time + F64(time.ms()) / 1000.0)
+  await race(() => await sleep(time), () => { _ = await silence.next_ended() })
+}
+
 // A phone suspends the sound for a call. If it won't resume, the next press of Play asks again.
 action resume(context: AudioContext) {
   restart if running

@@ -40,7 +40,8 @@ action schedule(notes: List<Note>, groove: Groove, due: F64) {
 
   var audio = SoundCard.clock() else return
   while not audio.is_running {
-    _ = await Window.next_frame()
+    // A hidden tab gets no frames.
+    await race(() => { _ = await Window.next_frame() }, () => await sleep(50ms))
     if seconds_now() > due + tolerated_delay { return }
     audio = SoundCard.clock() else return
   }
