@@ -1,5 +1,4 @@
 // Keeps time, and steps the performance along.
-import tab
 import ./groove { Arrangement, Groove }
 import ./library { Kept }
 import ./performance { Performance }
@@ -173,9 +172,10 @@ task animate {
 
 // A hidden tab gets no frames, but its music should go on.
 task play_while_hidden {
-  run while @is_playing and not tab.visible
+  run while @is_playing
 
   loop {
+    while Window.is_visible() { await Window.wait_for(["visibilitychange"]) }
     await sound_card.wait_unthrottled(25ms)
     keep_time()
   }
