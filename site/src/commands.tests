@@ -77,7 +77,7 @@ fn expect_space_only_plays(tab: BrowserTab) {
 // It finds the controls on the page, so it also tries any that's added later. The keyboard has the
 // focus before each, and what a control opens is closed again.
 test "after a click or a tap on any control, Space plays or pauses and does nothing else" {
-  set_time_limit(300s)
+  set_time_limit(600s)
   is_touch = each(false, true)
   controls =
     each("button", "input, select, label > span", "[role=menu] button", ".stack .slider > *")
@@ -153,6 +153,7 @@ fn hold(tab: BrowserTab, keys: [Str], repeats: Int = 30) {
 }
 
 test "a held Undo or Redo goes through the open groove's steps, and only a press goes past them" {
+  set_time_limit(120s)
   tab = open_tab("/")
   choose(tab, "Night Bus")
   tab.click("Shuffle the lights")

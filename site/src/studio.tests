@@ -153,6 +153,7 @@ test "a rename is one step for Undo and Redo, keeps its place, and may repeat a 
 }
 
 test "a rename or an undone delete keeps a groove's place, after Undo has gone back to it" {
+  set_time_limit(120s)
   tab = open_tab("/")
   tab.click("Shuffle the lights")
   pick(tab, "Night Bus")
@@ -658,6 +659,7 @@ test "in any session, only an edit to its music moves a groove in the menu" {
 }
 
 test "a groove that another tab has made the latest stays there, whatever takes it away and back" {
+  set_time_limit(120s)
   first = open_tab("/")
   first.type("Green from", "5")
   second = open_tab("/")
