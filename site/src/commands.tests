@@ -1,20 +1,14 @@
 import random
 import test_tabs { BrowserTab, css, open_tab, role }
 import ./groove { Groove }
+import ./helpers {
+  add_copy, choose, groove_name, is_playing, own_names, rename_to, saved_song, section_count,
+}
 import ./listening { Listener }
-import ./songs { saved_song, verse_and_chorus_code }
+import ./songs { verse_and_chorus_code }
 import ./speaker { Speaker }
 
 with test_tabs, Speaker = Listener {}
-
-fn is_playing(tab: BrowserTab) -> Bool { tab.texts(css("header .play")) == ["Pause"] }
-fn section_count(tab: BrowserTab) -> Int { tab.count(css("#sections > *")) }
-fn open_name(tab: BrowserTab) -> Text { tab.texts(css("#grooves")).join("") }
-
-fn choose(tab: BrowserTab, item: Str) {
-  tab.click(css("#grooves"))
-  tab.click(css("[role=menu] button", text: item))
-}
 
 fn tab_to(tab: BrowserTab, target: Str) {
   for _ in 0..60 {
@@ -27,7 +21,7 @@ fn tab_to(tab: BrowserTab, target: Str) {
 
 test "Space after a click or a choice with the mouse plays or pauses, and doesn't repeat it" {
   tab = open_tab("/")
-  for _ in 0..2 { tab.click("Add a copy of the section") }
+  for _ in 0..2 { add_copy(tab) }
   tab.click("Remove the section")
   tab.press("space")
   expect section_count(tab) == 2 and is_playing(tab)
@@ -48,13 +42,13 @@ test "Space works a button that Tab has reached, and is typed in a name" {
   tab.click("Name")
   tab.type("Name", "My song")
   tab.press("enter")
-  expect open_name(tab) == "My song" and not is_playing(tab)
+  expect groove_name(tab) == "My song" and not is_playing(tab)
 }
 
 fn open_busy_page() -> BrowserTab {
   tab = open_tab("/")
   tab.set_frame_rate(10)
-  for _ in 0..4 { tab.click("Add a copy of the section") }
+  for _ in 0..4 { add_copy(tab) }
   for _ in 0..2 { tab.click("Shuffle the lights") }
   tab.click("Undo")
   for _ in 0..2 { tab.click(css("header .play")) }
@@ -120,7 +114,7 @@ test "Space is left to an open menu or dialog, and to a control that the keyboar
   tab = open_tab("/")
   tab.click(css("#grooves"))
   for key in ["down", "down", "space"] { tab.press(key) }
-  expect open_name(tab) == "Sunday Drive"
+  expect groove_name(tab) == "Sunday Drive"
   tab.press("space")
   expect tab.count(role(:menu)) == 1
   tab.press("escape")
@@ -136,13 +130,6 @@ test "Space is left to an open menu or dialog, and to a control that the keyboar
   tab_to(tab, role(:field, "Scale"))
   tab.press("space")
   expect tab.count(css("select:open")) == 1 and not is_playing(tab)
-}
-
-fn own_names(tab: BrowserTab) -> List<Text> {
-  tab.click(css("#grooves"))
-  listed = tab.texts(role(:menuitemradio))
-  tab.press("escape")
-  listed[5..]
 }
 
 // Holds the last key down, with the others as its modifiers.
@@ -163,13 +150,13 @@ test "a held Undo or Redo goes through the open groove's steps, and only a press
   rush_hour = saved_song(tab)
 
   hold(tab, ["ctrl", "z"])
-  expect open_name(tab) == "Rush Hour" and own_names(tab) == ["Night Bus edit 1"]
+  expect groove_name(tab) == "Rush Hour" and own_names(tab) == ["Night Bus edit 1"]
   hold(tab, ["ctrl", "z"])
-  expect open_name(tab) == "Night Bus edit 1" and saved_song(tab) == night_bus
+  expect groove_name(tab) == "Night Bus edit 1" and saved_song(tab) == night_bus
   hold(tab, ["ctrl", "shift", "z"])
-  expect open_name(tab) == "Rush Hour" and own_names(tab) == ["Night Bus edit 1"]
+  expect groove_name(tab) == "Rush Hour" and own_names(tab) == ["Night Bus edit 1"]
   hold(tab, ["ctrl", "shift", "z"])
-  expect open_name(tab) == "Rush Hour edit 1" and saved_song(tab) == rush_hour
+  expect groove_name(tab) == "Rush Hour edit 1" and saved_song(tab) == rush_hour
   expect own_names(tab) == ["Rush Hour edit 1", "Night Bus edit 1"] and tab.is_disabled("Redo")
 }
 
@@ -179,25 +166,23 @@ data Step { name: Text, song: Groove, is_opening: Bool }
 fn draw_session(tab: BrowserTab, edit dice: random.Rng) -> List<Step> {
   tab.click("Shuffle the lights")
   tab.click("Undo")
-  var steps: List<Step> = [Step { name: open_name(tab), song: saved_song(tab), is_opening: false }]
+  var steps: List<Step> = [
+    Step { name: groove_name(tab), song: saved_song(tab), is_opening: false },
+  ]
   for i in 0..14 {
-    (name, kind) = (open_name(tab), dice.below(7))
+    (name, kind) = (groove_name(tab), dice.below(7))
     is_own = name.contains("edit")
     match kind {
       0 => choose(tab, if name == "Night Bus" { "Rush Hour" } else { "Night Bus" })
       1 if is_own => choose(tab, "Delete")
-      2 if is_own => {
-        choose(tab, "Rename…")
-        tab.type("Name", "Renamed edit {i}")
-        tab.press("enter")
-      }
+      2 if is_own => rename_to(tab, "Renamed edit {i}")
       3 => tab.click("Pin")
-      4 if section_count(tab) < 8 => tab.click("Add a copy of the section")
+      4 if section_count(tab) < 8 => add_copy(tab)
       else => tab.click("Shuffle the lights")
     }
 
     is_opening = kind == 0 or (kind == 1 and is_own)
-    steps.push(Step { name: open_name(tab), song: saved_song(tab), is_opening })
+    steps.push(Step { name: groove_name(tab), song: saved_song(tab), is_opening })
   }
 
   steps
@@ -226,7 +211,7 @@ test "in any session, a held key takes one step, and then only the same groove's
     edits = ahead.find_where(it => it.is_opening) else ahead.size
     taken = max(1, min(edits, 1 + repeats))
     at += if is_undo { -taken } else { taken }
-    expect (open_name(tab), saved_song(tab)) == (steps[at].name, steps[at].song)
+    expect (groove_name(tab), saved_song(tab)) == (steps[at].name, steps[at].song)
   }
 }
 
@@ -250,5 +235,5 @@ test "once another groove has opened, a key that's still held doesn't change it"
   before = tab.stored(:local, "grooves")
   tab.focus(target)
   tab.key_repeat(key)
-  expect open_name(tab) == "Shared edit 1" and tab.stored(:local, "grooves") == before
+  expect groove_name(tab) == "Shared edit 1" and tab.stored(:local, "grooves") == before
 }

@@ -1,13 +1,14 @@
 import random
 import test_tabs { BrowserTab, css, open_tab, role, wait }
 import ./groove_code
+import ./helpers {
+  chart_row, choose, groove_name, make_two_sections, open_song, paused_at, saved_song, set_tempo,
+}
 import ./listening { Listener, heard, heard_on, tune_of }
 import ./presets { Preset }
 import ./section { Stream }
 import ./signal { Signal }
-import ./songs {
-  bar_5, bars_1_and_2, bars_3_and_4, make_two_sections, open_song, paused_at, verse_and_chorus,
-}
+import ./songs { bar_5, bars_1_and_2, bars_3_and_4, verse_and_chorus }
 import ./streets { Crossing }
 import ./traffic
 import ./vehicle { Vehicle }
@@ -98,8 +99,7 @@ test "the wave and the lone car are for the selected route, whichever that is" {
 test "a street that sends no cars stays closed under a wave, and a lone car can still try it" {
   tab = open_tab("/")
   tab.set_frame_rate(15)
-  tab.click(css("#grooves"))
-  tab.click("Sunday Drive")
+  choose(tab, "Sunday Drive")
   tab.click("Harbor")
   expect not tab.is_checked("Send cars")
   tab.click("Make a green wave")
@@ -180,7 +180,7 @@ fn shown_route(tab: BrowserTab) -> Street {
 // The route, its greens and its First car on, as the panel has them.
 fn shown_timing(tab: BrowserTab) -> Text {
   street = shown_route(tab)
-  greens = street.crossings().map(it => tab.name_of(css(".strip.of-{it.name}")))
+  greens = street.crossings().map(it => tab.name_of(chart_row(it)))
   "{street.title}, {greens.join(", ")}, {tab.value("First car on")}"
 }
 
@@ -253,9 +253,7 @@ test "a lone car drives on through a change of tempo or pitch" {
   tab.click("Make a green wave")
   tab.click("Send a lone car")
   wait(2s)
-  tab.click(css("#feel"))
-  tab.type("Tempo", "120")
-  tab.press("escape")
+  set_tempo(tab, 120)
   tab.type("Pitch", "5")
   expect tab.texts(css(".crossing .reading"))[0] == "A4"
   wait(6s)
@@ -311,8 +309,7 @@ test "starting over or opening another groove ends a lone car's trip" {
   tab = open_tab("/")
   tab.click("Send a lone car")
   if each(false, true) {
-    tab.click(css("#grooves"))
-    tab.click("Night Bus")
+    choose(tab, "Night Bus")
   } else {
     tab.click("Start over with fresh traffic")
   }
@@ -383,7 +380,7 @@ test "a long jam loses no car as the page plays, pauses, is edited and sends a l
 test "a song's link plays its sections in order, and then the first again" {
   set_time_limit(120s)
   tab = open_song(verse_and_chorus())
-  expect tab.texts(css("#grooves")) == ["Shared groove"]
+  expect groove_name(tab) == "Shared groove"
   tab.click("Play")
   wait(11950ms)
   expect heard_on(:main) == "{bars_1_and_2} {bars_3_and_4} {bar_5}"
@@ -410,7 +407,7 @@ test "a street that's muted for a section drives through it unheard and dimmed, 
 test "a lone car has the selected section's lights, is heard despite Mute, and the song waits" {
   set_time_limit(120s)
   tab = open_song(verse_and_chorus())
-  songs.pick_section(tab, 2)
+  helpers.pick_section(tab, 2)
   tab.click("Mute")
   tab.click("Start over with fresh traffic")
   tab.click("Send a lone car")
@@ -420,21 +417,16 @@ test "a lone car has the selected section's lights, is heard despite Mute, and t
 
   tab.click("Send a lone car")
   wait(500ms)
-  songs.pick_section(tab, 1)
+  helpers.pick_section(tab, 1)
   wait(11s)
   expect heard_on(:main) == "{wave_tune(:main)} 16:E4 28:A4 40:D5 52:C5"
   expect paused_at(tab) == 1 and tab.is_visible("Send a lone car")
 }
 
-fn choose_groove(tab: BrowserTab, item: Str) {
-  tab.click(css("#grooves"))
-  tab.click(item)
-}
-
 test "an opening that's undone brings back the earlier preset with its own traffic" {
   tab = open_tab("/")
   tab.set_frame_rate(15)
-  choose_groove(tab, "Night Bus")
+  choose(tab, "Night Bus")
   tab.click("Undo")
   tab.click("Play")
   wait(2350ms)
@@ -445,16 +437,16 @@ test "undoing or redoing an opening or a delete ends a trip, and starts that gro
   set_time_limit(120s)
   tab = open_tab("/")
   tab.set_frame_rate(15)
-  choose_groove(tab, "Night Bus")
+  choose(tab, "Night Bus")
   tab.type("Green from", "5")
-  choose_groove(tab, each("Rush Hour", "Delete"))
+  choose(tab, each("Rush Hour", "Delete"))
   for button in ["Undo", "Redo"] {
     tab.click("Send a lone car")
     tab.click(button)
     expect tab.is_visible("Send a lone car")
     earlier = heard().size
     wait(3s)
-    groove = songs.saved_song(tab)
+    groove = saved_song(tab)
     expect heard()[earlier..].filter(note => note.step < 80)
       == score.forecast(score.warmed_up(groove), groove, 80)
   }
@@ -470,7 +462,7 @@ test "a lone car drives on when a light is pinned, which is one step for Undo" {
   wait(8s)
   expect heard_on(:main) == "16:E4 28:A4 40:D5 52:C5" and tab.is_checked("Pin")
   tab.click("Undo")
-  expect not tab.is_checked("Pin") and tab.texts(css("#grooves")) == ["Morning Commute"]
+  expect not tab.is_checked("Pin") and groove_name(tab) == "Morning Commute"
 }
 
 test "pinning, unpinning and their Undo change no note and cue nothing, playing or paused" {

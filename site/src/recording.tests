@@ -1,11 +1,12 @@
 import math { tau }
 import test_tabs { BrowserTab, open_tab, wait }
 import ./groove_code
+import ./helpers { pick_section }
 import ./music { Key, hertz }
 import ./presets { Preset }
 import ./section { Section, Stream }
 import ./signal { Signal }
-import ./songs { pick_section, verse_and_chorus }
+import ./songs { verse_and_chorus }
 import ./streets { Crossing, Street }
 import ./vehicle { Vehicle }
 import ./wave { make_wave }

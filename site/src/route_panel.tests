@@ -1,9 +1,10 @@
 import random
 import test_tabs { BrowserTab, css, open_tab, wait }
 import ./groove_code
+import ./helpers { choose, groove_name, is_inside, open_song, saved_song }
 import ./listening { Listener, heard, heard_on }
 import ./presets { Preset }
-import ./songs { is_inside, open_song, saved_song, with_pins }
+import ./songs { with_pins }
 import ./speaker { Speaker }
 
 with test_tabs, Speaker = Listener {}
@@ -57,8 +58,7 @@ test "a wave's shorter green is named, for as long as there's a wave and it's sh
 
 test "of two shorter greens, the one that a car meets first is named" {
   tab = open_tab("/")
-  tab.click(css("#grooves"))
-  tab.click("Rush Hour")
+  choose(tab, "Rush Hour")
   tab.click("Garden")
   tab.click("Make a green wave")
   expect bottlenecks(tab) == [warning("Garden & Mill", "2 steps against 11")]
@@ -116,7 +116,7 @@ test "a queue that runs off the map is counted there" {
   expect tab.texts(css(".street-main .backlog")) == ["+9"]
 
   for _ in 0..3 { tab.press("ctrl+z") }
-  expect tab.texts(css("#grooves")) == ["Morning Commute"] and tab.count(css(".jam")) == 1
+  expect groove_name(tab) == "Morning Commute" and tab.count(css(".jam")) == 1
   tab.click("Start over with fresh traffic")
   expect tab.count(css(".jam")) == 0
 }
@@ -247,7 +247,7 @@ test "a wave that would move a pinned light is refused on both its streets, and 
     expect tab.is_disabled("Make a green wave")
     expect tab.texts(css(".blocked")) == ["To make a green wave, unpin {lights}."]
     tab.press("w")
-    expect saved_song(tab) == groove and tab.texts(css("#grooves")) == ["Shared groove"]
+    expect saved_song(tab) == groove and groove_name(tab) == "Shared groove"
   }
 
   tab.click("Mill")

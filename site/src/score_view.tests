@@ -1,8 +1,7 @@
 import test_tabs { BrowserTab, css, open_tab, wait }
+import ./helpers { drawn_on_main, open_song }
 import ./listening { Listener, heard, heard_on }
-import ./songs {
-  bars_1_and_2, bars_3_and_4, drawn_on_main, open_song, verse_and_chorus, verse_and_chorus_code,
-}
+import ./songs { bars_1_and_2, bars_3_and_4, verse_and_chorus, verse_and_chorus_code }
 import ./speaker { Speaker }
 
 with test_tabs, Speaker = Listener {}

@@ -1,6 +1,7 @@
 // A finger that scrolls a phone's page, and the taps and drags that begin in the same way.
 import random
 import test_tabs { BrowserTab, css, open_blank_tab, role, wait }
+import ./helpers { chart_row, choose, groove_name, own_names, top_row }
 import ./listening { Listener, heard }
 import ./speaker { Speaker }
 
@@ -25,8 +26,6 @@ fn on_slider(tab: BrowserTab, name: Str, share: F64) -> Spot {
   target = role(:field, name)
   Spot { target, x: share * tab.bounding_box(target).width, y: 12.0, unit: 1.0 }
 }
-
-fn top_row() -> Text { css(".strip.of-main_depot") }
 
 // The middle of a step, counted from 1.
 fn on_chart(tab: BrowserTab, row: Str, step: Int) -> Spot {
@@ -54,13 +53,6 @@ fn scroll_from(tab: BrowserTab, spot: Spot) {
   expect scrolled(tab) < before
 }
 
-fn own_grooves(tab: BrowserTab) -> List<Text> {
-  tab.click(css("#grooves"))
-  listed = tab.texts(role(:menuitemradio))
-  tab.press("escape")
-  listed[5..]
-}
-
 test "a scroll that begins on a slider only scrolls, and a tap there edits" {
   set_time_limit(120s)
   tab = open_phone()
@@ -70,9 +62,9 @@ test "a scroll that begins on a slider only scrolls, and a tap there edits" {
   tab.click("Undo")
 
   for name in [Text("Green from")] + panel_sliders { scroll_from(tab, on_slider(tab, name, 0.78)) }
-  expect tab.texts(css("#grooves")) == ["Morning Commute"]
+  expect groove_name(tab) == "Morning Commute"
   expect tab.name_of(top_row()) == "Green from step 1 for 9"
-  expect heard().is_empty() and own_grooves(tab).is_empty()
+  expect heard().is_empty() and own_names(tab).is_empty()
   tab.click("Redo")
   expect tab.name_of(top_row()) == "Green from step 13 for 9"
 }
@@ -102,10 +94,9 @@ test "a scroll from the chart's red doesn't bring back a groove that another tab
   first = open_phone()
   first.click("Make a green wave")
   second = open_phone()
-  second.click(css("#grooves"))
-  second.click("Delete")
+  choose(second, "Delete")
   scroll_from(first, on_chart(first, top_row(), 7))
-  expect own_grooves(first).is_empty() and own_grooves(second).is_empty()
+  expect own_names(first).is_empty() and own_names(second).is_empty()
 }
 
 // All that shows, is saved or has sounded, and where the cars are.
@@ -169,8 +160,7 @@ test "a finger's tap or sideways drag does what the mouse does, as one step" {
   tab = open_phone()
   distance = each(0.0, 20.0, -40.0)
   on_sliders = panel_sliders.map(name => on_slider(tab, name, 0.78))
-  for spot in on_sliders
-      + [on_chart(tab, top_row(), 11), on_chart(tab, css(".strip.of-main_mill"), 8)] {
+  for spot in on_sliders + [on_chart(tab, top_row(), 11), on_chart(tab, chart_row(:main_mill), 8)] {
     tab.point_at(spot.target, spot.x, spot.y)
     tab.pointer_down()
     tab.point_at(spot.target, spot.x + distance / spot.unit, spot.y)
@@ -184,6 +174,6 @@ test "a finger's tap or sideways drag does what the mouse does, as one step" {
     tab.finger_up()
     expect tab.screen() == by_mouse
     tab.click("Undo")
-    expect tab.texts(css("#grooves")) == ["Morning Commute"] and tab.is_disabled("Undo")
+    expect groove_name(tab) == "Morning Commute" and tab.is_disabled("Undo")
   }
 }

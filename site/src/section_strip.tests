@@ -2,13 +2,13 @@ import random
 import test_tabs { BoundingBox, BrowserTab, css, open_tab, wait }
 import ./groove { Groove }
 import ./groove_code
+import ./helpers {
+  add_copy, choose, choose_own, drawn_on_main, groove_name, is_inside, make_two_sections, open_song,
+  own_names, paused_at, pick_section, playing, saved_song, selected, set_length, set_tempo,
+}
 import ./listening { Listener, heard, heard_on }
 import ./score
-import ./songs {
-  add_copy, make_two_sections, set_length, bar_5, bars_1_and_2, bars_3_and_4, drawn_on_main,
-  is_inside, open_song, paused_at, pick_section, playing, saved_song, selected, two_sections,
-  verse_and_chorus,
-}
+import ./songs { bar_5, bars_1_and_2, bars_3_and_4, two_sections, verse_and_chorus }
 import ./speaker { Speaker }
 
 with test_tabs, Speaker = Listener {}
@@ -86,9 +86,7 @@ test "Undo and Redo pick the section that they change, and a change of tempo pic
   tab.type("Green from", "5")
   pick_section(tab, 2)
   tab.type("Green from", "6")
-  tab.click(css("#feel"))
-  tab.type("Tempo", "120")
-  tab.press("escape")
+  set_tempo(tab, 120)
   pick_section(tab, 1)
 
   // The page is paused, so each pick is a cue too.
@@ -203,14 +201,9 @@ test "however a groove comes to be open, section 1 is selected and cued, and Loo
     :reload => tab.reload()
     :link => tab.visit("/#{groove_code.encode(two_sections())}")
     :undo => tab.click("Undo")
-    :own | :preset | :delete => {
-      tab.click(css("#grooves"))
-      tab.click(match opener {
-        :own => css(".own > *")
-        :preset => "Night Bus"
-        else => "Delete"
-      })
-    }
+    :own => choose_own(tab, 0)
+    :preset => choose(tab, "Night Bus")
+    :delete => choose(tab, "Delete")
   }
 
   expect (selected(tab), playing(tab)) == (1, 1) and not tab.is_checked("Loop")
@@ -227,7 +220,7 @@ test "a verse and a chorus are made from Morning Commute, shown in the score, an
   expect lengths(tab) == "2 bars, 2 bars" and selected(tab) == 2
   tab.click("Make a green wave")
   tab.click("Start over with fresh traffic")
-  expect tab.texts(css("#grooves")) == ["Morning Commute edit 1"]
+  expect groove_name(tab) == "Morning Commute edit 1"
   expect drawn_on_main(tab) == "{bars_1_and_2} {bars_3_and_4}"
   tab.click("Play")
   wait(11950ms)
@@ -291,7 +284,7 @@ test "whatever would pass a limit is disabled" {
   expect disabled_controls(tab) == ["Move the section earlier", "Add a copy of the section"]
 
   for _ in 0..8 { tab.press("ctrl+z") }
-  expect tab.texts(css("#grooves")) == ["Morning Commute"] and tab.is_disabled("Undo")
+  expect groove_name(tab) == "Morning Commute" and tab.is_disabled("Undo")
 }
 
 test "a move past an identical section is a step too, and its Undo cues a page that's playing" {
@@ -304,15 +297,13 @@ test "a move past an identical section is a step too, and its Undo cues a page t
   expect lengths(tab) == "2 bars, 2 bars" and (selected(tab), playing(tab)) == (2, 2)
   tab.click("Undo")
   expect lengths(tab) == "2 bars" and tab.is_visible("Pause")
-  tab.click(css("#grooves"))
-  expect tab.texts(css(".own > *")) == ["Morning Commute edit 1"]
+  expect own_names(tab) == ["Morning Commute edit 1"]
 }
 
 test "undoing a delete or an opening brings the whole song back, cued at section 1" {
   set_time_limit(120s)
   tab = make_two_sections()
-  tab.click(css("#grooves"))
-  tab.click(each("Delete", "Night Bus"))
+  choose(tab, each("Delete", "Night Bus"))
   tab.click("Play")
   wait(5s)
   tab.click("Undo")

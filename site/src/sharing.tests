@@ -1,22 +1,25 @@
 import test_tabs { BrowserTab, css, open_blank_tab, open_tab, role }
-import ./songs { make_two_sections, saved_song, verse_and_chorus, verse_and_chorus_code, with_pins }
+import ./helpers { choose, groove_name, make_two_sections, own_names, saved_song, section_count }
+import ./songs { verse_and_chorus, verse_and_chorus_code, with_pins }
 
 with test_tabs
+
+fn copied_code(tab: BrowserTab) -> Text {
+  tab.click("Share")
+  tab.click("Copy a link")
+  link = tab.copied() else panic("nothing was copied")
+  link.cut('#').1 else panic("the link has no groove")
+}
 
 test "a link opens the same groove in another browser, where edits then outlast a reload" {
   tab = open_tab("/")
   tab.click("Make a green wave")
-  tab.click("Share")
-  tab.click("Copy a link")
-  link = tab.copied() else panic("nothing was copied")
-  (_, some(code)) = link.cut('#') else panic("the link has no groove")
-
-  friend = open_tab("/#{code}", browser: "friend")
+  friend = open_tab("/#{copied_code(tab)}", browser: "friend")
   expect friend.is_visible("Opened a shared groove.") and friend.address() == "/"
-  expect friend.value("Green from") == "11" and friend.texts(css("#grooves")) == ["Shared groove"]
+  expect friend.value("Green from") == "11" and groove_name(friend) == "Shared groove"
   friend.type("Green from", "2")
   friend.reload()
-  expect friend.value("Green from") == "2" and friend.texts(css("#grooves")) == ["Shared edit 1"]
+  expect friend.value("Green from") == "2" and groove_name(friend) == "Shared edit 1"
 }
 
 test "a broken link says so, and leaves the saved groove alone" {
@@ -30,12 +33,10 @@ test "a broken link says so, and leaves the saved groove alone" {
 test "the latest edit can be had back after a preset and a reload" {
   tab = open_tab("/")
   tab.click("Make a green wave")
-  tab.click(css("#grooves"))
-  tab.click("Night Bus")
+  choose(tab, "Night Bus")
   tab.reload()
-  expect tab.texts(css("#grooves")) == ["Night Bus"]
-  tab.click(css("#grooves"))
-  tab.click("Morning Commute edit 1")
+  expect groove_name(tab) == "Night Bus"
+  choose(tab, "Morning Commute edit 1")
   expect tab.value("Green from") == "11"
 }
 
@@ -44,12 +45,10 @@ test "undoing back to a friend's groove doesn't replace the latest edit, even af
   tab.click("Make a green wave")
   tab.visit("/#g1-781491073134012f7147c157c129c98949a5e525d8a5357608410")
   if each(false, true) { tab.reload() }
-  tab.click(css("#grooves"))
-  tab.click("Night Bus")
+  choose(tab, "Night Bus")
   tab.click("Undo")
   expect tab.value("Green from") == "3"
-  tab.click(css("#grooves"))
-  tab.click("Morning Commute edit 1")
+  choose(tab, "Morning Commute edit 1")
   expect tab.value("Green from") == "11"
 }
 
@@ -69,10 +68,8 @@ test "when two tabs edit in turn, each keeps its own groove and the later edit i
   second.type("Green from", "3")
   first.type("Green from", "4")
   expect second.value("Green from") == "3" and open_tab("/").value("Green from") == "4"
-  second.click(css("#grooves"))
-  expect second.texts(role(:menuitemradio))[5..]
-    == ["Morning Commute edit 1", "Morning Commute edit 2"]
-  second.click("Morning Commute edit 1")
+  expect own_names(second) == ["Morning Commute edit 1", "Morning Commute edit 2"]
+  choose(second, "Morning Commute edit 1")
   expect second.value("Green from") == "4"
 }
 
@@ -80,14 +77,7 @@ test "a save that can't be read gives the first preset" {
   tab = open_blank_tab()
   tab.store(:local, "open-groove", `"g1-zz"`)
   tab.visit("/")
-  expect tab.texts(css("#grooves")) == ["Morning Commute"]
-}
-
-fn copied_code(tab: BrowserTab) -> Text {
-  tab.click("Share")
-  tab.click("Copy a link")
-  link = tab.copied() else panic("nothing was copied")
-  link.cut('#').1 else panic("the link has no groove")
+  expect groove_name(tab) == "Morning Commute"
 }
 
 test "Morning Commute's link is what it always was" {
@@ -100,12 +90,12 @@ fn open_only_whole(code: Str) -> BrowserTab {
   for size in 1..code.size {
     friend.visit("/#{code.first_bytes(size)}")
     expect friend.is_visible("That link doesn't hold a groove. It may have been cut short.")
-    expect friend.texts(css("#grooves")) == ["Morning Commute"]
+    expect groove_name(friend) == "Morning Commute"
     friend.click("Dismiss")
   }
 
   friend.visit("/#{code}")
-  expect friend.texts(css("#grooves")) == ["Shared groove"]
+  expect groove_name(friend) == "Shared groove"
   friend
 }
 
@@ -131,6 +121,6 @@ test "a pin outlasts a reload and goes in the link, which is as it always was on
 
 test "a song's link from before there were pins has none, and is copied as it was" {
   tab = open_tab("/#{verse_and_chorus_code}")
-  expect tab.count(css("#sections > *")) == 2 and saved_song(tab) == verse_and_chorus()
+  expect section_count(tab) == 2 and saved_song(tab) == verse_and_chorus()
   expect copied_code(tab) == verse_and_chorus_code
 }

@@ -1,7 +1,5 @@
-// Songs and steps that several files' tests use.
-import test_tabs { BoundingBox, BrowserTab, css, open_tab }
+// Songs that several files' tests use.
 import ./groove { Groove }
-import ./groove_code
 import ./presets { Preset }
 import ./section { Section }
 import ./streets { Crossing }
@@ -44,68 +42,4 @@ pub fn with_pins(crossings: [Crossing]) -> Groove {
 pub fn without_pins(take groove: Groove) -> Groove {
   for edit section in groove.sections { section.pins.fill(false) }
   groove
-}
-
-pub fn open_song(song: Groove) -> BrowserTab {
-  tab = open_tab("/#{groove_code.encode(song)}")
-  tab.set_frame_rate(15)
-  tab
-}
-
-// The notes that the score draws for Morning Commute's Main Street, with steps from the page's
-// start.
-pub fn drawn_on_main(tab: BrowserTab) -> Text {
-  pitches = ["E4", "A4", "D5", "C5"]
-  List
-    .filled_by(tab.count(css(".staff.street-main rect")), i => {
-      note = css(".staff.street-main rect:nth-of-type({i + 1})")
-      line = tab.attribute(note, "y")?.to_int() else panic("a note is on no line")
-      "{tab.attribute(note, "x") else ""}:{pitches[line]}"
-    })
-    .join(" ")
-}
-
-// These count sections from 1, as the page does.
-pub fn pick_section(tab: BrowserTab, number: Int) {
-  tab.click(css("#sections > :nth-child({number})"))
-}
-
-fn marked(tab: BrowserTab, mark: Str) -> Int {
-  [number] = tab.texts(css("#sections [{mark}=true] .place")) else panic("not just one is marked")
-  number.to_int() else panic("a section has no number")
-}
-
-pub fn selected(tab: BrowserTab) -> Int { marked(tab, "aria-pressed") }
-pub fn playing(tab: BrowserTab) -> Int { marked(tab, "aria-current") }
-
-// The bar whose line the playhead waits on, if the page is paused on one.
-pub fn paused_at(tab: BrowserTab) -> Int? {
-  if tab.is_visible("Pause") { return none }
-  style = try tab.attribute(css(".playhead"), "style")
-  bar = try ["-100%", "-75%", "-50%", "-25%"].find_where(it => style.contains(it))
-  (try tab.texts(css(".bars span"))[bar].strip_prefix("Bar ")).to_int()
-}
-
-pub fn saved_song(tab: BrowserTab) -> Groove {
-  stored = tab.stored(:local, "open-groove") else panic("nothing is saved")
-  groove_code.decode(stored.replace("\"", "")) else panic("the groove can't be read")
-}
-
-pub fn set_length(tab: BrowserTab, bars: Int) { tab.type("Section length", "{bars}") }
-pub fn add_copy(tab: BrowserTab) { tab.click("Add a copy of the section") }
-
-// Makes `two_sections` by hand, in a fresh browser.
-pub fn make_two_sections() -> BrowserTab {
-  tab = open_tab("/")
-  tab.set_frame_rate(15)
-  set_length(tab, 2)
-  add_copy(tab)
-  tab
-}
-
-pub fn is_inside(box: BoundingBox, outer: BoundingBox) -> Bool {
-  outer.x <= box.x
-    and box.x + box.width <= outer.x + outer.width
-    and outer.y <= box.y
-    and box.y + box.height <= outer.y + outer.height
 }

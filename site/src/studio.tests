@@ -1,6 +1,10 @@
 import random
 import test_tabs { BrowserTab, css, open_blank_tab, open_tab, role }
 import ./groove { Tempo }
+import ./helpers {
+  choose, choose_own, groove_name, own_names, rename_to, saved_grooves, set_tempo, tempo_and_key,
+  top_row,
+}
 import ./section { Green }
 
 with test_tabs
@@ -9,58 +13,19 @@ with test_tabs
 // every preset, and step 3 in this link.
 const friends_link = "/#g1-781491073134012f7147c157c129c98949a5e525d8a5357608410"
 
-fn pick(tab: BrowserTab, name: Str) {
-  tab.click(css("#grooves"))
-  tab.click(role(:menuitemradio, name))
-}
-
-fn button(tab: BrowserTab) -> Text { tab.texts(css("#grooves")).join("") }
-
-// The person's own grooves, as the menu lists them.
-fn names(tab: BrowserTab) -> List<Text> {
-  tab.click(css("#grooves"))
-  listed = tab.texts(role(:menuitemradio))
-  tab.press("escape")
-  listed[Preset.all.size..]
-}
-
-// Opens one of those by its place in the menu, since names needn't differ.
-fn pick_own(tab: BrowserTab, place: Int) {
-  tab.click(css("#grooves"))
-  tab.click(css(".own > :nth-child({place + 1})"))
-}
-
 // Opens each of the person's own grooves from the menu in a new tab, as they might the next day.
 fn named_grooves() -> List<(Text, Text)> {
   tab = open_tab("/")
-  List.filled_by(names(tab).size, place => {
-    pick_own(tab, place)
-    (button(tab), tab.value("Green from"))
+  List.filled_by(own_names(tab).size, place => {
+    choose_own(tab, place)
+    (groove_name(tab), tab.value("Green from"))
   })
 }
 
 fn kept_grooves() -> List<Text> { named_grooves().map(it => it.1) }
 
-fn set_tempo(tab: BrowserTab, tempo: Int) {
-  tab.click(css("#feel"))
-  tab.type("Tempo", "{tempo}")
-  tab.press("escape")
-}
-
-fn rename_to(tab: BrowserTab, typed: Str) {
-  tab.click(css("#grooves"))
-  tab.click("Rename…")
-  tab.type("Name", typed)
-  tab.click("Rename")
-}
-
-fn delete_open(tab: BrowserTab) {
-  tab.click(css("#grooves"))
-  tab.click("Delete")
-}
-
 fn shows_tempo(tab: BrowserTab, tempo: Int) -> Bool {
-  tab.texts(css("#feel"))[0].starts_with("{tempo} bpm")
+  tempo_and_key(tab).starts_with("{tempo} bpm")
 }
 
 fn code_at(tempo: Tempo) -> Text {
@@ -75,20 +40,20 @@ fn store_unnamed(tab: BrowserTab, tempos: [Tempo]) {
 test "a new groove is named for where it began, and the latest edited is listed first" {
   tab = open_tab("/")
   for tempo in [90, 92] {
-    pick(tab, "Night Bus")
+    choose(tab, "Night Bus")
     set_tempo(tab, tempo)
   }
 
-  expect names(tab) == ["Night Bus edit 2", "Night Bus edit 1"]
-    and button(tab) == "Night Bus edit 2"
+  expect own_names(tab) == ["Night Bus edit 2", "Night Bus edit 1"]
+    and groove_name(tab) == "Night Bus edit 2"
   tab.visit(friends_link)
   tab.type("Green from", "6")
-  pick(tab, "Night Bus edit 1")
-  expect names(tab) == ["Shared edit 1", "Night Bus edit 2", "Night Bus edit 1"]
+  choose(tab, "Night Bus edit 1")
+  expect own_names(tab) == ["Shared edit 1", "Night Bus edit 2", "Night Bus edit 1"]
   set_tempo(tab, 94)
   tab.reload()
-  expect names(tab) == ["Night Bus edit 1", "Shared edit 1", "Night Bus edit 2"]
-  expect button(tab) == "Night Bus edit 1" and shows_tempo(tab, 94)
+  expect own_names(tab) == ["Night Bus edit 1", "Shared edit 1", "Night Bus edit 2"]
+  expect groove_name(tab) == "Night Bus edit 1" and shows_tempo(tab, 94)
 }
 
 test "an edit is listed first even if the saved count of edits has fallen behind" {
@@ -97,30 +62,30 @@ test "an edit is listed first even if the saved count of edits has fallen behind
   tab.store(:local, "grooves", "\{\"kept\":[{json.encode(ahead)}],\"edit_count\":1}")
   tab.visit("/")
   set_tempo(tab, 90)
-  expect names(tab) == ["Morning Commute edit 1", "Ahead"]
+  expect own_names(tab) == ["Morning Commute edit 1", "Ahead"]
 }
 
 test "one of your grooves keeps its pins while another is open" {
   tab = open_tab("/")
   tab.click("Pin")
-  pick(tab, "Morning Commute")
+  choose(tab, "Morning Commute")
   expect not tab.is_checked("Pin")
   tab.reload()
-  pick(tab, "Morning Commute edit 1")
+  choose(tab, "Morning Commute edit 1")
   expect tab.is_checked("Pin")
 }
 
 test "a name lasts through edits and reloads, frees the old one, and can't be empty or long" {
   tab = open_tab("/")
   for tempo in [90, 92] {
-    pick(tab, "Night Bus")
+    choose(tab, "Night Bus")
     set_tempo(tab, tempo)
   }
 
   rename_to(tab, "  Last stop ")
   set_tempo(tab, 94)
   tab.reload()
-  expect button(tab) == "Last stop" and shows_tempo(tab, 94)
+  expect groove_name(tab) == "Last stop" and shows_tempo(tab, 94)
 
   rename_to(tab, "   ")
   expect tab.texts(css("dialog [role=alert]")) == ["A name can't be empty, or just spaces."]
@@ -129,55 +94,57 @@ test "a name lasts through edits and reloads, frees the old one, and can't be em
   expect tab.texts(css("dialog [role=alert]"))
     == ["A name can have up to 40 characters, and this has 41."]
   tab.click("Cancel")
-  expect button(tab) == "Last stop" and tab.is_disabled("Undo")
+  expect groove_name(tab) == "Last stop" and tab.is_disabled("Undo")
 
-  pick(tab, "Night Bus")
+  choose(tab, "Night Bus")
   set_tempo(tab, 96)
-  expect names(tab) == ["Night Bus edit 2", "Last stop", "Night Bus edit 1"]
+  expect own_names(tab) == ["Night Bus edit 2", "Last stop", "Night Bus edit 1"]
 }
 
 test "a rename is one step for Undo and Redo, keeps its place, and may repeat a name" {
   tab = open_blank_tab()
   store_unnamed(tab, [70, 80])
   tab.visit("/")
-  pick(tab, "Edit 1")
+  choose(tab, "Edit 1")
   for _ in 0..2 { rename_to(tab, "Edit 2") }
-  expect names(tab) == ["Edit 2", "Edit 2"]
+  expect own_names(tab) == ["Edit 2", "Edit 2"]
   tab.click("Undo")
-  expect names(tab) == ["Edit 2", "Edit 1"] and button(tab) == "Edit 1"
+  expect own_names(tab) == ["Edit 2", "Edit 1"] and groove_name(tab) == "Edit 1"
   tab.click("Redo")
   tab.reload()
-  expect button(tab) == "Edit 2" and shows_tempo(tab, 70)
-  pick_own(tab, 0)
-  expect button(tab) == "Edit 2" and shows_tempo(tab, 80)
+  expect groove_name(tab) == "Edit 2" and shows_tempo(tab, 70)
+  choose_own(tab, 0)
+  expect groove_name(tab) == "Edit 2" and shows_tempo(tab, 80)
 }
 
 test "a rename or an undone delete keeps a groove's place, after Undo has gone back to it" {
   set_time_limit(120s)
   tab = open_tab("/")
   tab.click("Shuffle the lights")
-  pick(tab, "Night Bus")
+  choose(tab, "Night Bus")
   tab.click("Shuffle the lights")
-  for name in ["Morning Commute edit 1", "Rush Hour", "Morning Commute edit 1"] { pick(tab, name) }
+  for name in ["Morning Commute edit 1", "Rush Hour", "Morning Commute edit 1"] {
+    choose(tab, name)
+  }
+
   tab.click("Shuffle the lights")
   for _ in 0..3 { tab.click("Undo") }
-  expect button(tab) == "Morning Commute edit 1"
-    and names(tab) == ["Morning Commute edit 1", "Night Bus edit 1"]
+  expect groove_name(tab) == "Morning Commute edit 1"
+    and own_names(tab) == ["Morning Commute edit 1", "Night Bus edit 1"]
   if each(false, true) {
     rename_to(tab, "Mine")
-    expect names(tab) == ["Mine", "Night Bus edit 1"]
+    expect own_names(tab) == ["Mine", "Night Bus edit 1"]
   } else {
-    delete_open(tab)
+    choose(tab, "Delete")
     tab.click("Undo")
-    expect names(tab) == ["Morning Commute edit 1", "Night Bus edit 1"]
+    expect own_names(tab) == ["Morning Commute edit 1", "Night Bus edit 1"]
   }
 }
 
 test "typing a name works none of the page's keys" {
   tab = open_tab("/")
   tab.type("Green from", "5")
-  tab.click(css("#grooves"))
-  tab.click("Rename…")
+  choose(tab, "Rename…")
   expect tab.is_focused("Name") and tab.value("Name") == "Morning Commute edit 1"
   for key in ["w", "space", "l", "2"] { tab.press(key) }
   tab.press("escape")
@@ -189,8 +156,7 @@ test "typing a name works none of the page's keys" {
 test "a name that's being typed isn't given to another groove" {
   tab = open_tab("/")
   tab.type("Green from", "5")
-  tab.click(css("#grooves"))
-  tab.click("Rename…")
+  choose(tab, "Rename…")
   tab.visit(friends_link)
   tab.type("Green from", "6")
   expect not tab.is_visible("Rename")
@@ -201,11 +167,11 @@ test "a rename in one tab shows in another, and outlasts that tab's edits and Un
   first.type("Green from", "5")
   second = open_tab("/")
   rename_to(second, "Keeper")
-  expect button(first) == "Keeper"
+  expect groove_name(first) == "Keeper"
   first.type("Green from", "6")
   expect named_grooves() == [("Keeper", "6")]
   for _ in 0..2 { first.click("Undo") }
-  expect button(first) == "Morning Commute" and named_grooves() == [("Keeper", "5")]
+  expect groove_name(first) == "Morning Commute" and named_grooves() == [("Keeper", "5")]
 }
 
 test "a rename in a tab that was left open doesn't touch what another has made since" {
@@ -223,29 +189,29 @@ test "undoing a rename doesn't take away a name that another tab has given since
   rename_to(first, "Dawn")
   rename_to(open_tab("/"), "Dusk")
   first.click("Undo")
-  expect button(first) == "Morning Commute edit 1"
-    and names(first) == ["Morning Commute edit 1", "Dusk"]
+  expect groove_name(first) == "Morning Commute edit 1"
+    and own_names(first) == ["Morning Commute edit 1", "Dusk"]
 }
 
 test "a delete opens Morning Commute, and is one step for Undo and Redo" {
   tab = open_blank_tab()
   store_unnamed(tab, [70, 80, 90])
   tab.visit("/")
-  expect names(tab) == ["Edit 3", "Edit 2", "Edit 1"]
-  pick(tab, "Edit 2")
-  delete_open(tab)
-  expect button(tab) == "Morning Commute"
+  expect own_names(tab) == ["Edit 3", "Edit 2", "Edit 1"]
+  choose(tab, "Edit 2")
+  choose(tab, "Delete")
+  expect groove_name(tab) == "Morning Commute"
     and shows_tempo(tab, 100)
-    and names(tab) == ["Edit 3", "Edit 1"]
+    and own_names(tab) == ["Edit 3", "Edit 1"]
   tab.click("Undo")
-  expect button(tab) == "Edit 2" and shows_tempo(tab, 80)
+  expect groove_name(tab) == "Edit 2" and shows_tempo(tab, 80)
   if each(false, true) {
     tab.click("Redo")
     tab.reload()
-    expect button(tab) == "Morning Commute" and names(tab) == ["Edit 3", "Edit 1"]
+    expect groove_name(tab) == "Morning Commute" and own_names(tab) == ["Edit 3", "Edit 1"]
   } else {
     tab.reload()
-    expect button(tab) == "Edit 2" and names(tab) == ["Edit 3", "Edit 2", "Edit 1"]
+    expect groove_name(tab) == "Edit 2" and own_names(tab) == ["Edit 3", "Edit 2", "Edit 1"]
   }
 }
 
@@ -253,23 +219,23 @@ test "work that's begun after a delete is a new groove, and Undo goes back throu
   tab = open_tab("/")
   tab.type("Green from", "5")
   rename_to(tab, "Old")
-  delete_open(tab)
+  choose(tab, "Delete")
   tab.type("Green from", "6")
   expect named_grooves() == [("Morning Commute edit 1", "6")]
   for _ in 0..2 { tab.click("Undo") }
   expect named_grooves() == [("Old", "5")]
   for _ in 0..2 { tab.click("Undo") }
-  expect names(tab).is_empty() and tab.is_disabled("Undo")
+  expect own_names(tab).is_empty() and tab.is_disabled("Undo")
 }
 
 test "a delete brings Morning Commute's own traffic" {
   cars = open_tab("/").count(css(".map .car"))
   tab = open_tab("/")
-  pick(tab, "Rush Hour")
+  choose(tab, "Rush Hour")
   tab.type("Green from", "5")
   expect tab.count(css(".map .car")) != cars
   tab.click("Send a lone car")
-  delete_open(tab)
+  choose(tab, "Delete")
   expect tab.count(css(".map .car")) == cars and tab.is_visible("Send a lone car")
 }
 
@@ -279,7 +245,7 @@ test "only a groove of your own can be renamed or deleted" {
   tab.click(css("#grooves"))
   expect tab.texts(role(:menuitem)) == ["Rename…", "Delete"]
   tab.press("escape")
-  if each(false, true) { pick(tab, "Night Bus") } else { tab.visit(friends_link) }
+  if each(false, true) { choose(tab, "Night Bus") } else { tab.visit(friends_link) }
   tab.click(css("#grooves"))
   expect tab.count(role(:menuitem)) == 0
 }
@@ -289,7 +255,7 @@ test "a delete in a tab that was left open doesn't erase what another has made s
   first.type("Green from", "5")
   second = open_tab("/")
   first.type("Green from", "6")
-  delete_open(second)
+  choose(second, "Delete")
   expect kept_grooves() == ["6"]
 }
 
@@ -298,8 +264,8 @@ test "a groove that one tab deletes and another goes on editing keeps its name" 
   first.type("Green from", "5")
   second = open_tab("/")
   rename_to(first, "Keeper")
-  delete_open(first)
-  expect button(second) == "Keeper" and names(second).is_empty()
+  choose(first, "Delete")
+  expect groove_name(second) == "Keeper" and own_names(second).is_empty()
   second.type("Green from", "6")
   first.click("Undo")
   expect named_grooves() == [("Keeper", "6"), ("Keeper", "5")]
@@ -309,10 +275,10 @@ test "a groove that's edited back to a preset's music keeps its name, and the pr
   tab = open_tab("/")
   for step in ["5", "1"] { tab.type("Green from", step) }
   tab.reload()
-  expect button(tab) == "Morning Commute edit 1"
-  pick(tab, "Morning Commute")
+  expect groove_name(tab) == "Morning Commute edit 1"
+  choose(tab, "Morning Commute")
   tab.reload()
-  expect button(tab) == "Morning Commute"
+  expect groove_name(tab) == "Morning Commute"
   tab.type("Green from", "6")
   expect named_grooves() == [("Morning Commute edit 2", "6"), ("Morning Commute edit 1", "1")]
 }
@@ -331,7 +297,7 @@ test "grooves that were saved without names are numbered, and the open one is st
   store_unnamed(tab, [80, 70, 80, 90])
   tab.store(:local, "open-groove", json.encode(code_at(80)))
   tab.visit("/")
-  expect names(tab) == ["Edit 3", "Edit 2", "Edit 1"] and button(tab) == "Edit 2"
+  expect own_names(tab) == ["Edit 3", "Edit 2", "Edit 1"] and groove_name(tab) == "Edit 2"
   tab.type("Green from", "6")
   expect named_grooves() == [("Edit 2", "6"), ("Edit 3", "1"), ("Edit 1", "1")]
 }
@@ -342,13 +308,13 @@ test "what a tab that still runs the earlier page saves is kept too" {
   tab.visit("/")
   tab.type("Green from", "6")
   store_unnamed(tab, [70, 80])
-  expect names(tab) == ["Edit 2", "Morning Commute edit 1", "Edit 1"]
+  expect own_names(tab) == ["Edit 2", "Morning Commute edit 1", "Edit 1"]
 }
 
 test "changing a preset or a friend's groove doesn't lose your own" {
   tab = open_tab("/")
   tab.type("Green from", "5")
-  if each(false, true) { pick(tab, "Night Bus") } else { tab.visit(friends_link) }
+  if each(false, true) { choose(tab, "Night Bus") } else { tab.visit(friends_link) }
   tab.type("Green from", "6")
   expect kept_grooves() == ["6", "5"]
 }
@@ -356,7 +322,7 @@ test "changing a preset or a friend's groove doesn't lose your own" {
 test "a slip on a preset that's undone at once leaves your own groove as the latest" {
   tab = open_tab("/")
   tab.type("Green from", "5")
-  pick(tab, "Night Bus")
+  choose(tab, "Night Bus")
   tab.click("Shuffle the lights")
   tab.click("Undo")
   expect kept_grooves() == ["5"]
@@ -368,7 +334,7 @@ test "Undo in a tab that was left open doesn't erase what another has made since
   second = open_tab("/")
   first.type("Green from", "6")
   first.close()
-  pick(second, "Night Bus")
+  choose(second, "Night Bus")
   second.click("Undo")
   expect kept_grooves() == ["6"]
 }
@@ -393,9 +359,9 @@ test "a groove has one place in the menu, however often it's edited, reopened or
   for step in ["5", "6"] { tab.type("Green from", step) }
   tab.reload()
   tab.type("Green from", "7")
-  pick(tab, "Night Bus")
+  choose(tab, "Night Bus")
   tab.type("Green from", "8")
-  pick(tab, "Morning Commute edit 1")
+  choose(tab, "Morning Commute edit 1")
   for step in ["9", "10"] { tab.type("Green from", step) }
   tab.click("Undo")
   expect kept_grooves() == ["9", "8"]
@@ -404,7 +370,7 @@ test "a groove has one place in the menu, however often it's edited, reopened or
 test "new work that passes through an earlier groove leaves that one kept" {
   tab = open_tab("/")
   tab.type("Green from", "5")
-  pick(tab, "Morning Commute")
+  choose(tab, "Morning Commute")
   tab.type("Green from", "5")
   expect kept_grooves() == ["5", "5"]
   tab.type("Green from", "6")
@@ -436,7 +402,7 @@ test "edits that were made while the storage was full are saved once it has room
   tab.set_storage_full(true)
   tab.type("Green from", "5")
   expect tab.is_visible("Your changes couldn't be saved on this device.")
-  pick(tab, "Night Bus")
+  choose(tab, "Night Bus")
   tab.set_storage_full(false)
   tab.type("Green from", "6")
   expect kept_grooves() == ["6", "5"]
@@ -451,9 +417,9 @@ test "a tempo is kept if Escape closes its slider before the pointer lets go" {
   tab.point_at("Tempo", 500.0, 12.0)
   tab.press("escape")
   tab.pointer_up()
-  expect tab.texts(css("#feel")) == ["150 bpm · A minor pentatonic"]
+  expect tempo_and_key(tab) == "150 bpm · A minor pentatonic"
   tab.reload()
-  expect tab.texts(css("#feel")) == ["150 bpm · A minor pentatonic"]
+  expect tempo_and_key(tab) == "150 bpm · A minor pentatonic"
 }
 
 test "a slider's drag that a phone interrupts is kept, and can be undone" {
@@ -482,7 +448,7 @@ test "whatever is being dragged, what shows is saved and can be undone before th
 
     // A slider is measured in pixels, and the chart in steps.
     (target, from, to, y) = if name == "a green" {
-      (css(".strip.of-main_depot"), 2.5, 8.5, 0.4)
+      (top_row(), 2.5, 8.5, 0.4)
     } else {
       (role(:field, name), 10.0, 120.0, 12.0)
     }
@@ -497,7 +463,7 @@ test "whatever is being dragged, what shows is saved and can be undone before th
     expect during == (tab.stored(:local, "open-groove"), tab.stored(:local, "grooves"))
     if in_popover.has(name) { tab.press("escape") }
     tab.click("Undo")
-    expect tab.texts(css("#grooves")) == ["Morning Commute"] and tab.is_disabled("Undo")
+    expect groove_name(tab) == "Morning Commute" and tab.is_disabled("Undo")
   }
 }
 
@@ -522,8 +488,8 @@ fn make_move(
   match move {
     :compose => tab.type("Green from", "{unused_step}")
     :rename => if is_own { rename_to(tab, "Take {dice.next()}") } else { return none }
-    :delete => if is_own { delete_open(tab) } else { return none }
-    :open_preset => pick(tab, "Morning Commute")
+    :delete => if is_own { choose(tab, "Delete") } else { return none }
+    :open_preset => choose(tab, "Morning Commute")
     :open_link => tab.visit(friends_link)
     :open_own => {
       count = saved_grooves(tab).size
@@ -559,14 +525,14 @@ fn make_move(
 }
 
 // Each saved groove's name and step. This is much quicker than opening them from the menu.
-fn saved_grooves(tab: BrowserTab) -> List<(Text, Text)> {
-  text = tab.stored(:local, "grooves") else return []
-  saved = json.try_decode<Library>(text) else panic("the grooves can't be read")
-  saved.grooves()
-    .map(((kept, music)) => (kept.name, "{music.sections[0].green(:main_depot, :main).start + 1}"))
+fn saved_steps(tab: BrowserTab) -> List<(Text, Text)> {
+  saved_grooves(tab).map(kept => {
+    music = groove_code.decode(kept.code) else panic("a groove can't be read")
+    (kept.name, "{music.sections[0].green(:main_depot, :main).start + 1}")
+  })
 }
 
-fn shown_groove(tab: BrowserTab) -> (Text, Text) { (button(tab), tab.value("Green from")) }
+fn shown_groove(tab: BrowserTab) -> (Text, Text) { (groove_name(tab), tab.value("Green from")) }
 
 // A session takes seconds, so this draws a few long ones from seeds. Each ends with an edit, when
 // it has used up the steps that tell its edits apart.
@@ -580,9 +546,9 @@ test "whatever two tabs do, no groove is lost or renamed unless that's done to t
     moves = List.filled_by(dice.below(5), _ => other_moves[dice.below(other_moves.size)])
     is_composing = dice.chance(0.7) or unused_step == 16
     for move in if is_composing { moves + [Move.compose] } else { moves } {
-      (before, were_saved) = (shown_groove(tabs[i]), saved_grooves(tabs[i]))
+      (before, were_saved) = (shown_groove(tabs[i]), saved_steps(tabs[i]))
       done = make_move(tabs[i], move, unused_step, edit memories[i], edit dice)
-      (after, are_saved) = (shown_groove(tabs[i]), saved_grooves(tabs[i]))
+      (after, are_saved) = (shown_groove(tabs[i]), saved_steps(tabs[i]))
       if done is not some(:compose | :rename | :delete) {
         expect are_saved == were_saved
         continue
@@ -603,15 +569,8 @@ test "whatever two tabs do, no groove is lost or renamed unless that's done to t
   }
 
   kept = named_grooves()
-  expect not made.is_empty() and kept == saved_grooves(tabs[0])
+  expect not made.is_empty() and kept == saved_steps(tabs[0])
   for step in made { expect kept.any(it => it.1 == step) }
-}
-
-// The saved grooves, as the menu lists them.
-fn listed(tab: BrowserTab) -> List<Kept> {
-  saved =
-    json.try_decode<Library>(tab.stored(:local, "grooves") else "") else panic("none are saved")
-  saved.grooves().map(it => it.0)
 }
 
 // Saves three grooves. Two tabs can leave several with one count of edits, as `are_tied` does.
@@ -635,7 +594,7 @@ test "in any session, only an edit to its music moves a groove in the menu" {
   var dice = random.new(each(0..2)), memory = Memory {}
 
   // This keeps the place of a groove that has gone, in case it comes back.
-  var order = listed(tab).map(it => it.id)
+  var order = saved_grooves(tab).map(it => it.id)
   endings: List<List<Move>> = [[:rename, :undo, :redo], [:delete, :undo], [:reload, :rename]]
   for round in 0..4 {
     wandering: List<Move> =
@@ -644,9 +603,9 @@ test "in any session, only an edit to its music moves a groove in the menu" {
       + List.filled(wandering.size - dice.below(3), Move.undo)
       + endings[round % endings.size]
     for move in moves {
-      (before, step) = (listed(tab), if tab.value("Green from") == "9" { 10 } else { 9 })
+      (before, step) = (saved_grooves(tab), if tab.value("Green from") == "9" { 10 } else { 9 })
       _ = make_move(tab, move, step, edit memory, edit dice)
-      after = listed(tab)
+      after = saved_grooves(tab)
       for kept in after {
         if not order.has(kept.id) or before.any(it => it.id == kept.id and it.code != kept.code) {
           order = [kept.id] + order.filter(it => it != kept.id)
@@ -663,17 +622,17 @@ test "a groove that another tab has made the latest stays there, whatever takes 
   first = open_tab("/")
   first.type("Green from", "5")
   second = open_tab("/")
-  pick(second, "Night Bus")
+  choose(second, "Night Bus")
   second.type("Green from", "6")
-  pick(second, "Morning Commute edit 1")
+  choose(second, "Morning Commute edit 1")
   second.type("Green from", "7")
   second.click("Undo")
   match each(Move.rename, :delete, :undo) {
     :rename => rename_to(first, "Mine")
-    :delete => delete_open(first)
+    :delete => choose(first, "Delete")
     else => first.click("Undo")
   }
 
   first.click(if first.is_enabled("Undo") { "Undo" } else { "Redo" })
-  expect names(first) == ["Morning Commute edit 1", "Night Bus edit 1"]
+  expect own_names(first) == ["Morning Commute edit 1", "Night Bus edit 1"]
 }

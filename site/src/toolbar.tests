@@ -1,19 +1,19 @@
 import test_tabs { BrowserTab, css, open_tab, wait }
+import ./helpers {
+  choose, groove_name, open_song, pick_section, rename_to, saved_song, tempo_and_key,
+}
 import ./listening { Listener, heard_on }
-import ./songs { open_song, saved_song, with_pins }
+import ./songs { with_pins }
 import ./speaker { Speaker }
 import ./streets { Crossing }
 
 with test_tabs, Speaker = Listener {}
 
-fn groove_name(tab: BrowserTab) -> Text { tab.texts(css("#grooves")).join("") }
-
 test "a preset starts from its first bar, and Undo brings back the work that it replaced" {
   tab = open_tab("/")
   tab.type("Green for", "4")
   expect groove_name(tab) == "Morning Commute edit 1"
-  tab.click(css("#grooves"))
-  tab.click("Rush Hour")
+  choose(tab, "Rush Hour")
   expect groove_name(tab) == "Rush Hour"
   tab.click("Play")
   wait(550ms)
@@ -33,7 +33,7 @@ test "the tempo, key and scale change what's heard" {
   tab.type("Tempo", "60")
   tab.type("Key", "2")
   tab.type("Scale", "Lydian")
-  expect tab.texts(css("#feel")) == ["60 bpm · D Lydian"]
+  expect tempo_and_key(tab) == "60 bpm · D Lydian"
   tab.press("escape")
   tab.click("Play")
   wait(1100ms)
@@ -90,7 +90,7 @@ test "the shuffle is disabled just when the selected section has all nine pinned
   tab = open_song(song)
   expect tab.is_disabled("Shuffle the lights")
   tab.click("Play")
-  songs.pick_section(tab, 2)
+  pick_section(tab, 2)
   expect tab.is_enabled("Shuffle the lights")
 }
 
@@ -129,10 +129,7 @@ test "the widest name moves nothing in the bar, and fits a phone" {
   })
 
   tab.click("Make a green wave")
-  tab.click(css("#grooves"))
-  tab.click("Rename…")
-  tab.type("Name", "W".repeat(40))
-  tab.press("enter")
+  rename_to(tab, "W".repeat(40))
   expect groove_name(tab) == "W".repeat(40)
   for i, (width, height) in sizes {
     tab.resize(width, height)

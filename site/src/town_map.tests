@@ -1,9 +1,10 @@
 import test_tabs { BrowserTab, css, open_tab, wait }
+import ./helpers { is_inside, open_song, pick_section }
 import ./listening { Listener }
 import ./presets { Preset }
 import ./score
 import ./signal { Signal }
-import ./songs { is_inside, open_song, pick_section, verse_and_chorus, with_pins }
+import ./songs { verse_and_chorus, with_pins }
 import ./speaker { Speaker }
 
 with test_tabs, Speaker = Listener {}
