@@ -1,4 +1,4 @@
-import test_tabs { css, open_tab, wait }
+import test_tabs { css, open_tab }
 
 with test_tabs
 
@@ -14,24 +14,6 @@ test "a newcomer is led to a green wave, and isn't led again" {
   expect tab.count(css(".coach")) == 0
 }
 
-test "the keys do what the help says" {
-  tab = open_tab("/")
-  tab.press("space")
-  expect tab.is_visible("Pause")
-  tab.press("2")
-  tab.press("w")
-  expect tab.texts(css("h2")) == ["Harbor Road"] and tab.is_disabled("Make a green wave")
-  tab.press("ctrl+z")
-  expect tab.is_enabled("Make a green wave")
-  tab.press("ctrl+shift+z")
-  expect tab.is_disabled("Make a green wave")
-  tab.press("s")
-  tab.press("l")
-  expect tab.is_checked("Solo") and tab.is_visible("Back to the traffic")
-  tab.press("?")
-  tab.click("Close")
-}
-
 // A laptop's window is this small when it's zoomed to 200%.
 test "the help lists the keys in a small window too" {
   tab = open_tab("/")
@@ -45,22 +27,6 @@ test "the help says that a pin keeps a light's timing, and not its riff" {
   tab.press("?")
   expect tab.has_text(css("dialog"), "Pin a light to keep its timing.")
   expect tab.has_text(css("dialog"), "Its riff can still change")
-}
-
-test "Space on a control works that control alone" {
-  tab = open_tab("/")
-  tab.press_in("Solo", "space")
-  expect tab.is_checked("Solo") and tab.is_visible("Play")
-  tab.press_in("Play", "space")
-  expect tab.is_visible("Pause")
-}
-
-test "a held key doesn't switch back and forth" {
-  tab = open_tab("/")
-  tab.key_down("space")
-  tab.key_repeat("space")
-  tab.key_up("space")
-  expect tab.is_visible("Pause")
 }
 
 test "it fits a phone" {

@@ -19,6 +19,32 @@ fn tab_to(tab: BrowserTab, target: Str) {
   panic("Tab never gets there")
 }
 
+test "the keys do what the help says" {
+  tab = open_tab("/")
+  tab.press("space")
+  expect tab.is_visible("Pause")
+  tab.press("2")
+  tab.press("w")
+  expect tab.texts(css("h2")) == ["Harbor Road"] and tab.is_disabled("Make a green wave")
+  tab.press("ctrl+z")
+  expect tab.is_enabled("Make a green wave")
+  tab.press("ctrl+shift+z")
+  expect tab.is_disabled("Make a green wave")
+  tab.press("s")
+  tab.press("l")
+  expect tab.is_checked("Solo") and tab.is_visible("Back to the traffic")
+  tab.press("?")
+  tab.click("Close")
+}
+
+test "Space on a control works that control alone" {
+  tab = open_tab("/")
+  tab.press_in("Solo", "space")
+  expect tab.is_checked("Solo") and tab.is_visible("Play")
+  tab.press_in("Play", "space")
+  expect tab.is_visible("Pause")
+}
+
 test "Space after a click or a choice with the mouse plays or pauses, and doesn't repeat it" {
   tab = open_tab("/")
   for _ in 0..2 { add_copy(tab) }
@@ -137,6 +163,14 @@ fn hold(tab: BrowserTab, keys: [Str], repeats: Int = 30) {
   for key in keys { tab.key_down(key) }
   for _ in 0..repeats { tab.key_repeat(keys[keys.size - 1]) }
   for key in reverse keys { tab.key_up(key) }
+}
+
+test "a held key doesn't switch back and forth" {
+  tab = open_tab("/")
+  tab.key_down("space")
+  tab.key_repeat("space")
+  tab.key_up("space")
+  expect tab.is_visible("Pause")
 }
 
 test "a held Undo or Redo goes through the open groove's steps, and only a press goes past them" {

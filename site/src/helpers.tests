@@ -1,10 +1,11 @@
 // Steps and questions that several files' page tests use.
 import json
 import test_tabs { BoundingBox, BrowserTab, css, open_tab, role }
-import ./groove { Groove }
+import ./groove { Groove, Tempo }
 import ./groove_code
 import ./library { Kept, Library }
 import ./presets { Preset }
+import ./songs { code_at }
 import ./streets { Crossing }
 
 pub fn open_song(song: Groove) -> BrowserTab {
@@ -52,6 +53,23 @@ pub fn saved_grooves(tab: BrowserTab) -> List<Kept> {
 pub fn saved_song(tab: BrowserTab) -> Groove {
   stored = tab.stored(:local, "open-groove") else panic("nothing is saved")
   groove_code.decode(stored.replace("\"", "")) else panic("the groove can't be read")
+}
+
+// Opens each of the person's own grooves from the menu in a new tab, as they might the next day.
+// It gives each one's name, and the step that its first light is green from.
+pub fn named_grooves() -> List<(Text, Text)> {
+  tab = open_tab("/")
+  List.filled_by(own_names(tab).size, place => {
+    choose_own(tab, place)
+    (groove_name(tab), tab.value("Green from"))
+  })
+}
+
+pub fn kept_grooves() -> List<Text> { named_grooves().map(it => it.1) }
+
+// Saves grooves as the page did before they had names, with the oldest first.
+pub fn store_unnamed(tab: BrowserTab, tempos: [Tempo]) {
+  tab.store(:local, "edits", "\{\"codes\":{json.encode(tempos.map(code_at))}}")
 }
 
 pub fn set_tempo(tab: BrowserTab, tempo: Int) {

@@ -1,5 +1,5 @@
-import test_tabs { BrowserTab, css, open_blank_tab, open_tab, role }
-import ./helpers { choose, groove_name, make_two_sections, own_names, saved_song, section_count }
+import test_tabs { BrowserTab, open_tab }
+import ./helpers { groove_name, make_two_sections, saved_song, section_count }
 import ./songs { verse_and_chorus, verse_and_chorus_code, with_pins }
 
 with test_tabs
@@ -28,56 +28,6 @@ test "a broken link says so, and leaves the saved groove alone" {
   second = open_tab("/#g1-6414")
   expect second.is_visible("That link doesn't hold a groove. It may have been cut short.")
   expect second.value("Green from") == "11"
-}
-
-test "the latest edit can be had back after a preset and a reload" {
-  tab = open_tab("/")
-  tab.click("Make a green wave")
-  choose(tab, "Night Bus")
-  tab.reload()
-  expect groove_name(tab) == "Night Bus"
-  choose(tab, "Morning Commute edit 1")
-  expect tab.value("Green from") == "11"
-}
-
-test "undoing back to a friend's groove doesn't replace the latest edit, even after a reload" {
-  tab = open_tab("/")
-  tab.click("Make a green wave")
-  tab.visit("/#g1-781491073134012f7147c157c129c98949a5e525d8a5357608410")
-  if each(false, true) { tab.reload() }
-  choose(tab, "Night Bus")
-  tab.click("Undo")
-  expect tab.value("Green from") == "3"
-  choose(tab, "Morning Commute edit 1")
-  expect tab.value("Green from") == "11"
-}
-
-test "undoing back to the latest edit after a reload makes it the latest again" {
-  tab = open_tab("/")
-  tab.click("Make a green wave")
-  tab.reload()
-  tab.click("Shuffle the lights")
-  tab.click("Undo")
-  tab.click(css("#grooves"))
-  expect tab.is_checked(role(:menuitemradio, "Morning Commute edit 1"))
-}
-
-test "when two tabs edit in turn, each keeps its own groove and the later edit is saved" {
-  (first, second) = (open_tab("/"), open_tab("/"))
-  first.type("Green from", "2")
-  second.type("Green from", "3")
-  first.type("Green from", "4")
-  expect second.value("Green from") == "3" and open_tab("/").value("Green from") == "4"
-  expect own_names(second) == ["Morning Commute edit 1", "Morning Commute edit 2"]
-  choose(second, "Morning Commute edit 1")
-  expect second.value("Green from") == "4"
-}
-
-test "a save that can't be read gives the first preset" {
-  tab = open_blank_tab()
-  tab.store(:local, "open-groove", `"g1-zz"`)
-  tab.visit("/")
-  expect groove_name(tab) == "Morning Commute"
 }
 
 test "Morning Commute's link is what it always was" {

@@ -1,5 +1,6 @@
 // Songs that several files' tests use.
-import ./groove { Groove }
+import ./groove { Groove, Tempo }
+import ./groove_code
 import ./presets { Preset }
 import ./section { Section }
 import ./streets { Crossing }
@@ -42,4 +43,13 @@ pub fn with_pins(crossings: [Crossing]) -> Groove {
 pub fn without_pins(take groove: Groove) -> Groove {
   for edit section in groove.sections { section.pins.fill(false) }
   groove
+}
+
+// Tests of saving tell grooves apart by when Main Street's first light turns green. That's step 1
+// in every preset, and step 3 in this link.
+pub const friends_link = "/#g1-781491073134012f7147c157c129c98949a5e525d8a5357608410"
+
+// Morning Commute's code, at another tempo.
+pub fn code_at(tempo: Tempo) -> Text {
+  groove_code.encode(Groove { ..Preset.morning_commute.groove(), tempo })
 }

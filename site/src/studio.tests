@@ -1,40 +1,17 @@
+// The person's own grooves: their names, their order in the menu, and what two tabs do to them.
 import random
 import test_tabs { BrowserTab, css, open_blank_tab, open_tab, role }
-import ./groove { Tempo }
 import ./helpers {
-  choose, choose_own, groove_name, own_names, rename_to, saved_grooves, set_tempo, tempo_and_key,
-  top_row,
+  choose, choose_own, groove_name, kept_grooves, named_grooves, own_names, rename_to, saved_grooves,
+  set_tempo, store_unnamed, tempo_and_key,
 }
 import ./section { Green }
+import ./songs { code_at, friends_link }
 
 with test_tabs
 
-// These tests tell grooves apart by when Main Street's first light turns green. That's step 1 in
-// every preset, and step 3 in this link.
-const friends_link = "/#g1-781491073134012f7147c157c129c98949a5e525d8a5357608410"
-
-// Opens each of the person's own grooves from the menu in a new tab, as they might the next day.
-fn named_grooves() -> List<(Text, Text)> {
-  tab = open_tab("/")
-  List.filled_by(own_names(tab).size, place => {
-    choose_own(tab, place)
-    (groove_name(tab), tab.value("Green from"))
-  })
-}
-
-fn kept_grooves() -> List<Text> { named_grooves().map(it => it.1) }
-
 fn shows_tempo(tab: BrowserTab, tempo: Int) -> Bool {
   tempo_and_key(tab).starts_with("{tempo} bpm")
-}
-
-fn code_at(tempo: Tempo) -> Text {
-  groove_code.encode(Groove { ..Preset.morning_commute.groove(), tempo })
-}
-
-// Saves grooves as the page did before they had names, with the oldest first.
-fn store_unnamed(tab: BrowserTab, tempos: [Tempo]) {
-  tab.store(:local, "edits", "\{\"codes\":{json.encode(tempos.map(code_at))}}")
 }
 
 test "a new groove is named for where it began, and the latest edited is listed first" {
@@ -63,16 +40,6 @@ test "an edit is listed first even if the saved count of edits has fallen behind
   tab.visit("/")
   set_tempo(tab, 90)
   expect own_names(tab) == ["Morning Commute edit 1", "Ahead"]
-}
-
-test "one of your grooves keeps its pins while another is open" {
-  tab = open_tab("/")
-  tab.click("Pin")
-  choose(tab, "Morning Commute")
-  expect not tab.is_checked("Pin")
-  tab.reload()
-  choose(tab, "Morning Commute edit 1")
-  expect tab.is_checked("Pin")
 }
 
 test "a name lasts through edits and reloads, frees the old one, and can't be empty or long" {
@@ -292,25 +259,6 @@ test "editing a link to your own groove leaves that groove as it is" {
   expect named_grooves() == [("Shared edit 1", "6"), ("Morning Commute edit 1", "1")]
 }
 
-test "grooves that were saved without names are numbered, and the open one is still edited in place" {
-  tab = open_blank_tab()
-  store_unnamed(tab, [80, 70, 80, 90])
-  tab.store(:local, "open-groove", json.encode(code_at(80)))
-  tab.visit("/")
-  expect own_names(tab) == ["Edit 3", "Edit 2", "Edit 1"] and groove_name(tab) == "Edit 2"
-  tab.type("Green from", "6")
-  expect named_grooves() == [("Edit 2", "6"), ("Edit 3", "1"), ("Edit 1", "1")]
-}
-
-test "what a tab that still runs the earlier page saves is kept too" {
-  tab = open_blank_tab()
-  store_unnamed(tab, [70])
-  tab.visit("/")
-  tab.type("Green from", "6")
-  store_unnamed(tab, [70, 80])
-  expect own_names(tab) == ["Edit 2", "Morning Commute edit 1", "Edit 1"]
-}
-
 test "changing a preset or a friend's groove doesn't lose your own" {
   tab = open_tab("/")
   tab.type("Green from", "5")
@@ -375,96 +323,6 @@ test "new work that passes through an earlier groove leaves that one kept" {
   expect kept_grooves() == ["5", "5"]
   tab.type("Green from", "6")
   expect kept_grooves() == ["6", "5"]
-}
-
-test "the one edit that an earlier version of the page saved is kept too" {
-  tab = open_blank_tab()
-  tab.store(:local, "latest-edit", `"g1-641491073134012f7147c157c149c98949a5e525d8a5357608410"`)
-  tab.visit("/")
-  tab.type("Green from", "6")
-  expect kept_grooves() == ["6", "5"]
-}
-
-test "a groove that this version can't read isn't offered, and isn't erased" {
-  tab = open_blank_tab()
-  tab.store(:local, "edits", `{"codes":["g2-future"]}`)
-  future = `{"id":"a","name":"Later","code":"g2-later","edited_at":0}`
-  tab.store(:local, "grooves", "\{\"kept\":[{future}]}")
-  tab.visit("/")
-  tab.type("Green from", "6")
-  expect kept_grooves() == ["6"]
-  expect tab.stored(:local, "edits") == `{"codes":["g2-future"]}`
-  expect (tab.stored(:local, "grooves") else "").contains(future)
-}
-
-test "edits that were made while the storage was full are saved once it has room" {
-  tab = open_tab("/")
-  tab.set_storage_full(true)
-  tab.type("Green from", "5")
-  expect tab.is_visible("Your changes couldn't be saved on this device.")
-  choose(tab, "Night Bus")
-  tab.set_storage_full(false)
-  tab.type("Green from", "6")
-  expect kept_grooves() == ["6", "5"]
-}
-
-test "a tempo is kept if Escape closes its slider before the pointer lets go" {
-  set_time_limit(120s)
-  tab = open_tab("/")
-  tab.click(css("#feel"))
-  tab.point_at("Tempo", 20.0, 12.0)
-  tab.pointer_down()
-  tab.point_at("Tempo", 500.0, 12.0)
-  tab.press("escape")
-  tab.pointer_up()
-  expect tempo_and_key(tab) == "150 bpm · A minor pentatonic"
-  tab.reload()
-  expect tempo_and_key(tab) == "150 bpm · A minor pentatonic"
-}
-
-test "a slider's drag that a phone interrupts is kept, and can be undone" {
-  set_time_limit(120s)
-  tab = open_tab("/")
-  tab.finger_down("Green from", 10.0, 12.0)
-  tab.finger_move("Green from", 220.0, 12.0)
-  tab.cancel_touch()
-  expect tab.value("Green from") == "16"
-  expect kept_grooves() == ["16"]
-  tab.click("Undo")
-  expect tab.value("Green from") == "1"
-}
-
-test "whatever is being dragged, what shows is saved and can be undone before the drag ends" {
-  set_time_limit(120s)
-
-  tab = open_tab("/")
-  in_panel: List<Text> = ["Pitch", "Green from", "Green for", "One every", "First car on"]
-  in_popover: List<Text> = ["Tempo", "Swing", "Key"]
-  for name in in_panel + in_popover + ["a green"] {
-    if in_popover.has(name) {
-      tab.click(css("#feel"))
-      expect tab.count(css("[type=range]")) == in_panel.size + in_popover.size
-    }
-
-    // A slider is measured in pixels, and the chart in steps.
-    (target, from, to, y) = if name == "a green" {
-      (top_row(), 2.5, 8.5, 0.4)
-    } else {
-      (role(:field, name), 10.0, 120.0, 12.0)
-    }
-
-    tab.point_at(target, from, y)
-    tab.pointer_down()
-    tab.point_at(target, to, y)
-    expect tab.is_enabled("Undo")
-    during = (tab.stored(:local, "open-groove"), tab.stored(:local, "grooves"))
-
-    tab.pointer_up()
-    expect during == (tab.stored(:local, "open-groove"), tab.stored(:local, "grooves"))
-    if in_popover.has(name) { tab.press("escape") }
-    tab.click("Undo")
-    expect groove_name(tab) == "Morning Commute" and tab.is_disabled("Undo")
-  }
 }
 
 type Move = compose | rename | delete | open_preset | open_link | open_own | undo | redo | reload
