@@ -194,6 +194,24 @@ test "a held Undo or Redo goes through the open groove's steps, and only a press
   expect own_names(tab) == ["Rush Hour edit 1", "Night Bus edit 1"] and tab.is_disabled("Redo")
 }
 
+test "a held Undo or Redo goes through a rename, and only a press goes past a delete" {
+  set_time_limit(120s)
+  tab = open_tab("/")
+  choose(tab, "Night Bus")
+  tab.click("Shuffle the lights")
+  rename_to(tab, "Keeper")
+  choose(tab, "Delete")
+  tab.click("Shuffle the lights")
+  for (is_undo, name) in [
+    (true, "Morning Commute"), (true, "Keeper"), (true, "Night Bus"), (false, "Keeper"),
+    (false, "Morning Commute"),
+  ] {
+    if is_undo { hold(tab, ["ctrl", "z"]) } else { hold(tab, ["ctrl", "shift", "z"]) }
+    expect groove_name(tab) == name
+    expect own_names(tab) == (if name == "Keeper" { ["Keeper"] } else { [] })
+  }
+}
+
 // What shows after a step of a session, and whether that step opened or deleted a groove.
 data Step { name: Text, song: Groove, is_opening: Bool }
 

@@ -80,3 +80,31 @@ test "while Loop is on, the score forecasts the looped section, and not the next
   wait(9550ms)
   expect heard_on(:main) == looped
 }
+
+// Seven steps don't divide a bar, so these notes depend on just how long the lead-in is.
+test "a street's cars are counted from the start of the four unheard bars" {
+  tab = open_tab("/")
+  tab.type("One every", "7")
+  tab.click("Start over with fresh traffic")
+  expect tab.texts(css(".bars span"))[0] == "Bar 1"
+  two_bars =
+    drawn_on_main(tab).split(' ').list().filter(it => it.cut(':').0.to_int() is some(0..=31))
+  expect two_bars.join(" ")
+    == "0:E4 2:E4 4:C5 5:C5 8:D5 9:D5 12:A4 13:A4 "
+      + "16:E4 17:E4 20:C5 21:C5 23:E4 24:D5 25:D5 28:A4 29:A4 30:A4"
+}
+
+fn undimmed_staves(tab: BrowserTab) -> List<Street> {
+  Street.all.filter(it => tab.count(css(".staff.street-{it.name}:not(.silenced)")) == 1)
+}
+
+test "Solo dims every staff but the selected route's, unless there's a lone car" {
+  tab = open_tab("/")
+  tab.click("Solo")
+  expect undimmed_staves(tab) == [:main]
+  tab.click(css(".staff.street-garden"))
+  expect tab.texts(css("h2, .crossing h3")) == ["Garden Lane", "Garden & Depot"]
+  expect undimmed_staves(tab) == [:garden]
+  tab.click("Send a lone car")
+  expect undimmed_staves(tab) == Street.all and tab.is_disabled("Undo")
+}

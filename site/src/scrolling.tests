@@ -1,7 +1,7 @@
 // A finger that scrolls a phone's page, and the taps and drags that begin in the same way.
 import random
 import test_tabs { BrowserTab, css, open_blank_tab, role, wait }
-import ./helpers { chart_row, choose, groove_name, own_names, top_row }
+import ./helpers { chart_row, choose, groove_name, own_names, tempo_and_key, top_row }
 import ./listening { Listener, heard }
 import ./speaker { Speaker }
 
@@ -97,6 +97,19 @@ test "a scroll from the chart's red doesn't bring back a groove that another tab
   choose(second, "Delete")
   scroll_from(first, on_chart(first, top_row(), 7))
   expect own_names(first).is_empty() and own_names(second).is_empty()
+}
+
+test "a tap on the end of Tempo sets it, as one step" {
+  set_time_limit(120s)
+  tab = open_phone()
+  tab.tap(css("#feel"))
+  touch(tab, on_slider(tab, "Tempo", 0.99))
+  tab.finger_up()
+  expect tempo_and_key(tab) == "150 bpm · A minor pentatonic"
+  tab.tap(css("#feel"))
+  expect not tab.is_visible("Tempo")
+  tab.tap("Undo")
+  expect tempo_and_key(tab) == "100 bpm · A minor pentatonic" and tab.is_disabled("Undo")
 }
 
 // All that shows, is saved or has sounded, and where the cars are.

@@ -494,3 +494,20 @@ test "a groove that another tab has made the latest stays there, whatever takes 
   first.click(if first.is_enabled("Undo") { "Undo" } else { "Redo" })
   expect own_names(first) == ["Morning Commute edit 1", "Night Bus edit 1"]
 }
+
+test "a redone first edit keeps its place, and a reload opens what any tab showed last" {
+  first = open_tab("/")
+  first.click("Shuffle the lights")
+  second = open_tab("/")
+  choose(second, "Night Bus")
+  second.click("Shuffle the lights")
+  for button in ["Undo", "Redo"] { first.click(button) }
+  expect own_names(first) == ["Night Bus edit 1", "Morning Commute edit 1"]
+  first.click("Shuffle the lights")
+  expect own_names(first) == ["Morning Commute edit 1", "Night Bus edit 1"]
+
+  choose(second, "Rush Hour")
+  first.reload()
+  expect groove_name(first) == "Rush Hour"
+  expect own_names(first) == ["Morning Commute edit 1", "Night Bus edit 1"]
+}

@@ -1,5 +1,5 @@
 import test_tabs { BrowserTab, css, open_tab }
-import ./helpers { groove_name, top_row }
+import ./helpers { chart_row, groove_name, own_names, top_row }
 
 with test_tabs
 
@@ -115,4 +115,37 @@ test "a light that's pinned during its drag stays there, however the drag ends" 
   expect tab.name_of(top_row()) == "Green from step 5 for 9" and tab.is_checked("Pin")
   tab.click("Undo")
   expect tab.name_of(top_row()) == "Green from step 5 for 9" and not tab.is_checked("Pin")
+}
+
+test "a drag that comes back to where it began is no edit, and leaves Redo as it was" {
+  tab = open_tab("/")
+  tab.type("Green from", "13")
+  tab.click("Undo")
+  tab.point_at(top_row(), 2.5, 0.8)
+  tab.pointer_down()
+  tab.point_at(top_row(), 6.5, 0.8)
+  expect groove_name(tab) == "Morning Commute edit 1"
+  expect tab.is_enabled("Undo") and tab.is_disabled("Redo")
+
+  tab.point_at(top_row(), 2.5, 0.8)
+  tab.pointer_up()
+  expect groove_name(tab) == "Morning Commute" and own_names(tab).is_empty()
+  expect tab.is_disabled("Undo")
+  tab.click("Redo")
+  expect tab.name_of(top_row()) == "Green from step 13 for 9"
+}
+
+test "only the mouse's left button moves a green, or selects its crossing" {
+  tab = open_tab("/")
+  row = chart_row(:main_mill)
+  tab.point_at(row, 7.5, 0.8)
+  tab.right_click(row)
+  expect tab.name_of(row) == "Green from step 13 for 9" and groove_name(tab) == "Morning Commute"
+  expect tab.texts(css(".crossing h3")) == ["Main & Depot"]
+
+  tab.point_at(row, 7.5, 0.8)
+  tab.pointer_down()
+  tab.pointer_up()
+  expect tab.name_of(row) == "Green from step 8 for 9"
+  expect tab.texts(css(".crossing h3")) == ["Main & Mill"]
 }

@@ -52,6 +52,13 @@ class Tab:
             assert time.monotonic() < deadline, f"This never came true: {condition}"
             time.sleep(0.1)
 
+    def click(self, words):
+        """Clicks the button or the switch that has these words, once it's there."""
+        controls = "[...document.querySelectorAll('button, label')]"
+        control = f"{controls}.find(it => it.textContent.trim() === {json.dumps(words)})"
+        self.wait_until(control)
+        self.evaluate(f"{control}.click()")
+
     def hide(self):
         Tab(self.browser)
         self.wait_until("document.hidden")
