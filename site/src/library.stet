@@ -85,27 +85,39 @@ pub fn Library.begin(edit self, id: Str, stem: Str, code: Str) -> Kept {
   made
 }
 
-// Finds a groove's place in the menu, since a tab's own copy may have an older count of edits. It
-// gives the groove as it's saved, and the ids above it that two tabs have left with the same count.
-pub fn Library.locate(self, groove: Kept) -> (Kept, List<Text>) {
-  at = @kept.find_where(it => it.is_same(groove)) else return (groove, [])
-  saved = @kept[at]
-  (saved, @kept[at + 1..].filter(it => it.edited_at == saved.edited_at).map(it => it.id))
+// A groove with its place in the menu, so that it can be put back there. Its count of edits gives
+// that place, except among grooves that two tabs have left with the same count.
+pub type Entry { pub readonly kept: Kept, ties_above: List<Text> = [] }
+
+pub fn Entry.new(kept: Kept) -> Entry { Entry { kept } }
+
+// Finds a groove's present place, since a tab's own copy may have an older count of edits.
+pub fn Library.entry_of(self, groove: Kept) -> Entry {
+  at = @kept.find_where(it => it.is_same(groove)) else return Entry(groove)
+  kept = @kept[at]
+  ties = @kept[at + 1..].filter(it => it.edited_at == kept.edited_at)
+  Entry { kept, ties_above: ties.map(it => it.id) }
 }
 
-// Puts a groove back. If another tab has taken it a different way, this one gets `spare_id`.
-fn Library.put(edit self, groove: Kept, spare_id: Str, ties_above: [Text] = []) -> Kept {
+// If another tab has taken the groove a different way, this one gets `spare_id`.
+pub fn Library.put_back(edit self, entry: Entry, spare_id: Str) -> Kept {
   claim any at in 0..=(old @kept).size { @kept == (old @kept)[..at] + [result] + (old @kept)[at..] }
-  claim result == Kept { ..groove, id: result.id }
-  claim result.id == (if (old @kept).any(it => it.id == groove.id) { spare_id } else { groove.id })
+  claim every other: Kept {
+    @kept.has(other) == (other == result or (old @kept).has(other))
+  }
 
+  claim result == Kept { ..entry.kept, id: result.id }
+  claim result.id
+    == (if (old @kept).any(it => it.id == entry.kept.id) { spare_id } else { entry.kept.id })
+
+  groove = entry.kept
   placed = if @name_of(groove.id) is none { groove } else { Kept { ..groove, id: spare_id } }
-  @kept.insert(@kept.find_where(it => ties_above.has(it.id)) else @kept.size, placed)
+  @kept.insert(@kept.find_where(it => entry.ties_above.has(it.id)) else @kept.size, placed)
   placed
 }
 
 // Takes a groove away, unless another tab has edited or renamed it since.
-fn Library.remove(edit self, groove: Kept) {
+pub fn Library.remove(edit self, groove: Kept) {
   claim every other: Kept {
     @kept.has(other) == ((old @kept).has(other) and not other.is_same(groove))
   }
@@ -136,40 +148,27 @@ pub fn Library.revise(edit self, groove: Kept, code: Str, spare_id: Str) -> Kept
   named = Kept { ..groove, name: @name_of(groove.id) else groove.name }
   @remove(named)
   @count_edit()
-  @put(Kept { ..named, code, edited_at: @edit_count }, spare_id)
+  @put_back(Entry(Kept { ..named, code, edited_at: @edit_count }), spare_id)
 }
 
-// Renames a groove, takes it away if `to` is none, or brings it back if `from` is. For that,
-// `to` and `ties_above` are what `locate` gave before it went.
-pub fn Library.replace(
-  edit self,
-  from: Kept?,
-  to: Kept?,
-  ties_above: [Text],
-  spare_id: Str,
-) -> Kept? {
-  claim (result is none) == (to is none)
-  claim if result is some(placed) and to is some(wanted) {
-    placed.name == wanted.name and placed.code == (from?.code else wanted.code)
+// If another tab has edited or renamed the groove since, that one stays and this is added.
+pub fn Library.rename(edit self, groove: Kept, name: Str, spare_id: Str) -> Kept {
+  claim result.name == name and result.code == groove.code
+
+  // It's as recent as it was saved, however out of date `groove` is.
+  claim if (old @kept).any(it => it.is_same(groove)) {
+    (old @kept).any(it => it.is_same(groove) and it.edited_at == result.edited_at)
   }
 
-  // A renamed groove is as recent as it was saved, however out of date `from` is.
-  claim if from is some(before)
-      and result is some(placed)
-      and (old @kept).any(it => it.is_same(before)) {
-    (old @kept).any(it => it.is_same(before) and it.edited_at == placed.edited_at)
-  }
-
-  // Just that groove goes, and only if it's as `from` has it. Just the result is added.
+  // Just that groove goes, and just the result is added.
   claim every other: Kept {
-    is_replaced = from is some(before) and other.is_same(before)
-    @kept.has(other) == (other == result or ((old @kept).has(other) and not is_replaced))
+    @kept.has(other) == (other == result or ((old @kept).has(other) and not other.is_same(groove)))
   }
 
-  before = from else return @put(try to, spare_id, ties_above: ties_above)
-  (saved, saved_ties) = @locate(before)
-  @remove(before)
-  @put(Kept { ..saved, name: try to?.name }, spare_id, ties_above: saved_ties)
+  var entry = @entry_of(groove)
+  entry.kept.name = name
+  @remove(groove)
+  @put_back(entry, spare_id)
 }
 
 // Names each groove on the shelf, once. A tab that still runs the earlier page may add more at any

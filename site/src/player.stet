@@ -92,7 +92,7 @@ fn follow_history(take_step: fn() -> Deed?) {
   selected = studio.place
   deed = take_step() else return
   match deed {
-    :opening => start_groove()
+    :opening | :delete => start_groove()
     :arrangement(_, _) => cue(studio.place)
     else => if studio.place != selected { pick_section(studio.place) }
   }

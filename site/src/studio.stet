@@ -5,7 +5,7 @@ import storage
 import extra/undo
 import ./groove { Arrangement, Groove }
 import ./groove_code
-import ./library { Kept, Library }
+import ./library { Entry, Kept, Library }
 import ./presets { Preset }
 import ./section { Section }
 import ./shelf { Shelf }
@@ -38,31 +38,27 @@ fn with_adopted(take saved: Library, unnamed: Shelf) -> Library {
 // The latest is first.
 pub live own_grooves = @library.grooves()
 
-// One step of the history. Opening a groove begins a new `piece` of work, so two steps of the same
-// piece differ by an edit, a rename or a delete. A preset or a link isn't the person's own until
-// they edit it. `own` has the name as this tab left it, so that Undo can tell if another has
-// renamed it since.
-data Version {
-  groove: Groove,
-  piece: Int,
-  own: Kept?,
-  deed: Deed = :opening,
-  ties_above: List<Text> = [],
-}
+// One step of the history. A preset or a link isn't the person's own until they edit it. `own` has
+// the name as this tab left it, so that Undo can tell if another has renamed it since.
+data Version { groove: Groove, own: Entry?, deed: Deed = :opening }
 
-// What made a version from the one before. A delete counts as opening the groove that follows it.
+// What made a version from the one before.
 pub type Deed =
   | opening
+  | delete
   | rename
   | shared_edit
   | section_edit(place: Size)
   // These are the places that were selected before and after it.
   | arrangement(from: Size, to: Size)
 
+// A delete opens Morning Commute.
+fn Deed.opens_a_groove(self) -> Bool { self is :opening | :delete }
+
 var version = last_open()
 var history = undo.History<Version>.new()
 pub live groove = @version.groove
-pub live own = @version.own
+pub live own = @version.own?.kept
 pub live preset = if @own is none { Preset.matching(@groove) } else { none }
 
 // The name of the person's own groove. It follows a rename in another tab.
@@ -74,7 +70,7 @@ fn follow_name() { @name = saved_name() else @name }
 fn last_open() -> Version {
   code = @saved_open.value
   found = groove_code.decode(code)
-    else return Version { groove: Preset.morning_commute.groove(), piece: 0, own: none }
+    else return Version { groove: Preset.morning_commute.groove(), own: none }
   opening = @saved_opening.value
   kept = if opening.code == code {
     opening.own
@@ -82,7 +78,7 @@ fn last_open() -> Version {
     @own_grooves.map(it => it.0).first_where(it => it.code == code)
   }
 
-  Version { groove: found, piece: 0, own: kept }
+  Version { groove: found, own: kept.map(Entry.new) }
 }
 
 // The version from before the drag that's under way, if there is one.
@@ -141,7 +137,7 @@ fn save_edit(changed: Groove, deed: Deed) {
 
   (id, stem, code) =
     (page.uuid(), "{@preset?.title else "Shared"} edit", groove_code.encode(changed))
-  show(Version { ..next, own: change_library(it => it.begin(id, stem, code)) })
+  show(Version { ..next, own: Entry(change_library(it => it.begin(id, stem, code))) })
 }
 
 pub fn settle() {
@@ -149,25 +145,37 @@ pub fn settle() {
   if before.groove != @groove { @history.record(before) }
 }
 
-// Goes to another version. Within a piece, that changes the person's own groove to match.
-fn move_to(next: Version, is_rename: Bool = false) {
-  if next.piece != @version.piece { return show(next) }
-
+// Goes to a version with other music, and changes the person's own groove to match.
+fn move_to(next: Version) {
   spare_id = page.uuid()
-  if named_own() is some(before) and next.own is some(after) and not is_rename {
-    code = groove_code.encode(next.groove)
-    saved = change_library(it => it.revise(before, code, spare_id))
-    return show(Version { ..next, own: Kept { ..saved, name: after.name } })
+  match (@own, next.own) {
+    (some(_), some(after)) => {
+      before = named_own() else panic("an own groove has a name")
+      code = groove_code.encode(next.groove)
+      saved = change_library(it => it.revise(before, code, spare_id))
+      show(Version { ..next, own: Entry(Kept { ..saved, name: after.kept.name }) })
+    }
+    (some(before), none) => {
+      change_library(it => it.remove(before))
+      show(next)
+    }
+    (none, some(after)) =>
+      show(Version { ..next, own: Entry(change_library(it => it.put_back(after, spare_id))) })
+    (none, none) => show(next)
   }
+}
 
-  (from, to, ties_above) = (@own, next.own, next.ties_above)
-  show(Version { ..next, own: change_library(it => it.replace(from, to, ties_above, spare_id)) })
+// Goes to a version with another name.
+fn rename_as(next: Version) {
+  (some(before), some(after)) = (@own, next.own) else panic("only an own groove has a name")
+  spare_id = page.uuid()
+  renamed = change_library(it => it.rename(before, after.kept.name, spare_id))
+  show(Version { ..next, own: Entry(renamed) })
 }
 
 // The open version with its groove's present place in the menu, for a step that may take it out.
 fn located() -> Version {
-  (saved, ties_above) = @library.locate(@own else return @version)
-  Version { ..@version, own: saved, ties_above }
+  Version { ..@version, own: @own.map(it => @library.entry_of(it)) }
 }
 
 // The open groove under the name that shows.
@@ -185,9 +193,9 @@ fn change_library<R: Owned>(make_change: pure fn(edit Library) -> R) -> R {
 fn show(next: Version) {
   code = groove_code.encode(next.groove)
   @saved_open.set(code)
-  @saved_opening.set(Opening { code, own: next.own })
+  @saved_opening.set(Opening { code, own: next.own?.kept })
   @version = next
-  @name = saved_name() else next.own?.name
+  @name = saved_name() else next.own?.kept.name
 }
 
 // Opens a preset or a link, or else the one of the person's own that's given.
@@ -197,28 +205,28 @@ pub fn open(chosen: Groove, kept: Kept?) {
   // Another tab may have saved a different one as open.
   if chosen == @groove and kept?.id == @own?.id { return show(@version) }
   @history.record(@version)
-  show(Version { groove: chosen, piece: @version.piece + 1, own: kept })
+  show(Version { groove: chosen, own: kept.map(Entry.new) })
 }
 
 pub fn rename(to: Str) {
   before = named_own() else return
-  if before.name != to {
-    replace_own(before, @groove, Kept { ..before, name: to }, :rename)
-  }
+  if before.name == to { return }
+  record_named(before)
+  rename_as(Version { groove: @groove, own: Entry(Kept { ..before, name: to }), deed: :rename })
 }
 
 pub fn delete() {
   before = named_own() else return
   select_section(0)
-  replace_own(before, Preset.morning_commute.groove(), none, :opening)
+  record_named(before)
+  move_to(Version { groove: Preset.morning_commute.groove(), own: none, deed: :delete })
 }
 
 // Makes a step that Undo takes back to the name that showed, whichever tab gave it.
-fn replace_own(before: Kept, next: Groove, kept: Kept?, deed: Deed) {
+fn record_named(before: Kept) {
   settle()
-  @version.own = before
+  @version.own = Entry(before)
   @history.record(located())
-  move_to(Version { ..@version, groove: next, own: kept, deed }, is_rename: deed == :rename)
 }
 
 // Makes a change that's a step to undo by itself.
@@ -253,7 +261,7 @@ pub fn arrange(arrangement: Arrangement) {
 // an opening or a delete.
 pub fn go_back(is_repeat: Bool) -> Deed? {
   settle()
-  if is_repeat and @version.deed == :opening { return none }
+  if is_repeat and @version.deed.opens_a_groove() { return none }
   var earlier = located()
   if not @history.undo(edit earlier) { return none }
   retrace(earlier, copy @version.deed, is_undo: true)
@@ -263,7 +271,7 @@ pub fn go_forward(is_repeat: Bool) -> Deed? {
   settle()
   var later = located()
   if not @history.redo(edit later) { return none }
-  if is_repeat and later.deed == :opening {
+  if is_repeat and later.deed.opens_a_groove() {
     @history.undo(edit later)
     return none
   }
@@ -273,9 +281,14 @@ pub fn go_forward(is_repeat: Bool) -> Deed? {
 
 // Goes to the next version either way in the history, and selects the section that differs.
 fn retrace(next: Version, deed: Deed, is_undo: Bool) -> Deed {
-  move_to(next, is_rename: deed == :rename)
+  match deed {
+    :opening => show(next)
+    :rename => rename_as(next)
+    else => move_to(next)
+  }
+
   @place = match deed {
-    :opening => 0
+    :opening | :delete => 0
     :rename | :shared_edit => @place
     :section_edit(changed) => changed
     :arrangement(from, to) => if is_undo { from } else { to }
