@@ -5,6 +5,7 @@ import widgets/menus
 import ./naming { tidy_name }
 import ./player
 import ./presets { Preset }
+import ./saves
 import ./studio
 
 pub view GrooveMenu() {
@@ -12,14 +13,14 @@ pub view GrooveMenu() {
 
   // A link can open another groove even while the dialog is up.
   task close_on_leaving {
-    restart on studio.own?.id
+    restart on saves.own?.id
 
     @is_renaming = false
   }
 
   <menus.Menu id="grooves">
     view label() {
-      <span class="name">{studio.name else studio.preset?.title else "Shared groove"}</span>
+      <span class="name">{saves.own?.name else studio.preset?.title else "Shared groove"}</span>
       <Icon name={icons.chevron_down}/>
     }
     for preset in Preset.all {
@@ -28,7 +29,7 @@ pub view GrooveMenu() {
       </menus.RadioItem>
     }
     // These come before a list that may be long.
-    if studio.own is not none {
+    if saves.own is not none {
       <hr/>
       <menus.MenuItem on.click={@is_renaming = true}>
         <Icon name={icons.pencil}/>"Rename…"
@@ -37,18 +38,18 @@ pub view GrooveMenu() {
         <Icon name={icons.trash_2}/>"Delete"
       </menus.MenuItem>
     }
-    if not studio.own_grooves.is_empty() { <hr/><OwnGrooves/> }
+    if not saves.own_grooves.is_empty() { <hr/><OwnGrooves/> }
   </menus.Menu>
-  if @is_renaming and studio.name is some(name) {
-    <RenameDialog name={name} on.close={@is_renaming = false}/>
+  if @is_renaming and saves.own is some(own) {
+    <RenameDialog name={own.name} on.close={@is_renaming = false}/>
   }
 }
 
 view OwnGrooves() {
   <div class="own" role="group" aria-label="Your grooves">
-    for place, (own, music) in studio.own_grooves key place {
+    for place, (own, music) in saves.own_grooves key place {
       <menus.RadioItem
-        checked={own.id == studio.own?.id and own.code == studio.own?.code}
+        checked={own.id == saves.own?.id and own.code == saves.own?.code}
         on.click={player.load(music, own: own)}
       >
         <span>{own.name}</span>

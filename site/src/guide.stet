@@ -6,6 +6,7 @@ import ./commands
 import ./groove { Groove }
 import ./player
 import ./presets { Preset }
+import ./saves
 import ./studio
 import ./wave
 
@@ -24,7 +25,7 @@ fn with_wave_on_main() -> Groove {
 }
 
 pub view Coach() {
-  var is_dismissed = not studio.own_grooves.is_empty()
+  var is_dismissed = not saves.own_grooves.is_empty()
   live is_touring = not @is_dismissed and studio.route == :main
 
   if not player.has_played {

@@ -1,5 +1,3 @@
-// What's saved and when, and the saves that other versions of the page have left.
-import json
 import test_tabs { css, open_blank_tab, open_tab, role }
 import ./helpers {
   choose, groove_name, kept_grooves, named_grooves, own_names, store_unnamed, tempo_and_key,

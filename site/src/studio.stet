@@ -1,42 +1,15 @@
 // The groove that's being composed, its history, and the part of it that's selected.
-import json { Json }
 import page
-import storage
 import extra/undo
 import ./groove { Arrangement, Groove }
 import ./groove_code
-import ./library { Entry, Kept, Library }
+import ./library { Entry, Kept }
 import ./presets { Preset }
+import ./saves
 import ./section { Section }
-import ./shelf { Shelf }
 import ./signal { Signal, steps_per_bar }
 import ./streets { Crossing, Street }
 import ./wave
-
-// A person's own grooves are kept apart from what's open, so that trying a preset or a link doesn't
-// lose them.
-live saved_open = storage.slot("open-groove", "")
-live saved_opening = storage.slot("opened-as", Opening {})
-live saved_library = storage.slot("grooves", Library(), on.outside_change: follow_name())
-
-// Which of their own the open groove is, if any. An earlier page saved only "open-groove", so this
-// counts only while the two have the same code.
-data Opening { code: Text = "", own: Kept? = none }
-Opening is Json
-
-// Earlier pages kept just one groove, and then a list without names. Those slots are only read.
-live only_edit = storage.slot("latest-edit", "")
-live unnamed_edits = storage.slot("edits", Shelf(@only_edit.value))
-
-live library = with_adopted(@saved_library.value, @unnamed_edits.value)
-
-fn with_adopted(take saved: Library, unnamed: Shelf) -> Library {
-  saved.adopt(unnamed)
-  saved
-}
-
-// The latest is first.
-pub live own_grooves = @library.grooves()
 
 // One step of the history. A preset or a link isn't the person's own until they edit it. `own` has
 // the name as this tab left it, so that Undo can tell if another has renamed it since.
@@ -58,26 +31,10 @@ fn Deed.opens_a_groove(self) -> Bool { self is :opening | :delete }
 var version = last_open()
 var history = undo.History<Version>.new()
 pub live groove = @version.groove
-pub live own = @version.own?.kept
-pub live preset = if @own is none { Preset.matching(@groove) } else { none }
-
-// The name of the person's own groove. It follows a rename in another tab.
-pub var name = saved_name() else @own?.name
-
-fn saved_name() -> Text? { @library.name_of(try @own?.id) }
-fn follow_name() { @name = saved_name() else @name }
+pub live preset = if @version.own is none { Preset.matching(@groove) } else { none }
 
 fn last_open() -> Version {
-  code = @saved_open.value
-  found = groove_code.decode(code)
-    else return Version { groove: Preset.morning_commute.groove(), own: none }
-  opening = @saved_opening.value
-  kept = if opening.code == code {
-    opening.own
-  } else {
-    @own_grooves.map(it => it.0).first_where(it => it.code == code)
-  }
-
+  (found, kept) = saves.last_open()
   Version { groove: found, own: kept.map(Entry.new) }
 }
 
@@ -133,11 +90,11 @@ pub fn adjust(make_change: fn(edit Groove)) {
 
 fn save_edit(changed: Groove, deed: Deed) {
   next = Version { ..@version, groove: changed, deed }
-  if @own is not none { return move_to(next) }
+  if saves.own is not none { return move_to(next) }
 
   (id, stem, code) =
     (page.uuid(), "{@preset?.title else "Shared"} edit", groove_code.encode(changed))
-  show(Version { ..next, own: Entry(change_library(it => it.begin(id, stem, code))) })
+  show(Version { ..next, own: Entry(saves.change_library(it => it.begin(id, stem, code))) })
 }
 
 pub fn settle() {
@@ -148,54 +105,41 @@ pub fn settle() {
 // Goes to a version with other music, and changes the person's own groove to match.
 fn move_to(next: Version) {
   spare_id = page.uuid()
-  match (@own, next.own) {
+  match (@version.own?.kept, next.own) {
     (some(_), some(after)) => {
-      before = named_own() else panic("an own groove has a name")
+      before = saves.own else panic("an own groove has a name")
       code = groove_code.encode(next.groove)
-      saved = change_library(it => it.revise(before, code, spare_id))
-      show(Version { ..next, own: Entry(Kept { ..saved, name: after.kept.name }) })
+      revised = saves.change_library(it => it.revise(before, code, spare_id))
+      show(Version { ..next, own: Entry(Kept { ..revised, name: after.kept.name }) })
     }
     (some(before), none) => {
-      change_library(it => it.remove(before))
+      saves.change_library(it => it.remove(before))
       show(next)
     }
     (none, some(after)) =>
-      show(Version { ..next, own: Entry(change_library(it => it.put_back(after, spare_id))) })
+      show(Version { ..next, own: Entry(saves.change_library(it => it.put_back(after, spare_id))) })
     (none, none) => show(next)
   }
 }
 
 // Goes to a version with another name.
 fn rename_as(next: Version) {
-  (some(before), some(after)) = (@own, next.own) else panic("only an own groove has a name")
+  (some(before), some(after)) =
+    (@version.own?.kept, next.own) else panic("only an own groove has a name")
   spare_id = page.uuid()
-  renamed = change_library(it => it.rename(before, after.kept.name, spare_id))
+  renamed = saves.change_library(it => it.rename(before, after.kept.name, spare_id))
   show(Version { ..next, own: Entry(renamed) })
 }
 
 // The open version with its groove's present place in the menu, for a step that may take it out.
 fn located() -> Version {
-  Version { ..@version, own: @own.map(it => @library.entry_of(it)) }
-}
-
-// The open groove under the name that shows.
-fn named_own() -> Kept? { Kept { ..try @own, name: try @name } }
-
-fn change_library<R: Owned>(make_change: pure fn(edit Library) -> R) -> R {
-  unnamed = copy @unnamed_edits.value
-  @saved_library.change(it => {
-    it.adopt(unnamed)
-    make_change(edit it)
-  })
+  Version { ..@version, own: @version.own.map(it => saves.library.entry_of(it.kept)) }
 }
 
 // Every change of groove goes through here, so that a reload opens what shows.
 fn show(next: Version) {
-  code = groove_code.encode(next.groove)
-  @saved_open.set(code)
-  @saved_opening.set(Opening { code, own: next.own?.kept })
+  saves.set_open(next.groove, next.own?.kept)
   @version = next
-  @name = saved_name() else next.own?.kept.name
 }
 
 // Opens a preset or a link, or else the one of the person's own that's given.
@@ -203,20 +147,20 @@ pub fn open(chosen: Groove, kept: Kept?) {
   select_section(0)
 
   // Another tab may have saved a different one as open.
-  if chosen == @groove and kept?.id == @own?.id { return show(@version) }
+  if chosen == @groove and kept?.id == saves.own?.id { return show(@version) }
   @history.record(@version)
   show(Version { groove: chosen, own: kept.map(Entry.new) })
 }
 
 pub fn rename(to: Str) {
-  before = named_own() else return
+  before = copy saves.own else return
   if before.name == to { return }
   record_named(before)
   rename_as(Version { groove: @groove, own: Entry(Kept { ..before, name: to }), deed: :rename })
 }
 
 pub fn delete() {
-  before = named_own() else return
+  before = copy saves.own else return
   select_section(0)
   record_named(before)
   move_to(Version { groove: Preset.morning_commute.groove(), own: none, deed: :delete })

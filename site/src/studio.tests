@@ -1,4 +1,5 @@
 // The person's own grooves: their names, their order in the menu, and what two tabs do to them.
+import json
 import random
 import test_tabs { BrowserTab, css, open_blank_tab, open_tab, role }
 import ./helpers {
