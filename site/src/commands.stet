@@ -4,6 +4,7 @@ import widgets/shortcuts { Command }
 import ./focus
 import ./guide
 import ./player
+import ./selection
 import ./streets { Street }
 import ./studio
 
@@ -67,7 +68,7 @@ pub fn press(key: KeyEvent) {
   if key.repeat and chosen is not :undo | :redo { return }
   match chosen {
     :play => player.toggle()
-    :route(street) => studio.select_route(street)
+    :route(street) => selection.select_route(street)
     :wave => studio.make_wave()
     :lone_car => player.toggle_lone_car()
     :solo => player.set_solo(not player.is_solo)

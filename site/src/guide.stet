@@ -7,6 +7,7 @@ import ./groove { Groove }
 import ./player
 import ./presets { Preset }
 import ./saves
+import ./selection
 import ./studio
 import ./wave
 
@@ -26,7 +27,7 @@ fn with_wave_on_main() -> Groove {
 
 pub view Coach() {
   var is_dismissed = not saves.own_grooves.is_empty()
-  live is_touring = not @is_dismissed and studio.route == :main
+  live is_touring = not @is_dismissed and selection.route == :main
 
   if not player.has_played {
     <div class="coach">

@@ -4,6 +4,7 @@ import ./library { Kept }
 import ./performance { Performance }
 import ./score { Note }
 import ./section { Section }
+import ./selection
 import ./sound_card
 import ./speaker { Speaker, seconds_now }
 import ./streets { Street }
@@ -26,10 +27,10 @@ var parked: Parked? = none
 pub live has_lone_car = @parked is not none
 
 // A lone car, like a loop, has the selected section throughout.
-live held: Section? = if @is_looping or @has_lone_car { studio.section } else { none }
+live held: Section? = if @is_looping or @has_lone_car { selection.section } else { none }
 
 // The section that's playing, and its place.
-pub live place = if @held is none { @show.place(studio.groove) } else { studio.place }
+pub live place = if @held is none { @show.place(studio.groove) } else { selection.place }
 pub live section = studio.groove.sections[@place]
 
 pub live page = @show.page(studio.groove, held: @held)
@@ -56,7 +57,7 @@ pub fn toggle() {
 
 // Goes back to the first bar of the song or the loop, with fresh traffic.
 pub fn rewind() {
-  cue(if @is_looping { studio.place } else { 0 })
+  cue(if @is_looping { selection.place } else { 0 })
 }
 
 fn cue(chosen: Size) {
@@ -65,23 +66,23 @@ fn cue(chosen: Size) {
 }
 
 pub fn play_from_here() {
-  cue(studio.place)
+  cue(selection.place)
   play()
 }
 
 pub fn pick_section(chosen: Size) {
-  studio.select_section(chosen)
+  selection.select_section(chosen)
   if @is_looping or not @is_playing { cue(chosen) }
 }
 
 pub fn set_looping(is_on: Bool) {
   @is_looping = is_on
-  cue(studio.place)
+  cue(selection.place)
 }
 
 pub fn arrange(arrangement: Arrangement) {
   studio.arrange(arrangement)
-  cue(studio.place)
+  cue(selection.place)
 }
 
 pub fn go_back(is_repeat: Bool = false) { follow_history(() => studio.go_back(is_repeat)) }
@@ -89,12 +90,12 @@ pub fn go_forward(is_repeat: Bool = false) { follow_history(() => studio.go_forw
 
 // Takes a step through the history. The traffic drives on unless that calls for a cue.
 fn follow_history(take_step: fn() -> Deed?) {
-  selected = studio.place
+  selected = selection.place
   deed = take_step() else return
   match deed {
     :opening | :delete => start_groove()
-    :arrangement(_, _) => cue(studio.place)
-    else => if studio.place != selected { pick_section(studio.place) }
+    :arrangement(_, _) => cue(selection.place)
+    else => if selection.place != selected { pick_section(selection.place) }
   }
 }
 
@@ -119,18 +120,20 @@ fn start_groove() {
 
 pub fn set_solo(is_on: Bool) { @is_solo = is_on }
 
-pub fn is_heard(street: Street) -> Bool { not @is_solo or @has_lone_car or street == studio.route }
+pub fn is_heard(street: Street) -> Bool {
+  not @is_solo or @has_lone_car or street == selection.route
+}
 
 pub fn is_muted(note: Note) -> Bool { note.is_muted and not @has_lone_car }
 
 pub fn toggle_lone_car() {
   if @has_lone_car { return unpark() }
   @parked = Parked { show: @show, was_playing: @is_playing }
-  @show = Performance.of_lone_car(studio.section, studio.route)
+  @show = Performance.of_lone_car(selection.section, selection.route)
   play()
 }
 
-live course = Course(studio.section, studio.route)
+live course = Course(selection.section, selection.route)
 
 // The panel counts a whole trip on the course as it is now, so a car that set off on another starts
 // again.
@@ -138,7 +141,7 @@ task follow_course {
   restart on @course
 
   if @has_lone_car {
-    @show = Performance.of_lone_car(studio.section, studio.route)
+    @show = Performance.of_lone_car(selection.section, selection.route)
   }
 }
 
@@ -151,10 +154,10 @@ fn unpark() {
 // Lets someone hear the pitch that they're choosing, when no car will play it for them.
 pub fn audition() {
   if @is_playing { return }
-  vehicle = studio.section.stream(studio.route).vehicle
+  vehicle = selection.section.stream(selection.route).vehicle
   Speaker.wake()
   Speaker.play(
-    [Note(studio.section, studio.groove.key, studio.crossing, studio.route, vehicle)],
+    [Note(selection.section, studio.groove.key, selection.crossing, selection.route, vehicle)],
     studio.groove,
     seconds_now(),
   )

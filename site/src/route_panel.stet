@@ -6,6 +6,7 @@ import ./car_shape { CarShape }
 import ./music { highest_degree, pitch_name }
 import ./player
 import ./section { Green, Stream, longest_interval, shortest_interval }
+import ./selection
 import ./signal { longest_green, steps_per_bar }
 import ./slider { Slider }
 import ./streets { Crossing, Street }
@@ -15,27 +16,27 @@ import ./vehicle { Vehicle }
 import ./wave { bottleneck, is_wave, lone_trip, pins_in_the_way, stop_count }
 
 pub view RoutePanel() {
-  <aside class="panel street-{studio.route.name}" aria-label="Route">
+  <aside class="panel street-{selection.route.name}" aria-label="Route">
     <tabs.Tabs
       id="routes"
       aria-label="Routes"
       items={Street.all}
-      selected={studio.route}
-      on.select={studio.select_route(value)}
+      selected={selection.route}
+      on.select={selection.select_route(value)}
     >
       view label(street) { <RouteLabel street={street}/> }
     </tabs.Tabs>
     <tabs.Panel id="routes">
-      <Lights street={studio.route}/>
-      <CrossingDetail crossing={studio.crossing} street={studio.route}/>
-      <Cars street={studio.route}/>
-      <Warnings street={studio.route}/>
+      <Lights street={selection.route}/>
+      <CrossingDetail crossing={selection.crossing} street={selection.route}/>
+      <Cars street={selection.route}/>
+      <Warnings street={selection.route}/>
     </tabs.Panel>
   </aside>
 }
 
 view RouteLabel(street: Street) {
-  live stream = studio.section.stream(street)
+  live stream = selection.section.stream(street)
 
   <svg
     class="car street-{street.name}"
@@ -52,7 +53,7 @@ view Lights(street: Street) {
   <section>
     <header>
       <h2>{street.title}</h2>
-      if player.place != studio.place {
+      if player.place != selection.place {
         <p class="elsewhere">"Section {player.place + 1} is playing"</p>
       }
       <label>
@@ -71,7 +72,8 @@ view Lights(street: Street) {
       <button
         class="primary"
         disabled={
-          is_wave(studio.section, street) or not pins_in_the_way(studio.section, street).is_empty()
+          is_wave(selection.section, street)
+            or not pins_in_the_way(selection.section, street).is_empty()
         }
         on.click={studio.make_wave()}
       >
@@ -85,7 +87,7 @@ view Lights(street: Street) {
 }
 
 view Verdict(street: Street) {
-  live trip = lone_trip(studio.section, street)
+  live trip = lone_trip(selection.section, street)
   live stops = stop_count(@trip)
   live delay = @trip.sum(passage => passage.wait).with_noun("step", "steps")
 
@@ -99,8 +101,8 @@ view Verdict(street: Street) {
 }
 
 view CrossingDetail(crossing: Crossing, street: Street) {
-  live green = studio.section.green(crossing, street)
-  live is_pinned = studio.section.is_pinned(crossing)
+  live green = selection.section.green(crossing, street)
+  live is_pinned = selection.section.is_pinned(crossing)
 
   fn set_green(changed: Green) {
     studio.adjust_section(it => it.set_green(crossing, street, changed))
@@ -121,8 +123,8 @@ view CrossingDetail(crossing: Crossing, street: Street) {
     </header>
     <Slider
       name="Pitch"
-      reading={pitch_name(studio.section.pitch(crossing, studio.groove.key))}
-      position={studio.section.degree(crossing)}
+      reading={pitch_name(selection.section.pitch(crossing, studio.groove.key))}
+      position={selection.section.degree(crossing)}
       low={0}
       high={highest_degree}
       on.slide={
@@ -152,7 +154,7 @@ view CrossingDetail(crossing: Crossing, street: Street) {
 }
 
 view Cars(street: Street) {
-  live stream = studio.section.stream(street)
+  live stream = selection.section.stream(street)
 
   <section class="cars">
     <header>
@@ -209,11 +211,11 @@ view Cars(street: Street) {
 // These come last, so that a control doesn't move while it's being dragged.
 view Warnings(street: Street) {
   live waiting = player.show.traffic.lane(street).waiting
-  live to_unpin = pins_in_the_way(studio.section, street).map(it => it.title())
+  live to_unpin = pins_in_the_way(selection.section, street).map(it => it.title())
 
   <div class="warnings">
     <div role="status">
-      if bottleneck(studio.section, street) is some(narrow) {
+      if bottleneck(selection.section, street) is some(narrow) {
         <p class="bottleneck">
           "Groups may split at {narrow.crossing.title()}, which is green for "
           "{narrow.length.with_noun("step", "steps")} against {narrow.first_length} at the first light."

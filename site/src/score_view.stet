@@ -2,6 +2,7 @@
 // that a car meets them. Notes ahead of the playhead are a forecast, so an edit shows at once.
 import ./player
 import ./score { Note, steps_per_page }
+import ./selection
 import ./signal { steps_per_bar, steps_per_beat }
 import ./streets { Street }
 import ./studio
@@ -38,11 +39,11 @@ view Staff(street: Street, notes: [Note]) {
 
   <div
     class="staff street-{street.name}"
-    class.selected={studio.route == street}
+    class.selected={selection.route == street}
     class.silenced={not player.is_heard(street)}
     style.flex-grow={@lines.size}
     role="presentation"
-    on.click={studio.select_route(street)}
+    on.click={selection.select_route(street)}
   >
     <span class="instrument">{player.section.stream(street).vehicle.instrument}</span>
     <svg

@@ -3,6 +3,7 @@ import icons { Icon }
 import ./groove { Arrangement }
 import ./player
 import ./section { longest_section }
+import ./selection
 import ./studio
 import ./toolbar { IconButton }
 
@@ -14,7 +15,7 @@ pub view SectionStrip() {
     <div class="group">
       <select
         aria-label="Section length"
-        value={studio.section.bars}
+        value={selection.section.bars}
         on.change={player.arrange(:set_length(value))}
       >
         for bars in 1..=longest_section {
@@ -55,7 +56,7 @@ view Tile(place: Size, bars: Int) {
   <button
     class="plain tile"
     aria-label="Section {place + 1}, {bars.with_noun("bar", "bars")}"
-    aria-pressed={studio.place == place}
+    aria-pressed={selection.place == place}
     aria-current={@is_playing}
     on.click={player.pick_section(place)}
   >
@@ -74,7 +75,7 @@ view Tile(place: Size, bars: Int) {
 view Arrange(name: Str, arrangement: Arrangement, children: view()) {
   <IconButton
     name={name}
-    disabled={not studio.groove.allows(arrangement, studio.place)}
+    disabled={not studio.groove.allows(arrangement, selection.place)}
     on.click={player.arrange(arrangement)}
   >
     children()

@@ -1,4 +1,4 @@
-// The groove that's being composed, its history, and the part of it that's selected.
+// The groove that's being composed, and its history.
 import page
 import extra/undo
 import ./groove { Arrangement, Groove }
@@ -7,8 +7,7 @@ import ./library { Entry, Kept }
 import ./presets { Preset }
 import ./saves
 import ./section { Section }
-import ./signal { Signal, steps_per_bar }
-import ./streets { Crossing, Street }
+import ./selection
 import ./wave
 
 // One step of the history. A preset or a link isn't the person's own until they edit it. `own` has
@@ -45,35 +44,6 @@ live is_unsettled = @before_drag is some(before) and before.groove != @groove
 pub live can_undo = @is_unsettled or @history.can_undo()
 pub live can_redo = not @is_unsettled and @history.can_redo()
 
-// The selected section, and its place.
-pub var place: Size = 0
-pub live section = @groove.sections[@place]
-
-tested claim @place < @groove.sections.size
-
-pub fn select_section(chosen: Size) {
-  settle()
-  @place = chosen
-}
-
-// The selected crossing is always on the selected route.
-pub var route = Street.main
-pub var crossing = Crossing.main_depot
-
-tested claim @crossing.is_on(@route)
-
-pub fn select_route(street: Street) {
-  settle()
-  @route = street
-  if not @crossing.is_on(street) { @crossing = street.crossings()[0] }
-}
-
-pub fn select_crossing(chosen: Crossing) {
-  settle()
-  @crossing = chosen
-  if not chosen.is_on(@route) { @route = chosen.east_west }
-}
-
 // Makes part of a drag, and `settle` makes the whole drag one step to undo. It's heard and saved at
 // once, since a browser doesn't always say when a drag has ended.
 pub fn adjust(make_change: fn(edit Groove)) {
@@ -85,7 +55,7 @@ pub fn adjust(make_change: fn(edit Groove)) {
   @before_drag = start
   if changed == start.groove { return move_to(start) }
   is_shared = changed.sections == start.groove.sections
-  save_edit(changed, if is_shared { :shared_edit } else { :section_edit(@place) })
+  save_edit(changed, if is_shared { :shared_edit } else { :section_edit(selection.place) })
 }
 
 fn save_edit(changed: Groove, deed: Deed) {
@@ -144,7 +114,7 @@ fn show(next: Version) {
 
 // Opens a preset or a link, or else the one of the person's own that's given.
 pub fn open(chosen: Groove, kept: Kept?) {
-  select_section(0)
+  selection.select_section(0)
 
   // Another tab may have saved a different one as open.
   if chosen == @groove and kept?.id == saves.own?.id { return show(@version) }
@@ -161,7 +131,7 @@ pub fn rename(to: Str) {
 
 pub fn delete() {
   before = copy saves.own else return
-  select_section(0)
+  selection.select_section(0)
   record_named(before)
   move_to(Version { groove: Preset.morning_commute.groove(), own: none, deed: :delete })
 }
@@ -182,7 +152,7 @@ pub fn change(make_change: fn(edit Groove)) {
 
 // These are `adjust` and `change` for the selected section.
 pub fn adjust_section(make_change: fn(edit Section)) {
-  adjust(it => it.edit_section(@place, make_change))
+  adjust(it => it.edit_section(selection.place, make_change))
 }
 
 pub fn change_section(make_change: fn(edit Section)) {
@@ -195,10 +165,10 @@ pub fn change_section(make_change: fn(edit Section)) {
 pub fn arrange(arrangement: Arrangement) {
   settle()
   var changed = copy @groove
-  to = changed.arrange(arrangement, @place)
+  to = changed.arrange(arrangement, selection.place)
   @history.record(@version)
-  save_edit(changed, :arrangement(from: @place, to: to))
-  @place = to
+  save_edit(changed, :arrangement(from: selection.place, to: to))
+  selection.select_section(to)
 }
 
 // These return what they undid or redid, if there was anything. A held key's repeat stops short of
@@ -231,35 +201,18 @@ fn retrace(next: Version, deed: Deed, is_undo: Bool) -> Deed {
     else => move_to(next)
   }
 
-  @place = match deed {
+  place = match deed {
     :opening | :delete => 0
-    :rename | :shared_edit => @place
+    :rename | :shared_edit => selection.place
     :section_edit(changed) => changed
     :arrangement(from, to) => if is_undo { from } else { to }
   }
 
+  selection.select_section(place)
   deed
 }
 
 pub fn make_wave() {
-  street = @route
+  street = selection.route
   change_section(it => wave.make_wave(edit it, street))
-}
-
-pub live can_shuffle = @section.pins.has(false)
-
-pub fn shuffle_lights() {
-  if not @can_shuffle { return }
-  change_section(it => {
-    // With few lights unpinned, a draw can easily fall just as they were.
-    before = copy it.signals
-    while it.signals == before {
-      for crossing in Crossing.all { it.set_signal(crossing, random_signal()) }
-    }
-  })
-}
-
-// Both greens start on an eighth note and last at least five steps, so the result has a beat.
-fn random_signal() -> Signal {
-  Signal { offset: 2 * Random.below(steps_per_bar / 2), split: 5 + 2 * Random.below(3) }
 }

@@ -5,6 +5,7 @@ import ./music { pitch_name }
 import ./player
 import ./press { Press }
 import ./section { Green }
+import ./selection
 import ./signal { phase_of, steps_per_bar, steps_per_beat }
 import ./studio
 import ./wave { Passage, lone_trip }
@@ -15,23 +16,24 @@ pub view TimingChart() {
     <div class="ruler" aria-hidden="true">
       for step in 0..steps_per_bar by steps_per_beat { <span>{step + 1}</span> }
     </div>
-    for passage in lone_trip(studio.section, studio.route) key (studio.route, passage.crossing) {
+    for passage in lone_trip(selection.section, selection.route)
+        key (selection.route, passage.crossing) {
       crossing = passage.crossing
-      is_pinned = studio.section.is_pinned(crossing)
+      is_pinned = selection.section.is_pinned(crossing)
       <button
         class="plain"
         aria-label={crossing.title()}
         aria-description={if is_pinned { "Pinned" } else { none }}
-        aria-pressed={studio.crossing == crossing}
-        on.click={studio.select_crossing(crossing)}
+        aria-pressed={selection.crossing == crossing}
+        on.click={selection.select_crossing(crossing)}
       >
         if is_pinned { <span class="pin"><Icon name={icons.pin}/></span> }
-        <span class="name street-{crossing.other_street(studio.route).name}">
-          {crossing.other_street(studio.route).short_title}
+        <span class="name street-{crossing.other_street(selection.route).name}">
+          {crossing.other_street(selection.route).short_title}
         </span>
-        <span>{pitch_name(studio.section.pitch(crossing, studio.groove.key))}</span>
+        <span>{pitch_name(selection.section.pitch(crossing, studio.groove.key))}</span>
       </button>
-      <Strip key={studio.place} street={studio.route} passage={passage}/>
+      <Strip key={selection.place} street={selection.route} passage={passage}/>
     }
   </div>
   <small class="muted">
@@ -46,8 +48,8 @@ fn position_of(event: PointerEvent) -> F64 { event.x * F64(steps_per_bar) / even
 view Strip(street: Street, passage: Passage) {
   var press: Press? = none
   var drag: Drag? = none
-  live green = studio.section.green(passage.crossing, street)
-  live is_pinned = studio.section.is_pinned(passage.crossing)
+  live green = selection.section.green(passage.crossing, street)
+  live is_pinned = selection.section.is_pinned(passage.crossing)
 
   fn set_green(changed: Green) {
     studio.adjust_section(it => it.set_green(passage.crossing, street, changed))
@@ -61,7 +63,7 @@ view Strip(street: Street, passage: Passage) {
   }
 
   fn pick_up(start: PointerEvent) {
-    studio.select_crossing(passage.crossing)
+    selection.select_crossing(passage.crossing)
     if not @is_pinned {
       @drag = Drag { grip: Grip(@green, position_of(start)), original: @green }
     }

@@ -8,6 +8,7 @@ import ./music { Scale, letters }
 import ./player
 import ./recording
 import ./sharing
+import ./shuffle
 import ./slider { Slider }
 import ./studio
 
@@ -33,8 +34,8 @@ pub view Toolbar() {
     <div class="group tools">
       <IconButton
         name="Shuffle the lights"
-        disabled={not studio.can_shuffle}
-        on.click={studio.shuffle_lights()}
+        disabled={not shuffle.can_shuffle}
+        on.click={shuffle.shuffle_lights()}
       >
         <Icon name={icons.dices}/>
       </IconButton>

@@ -6,6 +6,7 @@ import ./geometry { center_of, line_start, map_height, map_width, middle_line, p
 import ./music { pitch_name }
 import ./player
 import ./scenery { Scenery }
+import ./selection
 import ./signal { phase_of, steps_per_bar }
 import ./streets { Crossing, Street }
 import ./studio
@@ -31,7 +32,7 @@ pub view TownMap() {
 view Curb(street: Street) {
   <path
     class="curb street-{street.name}"
-    class.selected={studio.route == street}
+    class.selected={selection.route == street}
     d={middle_line(street)}
   />
 }
@@ -50,7 +51,11 @@ view Road(street: Street) {
   live sign = sign_of(street)
   live waiting = player.show.traffic.lane(street).waiting
 
-  <g class="road street-{street.name}" role="presentation" on.click={studio.select_route(street)}>
+  <g
+    class="road street-{street.name}"
+    role="presentation"
+    on.click={selection.select_route(street)}
+  >
     <path class="asphalt" d={middle_line(street)}/>
     <path class="studs" d={middle_line(street)}/>
     <text x={@sign.x} y={@sign.y}>
@@ -79,9 +84,9 @@ view Junction(crossing: Crossing) {
 
   <g
     class="junction at-{crossing.name}"
-    class.selected={studio.crossing == crossing}
+    class.selected={selection.crossing == crossing}
     role="presentation"
-    on.click={studio.select_crossing(crossing)}
+    on.click={selection.select_crossing(crossing)}
   >
     <rect class="box" x={@center.x - 0.55} y={@center.y - 0.55} width="1.1" height="1.1"/>
     <g transform="translate({@center.x + 1.95} {@center.y - 1.95})"><Dial crossing={crossing}/></g>
