@@ -1,12 +1,12 @@
 // The keyboard shortcuts.
 import browser
 import widgets/shortcuts { Command }
+import ./edits
 import ./focus
 import ./guide
 import ./player
 import ./selection
 import ./streets { Street }
-import ./studio
 
 pub type Action = play | route(Street) | wave | lone_car | solo | undo | redo | help
 
@@ -69,11 +69,11 @@ pub fn press(key: KeyEvent) {
   match chosen {
     :play => player.toggle()
     :route(street) => selection.select_route(street)
-    :wave => studio.make_wave()
+    :wave => edits.make_wave()
     :lone_car => player.toggle_lone_car()
     :solo => player.set_solo(not player.is_solo)
-    :undo => player.go_back(is_repeat: key.repeat)
-    :redo => player.go_forward(is_repeat: key.repeat)
+    :undo => player.retrace(:back, is_repeat: key.repeat)
+    :redo => player.retrace(:forward, is_repeat: key.repeat)
     :help => guide.open_help()
   }
 }

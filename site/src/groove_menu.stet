@@ -2,6 +2,7 @@
 import icons { Icon }
 import widgets/dialog
 import widgets/menus
+import ./edits
 import ./naming { tidy_name }
 import ./player
 import ./presets { Preset }
@@ -68,7 +69,7 @@ view RenameDialog(name: Str, on.close) {
       return
     }
 
-    studio.rename(tidied)
+    edits.rename(tidied)
     on.close()
   }
 

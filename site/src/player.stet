@@ -1,5 +1,7 @@
 // Keeps time, and steps the performance along.
+import ./edits
 import ./groove { Arrangement, Groove }
+import ./history { Direction }
 import ./library { Kept }
 import ./performance { Performance }
 import ./score { Note }
@@ -8,7 +10,7 @@ import ./selection
 import ./sound_card
 import ./speaker { Speaker, seconds_now }
 import ./streets { Street }
-import ./studio { Deed }
+import ./studio
 import ./wave { Course }
 
 pub var is_playing = false
@@ -81,31 +83,32 @@ pub fn set_looping(is_on: Bool) {
 }
 
 pub fn arrange(arrangement: Arrangement) {
-  studio.arrange(arrangement)
+  edits.arrange(arrangement)
   cue(selection.place)
 }
 
-pub fn go_back(is_repeat: Bool = false) { follow_history(() => studio.go_back(is_repeat)) }
-pub fn go_forward(is_repeat: Bool = false) { follow_history(() => studio.go_forward(is_repeat)) }
-
-// Takes a step through the history. The traffic drives on unless that calls for a cue.
-fn follow_history(take_step: fn() -> Deed?) {
+// Undoes or redoes a step. The traffic drives on unless that calls for a cue. A held key's repeat
+// stops short of an opening or a delete.
+pub fn retrace(direction: Direction, is_repeat: Bool) {
+  if is_repeat and history.next_deed(direction) is some(next) and next.opens_a_groove() { return }
   selected = selection.place
-  deed = take_step() else return
-  match deed {
-    :opening | :delete => start_groove()
-    :arrangement(_, _) => cue(selection.place)
-    else => if selection.place != selected { pick_section(selection.place) }
+  deed = edits.retrace(direction) else return
+  if deed.opens_a_groove() {
+    start_groove()
+  } else if deed is :arrangement(_, _) {
+    cue(selection.place)
+  } else if selection.place != selected {
+    pick_section(selection.place)
   }
 }
 
 pub fn load(chosen: Groove, own: Kept? = none) {
-  studio.open(chosen, own)
+  edits.open(chosen, own)
   start_groove()
 }
 
 pub fn delete_groove() {
-  studio.delete()
+  edits.delete()
   start_groove()
 }
 

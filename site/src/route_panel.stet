@@ -3,6 +3,7 @@
 import icons { Icon }
 import widgets/tabs
 import ./car_shape { CarShape }
+import ./edits
 import ./music { highest_degree, pitch_name }
 import ./player
 import ./section { Green, Stream, longest_interval, shortest_interval }
@@ -75,7 +76,7 @@ view Lights(street: Street) {
           is_wave(selection.section, street)
             or not pins_in_the_way(selection.section, street).is_empty()
         }
-        on.click={studio.make_wave()}
+        on.click={edits.make_wave()}
       >
         <Icon name={icons.waves}/>"Make a green wave"
       </button>
@@ -105,7 +106,7 @@ view CrossingDetail(crossing: Crossing, street: Street) {
   live is_pinned = selection.section.is_pinned(crossing)
 
   fn set_green(changed: Green) {
-    studio.adjust_section(it => it.set_green(crossing, street, changed))
+    edits.adjust_section(it => it.set_green(crossing, street, changed))
   }
 
   <section class="crossing">
@@ -116,7 +117,7 @@ view CrossingDetail(crossing: Crossing, street: Street) {
           type="checkbox"
           role="switch"
           checked={@is_pinned}
-          on.change={studio.change_section(it => it.is_pinned(crossing) = checked)}
+          on.change={edits.change_section(it => it.is_pinned(crossing) = checked)}
         />
         "Pin"
       </label>
@@ -128,7 +129,7 @@ view CrossingDetail(crossing: Crossing, street: Street) {
       low={0}
       high={highest_degree}
       on.slide={
-        studio.adjust_section(it => it.degree(crossing) = value)
+        edits.adjust_section(it => it.degree(crossing) = value)
         player.audition()
       }
     />
@@ -164,7 +165,7 @@ view Cars(street: Street) {
           type="checkbox"
           role="switch"
           checked={@stream.is_muted}
-          on.change={studio.change_section(it => it.stream(street).is_muted = checked)}
+          on.change={edits.change_section(it => it.stream(street).is_muted = checked)}
         />
         "Mute"
       </label>
@@ -173,7 +174,7 @@ view Cars(street: Street) {
           type="checkbox"
           role="switch"
           checked={@stream.is_open}
-          on.change={studio.change_section(it => it.stream(street).is_open = checked)}
+          on.change={edits.change_section(it => it.stream(street).is_open = checked)}
         />
         "Send cars"
       </label>
@@ -182,7 +183,7 @@ view Cars(street: Street) {
       <span>"Kind"</span>
       <select
         value={@stream.vehicle}
-        on.change={studio.change_section(it => it.stream(street).vehicle = value)}
+        on.change={edits.change_section(it => it.stream(street).vehicle = value)}
       >
         for kind in Vehicle.all {
           <option value={kind.name}>"{kind.title}: {kind.instrument}"</option>
@@ -195,7 +196,7 @@ view Cars(street: Street) {
       position={@stream.interval}
       low={shortest_interval}
       high={longest_interval}
-      on.slide={studio.adjust_section(it => it.stream(street).interval = value)}
+      on.slide={edits.adjust_section(it => it.stream(street).interval = value)}
     />
     <Slider
       name="First car on"
@@ -203,7 +204,7 @@ view Cars(street: Street) {
       position={@stream.first + 1}
       low={1}
       high={steps_per_bar}
-      on.slide={studio.adjust_section(it => it.stream(street).first = value - 1)}
+      on.slide={edits.adjust_section(it => it.stream(street).first = value - 1)}
     />
   </section>
 }

@@ -1,4 +1,5 @@
 // The part of the open groove that's being worked on. Selecting anything ends a drag's step.
+import ./history
 import ./streets { Crossing, Street }
 import ./studio
 
@@ -9,7 +10,7 @@ pub live section = studio.groove.sections[@place]
 tested claim @place < studio.groove.sections.size
 
 pub fn select_section(chosen: Size) {
-  studio.settle()
+  history.settle()
   @place = chosen
 }
 
@@ -20,13 +21,13 @@ pub var crossing = Crossing.main_depot
 tested claim @crossing.is_on(@route)
 
 pub fn select_route(street: Street) {
-  studio.settle()
+  history.settle()
   @route = street
   if not @crossing.is_on(street) { @crossing = street.crossings()[0] }
 }
 
 pub fn select_crossing(chosen: Crossing) {
-  studio.settle()
+  history.settle()
   @crossing = chosen
   if not chosen.is_on(@route) { @route = chosen.east_west }
 }

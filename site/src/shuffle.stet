@@ -1,14 +1,14 @@
 // The shuffle, which gives the selected section's unpinned lights random timings.
+import ./edits
 import ./selection
 import ./signal { Signal, steps_per_bar }
 import ./streets { Crossing }
-import ./studio
 
 pub live can_shuffle = selection.section.pins.has(false)
 
 pub fn shuffle_lights() {
   if not @can_shuffle { return }
-  studio.change_section(it => {
+  edits.change_section(it => {
     // With few lights unpinned, a draw can easily fall just as they were.
     before = copy it.signals
     while it.signals == before {

@@ -1,7 +1,7 @@
 // A slider that adjusts the groove, with its name on one side and its reading on the other.
 import browser
+import ./history
 import ./press { Press }
-import ./studio
 
 pub view Slider(
   name: Str,
@@ -36,7 +36,7 @@ pub view Slider(
 
   // A finger's scroll cancels its pointer, but the thumb has to stay put until the touch ends.
   fn let_go() {
-    if @press?.counts == true { studio.settle() }
+    if @press?.counts == true { history.settle() }
     @press = none
     @waiting = none
   }
@@ -52,7 +52,7 @@ pub view Slider(
       value={position}
       disabled={disabled}
       on.input={slide(value, event.handle)}
-      on.change={studio.settle()}
+      on.change={history.settle()}
       on.pointerdown={@press = Press(event)}
       on.touchstart={if edit @press is some(held) { held.touch(event) }}
       on.pointermove={follow(event, is_lifted: false)}

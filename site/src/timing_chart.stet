@@ -1,6 +1,8 @@
 // One bar of each light on the selected route, with the moment that a lone car gets there.
 import icons { Icon }
 import ./band { Grip, end_of, spans }
+import ./edits
+import ./history
 import ./music { pitch_name }
 import ./player
 import ./press { Press }
@@ -52,7 +54,7 @@ view Strip(street: Street, passage: Passage) {
   live is_pinned = selection.section.is_pinned(passage.crossing)
 
   fn set_green(changed: Green) {
-    studio.adjust_section(it => it.set_green(passage.crossing, street, changed))
+    edits.adjust_section(it => it.set_green(passage.crossing, street, changed))
   }
 
   fn begin(event: PointerEvent) {
@@ -85,7 +87,7 @@ view Strip(street: Street, passage: Passage) {
     @press = none
     ended = @drag.take() else return
     if is_canceled { set_green(ended.original) }
-    studio.settle()
+    history.settle()
   }
 
   <svg

@@ -1,9 +1,11 @@
 // The bar along the top, with what applies to the whole groove.
 import icons { Icon }
 import widgets/menus
+import ./edits
 import ./groove { fastest_tempo, slowest_tempo }
 import ./groove_menu { GrooveMenu }
 import ./guide
+import ./history
 import ./music { Scale, letters }
 import ./player
 import ./recording
@@ -41,15 +43,15 @@ pub view Toolbar() {
       </IconButton>
       <HistoryButton
         name="Undo"
-        can_step={studio.can_undo}
-        on.step={player.go_back(is_repeat: value)}
+        can_step={history.next_deed(:back) is not none}
+        on.step={player.retrace(:back, is_repeat: value)}
       >
         <Icon name={icons.undo_2}/>
       </HistoryButton>
       <HistoryButton
         name="Redo"
-        can_step={studio.can_redo}
-        on.step={player.go_forward(is_repeat: value)}
+        can_step={history.next_deed(:forward) is not none}
+        on.step={player.retrace(:forward, is_repeat: value)}
       >
         <Icon name={icons.redo_2}/>
       </HistoryButton>
@@ -120,7 +122,7 @@ view Feel() {
         position={@tempo}
         low={slowest_tempo}
         high={fastest_tempo}
-        on.slide={studio.adjust(it => it.tempo = value)}
+        on.slide={edits.adjust(it => it.tempo = value)}
       />
       <Slider
         name="Swing"
@@ -128,7 +130,7 @@ view Feel() {
         position={@swing}
         low={0}
         high={100}
-        on.slide={studio.adjust(it => it.swing = value)}
+        on.slide={edits.adjust(it => it.swing = value)}
       />
       <Slider
         name="Key"
@@ -136,11 +138,11 @@ view Feel() {
         position={@key.root}
         low={0}
         high={letters.size - 1}
-        on.slide={studio.adjust(it => it.key.root = value)}
+        on.slide={edits.adjust(it => it.key.root = value)}
       />
       <label class="slider">
         <span>"Scale"</span>
-        <select value={@key.scale} on.change={studio.change(it => it.key.scale = value)}>
+        <select value={@key.scale} on.change={edits.change(it => it.key.scale = value)}>
           for scale in Scale.all { <option value={scale.name}>{scale.title}</option> }
         </select>
       </label>
