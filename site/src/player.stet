@@ -87,10 +87,8 @@ pub fn arrange(arrangement: Arrangement) {
   cue(selection.place)
 }
 
-// Undoes or redoes a step. The traffic drives on unless that calls for a cue. A held key's repeat
-// stops short of an opening or a delete.
-pub fn retrace(direction: Direction, is_repeat: Bool) {
-  if is_repeat and history.next_deed(direction) is some(next) and next.opens_a_groove() { return }
+// Undoes or redoes a step. The traffic drives on unless that calls for a cue.
+pub fn retrace(direction: Direction) {
   selected = selection.place
   deed = edits.retrace(direction) else return
   if deed.opens_a_groove() {
@@ -112,7 +110,7 @@ pub fn delete_groove() {
   start_groove()
 }
 
-// How many times a groove has been opened, in any way.
+// How many times a groove has been opened, in any way, by which held_keys.stet tells a late repeat.
 pub var openings = 0
 
 fn start_groove() {

@@ -5,7 +5,8 @@ import ./edits
 import ./groove { fastest_tempo, slowest_tempo }
 import ./groove_menu { GrooveMenu }
 import ./guide
-import ./history
+import ./held_keys
+import ./history { Direction }
 import ./music { Scale, letters }
 import ./player
 import ./recording
@@ -41,20 +42,8 @@ pub view Toolbar() {
       >
         <Icon name={icons.dices}/>
       </IconButton>
-      <HistoryButton
-        name="Undo"
-        can_step={history.next_deed(:back) is not none}
-        on.step={player.retrace(:back, is_repeat: value)}
-      >
-        <Icon name={icons.undo_2}/>
-      </HistoryButton>
-      <HistoryButton
-        name="Redo"
-        can_step={history.next_deed(:forward) is not none}
-        on.step={player.retrace(:forward, is_repeat: value)}
-      >
-        <Icon name={icons.redo_2}/>
-      </HistoryButton>
+      <HistoryButton name="Undo" direction={:back}><Icon name={icons.undo_2}/></HistoryButton>
+      <HistoryButton name="Redo" direction={:forward}><Icon name={icons.redo_2}/></HistoryButton>
       <IconButton name="How it works" on.click={guide.open_help()}>
         <Icon name={icons.circle_help}/>
       </IconButton>
@@ -67,18 +56,12 @@ pub view IconButton(name: Str, children: view(), ...button) {
   <button class="ghost icon" aria-label={name} data-tip={name} ...>children()</button>
 }
 
-// A held Enter would click it again and again, so `on.step` is told which steps are repeats.
-view HistoryButton(name: Str, can_step: Bool, children: view(), on.step: Bool) {
+view HistoryButton(name: Str, direction: Direction, children: view()) {
   <IconButton
     name={name}
-    disabled={not can_step}
-    on.click={on.step(false)}
-    on.keydown={
-      if event.key == "Enter" and event.repeat {
-        event.prevent_default()
-        on.step(true)
-      }
-    }
+    disabled={history.next_deed(direction) is none}
+    on.click={player.retrace(direction)}
+    on.keydown={held_keys.repeat_on_button(event, direction)}
   >
     children()
   </IconButton>
