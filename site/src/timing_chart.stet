@@ -5,7 +5,7 @@ import ./edits
 import ./history
 import ./music { pitch_name }
 import ./player
-import ./press { Press }
+import ./press { Ending, follow_press }
 import ./section { Green }
 import ./selection
 import ./signal { phase_of, steps_per_bar, steps_per_beat }
@@ -48,20 +48,13 @@ data Drag { grip: Grip, original: Green }
 fn position_of(event: PointerEvent) -> F64 { event.x * F64(steps_per_bar) / event.width }
 
 view Strip(street: Street, passage: Passage) {
-  var press: Press? = none
+  live press = follow_press(on.grab: pick_up(value), on.drag: drag_to(value), on.end: drop(value))
   var drag: Drag? = none
   live green = selection.section.green(passage.crossing, street)
   live is_pinned = selection.section.is_pinned(passage.crossing)
 
   fn set_green(changed: Green) {
     edits.adjust_section(it => it.set_green(passage.crossing, street, changed))
-  }
-
-  fn begin(event: PointerEvent) {
-    if event.button != 0 or @press is not none { return }
-    @press = Press(event)
-    if @press?.counts == true { pick_up(event) }
-    follow(event, is_lifted: false)
   }
 
   fn pick_up(start: PointerEvent) {
@@ -71,22 +64,13 @@ view Strip(street: Street, passage: Passage) {
     }
   }
 
-  fn follow(event: PointerEvent, is_lifted: Bool) {
-    var held = @press else return
-    if held.start.id != event.id { return }
-    counted = held.counts
-    if is_lifted { held.lift() } else { held.move(event) }
-    @press = held
-    if held.counts and not counted { pick_up(held.start) }
+  fn drag_to(event: PointerEvent) {
     if @drag is some(drag) { set_green(drag.grip.dragged_to(position_of(event))) }
   }
 
-  fn let_go(event: PointerEvent, is_canceled: Bool) {
-    if @press?.start.id != event.id { return }
-    if not is_canceled and @press?.counts == false { follow(event, is_lifted: true) }
-    @press = none
+  fn drop(ending: Ending) {
     ended = @drag.take() else return
-    if is_canceled { set_green(ended.original) }
+    if ending == :canceled { set_green(ended.original) }
     history.settle()
   }
 
@@ -96,11 +80,11 @@ view Strip(street: Street, passage: Passage) {
     viewBox="0 0 {steps_per_bar} 1.6"
     role="img"
     aria-label="Green from step {@green.start + 1} for {@green.length}"
-    on.pointerdown={begin(event)}
-    on.touchstart={if edit @press is some(held) { held.touch(event) }}
-    on.pointermove={follow(event, is_lifted: false)}
-    on.pointerup={let_go(event, is_canceled: false)}
-    on.pointercancel={let_go(event, is_canceled: true)}
+    on.pointerdown={if event.button == 0 and not @press.is_down { @press.start(event) }}
+    on.pointermove={@press.move(event)}
+    on.pointerup={if @press.is_by(event) { @press.lift(event) }}
+    on.pointercancel={if @press.is_by(event) { @press.cancel() }}
+    on.touchstart={@press.touch(event)}
   >
     <Band green={@green}/>
     <rect class="now" x={phase_of(player.show.step())} width="1" height="1.6"/>
