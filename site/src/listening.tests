@@ -2,6 +2,7 @@
 import ./groove { Groove }
 import ./music { pitch_name }
 import ./score { Note }
+import ./song_clock { lead_in_steps }
 import ./speaker { Speaker }
 import ./streets { Street }
 
@@ -20,6 +21,6 @@ pub fn heard_on(street: Street) -> Text { tune_of(heard(), street) }
 pub fn tune_of(notes: [Note], street: Street) -> Text {
   notes
     .filter(note => note.street == street)
-    .map(note => "{note.step - 64}:{pitch_name(note.pitch)}")
+    .map(note => "{note.step - lead_in_steps}:{pitch_name(note.pitch)}")
     .join(" ")
 }

@@ -1,21 +1,29 @@
 // A groove as it's being played: the traffic now, and the notes that it has made on this page.
 import ./groove { Groove }
 import ./scene { Movement, is_picture_of }
-import ./score { Note, is_sound_of, place_at, section_at, steps_per_page, written_notes }
+import ./score { Note, is_sound_of, written_notes }
 import ./section { Section }
 import ./signal { steps_per_bar }
+import ./song_clock { first_step, lead_in_steps, place_at, section_at }
 import ./streets { Crossing, Street }
 import ./traffic { Demand, Traffic, is_alone_at, is_on_schedule, is_on_schedule_at, is_step }
 import ./wave { Course, delay_at, is_wave, wave_is_green_on_arrival }
 
 must only panic explicitly
 
+// The score shows four bars at a time.
+pub const steps_per_page = 4 * steps_per_bar
+
+// Pages are counted from step 0, so this is what puts bar 1 at the start of one, with a whole page
+// behind it.
+claim lead_in_steps >= steps_per_page and lead_in_steps % steps_per_page == 0
+
 pub type Performance {
   pub readonly traffic: Traffic,
   pub readonly movements: List<Movement>,
   pub readonly played: List<Note> = [],
   // The first step that's heard. Those before it went by at once.
-  pub readonly start: Size = steps_per_page,
+  pub readonly start: Size = lead_in_steps,
   demand: Demand = :streams,
 }
   claim is_picture_of(@movements, @traffic)
@@ -23,10 +31,10 @@ pub type Performance {
 // Cues the section at this place, with the traffic that playing from bar 1 would have there.
 pub fn Performance.new(groove: Groove, place: Size = 0) -> Performance {
   require place < groove.sections.size
-  claim result.is_as_written(groove) and result.traffic.step == score.first_step(groove, place)
+  claim result.is_as_written(groove) and result.traffic.step == first_step(groove, place)
   claim result.place(groove) == place
 
-  start = score.first_step(groove, place)
+  start = first_step(groove, place)
   town = score.warmed_up(groove, steps: start - steps_per_page)
   var show = Performance { movements: scene.movements(town, town), traffic: town, start }
 
@@ -49,14 +57,14 @@ pub fn Performance.of_lone_car(section: Section, street: Street) -> Performance 
   claim is_on_time(result, section, street) and result.traffic.lane(street).entered == 0
   claim is_true_to_panel(result, section, street)
 
-  town = Traffic.empty(step: steps_per_page + section.stream(street).first)
+  town = Traffic.empty(step: lead_in_steps + section.stream(street).first)
   Performance { traffic: town, movements: [], demand: :lone_car(street) }
 }
 
 // The lone car is the street's first, and has moved on by a cell in every step since it set off.
 spec fn is_on_time(show: Performance, section: Section, street: Street) -> Bool {
   lane = show.traffic.lane(street)
-  cell = show.step() - (steps_per_page + section.stream(street).first)
+  cell = show.step() - (lead_in_steps + section.stream(street).first)
   show.demand == :lone_car(street)
     and is_on_schedule(show.traffic, section)
     and cell >= -1
@@ -98,7 +106,7 @@ pub proof fn other_edits_leave_it_true(
 // Cell -1 is before the street's start.
 spec fn is_due_in(show: Performance, section: Section, street: Street, cell: Int) -> Bool {
   lane = show.traffic.lane(street)
-  waited = show.step() - (steps_per_page + section.stream(street).first) - cell
+  waited = show.step() - (lead_in_steps + section.stream(street).first) - cell
   is_alone_at(lane, cell)
     and lane.entered == (if cell < 0 { 0 } else { 1 })
     and delay_at(section, street, cell) <= waited <= delay_at(section, street, cell + 1)
@@ -113,7 +121,7 @@ pub fn Performance.is_over(self) -> Bool {
 pub proof fn trip_ends_at_far_end(show: Performance, section: Section, street: Street) {
   require is_on_time(show, section, street)
   claim show.is_over()
-    == (show.step() >= steps_per_page + section.stream(street).first + street.length)
+    == (show.step() >= lead_in_steps + section.stream(street).first + street.length)
 }
 
 // The step that was taken last. Its notes sound as it ends, when their cars are in mid-crossing.
@@ -131,7 +139,7 @@ pub fn Performance.place(self, groove: Groove) -> Size { place_at(groove, max(@s
 pub fn Performance.beginning_on(self, groove: Groove, step: Size, is_looping: Bool) -> Size? {
   if @demand is :lone_car(_) or (is_looping and step > @start) { return none }
   place = place_at(groove, step)
-  is_first = (step - score.first_step(groove, place)) % (groove.bars() * steps_per_bar) == 0
+  is_first = (step - first_step(groove, place)) % (groove.bars() * steps_per_bar) == 0
   if is_first { place } else { none }
 }
 
@@ -179,7 +187,7 @@ proof fn wave_keeps_it_on_time(before: Performance, after: Performance, section:
 
   :lone_car(street) = before.demand else return
   if not (is_wave(section, street) and is_on_time(before, section, street)) { return }
-  departure = steps_per_page + section.stream(street).first
+  departure = lead_in_steps + section.stream(street).first
   cell = after.step() - departure
   if street.crossing_at(cell) is some(next) {
     wave_is_green_on_arrival(section, street, next, departure)

@@ -41,18 +41,21 @@ test "no car jumps: each is drawn setting off from where the step before left it
 test "the score stays the same all through a page, and is what that page plays" (groove: Groove) {
   var show = Performance(groove), played = List<Note>()
   first_page = show.page(groove)
-  while show.step() < 128 {
+  while show.step() < lead_in_steps + steps_per_page {
     played.append(show.advance(groove))
-    if show.step() is 64 | 65 | 100 | 127 | 128 { expect show.page(groove) == first_page }
+    if [0, 1, 36, steps_per_page - 1, steps_per_page].has(show.step() - lead_in_steps) {
+      expect show.page(groove) == first_page
+    }
   }
 
   played.append(show.advance(groove))
   second_page = show.page(groove)
-  while show.step() < 191 { played.append(show.advance(groove)) }
+  while show.step() < lead_in_steps + 2 * steps_per_page - 1 { played.append(show.advance(groove)) }
   expect played == first_page + second_page
 }
 
 // A slow model, which writes the song out bar by bar. It gives the notes from bar 1 to step `end`.
+// It has its own four unheard bars, so that a slip in the song's clock can't change it too.
 fn written_out(groove: Groove, end: Int) -> List<Note> {
   var bars = List.filled(4, groove.sections[0]), town = Traffic.empty(), notes = List<Note>()
   while 16 * bars.size < end {
@@ -61,7 +64,7 @@ fn written_out(groove: Groove, end: Int) -> List<Note> {
 
   for step in 0..end {
     town.advance(bars[step / 16])
-    if step >= 64 {
+    if step / 16 >= 4 {
       notes.append(score.notes_of(town, bars[step / 16], groove.key))
     }
   }
@@ -77,7 +80,7 @@ fn shortened(take groove: Groove) -> Groove {
 
 test "a song plays as it's written out, and repeats" (any_groove: Groove) {
   groove = shortened(any_groove)
-  end = 64 + 16 * (groove.bars() + 3)
+  end = lead_in_steps + 16 * (groove.bars() + 3)
   var show = Performance(groove), played = List<Note>()
   while show.traffic.step < end { played.append(show.advance(groove)) }
   expect played == written_out(groove, end)
@@ -89,8 +92,9 @@ test "from any cue, a song plays the notes that it does from bar 1, and the scor
 ) {
   groove = shortened(any_groove)
   place = Int(choice) % groove.sections.size
-  start = 64 + 16 * groove.lengths()[..place].sum()
-  (page_start, page_end) = (start / 64 * 64, start / 64 * 64 + 64)
+  start = lead_in_steps + 16 * groove.lengths()[..place].sum()
+  (page_start, page_end) =
+    (start / steps_per_page * steps_per_page, (start / steps_per_page + 1) * steps_per_page)
   notes = written_out(groove, page_end)
 
   var show = Performance(groove, place: place), played = List<Note>()

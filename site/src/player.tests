@@ -5,9 +5,11 @@ import ./helpers {
   chart_row, choose, groove_name, make_two_sections, open_song, paused_at, saved_song, set_tempo,
 }
 import ./listening { Listener, heard, heard_on, tune_of }
+import ./performance { steps_per_page }
 import ./presets { Preset }
 import ./section { Stream }
 import ./signal { Signal }
+import ./song_clock { lead_in_steps }
 import ./songs { bar_5, bars_1_and_2, bars_3_and_4, verse_and_chorus }
 import ./streets { Crossing }
 import ./traffic
@@ -189,7 +191,8 @@ fn notes_of_cars() -> List<Note> { heard().filter(note => note.step > 0) }
 
 // What the panel should say of a car that played these notes.
 fn verdict_on(notes: [Note], first_step: Int) -> Text {
-  delays = [0] + notes.map(it => it.step - 64 - first_step - it.crossing.cell_on(it.street))
+  delays =
+    [0] + notes.map(it => it.step - lead_in_steps - first_step - it.crossing.cell_on(it.street))
   stops = List.filled_by(notes.size, i => delays[i + 1] > delays[i]).count(it => it)
   if stops == 0 { return "A lone car rolls through all {notes.size} lights." }
   delay = delays[notes.size].with_noun("step", "steps")
@@ -363,7 +366,7 @@ test "a long jam loses no car as the page plays, pauses, is edited and sends a l
   signs = tab.texts(css(".backlog"))
 
   var town = traffic.Traffic.empty()
-  for _ in 0..64 + Speaker.play.calls.size { town.advance(jammed.sections[0]) }
+  for _ in 0..lead_in_steps + Speaker.play.calls.size { town.advance(jammed.sections[0]) }
   expect signs == town.lanes.map(lane => "+{lane.waiting}")
   expect town.lanes.all(lane => lane.waiting > 70)
 
@@ -392,15 +395,15 @@ test "a street that's muted for a section drives through it unheard and dimmed, 
   tab.click("Mill")
   tab.click("Mute")
   tab.click("Start over with fresh traffic")
-  dimmed = List.filled_by(64, x => tab.count(css(".street-mill .dimmed[x='{x}']")))
+  dimmed = List.filled_by(steps_per_page, x => tab.count(css(".street-mill .dimmed[x='{x}']")))
   expect (dimmed[..32].sum(), dimmed[32..].sum(), tab.count(css(".dimmed"))) == (0, 12, 12)
   if each(false, true) { tab.click("Solo") }
   tab.click("Play")
   wait(9s)
   expect tab.count(css(".map .car.street-mill")) > 0
   wait(2950ms)
-  expect heard().count(note => note.street == :mill and note.step < 64 + 32) == 12
-  expect tune_of(heard().filter(note => note.step >= 64 + 32), :mill)
+  expect heard().count(note => note.street == :mill and note.step < lead_in_steps + 32) == 12
+  expect tune_of(heard().filter(note => note.step >= lead_in_steps + 32), :mill)
     == "64:A1 68:E3 70:A2 72:A1 74:A2 76:E3"
 }
 
@@ -447,8 +450,8 @@ test "undoing or redoing an opening or a delete ends a trip, and starts that gro
     earlier = heard().size
     wait(3s)
     groove = saved_song(tab)
-    expect heard()[earlier..].filter(note => note.step < 80)
-      == score.forecast(score.warmed_up(groove), groove, 80)
+    expect heard()[earlier..].filter(note => note.step < lead_in_steps + 16)
+      == score.forecast(score.warmed_up(groove), groove, lead_in_steps + 16)
   }
 }
 

@@ -6,6 +6,7 @@ import ./music { Key, hertz }
 import ./presets { Preset }
 import ./section { Section, Stream }
 import ./signal { Signal }
+import ./song_clock { lead_in_steps }
 import ./songs { verse_and_chorus }
 import ./streets { Crossing, Street }
 import ./vehicle { Vehicle }
@@ -108,7 +109,7 @@ fn steps_struck(file: [u8], pitch: Int, steps: Int) -> List<Int> {
 }
 
 fn score_of(groove: Groove) -> List<score.Note> {
-  score.forecast(score.warmed_up(groove), groove, 64 + 128)
+  score.forecast(score.warmed_up(groove), groove, lead_in_steps + 128)
 }
 
 test "the real mixer sounds each note on its step, with swing, and is quiet between them" {
@@ -162,7 +163,8 @@ test "the pitches that are heard in a recording are just those of the score, on 
 
     // Two streets cross here, once in each of eight bars.
     expect struck.size == 16
-    expect struck == notes.filter(note => note.crossing == crossing).map(note => note.step - 64)
+    expect struck
+      == notes.filter(note => note.crossing == crossing).map(note => note.step - lead_in_steps)
   }
 }
 
@@ -197,7 +199,11 @@ test "each note of a recording sounds more like its own car's instrument than an
   file = download(mixed)
   for note in score_of(mixed)[..18] {
     nearest = Vehicle.all.max_by(
-      kind => likeness(file, note.step - 64, synth.note_samples(kind, note.pitch, 44_100.0))
+      kind => likeness(
+        file,
+        note.step - lead_in_steps,
+        synth.note_samples(kind, note.pitch, 44_100.0),
+      )
     )
     expect (note.step, note.pitch, nearest) == (note.step, note.pitch, some(note.vehicle))
   }
@@ -219,12 +225,12 @@ test "a recording is the song once through, with its Mutes, whatever is looped o
   file = download_in(tab)
   expect file.size == 44 + 4 * 441 * 1000
 
-  notes = score.forecast(score.warmed_up(song), song, 64 + 80)
-    .filter(note => not (note.step >= 64 + 48 and note.street is :main | :mill))
+  notes = score.forecast(score.warmed_up(song), song, lead_in_steps + 80)
+    .filter(note => not (note.step >= lead_in_steps + 48 and note.street is :main | :mill))
   for crossing in Crossing.all {
     pitch = song.sections[0].pitch(crossing, song.key)
     expect steps_struck(file, pitch, 99)
-      == notes.filter(note => note.pitch == pitch).map(note => note.step - 64)
+      == notes.filter(note => note.pitch == pitch).map(note => note.step - lead_in_steps)
   }
 }
 

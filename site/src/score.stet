@@ -2,16 +2,13 @@
 import ./groove { Groove }
 import ./music { Key }
 import ./section { Section }
-import ./signal { steps_per_bar, steps_per_beat }
+import ./signal { steps_per_beat }
+import ./song_clock { lead_in_steps, section_at }
 import ./streets { Crossing, Street }
 import ./traffic { Demand, Traffic }
 import ./vehicle { Vehicle }
 
 must only panic explicitly
-
-// The score shows this many bars at a time.
-pub const bars_per_page = 4
-pub const steps_per_page = bars_per_page * steps_per_bar
 
 pub data Note {
   step: Int = 0,
@@ -97,32 +94,8 @@ pub fn notes_of(traffic: Traffic, section: Section, key: Key) -> List<Note> {
   notes
 }
 
-// The step on which a section first begins. A page goes by unheard before bar 1.
-pub fn first_step(groove: Groove, place: Size) -> Size {
-  require place <= groove.sections.size
-  claim result >= steps_per_page
-
-  steps_per_page + groove.first_bar(place) * steps_per_bar
-}
-
-// The place of the section that a step uses, as the song is written.
-pub fn place_at(groove: Groove, step: Size) -> Size {
-  claim result < groove.sections.size
-
-  if step < steps_per_page {
-    0
-  } else {
-    groove.place_of_bar((step - steps_per_page) / steps_per_bar)
-  }
-}
-
-// A section that's `held` never ends.
-pub fn section_at(groove: Groove, step: Size, held: Section? = none) -> Section {
-  held else groove.sections[place_at(groove, step)]
-}
-
 // The traffic before a step, if the song is played from its start and left alone.
-spec fn written_traffic(groove: Groove, step: Size) -> Traffic? {
+pub spec fn written_traffic(groove: Groove, step: Size) -> Traffic? {
   decreases step
 
   if step == 0 { return Traffic.empty() }
@@ -147,48 +120,6 @@ pub spec fn written_notes(groove: Groove, from: Size, end: Int) -> [Note] {
   after = Size.of(end) else return []
   town = written_traffic(groove, after) else return []
   written_notes(groove, from, end - 1) + notes_of(town, section_at(groove, after - 1), groove.key)
-}
-
-// Two grooves that differ only in their pins have the same traffic, and the same notes.
-pub proof fn pins_change_no_note(one: Groove, other: Groove, from: Size, end: Size) {
-  require differ_only_in_pins(one, other)
-  decreases end
-  claim identical(written_traffic(one, end), written_traffic(other, end))
-  claim written_notes(one, from, end) == written_notes(other, from, end)
-
-  if end == 0 { return }
-  pins_change_no_note(one, other, from, end - 1)
-  pins_move_no_section(one, other, end - 1)
-}
-
-spec fn differ_only_in_pins(one: Groove, other: Groove) -> Bool {
-  one.key == other.key
-    and one.sections.size == other.sections.size
-    and every place in 0..one.sections.size {
-      identical(other.sections[place], Section {
-        ..one.sections[place],
-        pins: other.sections[place].pins,
-      })
-    }
-}
-
-proof fn pins_move_no_section(one: Groove, other: Groove, step: Size) {
-  require differ_only_in_pins(one, other)
-  claim place_at(one, step) == place_at(other, step)
-
-  spec (here, there) = (place_at(one, step), place_at(other, step))
-  pins_move_no_bar(one, other, one.sections.size, one.sections.size)
-  if here < there { pins_move_no_bar(one, other, here + 1, there) }
-  if there < here { pins_move_no_bar(other, one, there + 1, here) }
-}
-
-// Sections begin on the same bars in both, and in order.
-proof fn pins_move_no_bar(one: Groove, other: Groove, from: Size, to: Size) {
-  require differ_only_in_pins(one, other) and from <= to <= one.sections.size
-  decreases to
-  claim one.first_bar(from) <= one.first_bar(to) == other.first_bar(to)
-
-  if to > 0 { pins_move_no_bar(one, other, min(from, to - 1), to - 1) }
 }
 
 // The notes that will sound before step `end`, if the groove stays as it is.
@@ -217,8 +148,8 @@ pub fn forecast(
   notes
 }
 
-// The traffic after a page has gone by unheard, so that a groove starts with cars on every block.
-pub fn warmed_up(groove: Groove, steps: Size = steps_per_page) -> Traffic {
+// The traffic after so many steps have gone by unheard.
+pub fn warmed_up(groove: Groove, steps: Size = lead_in_steps) -> Traffic {
   claim is_as_written(result, groove) and result.step == steps
 
   var town = Traffic.empty()

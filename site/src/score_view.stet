@@ -1,9 +1,11 @@
 // A page of the score. Each street has a staff, with a line for each of its crossings in the order
 // that a car meets them. Notes ahead of the playhead are a forecast, so an edit shows at once.
+import ./performance { steps_per_page }
 import ./player
-import ./score { Note, steps_per_page }
+import ./score { Note }
 import ./selection
 import ./signal { steps_per_bar, steps_per_beat }
+import ./song_clock { bar_number }
 import ./streets { Street }
 import ./studio
 
@@ -29,7 +31,7 @@ view Bar(step: Size) {
   live beginning = player.show.beginning_on(studio.groove, step, player.is_looping)
 
   <div class.begins={@beginning is not none}>
-    <span>"Bar {(step - steps_per_page) / steps_per_bar + 1}"</span>
+    <span>"Bar {bar_number(step)}"</span>
     if @beginning is some(place) { <b>"Section {place + 1}"</b> }
   </div>
 }

@@ -1,6 +1,7 @@
 import test_tabs { BrowserTab, css, open_tab, wait }
 import ./helpers { drawn_on_main, open_song }
 import ./listening { Listener, heard, heard_on }
+import ./song_clock { lead_in_steps }
 import ./songs { bars_1_and_2, bars_3_and_4, verse_and_chorus, verse_and_chorus_code }
 import ./speaker { Speaker }
 
@@ -45,11 +46,14 @@ test "the notes on a page are the ones that are then heard, and the page turns" 
   tab = open_tab("/")
   tab.set_frame_rate(15)
   expect tab.texts(css(".bars span")) == ["Bar 1", "Bar 2", "Bar 3", "Bar 4"]
-  drawn = List.filled_by(64, x => tab.count(css(".staff rect[x='{x}']")))
+  drawn = List.filled_by(steps_per_page, x => tab.count(css(".staff rect[x='{x}']")))
   tab.click("Play")
   wait(10s)
   notes = heard()
-  for x, count in drawn { expect notes.count(note => note.step == 64 + x) == count }
+  for x, count in drawn {
+    expect notes.count(note => note.step == lead_in_steps + x) == count
+  }
+
   expect tab.texts(css(".bars span")) == ["Bar 5", "Bar 6", "Bar 7", "Bar 8"]
 }
 

@@ -8,6 +8,7 @@ import ./helpers {
 }
 import ./listening { Listener, heard, heard_on }
 import ./score
+import ./song_clock { lead_in_steps }
 import ./songs { bar_5, bars_1_and_2, bars_3_and_4, two_sections, verse_and_chorus }
 import ./speaker { Speaker }
 
@@ -209,7 +210,7 @@ test "however a groove comes to be open, section 1 is selected and cued, and Loo
   expect (selected(tab), playing(tab)) == (1, 1) and not tab.is_checked("Loop")
   tab.click("Play")
   wait(100ms)
-  expect heard().first()?.step == 64
+  expect heard().first()?.step == lead_in_steps
 }
 
 fn lengths(tab: BrowserTab) -> Text { tab.texts(css("#sections .length")).join(", ") }
@@ -420,7 +421,7 @@ test "whatever is done to a song, Undo and Redo retrace it, and a cue plays what
   }
 
   (song, earlier) = (saved_song(tab), heard().size)
-  start = 64 + 16 * song.lengths()[..selected(tab) - 1].sum()
+  start = lead_in_steps + 16 * song.lengths()[..selected(tab) - 1].sum()
   tab.click("Play from here")
   wait(2600ms)
   expect heard()[earlier..].filter(note => note.step < start + 16)

@@ -1,5 +1,6 @@
 import test_tabs { open_tab, wait }
 import ./presets { Preset }
+import ./song_clock { lead_in_steps }
 import ./sound_card { AudioClock }
 
 with test_tabs
@@ -38,7 +39,7 @@ fn start_playing() {
 // the audio clock. A step takes 150 ms, and its notes are due as it ends.
 fn placements() -> List<(Int, Int)> {
   SoundCard.play.calls.map(call => {
-    step = call.args.note.step - 64
+    step = call.args.note.step - lead_in_steps
     time = (1000.0 * call.args.step_time).round().to_int() else panic("a note has no time")
     (step, time - 150 * (step + 1))
   })
@@ -51,7 +52,7 @@ test "every note of the score reaches the sound card, timed for the end of its s
   groove = Preset.morning_commute.groove()
   expect SoundCard.wake.calls.size == 1
   expect SoundCard.play.calls.map(call => call.args.note)
-    == score.forecast(score.warmed_up(groove), groove, 80)
+    == score.forecast(score.warmed_up(groove), groove, lead_in_steps + 16)
   expect SoundCard.play.calls.all(call => call.args.groove == groove)
   expect placements().all(((_, lateness)) => lateness == 0)
 }

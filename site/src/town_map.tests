@@ -4,6 +4,7 @@ import ./listening { Listener }
 import ./presets { Preset }
 import ./score
 import ./signal { Signal }
+import ./song_clock { lead_in_steps }
 import ./songs { verse_and_chorus, with_pins }
 import ./speaker { Speaker }
 
@@ -50,7 +51,10 @@ test "the map shows every car in its cell, and every lamp as its light is" {
     tab.click("Pause")
     wait(1s)
 
-    town = score.warmed_up(Preset.morning_commute.groove(), steps: 64 + Speaker.play.calls.size)
+    town = score.warmed_up(
+      Preset.morning_commute.groove(),
+      steps: lead_in_steps + Speaker.play.calls.size,
+    )
     for lane in town.lanes {
       name = lane.street.name
       expect tab.count(css(".map .car.street-{name}")) == lane.entered - lane.exited

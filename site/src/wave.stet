@@ -1,7 +1,7 @@
 // Green waves, and the trip of a lone car, which shows whether a route has one.
 import ./section { Green, Section, keeps_pinned_lights }
-import ./score { steps_per_page }
 import ./signal { Phase, longest_green, phase_of, steps_per_bar }
+import ./song_clock { lead_in_steps }
 import ./streets { Crossing, Street }
 import ./traffic { Traffic, is_alone_at, is_on_schedule, planned_green }
 
@@ -282,7 +282,7 @@ proof fn no_light_is_skipped(street: Street, passed: Int) {
 
 // A car that has got to `cell` stands there while the next is red, which is just for that delay.
 pub proof fn red_lasts_for_the_delay(section: Section, street: Street, cell: Int, step: Size) {
-  spec waited = step - 1 - (steps_per_page + section.stream(street).first) - cell
+  spec waited = step - 1 - (lead_in_steps + section.stream(street).first) - cell
 
   require -1 <= cell < street.length
   require delay_at(section, street, cell) <= waited <= delay_at(section, street, cell + 1)
