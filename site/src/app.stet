@@ -6,9 +6,10 @@ import ./guide { Coach, Help }
 import ./route_panel { RoutePanel }
 import ./score_view { ScoreView }
 import ./section_strip { SectionStrip }
+import ./share_menu { RecordingProgress }
 import ./sound_card { SoundCard, WebSoundCard }
 import ./speaker { Speaker, WebSpeaker }
-import ./toolbar { RecordingProgress, Toolbar }
+import ./toolbar { Toolbar }
 import ./town_map { TownMap }
 
 with SoundCard = WebSoundCard {}, Speaker = WebSpeaker {}

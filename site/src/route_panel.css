@@ -34,11 +34,11 @@
 section { display: grid; gap: 8px; padding: 12px 16px }
 section + section { border-top: 1px solid var(--line) }
 header { display: flex; align-items: center; justify-content: space-between; gap: 8px }
-header > :not(p) { flex: none }
+header > :global(:not(p)) { flex: none }
 h2, h3, p { margin: 0 }
 h2 { color: var(--street); font-size: 1.15rem }
 h3 { margin-right: auto; font-size: 0.9rem }
-label:has(+ label > [role=switch]) { margin-right: 8px }
+header > :global(label:has(+ label)) { margin-right: 8px }
 
 .elsewhere { color: var(--warning); font-size: 0.8rem; line-height: 1; text-align: center }
 .verdict.flowing { color: var(--green) }

@@ -3,6 +3,7 @@
 import icons { Icon }
 import widgets/tabs
 import ./car_shape { CarShape }
+import ./controls { Switch }
 import ./edits
 import ./music { highest_degree, pitch_name }
 import ./player
@@ -57,15 +58,7 @@ view Lights(street: Street) {
       if player.place != selection.place {
         <p class="elsewhere">"Section {player.place + 1} is playing"</p>
       }
-      <label>
-        <input
-          type="checkbox"
-          role="switch"
-          checked={player.is_solo}
-          on.change={player.set_solo(checked)}
-        />
-        "Solo"
-      </label>
+      <Switch name="Solo" is_on={player.is_solo} on.switch={player.set_solo(value)}/>
     </header>
     <TimingChart/>
     <Verdict street={street}/>
@@ -112,15 +105,11 @@ view CrossingDetail(crossing: Crossing, street: Street) {
   <section class="crossing">
     <header>
       <h3>{crossing.title()}</h3>
-      <label>
-        <input
-          type="checkbox"
-          role="switch"
-          checked={@is_pinned}
-          on.change={edits.change_section(it => it.is_pinned(crossing) = checked)}
-        />
-        "Pin"
-      </label>
+      <Switch
+        name="Pin"
+        is_on={@is_pinned}
+        on.switch={edits.change_section(it => it.is_pinned(crossing) = value)}
+      />
     </header>
     <Slider
       name="Pitch"
@@ -160,24 +149,16 @@ view Cars(street: Street) {
   <section class="cars">
     <header>
       <h3>"Traffic"</h3>
-      <label>
-        <input
-          type="checkbox"
-          role="switch"
-          checked={@stream.is_muted}
-          on.change={edits.change_section(it => it.stream(street).is_muted = checked)}
-        />
-        "Mute"
-      </label>
-      <label>
-        <input
-          type="checkbox"
-          role="switch"
-          checked={@stream.is_open}
-          on.change={edits.change_section(it => it.stream(street).is_open = checked)}
-        />
-        "Send cars"
-      </label>
+      <Switch
+        name="Mute"
+        is_on={@stream.is_muted}
+        on.switch={edits.change_section(it => it.stream(street).is_muted = value)}
+      />
+      <Switch
+        name="Send cars"
+        is_on={@stream.is_open}
+        on.switch={edits.change_section(it => it.stream(street).is_open = value)}
+      />
     </header>
     <label class="slider">
       <span>"Kind"</span>

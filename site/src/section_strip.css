@@ -45,7 +45,7 @@
   .unit { display: none }
 }
 
-label { gap: 5px; margin-inline: 2px 4px; font-size: 0.8rem }
+.group :global(label) { gap: 5px; margin-inline: 2px 4px; font-size: 0.8rem }
 select, .group :global(button) { height: 2rem; min-height: 0; font-size: 0.8rem }
 select { width: auto; padding: 0 1.7rem 0 8px }
 .group :global(.icon) { width: 1.75rem; min-width: 0; padding: 0 }

@@ -1,11 +1,11 @@
 // The strip of the song's sections, and the controls for the selected one.
 import icons { Icon }
+import ./controls { IconButton, Switch }
 import ./groove { Arrangement }
 import ./player
 import ./section { longest_section }
 import ./selection
 import ./studio
-import ./toolbar { IconButton }
 
 pub view SectionStrip() {
   <section class="song" aria-label="Song">
@@ -37,15 +37,7 @@ pub view SectionStrip() {
     </div>
     <div class="group">
       <button class="small" on.click={player.play_from_here()}>"Play from here"</button>
-      <label>
-        <input
-          type="checkbox"
-          role="switch"
-          checked={player.is_looping}
-          on.change={player.set_looping(checked)}
-        />
-        "Loop"
-      </label>
+      <Switch name="Loop" is_on={player.is_looping} on.switch={player.set_looping(value)}/>
     </div>
   </section>
 }

@@ -21,20 +21,6 @@ h1 img { width: 32px; height: 32px }
 .play { min-width: 6rem }
 .tools { margin-left: auto }
 
-/* It floats, so that it moves nothing and shows wherever the page is scrolled to. */
-.recording {
-  position: fixed;
-  inset: auto auto 16px 16px;
-  z-index: 1;
-  width: 12rem;
-  padding: 10px 14px;
-  background: var(--popover);
-  border: 1px solid #34415c;
-  border-radius: 12px;
-  font-variant-numeric: tabular-nums;
-  pointer-events: none;
-}
-
 /* The groove's name mustn't move the button beside it, so it gets the room that the bar can spare. */
 @media (min-width: 601px) {
   .settings :global(#grooves) {

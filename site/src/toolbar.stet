@@ -1,6 +1,7 @@
 // The bar along the top, with what applies to the whole groove.
 import icons { Icon }
 import widgets/menus
+import ./controls { IconButton }
 import ./edits
 import ./groove { fastest_tempo, slowest_tempo }
 import ./groove_menu { GrooveMenu }
@@ -9,8 +10,7 @@ import ./held_keys
 import ./history { Direction }
 import ./music { Scale, letters }
 import ./player
-import ./recording
-import ./sharing
+import ./share_menu { ShareMenu }
 import ./shuffle
 import ./slider { Slider }
 import ./studio
@@ -52,10 +52,6 @@ pub view Toolbar() {
   </header>
 }
 
-pub view IconButton(name: Str, children: view(), ...button) {
-  <button class="ghost icon" aria-label={name} data-tip={name} ...>children()</button>
-}
-
 view HistoryButton(name: Str, direction: Direction, children: view()) {
   <IconButton
     name={name}
@@ -65,28 +61,6 @@ view HistoryButton(name: Str, direction: Direction, children: view()) {
   >
     children()
   </IconButton>
-}
-
-view ShareMenu() {
-  <menus.Menu aria-busy={sharing.download_recording.running}>
-    view label() { <Icon name={icons.share_2}/>"Share" }
-    <menus.MenuItem on.click={sharing.copy_link()}>"Copy a link"</menus.MenuItem>
-    <menus.MenuItem
-      disabled={sharing.download_recording.running}
-      on.click={sharing.download_recording()}
-    >
-      "Download the song as WAV"
-    </menus.MenuItem>
-  </menus.Menu>
-}
-
-pub view RecordingProgress() {
-  if sharing.download_recording.running {
-    <label class="recording">
-      "Recording… {recording.percent_done}%"
-      <progress max="100" value={recording.percent_done}></progress>
-    </label>
-  }
 }
 
 view Feel() {
