@@ -12,16 +12,16 @@ from pathlib import Path
 sys.dont_write_bytecode = True
 sys.path.insert(0, str(Path(__file__).parent.parent / "test"))
 from probes.ear import check_same, hear
+from probes.songs import EVERY_STREET, section, song
 
-# Four bars of Morning Commute, and sections of 16 bars to follow it.
-MUSIC = "3073134012f7147c157c109c98949a5e525d8a5357608410"
-MUTED = "f073334032f7347c357c309c98949a5e525d8a5357608410"
-MAIN_MUTED = "f073334012f7147c157c109c98949a5e525d8a5357608410"
-EMPTY = "f073034002f7047c057c009c98949a5e525d8a5357608410"
+MUTED = section(16, muted=EVERY_STREET)
+MAIN_MUTED = section(16, muted=["main"])
+EMPTY = section(16, closed=EVERY_STREET)
 
 
 def listen(rests, is_hidden, is_solo=False):
-    return pool.submit(hear, f"g2-641491{1 + len(rests)}{MUSIC}{''.join(rests)}", 110, is_hidden, is_solo)
+    """Plays four bars of Morning Commute, and then these."""
+    return pool.submit(hear, song([section(4), *rests]), 110, is_hidden, is_solo)
 
 
 # More browsers at once overload the machine, and then a shown tab drops beats too.

@@ -7,7 +7,7 @@ import sys
 import time
 
 sys.dont_write_bytecode = True
-from probes.devtools import open_page
+from probes.chromium import open_page
 
 
 def swipe(tab, x, heights):

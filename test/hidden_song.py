@@ -9,15 +9,13 @@ from concurrent.futures import ThreadPoolExecutor
 
 sys.dont_write_bytecode = True
 from probes.ear import check_same, hear
+from probes.songs import EVERY_STREET, section, song
 
 # A bar of Main Street's Solo. Then four that send no cars, one with every street muted, and one
 # with just Main Street muted. That takes 21 seconds.
-SONG = (
-    "g2-5014914"
-    "0073134012f7147c157c109c98949a5e525d8a5357608410"
-    "3073034002f7047c057c009c98949a5e525d8a5357608410"
-    "0073334032f7347c357c309c98949a5e525d8a5357608410"
-    "0073334012f7147c157c109c98949a5e525d8a5357608410"
+SONG = song(
+    [section(1), section(4, closed=EVERY_STREET), section(1, muted=EVERY_STREET), section(1, muted=["main"])],
+    tempo=80,
 )
 
 # This stops in a rest, so that no note is near the end.

@@ -4,7 +4,7 @@ import sys
 import time
 
 sys.dont_write_bytecode = True
-from probes.devtools import open_page
+from probes.chromium import open_page
 
 MORNING_COMMUTE = "[REDACTED]"
 MESSAGES = "[...document.querySelectorAll('.toast')].map(it => it.innerText.split('\\n')[0])"

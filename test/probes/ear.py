@@ -1,52 +1,29 @@
 """Plays a song in Chromium, in real time, and notes what it sounds and when."""
 import time
 
-from .devtools import open_page
+from .chromium import open_page
 
-TAP = """
-window.notes = [];
-const start = AudioBufferSourceNode.prototype.start;
-AudioBufferSourceNode.prototype.start = function (when) {
-  const due = performance.now() / 1000 + when - this.context.currentTime;
-  notes.push([due, `${this.buffer.length} ${this.buffer.getChannelData(0)[500]}`]);
-  return start.call(this, when);
-};
-
-let meter;
-const connect = AudioNode.prototype.connect;
-AudioNode.prototype.connect = function (target, ...rest) {
-  if (target instanceof AudioDestinationNode) {
-    connect.call(this, meter ??= new AnalyserNode(this.context, { fftSize: 32768 }));
-  }
-  return connect.call(this, target, ...rest);
-};
-
-// How loud the output is, if no note has been due for eight seconds.
-window.peakOfRest = () => {
-  if (notes.length == 0 || performance.now() / 1000 < notes.at(-1)[0] + 8) return 0;
-  const samples = new Float32Array(meter.fftSize);
-  meter.getFloatTimeDomainData(samples);
-  return Math.max(...samples.map(Math.abs));
-};
-"""
+# How loud the output is, if no note has been due for eight seconds.
+PEAK_OF_REST = "performance.now() / 1000 >= notes.at(-1)?.due + 8 ? peak() : 0"
 
 
 def hear(code, seconds, is_hidden, is_solo=False, flags=()):
     """Returns each note's sound and its time from the first. It checks that rests are silent."""
     with open_page(f"#{code}", flags) as tab:
-        tab.evaluate(TAP)
+        tab.add_script("tap.js")
         if is_solo:
-            tab.evaluate("document.querySelector('.panel [role=switch]').click()")
-        tab.evaluate("document.querySelector('button.play').click()")
+            tab.click("Solo")
+        tab.click("Play")
         end = time.monotonic() + seconds + 3
         time.sleep(3)
         if is_hidden:
             tab.hide()
         while time.monotonic() < end:
-            assert tab.evaluate("peakOfRest()") < 1e-6, "A rest isn't silent."
+            assert tab.evaluate(PEAK_OF_REST) < 1e-6, "A rest isn't silent."
             time.sleep(1)
         notes = tab.evaluate("notes")
-    return [(sound, due - notes[0][0]) for due, sound in notes if due - notes[0][0] < seconds]
+    heard = [(note["sound"], note["due"] - notes[0]["due"]) for note in notes]
+    return [note for note in heard if note[1] < seconds]
 
 
 def check_same(heard, expected, tolerance):

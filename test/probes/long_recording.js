@@ -1,5 +1,4 @@
-// long_recording.py puts this in the page. It opens songs by their links, records them, and reports.
-const morningCommute = "073134012f7147c157c109c98949a5e525d8a5357608410";
+// long_recording.py puts this in the page. It opens a song by its link, records it, and reports.
 const framesPerBar = 16 * 4410;
 
 const pause = () => new Promise((resolve) => setTimeout(resolve, 50));
@@ -16,8 +15,8 @@ async function until(find) {
   return find();
 }
 
-async function record(sections, bars) {
-  location.hash = `g2-961491${sections}` + ((bars - 1).toString(16) + morningCommute).repeat(sections);
+async function record(code, sections, bars) {
+  location.hash = code;
   await until(() => document.querySelectorAll("#sections button").length === sections);
   button("Share").click();
   const item = await until(() => button("Download the song as WAV"));
@@ -43,15 +42,3 @@ async function record(sections, bars) {
   const showsProgressAfter = document.querySelector("progress") !== null;
   return { frames: samples.length / 2, seconds, silentBars, percents: [...percents], showsProgressAfter };
 }
-
-async function run() {
-  await until(() => button("Share"));
-  const song = await record(8, 16);
-
-  // Some browsers don't have this.
-  delete OfflineAudioContext.prototype.suspend;
-  const withoutSuspend = await record(2, 1);
-  await fetch("/report", { method: "POST", body: JSON.stringify({ song, withoutSuspend }) });
-}
-
-addEventListener("load", run);
