@@ -1,5 +1,5 @@
 import test_tabs { BrowserTab, css, open_tab, wait }
-import ./helpers { drawn_on_main, open_song }
+import ./helpers { drawn_on_main, groove_name, open_song }
 import ./listening { Listener, heard, heard_on }
 import ./song_clock { lead_in_steps }
 import ./songs { bars_1_and_2, bars_3_and_4, verse_and_chorus, verse_and_chorus_code }
@@ -27,6 +27,21 @@ test "the score shows an edit before it's played" {
   expect read_bar(tab, :depot, 0) == "22....33..11...."
   tab.click("Make a green wave")
   expect read_bar(tab, :main, 3) == "2.1.4.3.2.1.4.3."
+}
+
+test "README.md's first green wave goes as it says" {
+  set_time_limit(120s)
+  tab = open_tab("/")
+  tab.set_frame_rate(15)
+  expect tab.texts(css(".verdict")) == ["A lone car stops at 4 of 4 lights, for 24 steps."]
+  tab.click("Play")
+  wait(1s)
+  for bar in 0..4 { expect read_bar(tab, :main, bar) == "1.1.44..33..22.." }
+  tab.click("Make a green wave")
+  expect tab.texts(css(".verdict")) == ["A lone car rolls through all 4 lights."]
+  expect groove_name(tab) == "Morning Commute edit 1"
+  tab.click("Start over with fresh traffic")
+  for bar in 0..4 { expect read_bar(tab, :main, bar) == "2.1.4.3.2.1.4.3." }
 }
 
 test "an edit leaves the notes that have been played as they were" {
